@@ -1,0 +1,25 @@
+// Places on the map. They're in whole meters, so that the rules about them are exact.
+
+pub const map_width = 100_000
+pub const map_height = 60_000
+
+// The river is this wide everywhere.
+pub const channel_width = 900
+
+pub type Across = Int where 0 <= it <= map_width
+pub type Down = Int where 0 <= it <= map_height
+
+// This is measured from the map's top left corner.
+pub data Point { x: Across, y: Down }
+
+pub fn Point.squared_distance(self, other: Point) -> Int {
+  (@x - other.x) * (@x - other.x) + (@y - other.y) * (@y - other.y)
+}
+
+// Two points are joined by water if they're less than a channel's width apart.
+pub fn are_joined(a: Point, b: Point) -> Bool {
+  a.squared_distance(b) < channel_width * channel_width
+}
+
+expect are_joined(Point { x: 0, y: 0 }, Point { x: 539, y: 720 })
+expect not are_joined(Point { x: 0, y: 0 }, Point { x: 540, y: 720 })

@@ -1,0 +1,133 @@
+// Rock is made of round stones, which stand on a grid and overlap their neighbors.
+import ./point { Point, are_joined, channel_width, map_height, map_width }
+
+pub const stone_spacing = 500
+pub const stone_radius = 400
+pub const columns = map_width / stone_spacing + 1
+pub const rows = map_height / stone_spacing + 1
+
+// The river's points keep this far from the middle of each stone. `water_misses_stone` shows that
+// it's far enough for the whole channel.
+const clearance = 965
+
+pub type Column = Int where 0 <= it < columns
+pub type Row = Int where 0 <= it < rows
+
+// A place where a stone can stand.
+pub data Site { column: Column, row: Row }
+
+pub fn Site.middle(self) -> Point {
+  Point { x: @column * stone_spacing, y: @row * stone_spacing }
+}
+
+pub fn Site.is_clear_of(self, point: Point) -> Bool {
+  @middle().squared_distance(point) >= clearance * clearance
+}
+
+fn Site.index(self) -> Int { @row * columns + @column }
+
+pub type Rock { stones: List<Bool> }
+  claim @stones.size == columns * rows
+
+pub fn Rock.new() -> Rock {
+  claim every site: Site { not result.has(site) }
+
+  Rock { stones: List.filled(columns * rows, false) }
+}
+
+pub fn Rock.has(self, site: Site) -> Bool { @stones[site.index()] }
+
+pub fn Rock.set(edit self, site: Site, is_stone: Bool) {
+  claim @has(site) == is_stone
+  claim every other: Site { other == site or @has(other) == (old self).has(other) }
+
+  @stones[site.index()] = is_stone
+}
+
+pub spec fn Rock.is_clear_of(self, point: Point) -> Bool {
+  every site: Site {
+    if @has(site) { site.is_clear_of(point) }
+  }
+}
+
+// Whether the river may pass through a point. Only the stones nearby have to be looked at.
+pub fn Rock.leaves_room_at(self, point: Point) -> Bool {
+  claim result == @is_clear_of(point)
+
+  (top, bottom) = (nearest(point.y - clearance, rows), nearest(point.y + clearance, rows))
+  (left, right) = (nearest(point.x - clearance, columns), nearest(point.x + clearance, columns))
+  prove every site: Site {
+    (top <= site.row <= bottom and left <= site.column <= right) or site.is_clear_of(point)
+  } by {
+    distant_site_is_clear(site, point)
+  }
+
+  for row in top..=bottom {
+    invariant every site: Site {
+      if site.row < row and @has(site) { site.is_clear_of(point) }
+    }
+
+    for column in left..=right {
+      invariant every site: Site {
+        if site.row == row and site.column < column and @has(site) { site.is_clear_of(point) }
+      }
+
+      nearby = Site { column, row }
+      if @has(nearby) and not nearby.is_clear_of(point) { return false }
+    }
+  }
+
+  true
+}
+
+proof fn distant_site_is_clear(site: Site, point: Point) {
+  claim if (site.middle().x - point.x).abs() >= clearance { site.is_clear_of(point) }
+  claim if (site.middle().y - point.y).abs() >= clearance { site.is_clear_of(point) }
+}
+
+// The sites that a round brush covers.
+pub fn sites_around(middle: Point, radius: u16) -> List<Site> {
+  var sites = List<Site>()
+  for row in nearest(middle.y - radius, rows)..=nearest(middle.y + radius, rows) {
+    for column in nearest(middle.x - radius, columns)..=nearest(middle.x + radius, columns) {
+      site = Site { column, row }
+      if site.middle().squared_distance(middle) <= Int(radius) * radius { sites.push(site) }
+    }
+  }
+
+  sites
+}
+
+// The grid line at or before a position, of the `count` that are on the map.
+fn nearest(meters: Int, count: Int) -> Int { (meters / stone_spacing).clamp(0, count - 1) }
+
+// If two joined points are clear of a stone, so is all the water between them, out to both banks.
+// This is about the place `part / whole` of the way from a to b, with distances scaled by `whole`.
+pub proof fn water_misses_stone(a: Point, b: Point, site: Site, part: Int, whole: Int) {
+  require are_joined(a, b), site.is_clear_of(a), site.is_clear_of(b), 0 <= part <= whole
+
+  spec stone = site.middle()
+  spec across = (whole - part) * a.x + part * b.x - whole * stone.x
+  spec down = (whole - part) * a.y + part * b.y - whole * stone.y
+  spec touching = whole * (stone_radius + channel_width / 2)
+  claim across * across + down * down >= touching * touching
+
+  // This is Stewart's theorem.
+  spec (to_a, to_b) = (stone.squared_distance(a), stone.squared_distance(b))
+  prove across * across + down * down
+    == whole * ((whole - part) * to_a + part * to_b) - part * (whole - part) * a.squared_distance(b)
+  chord_stays_outside(to_a, to_b, a.squared_distance(b), whole - part, part)
+}
+
+proof fn chord_stays_outside(to_a: Int, to_b: Int, length: Int, u: Int, v: Int) {
+  require to_a >= clearance * clearance, to_b >= clearance * clearance, u >= 0, v >= 0
+  require 0 <= length < channel_width * channel_width
+
+  spec touching = (u + v) * (stone_radius + channel_width / 2)
+  claim (u + v) * (u * to_a + v * to_b) - u * v * length >= touching * touching
+
+  prove u * to_a + v * to_b >= (u + v) * clearance * clearance
+  prove (u + v) * (u * to_a + v * to_b) >= (u + v) * (u + v) * clearance * clearance
+  prove u * v * length <= u * v * channel_width * channel_width
+  prove 4 * u * v <= (u + v) * (u + v)
+}

@@ -1,0 +1,21 @@
+test "the river keeps its distance from a stone, on every side" {
+  var rock = Rock()
+  rock.set(Site { column: 10, row: 20 }, true)
+  for (dx, dy) in [(1, 0), (-1, 0), (0, 1), (0, -1)] {
+    expect not rock.leaves_room_at(Point { x: 5000 + 964 * dx, y: 10_000 + 964 * dy })
+    expect rock.leaves_room_at(Point { x: 5000 + 965 * dx, y: 10_000 + 965 * dy })
+  }
+}
+
+test "a brush covers just the sites within its radius" (middle: Point, steps: u8) {
+  radius = u16(steps) * 20
+  var expected = List<Site>()
+  for row in 0..rows {
+    for column in 0..columns {
+      (dx, dy) = (column * 500 - middle.x, row * 500 - middle.y)
+      if dx * dx + dy * dy <= Int(radius) * radius { expected.push(Site { column, row }) }
+    }
+  }
+
+  expect sites_around(middle, radius) == expected
+}
