@@ -23,3 +23,8 @@ pub fn are_joined(a: Point, b: Point) -> Bool {
 
 expect are_joined(Point { x: 0, y: 0 }, Point { x: 539, y: 720 })
 expect not are_joined(Point { x: 0, y: 0 }, Point { x: 540, y: 720 })
+
+// A river needs at least this many reaches to get from one point to the other.
+pub fn Point.fewest_reaches_to(self, other: Point) -> Int {
+  max((@x - other.x).abs(), (@y - other.y).abs()) / channel_width
+}

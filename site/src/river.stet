@@ -1,0 +1,127 @@
+// The river and its rules. Other files can propose changes, but only this one can make them.
+import ./point { Point, are_joined }
+import ./rock { Rock, Site }
+
+// Any two neighbors on the river are close together, so it takes this many reaches to make a loop.
+const shortest_loop = 10
+
+// A loop that the river has abandoned. It runs from one side of its neck round to the other.
+pub type Lake { pub readonly year: Int, pub readonly points: List<Point> }
+  // Its neck was narrower than the channel.
+  claim @points.size > shortest_loop and are_joined(@points[0], @points[@points.size - 1])
+
+pub type River {
+  pub readonly source: Point,
+  pub readonly mouth: Point,
+  pub readonly points: List<Point>,
+  pub readonly rock: Frozen<Rock>,
+  pub readonly lakes: List<Frozen<Lake>> = [],
+  pub readonly year: Int,
+}
+  // The river is one unbroken line between its two ends.
+  claim @points.size >= 2 and @points[0] == @source and @points[@points.size - 1] == @mouth
+  claim every i in 1..@points.size { are_joined(@points[i - 1], @points[i]) }
+  // It never enters rock.
+  claim every point in @points { @rock.is_clear_of(point) }
+
+// A river in open country. It's none if the points don't make an unbroken line.
+pub fn River.along(points: [Point], year: Int) -> River? {
+  claim (result is not none)
+    == (points.size >= 2 and every i in 1..points.size { are_joined(points[i - 1], points[i]) })
+  claim if result is some(river) {
+    river.points == points and river.year == year and river.lakes.is_empty()
+  }
+
+  if points.size < 2 { return none }
+  for i in 1..points.size {
+    if not are_joined(points[i - 1], points[i]) { return none }
+  }
+
+  River { source: points[0], mouth: points[points.size - 1], points, rock: Frozen.of(Rock()), year }
+}
+
+// Lays a stone at each of the sites that's out of the water.
+pub fn River.lay_rock(edit self, sites: [Site]) {
+  claim identical(self, River { ..old self, rock: @rock })
+  claim every site: Site {
+    @rock.has(site) == ((old @rock).has(site) or (sites.has(site) and is_dry(site, @points)))
+  }
+
+  var rock = @rock.value
+  for site in sites {
+    if not rock.has(site) and is_dry(site, @points) { rock.set(site, true) }
+  }
+
+  @rock = Frozen.of(rock)
+}
+
+fn is_dry(site: Site, points: [Point]) -> Bool { points.all(point => site.is_clear_of(point)) }
+
+pub fn River.clear_rock(edit self, sites: [Site]) {
+  claim identical(self, River { ..old self, rock: @rock })
+  claim every site: Site {
+    @rock.has(site) == ((old @rock).has(site) and not sites.has(site))
+  }
+
+  var rock = @rock.value
+  for site in sites { rock.set(site, false) }
+  @rock = Frozen.of(rock)
+}
+
+// Cuts off the loop between two of the river's points, if its neck is narrower than the channel.
+fn River.cut_off(edit self, from: Size, to: Size) -> ignorable Bool {
+  require from + shortest_loop <= to < @points.size
+  claim result == are_joined(old @points[from], old @points[to])
+  claim if not result { identical(self, old self) }
+  claim identical(self, River { ..old self, points: @points, lakes: @lakes })
+
+  // The river loses the loop and nothing else, and that loop becomes the one new lake.
+  claim if result { @points == (old @points)[..from + 1] + (old @points)[to..] }
+  claim if result {
+    @lakes.size == old @lakes.size + 1 and @lakes[..@lakes.size - 1] == old @lakes
+  }
+
+  claim if result { @lakes[@lakes.size - 1].year == @year }
+  claim if result {
+    @lakes[@lakes.size - 1].points == (old @points)[from..to + 1]
+  }
+
+  if not are_joined(@points[from], @points[to]) { return false }
+  @lakes.push(Frozen.of(Lake { year: @year, points: @points[from..to + 1] }))
+  @points.remove_range(from + 1, to)
+  true
+}
+
+// Breaks through every neck that's narrower than the channel.
+pub fn River.cut_necks(edit self) {
+  claim identical(self, River { ..old self, points: @points, lakes: @lakes })
+
+  // The old lakes stay as they were, and the new ones have this year.
+  claim @lakes.size >= old @lakes.size and @lakes[..old @lakes.size] == old @lakes
+  claim every i in old @lakes.size..@lakes.size { @lakes[i].year == @year }
+
+  // No water goes missing. What leaves the river is in a lake.
+  claim every point in old @points {
+    @points.has(point) or any i in old @lakes.size..@lakes.size { @lakes[i].points.has(point) }
+  }
+
+  var from = 0
+  while from < @points.size {
+    if far_side_of_neck(@points, from) is some(to) { @cut_off(from, to) }
+    from += 1
+  }
+}
+
+// The point furthest downstream that's across a neck from this one.
+fn far_side_of_neck(points: [Point], from: Size) -> Size? {
+  require from < points.size
+  claim if result is some(to) { from + shortest_loop <= to < points.size }
+
+  var to = points.size - 1
+  while to >= from + shortest_loop {
+    if are_joined(points[from], points[to]) { return to }
+    to -= max(1, points[from].fewest_reaches_to(points[to]))
+  }
+
+  none
+}
