@@ -16,6 +16,16 @@ pub fn Point.squared_distance(self, other: Point) -> Int {
   (@x - other.x) * (@x - other.x) + (@y - other.y) * (@y - other.y)
 }
 
+pub fn Point.is_within(self, meters: u16, other: Point) -> Bool {
+  @squared_distance(other) <= Int(meters) * meters
+}
+
+pub fn Point.halfway_to(self, other: Point) -> Point {
+  claim if are_joined(self, other) { are_joined(self, result) and are_joined(result, other) }
+
+  Point { x: (@x + other.x) / 2, y: (@y + other.y) / 2 }
+}
+
 // Two points are joined by water if they're less than a channel's width apart.
 pub fn are_joined(a: Point, b: Point) -> Bool {
   a.squared_distance(b) < channel_width * channel_width

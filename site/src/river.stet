@@ -5,6 +5,13 @@ import ./rock { Rock, Site }
 // Any two neighbors on the river are close together, so it takes this many reaches to make a loop.
 const shortest_loop = 10
 
+// No point moves further than this in a year, which is too little to hop over a stone or a neck.
+const longest_move = 200
+
+// The points are kept about this far apart, so that each has room to move.
+const shortest_reach = 300
+const longest_reach = 640
+
 // A loop that the river has abandoned. It runs from one side of its neck round to the other.
 pub type Lake { pub readonly year: Int, pub readonly points: List<Point> }
   // Its neck was narrower than the channel.
@@ -66,6 +73,75 @@ pub fn River.clear_rock(edit self, sites: [Site]) {
   var rock = @rock.value
   for site in sites { rock.set(site, false) }
   @rock = Frozen.of(rock)
+}
+
+// Lets a year go by, in which each point tries to move to its target.
+pub fn River.pass_spring(edit self, targets: [Point]) {
+  require targets.size == @points.size
+  claim @year == old @year + 1
+  claim @source == old @source and @mouth == old @mouth and @rock == old @rock
+  claim @lakes.size >= old @lakes.size and @lakes[..old @lakes.size] == old @lakes
+  claim every i in old @lakes.size..@lakes.size { @lakes[i].year == @year }
+
+  @year += 1
+  @drift(targets)
+  @even_out()
+  @cut_necks()
+}
+
+// A point stays where it is if its move would break a rule.
+fn River.drift(edit self, targets: [Point]) {
+  require targets.size == @points.size
+  claim identical(self, River { ..old self, points: @points }) and @points.size == old @points.size
+  claim every i in 0..@points.size { @points[i].is_within(longest_move, (old @points)[i]) }
+
+  for i in 1..@points.size - 1 {
+    target = targets[i]
+    if target.is_within(longest_move, @points[i])
+        and are_joined(@points[i - 1], target)
+        and are_joined(target, @points[i + 1])
+        and @rock.leaves_room_at(target) {
+      @points[i] = target
+    }
+  }
+}
+
+// Drops points where they're crowded, and adds them where the river has stretched.
+fn River.even_out(edit self) {
+  claim identical(self, River { ..old self, points: @points })
+
+  // It's no way to lose a loop, since every old point is still by the water.
+  claim every point in old @points {
+    any kept in @points { are_joined(kept, point) }
+  }
+
+  var spaced: List<Point> = [@source]
+  for i in 1..@points.size {
+    invariant spaced.size >= 1 and spaced[0] == @source
+    invariant every j in 1..spaced.size { are_joined(spaced[j - 1], spaced[j]) }
+    invariant every kept in spaced { @rock.is_clear_of(kept) }
+    invariant every j in 0..i {
+      any kept in spaced { are_joined(kept, @points[j]) }
+    }
+
+    invariant if i < @points.size {
+      are_joined(spaced[spaced.size - 1], @points[i])
+    } else {
+      spaced.size >= 2 and spaced[spaced.size - 1] == @mouth
+    }
+
+    (last, point) = (spaced[spaced.size - 1], @points[i])
+    is_crowded = last.is_within(shortest_reach, point)
+    if is_crowded and i + 1 < @points.size and are_joined(last, @points[i + 1]) { continue }
+    if not last.is_within(longest_reach, point) {
+      middle = last.halfway_to(point)
+      if @rock.leaves_room_at(middle) { spaced.push(middle) }
+    }
+
+    spaced.push(point)
+  }
+
+  @points = spaced
 }
 
 // Cuts off the loop between two of the river's points, if its neck is narrower than the channel.

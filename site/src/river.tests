@@ -63,3 +63,21 @@ test "rock that's laid across the river goes on its banks, and can be cleared" {
   river.clear_rock(brush)
   expect river.rock.value == Rock()
 }
+
+test "a point moves to its target, unless that's an end, too far away or in rock" {
+  var river = river_through([(0, 30_000), (5000, 30_000)])
+  river.lay_rock([Site { column: 6, row: 62 }])
+  var targets = river.points.map(point => Point { x: point.x, y: 30_100 })
+  targets[2].y = 30_201
+  river.pass_spring(targets)
+  expect river.points.map(point => point.y - 30_000)
+    == [0, 100, 0, 100, 100, 100, 0, 100, 100, 100, 0]
+  expect river.year == 1501
+}
+
+test "a crowded point is dropped, and a stretched reach gets a new one" {
+  points = [0, 500, 700, 1100, 1900, 2000].map(x => Point { x, y: 0 })
+  var river = River.along(points, 1500) else panic("the line is unbroken")
+  river.even_out()
+  expect river.points.map(point => point.x) == [0, 500, 1100, 1500, 1900, 2000]
+}
