@@ -1,0 +1,39 @@
+// The survey's years are divided into eras, and each era has a color.
+
+pub const first_year = 1400
+pub const era_length = 50
+pub const last_year = first_year + era_length * colors.size
+
+pub type Year = Int where first_year <= it <= last_year
+
+// Blue is kept for water, and neighbors are far apart in hue or in tone.
+const colors: List<Text> = [
+  "#8a6fae",
+  "#d98fb0",
+  "#b5533c",
+  "#e9c25a",
+  "#6f9a55",
+  "#e58a4a",
+  "#a8476f",
+  "#b9c46a",
+  "#3f8f7f",
+  "#f0a58f",
+  "#a97b3c",
+  "#dc5546",
+]
+
+// An era has the springs after its start, up to and including its end.
+pub data Era { start: Int, end: Int, color: Text }
+
+pub const eras = List.filled_by(colors.size, i => {
+  start = first_year + i * era_length
+  Era { start, end: start + era_length, color: colors[i] }
+})
+
+// The year of the treaty counts as part of the first era.
+pub fn era_of(year: Year) -> Era { eras[max(year - first_year - 1, 0) / era_length] }
+
+expect Set.of(colors).size == colors.size
+
+expect [1400, 1401, 1450, 1451, 2000].map(year => era_of(year).end)
+  == [1450, 1450, 1450, 1500, 2000]

@@ -1,0 +1,77 @@
+// Turns a stroke of the hand into a smooth line that runs from one edge of the map to another.
+import ./point { Point, map_height, map_width }
+import ./vector { Vector }
+
+const spacing = 450.0
+const smoothing_passes = 12
+
+// Whatever is drawn this near the edge is left out, so that the line meets the edge squarely.
+const margin = 1500
+
+// A stroke that's shorter than this was probably a slip of the hand.
+const shortest = 6000.0
+
+// It's none if the stroke is too short.
+pub fn line_from(stroke: [Point]) -> List<Point>? {
+  drawn = respaced(stroke.filter(is_inland).map(Vector.at))
+  if F64(drawn.size) * spacing < shortest { return none }
+  var line = respaced([way_out(drawn.reversed())] + drawn + [way_out(drawn)])
+  for _ in 0..smoothing_passes { line = smoothed(line) }
+  respaced(line).map(Vector.point)
+}
+
+fn is_inland(point: Point) -> Bool {
+  margin <= point.x <= map_width - margin and margin <= point.y <= map_height - margin
+}
+
+// Where a line's end is carried on to the edge: somewhere near, roughly the way that it was
+// heading, and without running into the line itself if that can be helped.
+fn way_out(line: [Vector]) -> Vector {
+  end = line[line.size - 1]
+  heading = (end - line[max(line.size - 16, 0)]).unit()
+  exits = [
+    Vector { x: 0.0, y: end.y },
+    Vector { x: F64(map_width), y: end.y },
+    Vector { x: end.x, y: 0.0 },
+    Vector { x: end.x, y: F64(map_height) },
+  ]
+  best = exits.min_by(exit => {
+    cost = (exit - end).length() * (1.25 - heading.dot((exit - end).unit()))
+    (is_in_the_way(line, end, exit), cost.to_int_clamped())
+  })
+
+  best else panic("there are four exits")
+}
+
+fn is_in_the_way(line: [Vector], end: Vector, exit: Vector) -> Bool {
+  direction = (exit - end).unit()
+  line.any(place => {
+    offset = place - end
+    offset.dot(direction) > 2.0 * spacing and offset.dot(direction.left()).abs() < 2.0 * spacing
+  })
+}
+
+// The same line and the same two ends, with a point at every `spacing` meters along it.
+fn respaced(line: [Vector]) -> List<Vector> {
+  var points: List<Vector> = [line.first() else return []]
+  var until_next = spacing
+  for i in 1..line.size {
+    step = line[i] - line[i - 1]
+    while until_next < step.length() {
+      points.push(line[i - 1] + step.unit() * until_next)
+      until_next += spacing
+    }
+
+    until_next -= step.length()
+  }
+
+  points.push(line[line.size - 1])
+  points
+}
+
+fn smoothed(line: [Vector]) -> List<Vector> {
+  List.filled_by(line.size, i => {
+    is_end = i == 0 or i == line.size - 1
+    if is_end { line[i] } else { (line[i - 1] + line[i] * 2.0 + line[i + 1]) / 4.0 }
+  })
+}

@@ -1,0 +1,30 @@
+import ./point { are_joined }
+import ./shapes { line_through }
+
+fn ends_of(corners: [(Int, Int)]) -> List<(Int, Int)> {
+  line = line_from(line_through(corners)) else panic("the stroke is long enough")
+  [line[0], line[line.size - 1]].map(point => (point.x, point.y))
+}
+
+test "a stroke is carried on to the edges, the way that it was heading" {
+  expect ends_of([(40_000, 20_000), (60_000, 20_000)]) == [(0, 20_000), (100_000, 20_000)]
+  expect ends_of([(30_000, 40_000), (30_000, 20_000)]) == [(30_000, 60_000), (30_000, 0)]
+}
+
+test "an end that's heading for the stroke itself goes round it" {
+  hook = [(2000, 20_000), (60_000, 20_000), (60_000, 35_000), (45_000, 35_000), (45_000, 25_000)]
+  expect ends_of(hook) == [(0, 20_000), (0, 25_000)]
+}
+
+test "a tap, a twitch or a stroke along the frame makes no line" {
+  expect line_from([]) is none
+  expect line_from([Point { x: 9000, y: 9000 }]) is none
+  expect line_from(line_through([(9000, 9000), (12_000, 9000)])) is none
+  expect line_from(line_through([(0, 500), (100_000, 500)])) is none
+}
+
+test "any scribble makes an unbroken line from edge to edge" (stroke: List<Point>) {
+  line = line_from(stroke) else return
+  for i in 1..line.size { expect are_joined(line[i - 1], line[i]) }
+  for end in [line[0], line[line.size - 1]] { expect end.x is 0 | 100_000 or end.y is 0 | 60_000 }
+}

@@ -1,0 +1,100 @@
+// The record of one river, year by year since the treaty that made it a border.
+import ./banks { Bank }
+import ./era { Year, first_year, last_year }
+import ./flow
+import ./point { Point }
+import ./river { River }
+import ./rock { Site }
+import ./stroke
+
+// Each country has to get at least this much of the map.
+const least_share = 0.03
+
+pub type Refusal = too_short | no_land
+
+pub type Survey {
+  pub readonly soil: u64,
+  // The river in each year so far. Those after `year` are there if the survey has been wound back.
+  rivers: List<Frozen<River>>,
+  pub readonly year: Year,
+}
+  claim @year - first_year < @rivers.size <= last_year - first_year + 1
+  claim every i in 0..@rivers.size { @rivers[i].year == first_year + i }
+  // The river's two ends never move.
+  claim every river in @rivers {
+    river.source == @rivers[0].source and river.mouth == @rivers[0].mouth
+  }
+
+// Makes a stroke into a border. Any loop that's been drawn shut is cut off in the treaty's own
+// year.
+pub fn Survey.new(drawn: [Point], soil: u64) -> Survey {
+  line = stroke.line_from(drawn) else fail Refusal.too_short
+  var river = River.along(line, first_year) else panic("a stroke's line is unbroken")
+  river.cut_necks()
+  if Bank.all.any(bank => banks.share_of_map(river.points, bank) < least_share) {
+    fail Refusal.no_land
+  }
+
+  Survey { soil, rivers: [Frozen.of(river)], year: first_year }
+}
+
+pub fn Survey.river(self) -> Frozen<River> { @river_in(@year) }
+
+pub fn Survey.river_in(self, year: Year) -> Frozen<River> {
+  require year <= @latest_year()
+  claim result.year == year
+
+  @rivers[year - first_year]
+}
+
+// The border stays where the river first ran.
+pub fn Survey.border(self) -> read List<Point> { @rivers[0].points }
+
+pub fn Survey.latest_year(self) -> Year { first_year + @rivers.size - 1 }
+
+pub fn Survey.is_finished(self) -> Bool { @year == last_year }
+
+pub fn Survey.pass_spring(edit self) {
+  claim @year == min(old @year + 1, last_year)
+
+  // What's been recorded is never changed by time passing.
+  claim @rivers.size >= old @rivers.size and @rivers[..old @rivers.size] == old @rivers
+
+  if @is_finished() { return }
+  if @year == @latest_year() {
+    var river = @river().value
+    river.pass_spring(flow.next_points(river, @soil))
+    @rivers.push(Frozen.of(river))
+  }
+
+  @year += 1
+}
+
+// Shows another year, or the nearest one that's been recorded.
+pub fn Survey.wind_to(edit self, year: Int) {
+  claim identical(self, Survey { ..old self, year: @year })
+
+  @year = year.clamp(first_year, @latest_year())
+}
+
+pub fn Survey.lay_rock(edit self, sites: [Site]) {
+  var river = @river().value
+  river.lay_rock(sites)
+  @change_rock(river)
+}
+
+pub fn Survey.clear_rock(edit self, sites: [Site]) {
+  var river = @river().value
+  river.clear_rock(sites)
+  @change_rock(river)
+}
+
+// Different rock makes a different future, so any later years are forgotten.
+fn Survey.change_rock(edit self, take river: River) {
+  proved require river.year == @year
+  proved require river.source == @river().source and river.mouth == @river().mouth
+
+  if river.rock == @river().rock { return }
+  @rivers.truncate(@year - first_year)
+  @rivers.push(Frozen.of(river))
+}
