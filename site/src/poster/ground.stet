@@ -1,0 +1,65 @@
+// The two countries, and the marks that the river has left on them.
+import browser
+
+import ../banks { Bank }
+import ../era { Era, Year, era_of }
+import ../point { Point }
+import ./sheet { Pen }
+
+// The river moves less than its own width in this many years, so a trace this often leaves no gaps.
+pub const years_a_trace = 5
+
+pub fn draw_countries(pen: Pen, border: [Point]) {
+  for bank in Bank.all {
+    sheet.follow(pen, banks.outline(border, bank))
+    sheet.fill(pen, sheet.land_color(bank))
+  }
+
+  draw_grid(pen)
+}
+
+// The squares are 10 km across.
+fn draw_grid(pen: Pen) {
+  pen.begin_path()
+  for step in 1..10 {
+    at = F64(step) * 100.0
+    pen.move_to(at, 0)
+    pen.line_to(at, sheet.map_height)
+    pen.move_to(0, at)
+    pen.line_to(sheet.map_width, at)
+  }
+
+  sheet.stroke(pen, "#74654f30", 0.6)
+}
+
+// A pale band where the river once ran. The dark edge that each one leaves uncovered looks like the
+// ridges on the inside of a real bend.
+pub fn draw_trace(pen: Pen, points: [Point], year: Year) {
+  color = era_of(year).color
+  sheet.follow(pen, points)
+  sheet.stroke(pen, mixed(color, sheet.paper, 0.15), sheet.channel_width)
+  sheet.stroke(pen, mixed(color, sheet.paper, 0.55), sheet.channel_width - 1.2)
+}
+
+// The channel as it was when an era ended.
+pub fn draw_channel(pen: Pen, points: [Point], era: Era) {
+  sheet.follow(pen, points)
+  sheet.stroke(pen, mixed(era.color, sheet.ink, 0.45), sheet.channel_width - 1.5)
+  sheet.stroke(pen, era.color, sheet.channel_width - 2.6)
+}
+
+// Blends two colors that are written as #rrggbb.
+fn mixed(color: Str, other: Str, share: F64) -> Text {
+  parts = [1, 3, 5].map(at => {
+    (from, to) = (byte_at(color, at), byte_at(other, at))
+    (from + (to - from) * share).round().to_int_clamped(0, 255).hex(2)
+  })
+
+  "#{parts.join("")}"
+}
+
+fn byte_at(color: Str, at: Int) -> F64 {
+  F64(color[at..at + 2].parse_digits(16) else panic("a color is written as #rrggbb"))
+}
+
+expect mixed("#ff0010", "#000030", 0.25) == "#bf0018"

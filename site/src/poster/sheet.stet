@@ -1,0 +1,66 @@
+// The poster's layout and inks, and the strokes that all its parts share. Lengths are in pixels of
+// the poster at its plain size.
+import browser
+
+import ../banks { Bank }
+import ../point { Point }
+import ../vector { Vector }
+
+pub type Pen = CanvasRenderingContext2D
+
+pub const width = 1080.0
+pub const height = 820.0
+
+pub const meters_a_pixel = 100.0
+pub const map_left = 40.0
+pub const map_top = 96.0
+pub const map_width = F64(point.map_width) / meters_a_pixel
+pub const map_height = F64(point.map_height) / meters_a_pixel
+pub const channel_width = F64(point.channel_width) / meters_a_pixel
+
+pub const paper = "#f6eeda"
+pub const ink = "#33291f"
+pub const faint_ink = "#74654f"
+pub const river_water = "#1f6aa8"
+pub const deep_water = "#123c63"
+
+pub table land_color(bank: Bank) -> Str {
+  :left  => "#f1ddc6"
+  :right => "#e2e5c6"
+}
+
+// Where a point is drawn, from the map's corner.
+pub fn place_of(point: Point) -> Vector { Vector.at(point) / meters_a_pixel }
+
+// Draws with the origin at the map's corner, and nothing outside its frame.
+pub fn on_map(pen: Pen, draw: fn()) {
+  pen.save()
+  pen.translate(map_left, map_top)
+  pen.begin_path()
+  pen.rect(0, 0, map_width, map_height)
+  pen.clip()
+  pen.line_cap = :round
+  pen.line_join = :round
+  draw()
+  pen.restore()
+}
+
+// Starts a new path through the points.
+pub fn follow(pen: Pen, points: [Point]) {
+  pen.begin_path()
+  for point in points {
+    place = place_of(point)
+    pen.line_to(place.x, place.y)
+  }
+}
+
+pub fn stroke(pen: Pen, color: Str, thickness: F64) {
+  pen.stroke_style = color
+  pen.line_width = thickness
+  pen.stroke()
+}
+
+pub fn fill(pen: Pen, color: Str) {
+  pen.fill_style = color
+  pen.fill()
+}
