@@ -22,18 +22,13 @@ const colors: List<Text> = [
   "#dc5546",
 ]
 
-// An era has the springs after its start, up to and including its end.
-pub data Era { start: Int, end: Int, color: Text }
+pub data Era { start: Int, color: Text }
 
-pub const eras = List.filled_by(colors.size, i => {
-  start = first_year + i * era_length
-  Era { start, end: start + era_length, color: colors[i] }
-})
+pub const eras =
+  List.filled_by(colors.size, i => { Era { start: first_year + i * era_length, color: colors[i] } })
 
-// The year of the treaty counts as part of the first era.
-pub fn era_of(year: Year) -> Era { eras[max(year - first_year - 1, 0) / era_length] }
+// The survey's last year counts as part of its last era.
+pub fn era_of(year: Year) -> Era { eras[min((year - first_year) / era_length, eras.size - 1)] }
 
 expect Set.of(colors).size == colors.size
-
-expect [1400, 1401, 1450, 1451, 2000].map(year => era_of(year).end)
-  == [1450, 1450, 1450, 1500, 2000]
+expect [1400, 1449, 1450, 2000].map(year => era_of(year).start) == [1400, 1400, 1450, 1950]

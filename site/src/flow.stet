@@ -14,16 +14,19 @@ const memory = 1300.0
 const upstream_weight = 2.5
 
 // Meters a year, for each radian a meter that the river turns.
-const erosion = 130_000.0
-const top_speed = 170.0
+const erosion = 70_000.0
+const top_speed = 140.0
 
 // A year is worked out in parts, since in one go the closest points would overshoot each other.
-const parts = 3
+const parts = 2
 
 // A bank with rock this close behind it doesn't give way at all, and from there it gradually does.
 const firm_depth = 800.0
 const probe_step = 200.0
 const probes = 9
+
+// The edge of the map is as firm as rock, out to this far.
+const verge = 900.0
 
 // What the ground is like at one of the river's points. The seed of the soil decides it.
 data Ground { softness: F64, lean: F64 }
@@ -43,7 +46,7 @@ fn ground_at(point: Point, soil: u64) -> Ground {
   Vector { x, y } = Vector.at(point)
   Ground {
     softness: 1.0 + 0.45 * perlin.Noise { grid_spacing: 14_000.0, seed: soil }.sample(x, y),
-    lean: perlin.Noise { grid_spacing: 9000.0, seed: soil +% 1 }.sample(x, y) / 9000.0,
+    lean: perlin.Noise { grid_spacing: 9000.0, seed: soil +% 1 }.sample(x, y) / 7000.0,
   }
 }
 
@@ -91,7 +94,7 @@ fn held_back(from: Point, to: Vector, rock: Rock) -> Point {
 }
 
 fn is_open(place: Vector, rock: Rock) -> Bool {
-  0.0 <= place.x <= F64(map_width)
-    and 0.0 <= place.y <= F64(map_height)
+  verge <= place.x <= F64(map_width) - verge
+    and verge <= place.y <= F64(map_height) - verge
     and rock.leaves_room_at(place.point())
 }

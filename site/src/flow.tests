@@ -19,7 +19,7 @@ fn wavy_river() -> River {
 }
 
 test "a bend grows outward and creeps downstream" {
-  river = after(25, wavy_river(), soil: u64(each(1, 2, 3)))
+  river = after(40, wavy_river(), soil: u64(each(1, 2, 3)))
   tip = river.points.filter(point => 46_000 < point.x < 58_000).max_by(point => point.y)
     else panic("the river crosses the map")
   expect tip.y > 31_800 and tip.x > 51_400

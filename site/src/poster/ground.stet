@@ -41,7 +41,7 @@ pub fn draw_trace(pen: Pen, points: [Point], year: Year) {
   sheet.stroke(pen, mixed(color, sheet.paper, 0.55), sheet.channel_width - 1.2)
 }
 
-// The channel as it was when an era ended.
+// The channel as it was when an era began.
 pub fn draw_channel(pen: Pen, points: [Point], era: Era) {
   sheet.follow(pen, points)
   sheet.stroke(pen, mixed(era.color, sheet.ink, 0.45), sheet.channel_width - 1.5)

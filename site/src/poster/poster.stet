@@ -17,13 +17,13 @@ pub fn draw(pen: Pen, survey: Survey) {
     }
 
     for era in eras {
-      if era.end <= survey.year {
-        ground.draw_channel(pen, survey.river_in(era.end).points, era)
+      if era.start < survey.year {
+        ground.draw_channel(pen, survey.river_in(era.start).points, era)
       }
     }
 
     river = survey.river()
-    for lake in river.lakes { water.draw_lake(pen, lake) }
+    for lake in river.lakes { water.draw_lake(pen, lake, river.year) }
     water.draw_river(pen, river.points)
   })
 }

@@ -15,9 +15,9 @@ pub fn draw_river(pen: Pen, points: [Point]) {
   sheet.stroke(pen, sheet.river_water, sheet.channel_width - 2.0)
 }
 
-// Silt plugs a lake's two ends, so it's drawn as a crescent that stops short of its neck.
-pub fn draw_lake(pen: Pen, lake: Lake) {
-  plug = lake.points.size / 7
+// Silt plugs a lake's two ends, so over its first years it draws back from its neck to a crescent.
+pub fn draw_lake(pen: Pen, lake: Lake, year: Int) {
+  plug = lake.points.size * min(year - lake.year + 5, 50) / 220
   middle = lake.points[plug..lake.points.size - plug].map(sheet.place_of)
   pen.begin_path()
   follow_shore(pen, middle)
