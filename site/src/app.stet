@@ -1,28 +1,17 @@
-import browser
-
-import ./poster/poster
-import ./sample
-import ./survey { Survey }
-
-var survey = Survey(sample.stroke(1), 1) catch _ { panic("a sample makes a border") }
-
-fn animate(canvas: HTMLCanvasElement) {
-  pen = canvas.get_context("2d") else return
-  loop {
-    poster.draw(pen, @survey)
-    _ = await Window.next_frame()
-    @survey.pass_spring()
-  }
-}
+import ./map
+import ./timeline { Timeline }
 
 view Page() {
-  <main>
-    <canvas
-      width="1080"
-      height="820"
-      role="img"
-      aria-label="The river in {@survey.year}"
-      on.mount={await animate(element)}
-    ></canvas>
+  <main class="light">
+    <header>
+      <h1>"Let the Line Meander"</h1>
+      <p>
+        "Draw a border between two countries. It becomes a river, and the river won't stay put."
+      </p>
+    </header>
+    <div class="desk"><map.Map/></div>
+    <div class="controls">
+      <Timeline/>
+    </div>
   </main>
 }

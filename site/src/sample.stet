@@ -1,12 +1,17 @@
-// Strokes for people who'd rather not draw their own.
+// Borders for people who'd rather not draw their own.
 import math { tau }
 import random
 
 import ./point { Point }
+import ./survey { Survey }
 import ./vector { Vector }
 
+pub fn survey(seed: u64) -> Survey {
+  Survey(stroke(seed), seed) catch _ { panic("a sample crosses the middle of the map") }
+}
+
 // A line that wanders from west to east, in one long swell and two shorter ones.
-pub fn stroke(seed: u64) -> List<Point> {
+fn stroke(seed: u64) -> List<Point> {
   var rng = random.new(seed)
   slope = 0.4 * (rng.float() - 0.5)
   swells = [(75_000.0, 9000.0), (31_000.0, 4200.0), (14_000.0, 1500.0)].map(

@@ -47,6 +47,13 @@ pub fn Survey.river_in(self, year: Year) -> Frozen<River> {
   @rivers[year - first_year]
 }
 
+// The river at the treaty and at regular steps since, not counting this year's.
+pub fn Survey.past_rivers(self, step: Int) -> List<Frozen<River>> {
+  require step > 0
+
+  List.filled_by((@year - first_year).ceil_div(step), i => @rivers[i * step])
+}
+
 // The border stays where the river first ran.
 pub fn Survey.border(self) -> read List<Point> { @rivers[0].points }
 

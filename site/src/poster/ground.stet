@@ -2,8 +2,9 @@
 import browser
 
 import ../banks { Bank }
-import ../era { Era, Year, era_of }
+import ../era { era_of }
 import ../point { Point }
+import ../river { River }
 import ./sheet { Pen }
 
 // The river moves less than its own width in this many years, so a trace this often leaves no gaps.
@@ -34,16 +35,17 @@ fn draw_grid(pen: Pen) {
 
 // A pale band where the river once ran. The dark edge that each one leaves uncovered looks like the
 // ridges on the inside of a real bend.
-pub fn draw_trace(pen: Pen, points: [Point], year: Year) {
-  color = era_of(year).color
-  sheet.follow(pen, points)
+pub fn draw_trace(pen: Pen, river: River) {
+  color = era_of(river.year).color
+  sheet.follow(pen, river.points)
   sheet.stroke(pen, mixed(color, sheet.paper, 0.15), sheet.channel_width)
   sheet.stroke(pen, mixed(color, sheet.paper, 0.55), sheet.channel_width - 1.2)
 }
 
 // The channel as it was when an era began.
-pub fn draw_channel(pen: Pen, points: [Point], era: Era) {
-  sheet.follow(pen, points)
+pub fn draw_channel(pen: Pen, river: River) {
+  era = era_of(river.year)
+  sheet.follow(pen, river.points)
   sheet.stroke(pen, mixed(era.color, sheet.ink, 0.45), sheet.channel_width - 1.5)
   sheet.stroke(pen, era.color, sheet.channel_width - 2.6)
 }

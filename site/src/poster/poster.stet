@@ -1,28 +1,43 @@
 // Puts the poster together, from the bottom layer to the top.
 import browser
 
-import ../era { eras, first_year }
+import ../era { era_length }
+import ../river { River }
 import ../survey { Survey }
 import ./ground
+import ./layer { Layer }
 import ./sheet { Pen }
 import ./water
 
-pub fn draw(pen: Pen, survey: Survey) {
+pub type Poster {
+  pub readonly scale: F64,
+  pen: Pen,
+  traces: Layer<Frozen<River>>,
+  channels: Layer<Frozen<River>>,
+}
+
+pub fn Poster.new(canvas: HTMLCanvasElement, scale: F64) -> Poster {
+  Poster {
+    scale,
+    pen: sheet.pen_for(canvas, scale),
+    traces: Layer.new(scale),
+    channels: Layer.new(scale),
+  }
+}
+
+pub fn Poster.draw(edit self, survey: Survey) {
+  pen = @pen
+  river = survey.river()
   pen.fill_style = sheet.paper
   pen.fill_rect(0, 0, sheet.width, sheet.height)
+  sheet.on_map(pen, () => ground.draw_countries(pen, survey.border()))
+  @traces.show(
+    pen,
+    survey.past_rivers(ground.years_a_trace),
+    (on, past) => ground.draw_trace(on, past),
+  )
+  @channels.show(pen, survey.past_rivers(era_length), (on, past) => ground.draw_channel(on, past))
   sheet.on_map(pen, () => {
-    ground.draw_countries(pen, survey.border())
-    for year in first_year..=survey.year by ground.years_a_trace {
-      ground.draw_trace(pen, survey.river_in(year).points, year)
-    }
-
-    for era in eras {
-      if era.start < survey.year {
-        ground.draw_channel(pen, survey.river_in(era.start).points, era)
-      }
-    }
-
-    river = survey.river()
     for lake in river.lakes { water.draw_lake(pen, lake, river.year) }
     water.draw_river(pen, river.points)
   })

@@ -29,6 +29,15 @@ pub table land_color(bank: Bank) -> Str {
   :right => "#e2e5c6"
 }
 
+// Sizes a canvas to hold the poster at `scale` times its plain size.
+pub fn pen_for(canvas: HTMLCanvasElement, scale: F64) -> Pen {
+  canvas.width = (width * scale).round()
+  canvas.height = (height * scale).round()
+  pen = canvas.get_context("2d") else panic("a canvas has a 2D context")
+  pen.scale(F64(canvas.width) / width, F64(canvas.height) / height)
+  pen
+}
+
 // Where a point is drawn, from the map's corner.
 pub fn place_of(point: Point) -> Vector { Vector.at(point) / meters_a_pixel }
 

@@ -1,0 +1,37 @@
+// The canvas that shows the poster.
+import browser
+
+import ./poster/poster { Poster }
+import ./poster/sheet
+import ./session
+
+// The canvas has as many pixels as the screen gives it, up to this many times the poster's size.
+const largest_scale = 3.0
+
+var shown_width = sheet.width
+var poster: Poster? = none
+
+live scale = (@shown_width / sheet.width).clamp(0.5, largest_scale)
+
+fn watch_width(canvas: HTMLCanvasElement) {
+  ResizeObserver(_ => @shown_width = F64(canvas.client_width) * window.device_pixel_ratio)
+    .observe(canvas)
+}
+
+task paint {
+  restart on session.survey, @scale
+
+  await next_draw()
+  canvas = document.element("canvas#poster")
+  if @poster?.scale != @scale { @poster = Poster(canvas, @scale) }
+  if edit @poster is some(poster) { poster.draw(session.survey) }
+}
+
+pub view Map() {
+  <canvas
+    id="poster"
+    role="img"
+    aria-label="A map of the river in {session.survey.year}"
+    on.mount={watch_width(element)}
+  ></canvas>
+}

@@ -1,0 +1,3 @@
+test "every sample makes a border with no lakes yet" (seed: u64) {
+  expect survey(seed).river().lakes.is_empty()
+}

@@ -1,0 +1,57 @@
+// The survey that's on the page, and the clock that moves it on.
+import ./era { first_year }
+import ./sample
+import ./survey { Survey }
+
+pub table Pace | label: Str | years_a_second: F64 {
+  slow         | "Slow"     | 5.0
+  steady       | "Steady"   | 20.0
+  fast         | "Fast"     | 60.0
+}
+
+// The page opens on a river that has had time to make something of itself.
+const opening_year = 1660
+const opening_seed: u64 = 2
+
+pub var survey = opening_survey()
+pub var is_playing = not Window.matches_media("(prefers-reduced-motion: reduce)")
+pub var pace = Pace.steady
+
+fn opening_survey() -> Survey {
+  var opening = sample.survey(opening_seed)
+  while opening.year < opening_year { opening.pass_spring() }
+  opening
+}
+
+task pass_springs {
+  run while @is_playing
+
+  var last_frame = await Window.next_frame()
+  var years_due = 0.0
+  while not @survey.is_finished() {
+    now = await Window.next_frame()
+
+    // A hidden tab gets no frames, so a long gap counts as a short one.
+    years_due += @pace.years_a_second * min(now - last_frame, 250.0) / 1000.0
+    last_frame = now
+    while years_due >= 1.0 {
+      @survey.pass_spring()
+      years_due -= 1.0
+    }
+  }
+
+  @is_playing = false
+}
+
+// A survey that has reached its end plays again from the treaty.
+pub fn play_or_pause() {
+  if @survey.is_finished() { @survey.wind_to(first_year) }
+  @is_playing = not @is_playing
+}
+
+pub fn set_pace(chosen: Pace) { @pace = chosen }
+
+pub fn wind_to(year: Int) {
+  @is_playing = false
+  @survey.wind_to(year)
+}
