@@ -35,12 +35,24 @@ main > header p { margin-top: 6px; color: var(--muted-foreground); line-height: 
   background: var(--desk);
 }
 
-#poster {
-  display: block;
+.sheet {
+  position: relative;
   width: min(100cqw, 100cqh * var(--poster-shape));
   aspect-ratio: var(--poster-shape);
   box-shadow: 0 6px 28px #0008;
+  cursor: crosshair;
+  touch-action: none;
+  user-select: none;
 }
+
+#poster, .overlay { position: absolute; inset: 0; width: 100%; height: 100% }
+
+.overlay { pointer-events: none; fill: none; stroke-linecap: round; stroke-linejoin: round }
+.veil { fill: #f6eeda; opacity: 0.88 }
+.drawn { stroke: #1f6aa8; stroke-width: 6 }
+.planned { stroke: #33291f; stroke-width: 2; stroke-dasharray: 0.1 6 }
+
+.hint { color: var(--muted-foreground); font-size: 13px; line-height: 1.4; min-height: 2.8em }
 
 .controls { grid-area: controls; overflow-y: auto }
 .controls section { display: grid; gap: 10px; padding: 14px 20px; border-top: 1px solid var(--rule) }

@@ -1,8 +1,19 @@
+import widgets/shortcuts
+import widgets/toasts
+import widgets/tooltips
+
+import ./commands
 import ./map
 import ./timeline { Timeline }
+import ./toolbox { Toolbox }
 
 view Page() {
-  <main class="light">
+  var keys = shortcuts.Listener()
+
+  <main
+    class="light"
+    on.keydown={if @keys.press(event, commands.all) is some(action) { commands.run(action) }}
+  >
     <header>
       <h1>"Let the Line Meander"</h1>
       <p>
@@ -11,7 +22,10 @@ view Page() {
     </header>
     <div class="desk"><map.Map/></div>
     <div class="controls">
+      <Toolbox/>
       <Timeline/>
     </div>
+    <toasts.ToastList/>
+    <tooltips.Tooltips/>
   </main>
 }

@@ -1,6 +1,8 @@
 // The canvas that shows the poster.
 import browser
 
+import ./hand
+import ./overlay { Overlay }
 import ./poster/poster { Poster }
 import ./poster/sheet
 import ./session
@@ -28,10 +30,19 @@ task paint {
 }
 
 pub view Map() {
-  <canvas
-    id="poster"
-    role="img"
-    aria-label="A map of the river in {session.survey.year}"
-    on.mount={watch_width(element)}
-  ></canvas>
+  <div
+    class="sheet"
+    on.pointerdown={hand.press(event)}
+    on.pointermove={hand.move(event)}
+    on.pointerup={hand.lift(event)}
+    on.pointercancel={hand.abandon()}
+  >
+    <canvas
+      id="poster"
+      role="img"
+      aria-label="A map of the river in {session.survey.year}"
+      on.mount={watch_width(element)}
+    ></canvas>
+    <Overlay/>
+  </div>
 }

@@ -1,5 +1,8 @@
 // The survey that's on the page, and the clock that moves it on.
+import extra/undo { History }
+
 import ./era { first_year }
+import ./point { Point }
 import ./sample
 import ./survey { Survey }
 
@@ -14,6 +17,9 @@ const opening_year = 1660
 const opening_seed: u64 = 2
 
 pub var survey = opening_survey()
+
+// A finished survey takes some megabytes, so only so many are kept.
+pub var history = History<Survey>.new(max_steps: 20)
 pub var is_playing = not Window.matches_media("(prefers-reduced-motion: reduce)")
 pub var pace = Pace.steady
 
@@ -41,6 +47,28 @@ task pass_springs {
   }
 
   @is_playing = false
+}
+
+// Fails with a `survey.Refusal` if the stroke won't do, and then leaves the map as it was.
+pub fn draw_border(stroke: [Point]) { start(Survey(stroke, new_seed())) }
+
+pub fn surprise() { start(sample.survey(new_seed())) }
+
+fn new_seed() -> u64 { Random.bytes(8).load_le64(0) }
+
+fn start(take fresh: Survey) {
+  @history.record(@survey)
+  @survey = fresh
+  @is_playing = true
+}
+
+// The clock stops, so that it's plain what has come back.
+pub fn undo() {
+  if @history.undo(edit @survey) { @is_playing = false }
+}
+
+pub fn redo() {
+  if @history.redo(edit @survey) { @is_playing = false }
 }
 
 // A survey that has reached its end plays again from the treaty.

@@ -1,5 +1,5 @@
 // What the page tests share: the things that a visitor does and sees.
-import test_tabs { BrowserTab, css, open_blank_tab }
+import test_tabs { BrowserTab, css, open_blank_tab, wait }
 
 // The page doesn't start by itself for someone who has asked for less motion.
 pub fn open_paused() -> BrowserTab {
@@ -12,4 +12,59 @@ pub fn open_paused() -> BrowserTab {
 
 pub fn year(tab: BrowserTab) -> Int {
   tab.texts(css(".year b"))[0].to_int() else panic("the year is a number")
+}
+
+// Where a place on the map is in the sheet, given its kilometers from the map's top left corner.
+fn pixel_of(tab: BrowserTab, place: (F64, F64)) -> (F64, F64) {
+  (x, y) = place
+  scale = tab.bounding_box(css(".sheet")).width / 1080.0
+  ((40.0 + x * 10.0) * scale, (96.0 + y * 10.0) * scale)
+}
+
+pub fn point_at(tab: BrowserTab, place: (F64, F64)) {
+  (x, y) = pixel_of(tab, place)
+  tab.point_at(css(".sheet"), x, y)
+}
+
+pub fn finger_down(tab: BrowserTab, place: (F64, F64), finger: Int) {
+  (x, y) = pixel_of(tab, place)
+  tab.finger_down(css(".sheet"), x, y, finger: finger)
+}
+
+pub fn finger_move(tab: BrowserTab, place: (F64, F64), finger: Int) {
+  (x, y) = pixel_of(tab, place)
+  tab.finger_move(css(".sheet"), x, y, finger: finger)
+}
+
+pub fn press_and_move(tab: BrowserTab, places: [(F64, F64)]) {
+  point_at(tab, places[0])
+  tab.pointer_down()
+  for place in places[1..] { point_at(tab, place) }
+}
+
+pub fn drag(tab: BrowserTab, places: [(F64, F64)]) {
+  press_and_move(tab, places)
+  tab.pointer_up()
+}
+
+// Draws a border, and stops the clock in the year of the treaty.
+pub fn draw_border(tab: BrowserTab, places: [(F64, F64)]) {
+  drag(tab, places)
+  tab.click("Pause")
+}
+
+pub fn play_until(tab: BrowserTab, wanted: Int) {
+  tab.click("Fast")
+  tab.click("Play")
+  while year(tab) < wanted { wait(1s) }
+  tab.type("Year", "{wanted}")
+}
+
+// Whether the poster has this color at a place, near enough.
+pub fn shows(tab: BrowserTab, place: (F64, F64), color: Str) -> Bool {
+  (x, y) = pixel_of(tab, place)
+  seen = tab.color_at(css("#poster"), x, y)
+  [(seen.r, 1), (seen.g, 3), (seen.b, 5)].all(((level, at)) => {
+    (level - (color[at..at + 2].parse_digits(16) else panic("a color is #rrggbb"))).abs() <= 6
+  })
 }

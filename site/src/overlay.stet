@@ -1,0 +1,28 @@
+// What floats over the poster for a moment, and is no part of it.
+import ./hand
+import ./point { Point }
+import ./poster/sheet
+import ./stroke
+
+pub view Overlay() {
+  <svg
+    class="overlay"
+    viewBox="{-sheet.map_left} {-sheet.map_top} {sheet.width} {sheet.height}"
+    aria-hidden="true"
+  >
+    if hand.stroke.size > 1 { <Sketch drawn={hand.stroke}/> }
+  </svg>
+}
+
+// The stroke so far, and the dotted border that it would make.
+view Sketch(drawn: List<Point>) {
+  <rect class="veil" width={sheet.map_width} height={sheet.map_height}/>
+  if stroke.line_from(drawn) is some(line) {
+    <polyline class="planned" points={coordinates(line)}/>
+  }
+  <polyline class="drawn" points={coordinates(drawn)}/>
+}
+
+fn coordinates(points: [Point]) -> Text {
+  points.map(sheet.place_of).map(place => "{place.x},{place.y}").join(" ")
+}
