@@ -50,6 +50,7 @@ main > header p { margin-top: 6px; color: var(--muted-foreground); line-height: 
 .overlay { pointer-events: none; fill: none; stroke-linecap: round; stroke-linejoin: round }
 .veil { fill: #f6eeda; opacity: 0.88 }
 .drawn { stroke: #1f6aa8; stroke-width: 6 }
+.brush { stroke: #33291f; stroke-width: 1.2; fill: #fff3 }
 .planned { stroke: #33291f; stroke-width: 2; stroke-dasharray: 0.1 6 }
 
 .hint { color: var(--muted-foreground); font-size: 13px; line-height: 1.4; min-height: 2.8em }
@@ -58,6 +59,11 @@ main > header p { margin-top: 6px; color: var(--muted-foreground); line-height: 
 .controls section { display: grid; gap: 10px; padding: 14px 20px; border-top: 1px solid var(--rule) }
 .segmented { display: flex; width: 100% }
 .segmented button { flex: 1 }
+
+.controls .row { align-items: center }
+.tools button { flex-direction: column; gap: 3px; height: auto; padding: 7px 0 5px }
+.brush-size { display: flex; flex: 1; height: 34px; align-items: center; gap: 10px }
+.brush-size input { width: 0; flex: 1 }
 
 .year small { display: block; color: var(--muted-foreground) }
 .year b { font: 32px/1 var(--font-heading); font-variant-numeric: lining-nums tabular-nums }

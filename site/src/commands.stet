@@ -1,22 +1,26 @@
 // The things that a button or a key can ask for.
 import widgets/shortcuts { Command }
 
-import ./hand
+import ./hand { Tool }
 import ./session
 
-pub type Action = play_or_pause | surprise | undo | redo | cancel
+pub type Action = pick(Tool) | play_or_pause | surprise | undo | redo | cancel
 
 pub const all: List<Command<Action>> = [
+  Command { id: :pick(:border), label: "Draw a border", keys: "b" },
+  Command { id: :pick(:rock), label: "Paint rock", keys: "r" },
+  Command { id: :pick(:eraser), label: "Erase rock", keys: "e" },
   Command { id: :play_or_pause, label: "Play or pause", keys: "p" },
   Command { id: :surprise, label: "Surprise me", keys: "s" },
   Command { id: :undo, label: "Undo", keys: "mod+z" },
   Command { id: :redo, label: "Redo", keys: "mod+shift+z" },
-  Command { id: :cancel, label: "Drop the stroke that's being drawn", keys: "escape" },
+  Command { id: :cancel, label: "Drop the border that's being drawn", keys: "escape" },
 ]
 
 pub fn run(action: Action) {
   if action != :play_or_pause { hand.abandon() }
   match action {
+    :pick(tool) => hand.pick(tool)
     :play_or_pause => session.play_or_pause()
     :surprise => session.surprise()
     :undo => session.undo()

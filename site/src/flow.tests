@@ -1,7 +1,6 @@
 import math { tau }
 
-import ./rock { sites_around }
-import ./shapes { river_through }
+import ./shapes { river_through, sites_around }
 
 fn after(years: Int, take river: River, soil: u64 = 1) -> River {
   for _ in 0..years { river.pass_spring(next_points(river, soil)) }

@@ -1,37 +1,77 @@
-// What the pointer is doing on the map.
+// The tool that's in hand, and what the pointer is doing with it on the map.
 import widgets/toasts
 
 import ./point { Point }
 import ./poster/sheet
+import ./rock
 import ./session
 import ./survey { Refusal }
 import ./vector { Vector }
 
-data Drag { pointer: Int, points: List<Point> }
+pub table Tool | label: Str | hint: Str {
+  border       | "Border"   | "Drag across the map. The river will flow the way that you draw."
+  rock         | "Rock"     | "Paint rock in the river's way, or across it to hold that stretch still."
+  eraser       | "Eraser"   | "Rub out rock, and let the river loose again."
+}
+
+pub fn Tool.is_brush(self) -> Bool { self is :rock | :eraser }
+
+data Drag { pointer: Int, points: List<Point>, has_changed_rock: Bool = false }
+
+pub var tool = Tool.border
+pub var brush_radius: u16 = 3000
+
+// Where the pointer is, while it's over the poster.
+pub var place: Point? = none
 
 var drag: Drag? = none
 
-// The line that's being drawn, if there is one.
-pub live stroke = @drag?.points else []
+// The border that's being drawn, if there is one.
+pub live stroke = if @tool == :border { @drag?.points else [] } else { [] }
+
+pub fn pick(chosen: Tool) {
+  abandon()
+  @tool = chosen
+}
+
+pub fn set_brush_radius(meters: u16) { @brush_radius = meters }
 
 pub fn press(event: PointerEvent) {
   // A second finger means a pinch or a slip, and not a stroke.
   if @drag is not none { return abandon() }
   if event.button != 0 { return }
-  @drag = Drag { pointer: event.id, points: [point_under(event)] }
+  @drag = Drag { pointer: event.id, points: [] }
+  move(event)
 }
 
 pub fn move(event: PointerEvent) {
-  if edit @drag is some(drag) and drag.pointer == event.id { drag.points.push(point_under(event)) }
+  to = point_under(event)
+  @place = to
+  var held = @drag else return
+  if held.pointer != event.id { return }
+  if @tool.is_brush() {
+    sites = rock.sites_along(held.points.last() else to, to, @brush_radius)
+    if session.paint(sites, @tool == :rock, is_new_step: not held.has_changed_rock) {
+      held.has_changed_rock = true
+    }
+  }
+
+  held.points.push(to)
+  @drag = held
 }
 
 pub fn lift(event: PointerEvent) {
   if @drag?.pointer != event.id { return }
   points = @stroke
   @drag = none
-  session.draw_border(points) catch refusal { toasts.show(advice(refusal)) }
+  if @tool == :border {
+    session.draw_border(points) catch refusal { toasts.show(advice(refusal)) }
+  }
 }
 
+pub fn leave() { @place = none }
+
+// Ends a drag early. A border that's half drawn is dropped, and rock that's been painted stays.
 pub fn abandon() { @drag = none }
 
 table advice(refusal: Refusal) -> Str {

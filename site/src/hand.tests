@@ -1,5 +1,6 @@
-import test_tabs { css, wait }
+import test_tabs { BrowserTab, css, wait }
 
+import ./poster/outcrop { stone_gray }
 import ./visitor { draw_border, open_paused, shows, year }
 
 with test_tabs
@@ -57,4 +58,49 @@ test "Undo brings back the map that a new border replaced, and Redo the new one"
   expect year(tab) == 1660 and tab.is_disabled("Undo")
   tab.click("Redo")
   expect year(tab) == 1400 and shows(tab, (1.0, 15.22), sheet.river_water)
+}
+
+// Rock is speckled with cracks, so this looks at a few places close together.
+fn is_rock(tab: BrowserTab, x: F64, y: F64) -> Bool {
+  [0.0, 0.25, 0.5].any(offset => shows(tab, (x + offset, y + 0.25), stone_gray))
+}
+
+test "rock across the river lands on its banks, and holds that stretch for centuries" {
+  tab = open_paused()
+  draw_border(tab, eastward)
+  tab.click("Rock")
+  visitor.drag(tab, [(40.0, 15.0), (60.0, 15.0)])
+  expect is_rock(tab, 50.0, 13.0) and is_rock(tab, 50.0, 17.0) and not is_rock(tab, 50.0, 19.0)
+  visitor.play_until(tab, 1600)
+  for x in [42.0, 46.0, 50.0, 54.0, 58.0] { expect shows(tab, (x, 15.22), sheet.river_water) }
+  expect not [15.0, 20.0, 25.0, 30.0].all(x => shows(tab, (x, 15.22), sheet.river_water))
+}
+
+test "the eraser takes out as much as its brush covers, and each stroke is one step to undo" {
+  tab = open_paused()
+  tab.press("r")
+  visitor.drag(tab, [(10.0, 5.0), (20.0, 5.0), (30.0, 5.0)])
+  tab.press("e")
+  tab.type("Brush", "1500")
+  visitor.drag(tab, [(20.0, 5.0)])
+  expect not is_rock(tab, 20.0, 5.0) and is_rock(tab, 22.5, 5.0)
+
+  // There's nothing to erase here, so it isn't a step.
+  visitor.drag(tab, [(70.0, 5.0)])
+  tab.click("Undo")
+  expect is_rock(tab, 20.0, 5.0)
+  tab.click("Undo")
+  expect not is_rock(tab, 12.0, 5.0) and not is_rock(tab, 28.0, 5.0) and tab.is_disabled("Undo")
+}
+
+test "Undo or a change of tool ends a stroke, so the rest of the drag does nothing" {
+  tab = open_paused()
+  tab.click("Rock")
+  visitor.press_and_move(tab, [(10.0, 5.0), (20.0, 5.0)])
+  key = each("control+z", "b")
+  tab.press(key)
+  visitor.point_at(tab, (80.0, 5.0))
+  tab.pointer_up()
+  expect is_rock(tab, 15.0, 5.0) == (key == "b")
+  expect not is_rock(tab, 50.0, 5.0) and year(tab) == 1660
 }

@@ -35,6 +35,7 @@ pub view Map() {
     on.pointerdown={hand.press(event)}
     on.pointermove={hand.move(event)}
     on.pointerup={hand.lift(event)}
+    on.pointerleave={hand.leave()}
     on.pointercancel={hand.abandon()}
   >
     <canvas

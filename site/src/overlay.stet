@@ -11,6 +11,15 @@ pub view Overlay() {
     aria-hidden="true"
   >
     if hand.stroke.size > 1 { <Sketch drawn={hand.stroke}/> }
+    if hand.tool.is_brush() and hand.place is some(point) {
+      place = sheet.place_of(point)
+      <circle
+        class="brush"
+        cx={place.x}
+        cy={place.y}
+        r={F64(hand.brush_radius) / sheet.meters_a_pixel}
+      />
+    }
   </svg>
 }
 

@@ -1,5 +1,4 @@
-import ./rock { sites_around }
-import ./shapes { line_through, river_through }
+import ./shapes { line_through, river_through, sites_around }
 
 // A loop that's 10 km wide at its top, and is pinched to a neck at (x, 30 km).
 fn loop_at(x: Int, neck: Int) -> List<(Int, Int)> {

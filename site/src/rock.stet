@@ -1,5 +1,6 @@
 // Rock is made of round stones, which stand on a grid and overlap their neighbors.
 import ./point { Point, are_joined, channel_width, map_height, map_width }
+import ./vector { Vector }
 
 pub const stone_spacing = 500
 pub const stone_radius = 400
@@ -85,13 +86,16 @@ proof fn distant_site_is_clear(site: Site, point: Point) {
   claim if (site.middle().y - point.y).abs() >= clearance { site.is_clear_of(point) }
 }
 
-// The sites that a round brush covers.
-pub fn sites_around(middle: Point, radius: u16) -> List<Site> {
+// The sites that a round brush covers as it goes straight from one point to another.
+pub fn sites_along(from: Point, to: Point, radius: u16) -> List<Site> {
+  (left, right) = (min(from.x, to.x) - radius, max(from.x, to.x) + radius)
+  (top, bottom) = (min(from.y, to.y) - radius, max(from.y, to.y) + radius)
   var sites = List<Site>()
-  for row in nearest(middle.y - radius, rows)..=nearest(middle.y + radius, rows) {
-    for column in nearest(middle.x - radius, columns)..=nearest(middle.x + radius, columns) {
+  for row in nearest(top, rows)..=nearest(bottom, rows) {
+    for column in nearest(left, columns)..=nearest(right, columns) {
       site = Site { column, row }
-      if site.middle().squared_distance(middle) <= Int(radius) * radius { sites.push(site) }
+      distance = Vector.at(site.middle()).distance_to_line(Vector.at(from), Vector.at(to))
+      if distance <= F64(radius) { sites.push(site) }
     }
   }
 

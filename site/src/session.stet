@@ -3,6 +3,7 @@ import extra/undo { History }
 
 import ./era { first_year }
 import ./point { Point }
+import ./rock { Site }
 import ./sample
 import ./survey { Survey }
 
@@ -60,6 +61,16 @@ fn start(take fresh: Survey) {
   @history.record(@survey)
   @survey = fresh
   @is_playing = true
+}
+
+// Lays or clears rock, and returns whether that changed anything.
+pub fn paint(sites: [Site], is_stone: Bool, is_new_step: Bool) -> Bool {
+  var painted = @survey
+  if is_stone { painted.lay_rock(sites) } else { painted.clear_rock(sites) }
+  if painted.river().rock == @survey.river().rock { return false }
+  if is_new_step { @history.record(@survey) }
+  @survey = painted
+  true
 }
 
 // The clock stops, so that it's plain what has come back.

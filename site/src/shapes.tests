@@ -1,6 +1,7 @@
-// Lines for the other tests to use.
+// Lines and patches for the other tests to use.
 import ./point { Point }
 import ./river { River }
+import ./rock { Site, sites_along }
 
 // Straight lines from corner to corner, with a point at least every 500 meters.
 pub fn line_through(corners: [(Int, Int)]) -> List<Point> {
@@ -18,4 +19,8 @@ pub fn line_through(corners: [(Int, Int)]) -> List<Point> {
 
 pub fn river_through(corners: [(Int, Int)]) -> River {
   River.along(line_through(corners), 1500) else panic("the line is unbroken")
+}
+
+pub fn sites_around(middle: Point, radius: u16) -> List<Site> {
+  sites_along(middle, middle, radius)
 }

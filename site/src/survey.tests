@@ -1,5 +1,4 @@
-import ./rock { sites_around }
-import ./shapes { line_through }
+import ./shapes { line_through, sites_around }
 
 fn survey_of(corners: [(Int, Int)]) -> Survey { Survey(line_through(corners), 7) }
 

@@ -2,13 +2,40 @@
 import icons { Icon }
 
 import ./commands
+import ./hand { Tool }
 import ./session
 
 pub view Toolbox() {
   <section aria-label="Tools">
-    <p class="hint">"Drag across the map. The river will flow the way that you draw."</p>
+    <div class="segmented tools" role="group" aria-label="Tool">
+      for tool in Tool.all {
+        <button aria-pressed={tool == hand.tool} on.click={hand.pick(tool)}>
+          match tool {
+            :border => <Icon name={icons.pen_line}/>
+            :rock => <Icon name={icons.mountain}/>
+            :eraser => <Icon name={icons.eraser}/>
+          }
+          {tool.label}
+        </button>
+      }
+    </div>
+    <p class="hint">{hand.tool.hint}</p>
     <div class="row">
-      <button on.click={commands.run(:surprise)}><Icon name={icons.dices}/>"Surprise me"</button>
+      if hand.tool.is_brush() {
+        <label class="brush-size">
+          "Brush"
+          <input
+            type="range"
+            min="1000"
+            max="6000"
+            step="500"
+            value={hand.brush_radius}
+            on.input={hand.set_brush_radius(value)}
+          />
+        </label>
+      } else {
+        <button on.click={commands.run(:surprise)}><Icon name={icons.dices}/>"Surprise me"</button>
+      }
       <button
         class="icon ghost end"
         aria-label="Undo"

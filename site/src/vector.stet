@@ -23,3 +23,10 @@ pub fn Vector.unit(self) -> Vector {
 
 // A quarter turn to the left, as it looks on the map.
 pub fn Vector.left(self) -> Vector { Vector { x: @y, y: -@x } }
+
+// The distance to the nearest part of the straight line between a and b.
+pub fn Vector.distance_to_line(self, a: Vector, b: Vector) -> F64 {
+  direction = (b - a).unit()
+  along = (self - a).dot(direction).clamp(0.0, (b - a).length())
+  (self - a - direction * along).length()
+}

@@ -3,9 +3,11 @@ import browser
 
 import ../era { era_length }
 import ../river { River }
+import ../rock { Rock }
 import ../survey { Survey }
 import ./ground
 import ./layer { Layer }
+import ./outcrop
 import ./sheet { Pen }
 import ./water
 
@@ -14,6 +16,7 @@ pub type Poster {
   pen: Pen,
   traces: Layer<Frozen<River>>,
   channels: Layer<Frozen<River>>,
+  rock: Layer<Frozen<Rock>>,
 }
 
 pub fn Poster.new(canvas: HTMLCanvasElement, scale: F64) -> Poster {
@@ -22,6 +25,7 @@ pub fn Poster.new(canvas: HTMLCanvasElement, scale: F64) -> Poster {
     pen: sheet.pen_for(canvas, scale),
     traces: Layer.new(scale),
     channels: Layer.new(scale),
+    rock: Layer.new(scale),
   }
 }
 
@@ -37,6 +41,7 @@ pub fn Poster.draw(edit self, survey: Survey) {
     (on, past) => ground.draw_trace(on, past),
   )
   @channels.show(pen, survey.past_rivers(era_length), (on, past) => ground.draw_channel(on, past))
+  @rock.show(pen, [river.rock], (on, rock) => outcrop.draw(on, rock))
   sheet.on_map(pen, () => {
     for lake in river.lakes { water.draw_lake(pen, lake, river.year) }
     water.draw_river(pen, river.points)
