@@ -25,8 +25,10 @@ const firm_depth = 800.0
 const probe_step = 200.0
 const probes = 9
 
-// The edge of the map is as firm as rock, out to this far.
+// The edge of the map is as firm as rock, and the soil hardens toward it, so that a bend slows down
+// and doesn't flatten against the frame.
 const verge = 900.0
+const hard_margin = 11_000.0
 
 // What the ground is like at one of the river's points. The seed of the soil decides it.
 data Ground { softness: F64, lean: F64 }
@@ -44,8 +46,9 @@ pub fn next_points(river: River, soil: u64) -> List<Point> {
 // Uneven soil keeps bends from all being alike, and its lean starts them even on a straight line.
 fn ground_at(point: Point, soil: u64) -> Ground {
   Vector { x, y } = Vector.at(point)
+  patchiness = perlin.Noise { grid_spacing: 14_000.0, seed: soil }.sample(x, y)
   Ground {
-    softness: 1.0 + 0.45 * perlin.Noise { grid_spacing: 14_000.0, seed: soil }.sample(x, y),
+    softness: (1.0 + 0.45 * patchiness) * min(distance_to_edge(Vector { x, y }) / hard_margin, 1.0),
     lean: perlin.Noise { grid_spacing: 9000.0, seed: soil +% 1 }.sample(x, y) / 7000.0,
   }
 }
@@ -94,7 +97,9 @@ fn held_back(from: Point, to: Vector, rock: Rock) -> Point {
 }
 
 fn is_open(place: Vector, rock: Rock) -> Bool {
-  verge <= place.x <= F64(map_width) - verge
-    and verge <= place.y <= F64(map_height) - verge
-    and rock.leaves_room_at(place.point())
+  distance_to_edge(place) >= verge and rock.leaves_room_at(place.point())
+}
+
+fn distance_to_edge(place: Vector) -> F64 {
+  min(min(place.x, F64(map_width) - place.x), min(place.y, F64(map_height) - place.y))
 }
