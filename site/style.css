@@ -3,7 +3,7 @@
 @palette { color: #1f5f96; gray: warm }
 
 :root {
-  --font-heading: "Iowan Old Style", "Palatino Linotype", Palatino, Georgia, "Liberation Serif", serif;
+  --font-heading: "Iowan Old Style", "Palatino Linotype", Palatino, "Times New Roman", serif;
   --font-size: 14px;
   --radius: 6px;
   --panel: #fbf7ec;
@@ -51,6 +51,8 @@ main > header p { margin-top: 6px; color: var(--muted-foreground); line-height: 
 .veil { fill: #f6eeda; opacity: 0.88 }
 .drawn { stroke: #1f6aa8; stroke-width: 6 }
 .brush { stroke: #33291f; stroke-width: 1.2; fill: #fff3 }
+.ripple { stroke: #123c63; stroke-width: 2; opacity: 0; animation: ripple 1.2s ease-out }
+@keyframes ripple { from { r: 4px; opacity: 1 } }
 .planned { stroke: #33291f; stroke-width: 2; stroke-dasharray: 0.1 6 }
 
 .hint { color: var(--muted-foreground); font-size: 13px; line-height: 1.4; min-height: 2.8em }
@@ -69,6 +71,13 @@ main > header p { margin-top: 6px; color: var(--muted-foreground); line-height: 
 .year b { font: 32px/1 var(--font-heading); font-variant-numeric: lining-nums tabular-nums }
 .timeline .primary { min-width: 104px }
 .timeline input { width: 100% }
+
+.controls h2 { font-size: 18px; font-weight: 400 }
+.lakes ol { display: grid; grid-template-columns: repeat(auto-fill, minmax(40px, 1fr)); gap: 4px; margin: 0; padding: 0; list-style: none }
+.lakes li { margin: 0 }
+.lakes button { width: 100%; padding: 3px 0; border-radius: 4px; background: #d6ecf5; color: #123c63; font-size: 12px; text-align: center }
+.lakes button:hover { background: #8fd0ea }
+.lakes .later button { background: none; color: var(--muted-foreground); box-shadow: inset 0 0 0 1px var(--rule) }
 
 @media (max-width: 820px) {
   main { grid-template: "header" "desk" "controls" / minmax(0, 1fr); height: auto }

@@ -3,6 +3,7 @@ import widgets/toasts
 import widgets/tooltips
 
 import ./commands
+import ./findings
 import ./map
 import ./timeline { Timeline }
 import ./toolbox { Toolbox }
@@ -24,6 +25,7 @@ view Page() {
     <div class="controls">
       <Toolbox/>
       <Timeline/>
+      <findings.Lakes/>
     </div>
     <toasts.ToastList/>
     <tooltips.Tooltips/>

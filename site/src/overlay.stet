@@ -2,7 +2,11 @@
 import ./hand
 import ./point { Point }
 import ./poster/sheet
+import ./session
 import ./stroke
+
+// A lake counts as new for long enough that its ripple can play out.
+const ripple_years = 30
 
 pub view Overlay() {
   <svg
@@ -10,6 +14,7 @@ pub view Overlay() {
     viewBox="{-sheet.map_left} {-sheet.map_top} {sheet.width} {sheet.height}"
     aria-hidden="true"
   >
+    <Ripples/>
     if hand.stroke.size > 1 { <Sketch drawn={hand.stroke}/> }
     if hand.tool.is_brush() and hand.place is some(point) {
       place = sheet.place_of(point)
@@ -21,6 +26,16 @@ pub view Overlay() {
       />
     }
   </svg>
+}
+
+// A ring spreads from each neck as it breaks.
+view Ripples() {
+  for i, lake in session.survey.river().lakes key i {
+    if session.survey.year - lake.year < ripple_years {
+      neck = sheet.place_of(lake.points[0])
+      <circle class="ripple" cx={neck.x} cy={neck.y} r="45"/>
+    }
+  }
 }
 
 // The stroke so far, and the dotted border that it would make.

@@ -2,6 +2,7 @@
 import browser
 
 import ../era { era_length }
+import ../labels
 import ../river { River }
 import ../rock { Rock }
 import ../survey { Survey }
@@ -45,5 +46,6 @@ pub fn Poster.draw(edit self, survey: Survey) {
   sheet.on_map(pen, () => {
     for lake in river.lakes { water.draw_lake(pen, lake, river.year) }
     water.draw_river(pen, river.points)
+    for label in labels.for_lakes(river.lakes) { water.draw_label(pen, label) }
   })
 }

@@ -18,6 +18,8 @@ pub const map_width = F64(point.map_width) / meters_a_pixel
 pub const map_height = F64(point.map_height) / meters_a_pixel
 pub const channel_width = F64(point.channel_width) / meters_a_pixel
 
+const typeface = `"Iowan Old Style", "Palatino Linotype", Palatino, "Times New Roman", serif`
+
 pub const paper = "#f6eeda"
 pub const ink = "#33291f"
 pub const faint_ink = "#74654f"
@@ -72,4 +74,16 @@ pub fn stroke(pen: Pen, color: Str, thickness: F64) {
 pub fn fill(pen: Pen, color: Str) {
   pen.fill_style = color
   pen.fill()
+}
+
+// `font` is a CSS font without its family, such as "italic 12px".
+pub data Style { font: Text, color: Text = ink, align: CanvasTextAlign = :center, spacing: F64 = 0.0 }
+
+// Writes on the baseline y. Text that's wider than `room` is squeezed to fit.
+pub fn write(pen: Pen, text: Str, x: F64, y: F64, style: Style, room: F64 = width) {
+  pen.font = "{style.font} {typeface}"
+  pen.fill_style = style.color
+  pen.text_align = style.align
+  pen.letter_spacing = "{style.spacing}px"
+  pen.fill_text(text, x, y, max_width: room)
 }

@@ -2,12 +2,16 @@
 import browser
 import math { pi }
 
+import ../labels { Label }
 import ../point { Point }
 import ../river { Lake }
 import ../vector { Vector }
 import ./sheet { Pen }
 
 pub const lake_water = "#8fd0ea"
+pub const label_paper = "#f4fbfd"
+
+const year_style = sheet.Style { font: "italic bold 11px", color: sheet.deep_water }
 
 pub fn draw_river(pen: Pen, points: [Point]) {
   sheet.follow(pen, points)
@@ -35,4 +39,19 @@ fn follow_shore(pen: Pen, middle: [Vector]) {
     shore = middle[i] + outward * (0.55 * sheet.channel_width * fullness)
     pen.line_to(shore.x, shore.y)
   }
+}
+
+pub fn draw_label(pen: Pen, label: Label) {
+  (anchor, middle) = (sheet.place_of(label.anchor), sheet.place_of(label.middle))
+  pen.begin_path()
+  pen.move_to(anchor.x, anchor.y)
+  pen.line_to(middle.x, middle.y)
+  sheet.stroke(pen, sheet.deep_water, 0.8)
+
+  size = Vector { x: F64(labels.width), y: F64(labels.height) } / sheet.meters_a_pixel - 1.0
+  pen.begin_path()
+  pen.round_rect(middle.x - size.x / 2.0, middle.y - size.y / 2.0, size.x, size.y, 4)
+  sheet.fill(pen, label_paper)
+  sheet.stroke(pen, sheet.deep_water, 0.8)
+  sheet.write(pen, "{label.year}", middle.x, middle.y + 3.8, year_style)
 }

@@ -1,0 +1,67 @@
+// Finds a place on the map for each lake's year.
+import ./point { Point, map_height, map_width }
+import ./river { Lake }
+
+// A label's size on the map, in meters.
+pub const width = 3200
+pub const height = 1500
+
+// How many labels' widths away a label may go, when there's no room for it on its own lake.
+const furthest_ring = 6
+
+// `anchor` is on the lake, and `middle` is where the year is written.
+pub data Label { year: Int, anchor: Point, middle: Point }
+
+// Older lakes choose first, so a label never moves once it's been placed.
+pub fn for_lakes(lakes: [Frozen<Lake>]) -> List<Label> {
+  claim result.size == lakes.size
+  claim every i in 0..lakes.size {
+    result[i].year == lakes[i].year and lakes[i].points.has(result[i].anchor)
+  }
+
+  var labels = List<Label>()
+  for lake in lakes { labels.push(label_for(lake, labels)) }
+  labels
+}
+
+fn label_for(lake: Lake, placed: [Label]) -> Label {
+  claim result.year == lake.year and lake.points.has(result.anchor)
+
+  tip = lake.points.size / 2
+
+  // A lake's ends silt up, so its label keeps to the middle third.
+  for step in 0..lake.points.size / 3 {
+    anchor = lake.points[if step % 2 == 0 { tip + step / 2 } else { tip - step / 2 - 1 }]
+    middle = inside_frame(anchor.x, anchor.y)
+    if is_free(middle, placed) { return Label { year: lake.year, anchor, middle } }
+  }
+
+  anchor = lake.points[tip]
+  Label { year: lake.year, anchor, middle: free_place_near(anchor, placed) }
+}
+
+fn free_place_near(anchor: Point, placed: [Label]) -> Point {
+  for ring in 1..=furthest_ring {
+    for down in -ring..=ring {
+      for across in -ring..=ring {
+        middle = inside_frame(anchor.x + across * width, anchor.y + down * height)
+        if max(across.abs(), down.abs()) == ring and is_free(middle, placed) { return middle }
+      }
+    }
+  }
+
+  inside_frame(anchor.x, anchor.y)
+}
+
+fn is_free(middle: Point, placed: [Label]) -> Bool {
+  placed.all(other => {
+    (other.middle.x - middle.x).abs() >= width or (other.middle.y - middle.y).abs() >= height
+  })
+}
+
+fn inside_frame(x: Int, y: Int) -> Point {
+  Point {
+    x: x.clamp(width / 2, map_width - width / 2),
+    y: y.clamp(height / 2, map_height - height / 2),
+  }
+}
