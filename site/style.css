@@ -79,6 +79,14 @@ main > header p { margin-top: 6px; color: var(--muted-foreground); line-height: 
 .lakes button:hover { background: #8fd0ea }
 .lakes .later button { background: none; color: var(--muted-foreground); box-shadow: inset 0 0 0 1px var(--rule) }
 
+.stranded dl { display: grid; gap: 4px; margin: 0 }
+.stranded dl div { display: flex; align-items: center; gap: 8px }
+.stranded dt { flex: 1; overflow: hidden; text-overflow: ellipsis; white-space: nowrap; color: inherit }
+.stranded dd { margin: 0; font-variant-numeric: tabular-nums }
+.stranded dl div::before { content: ""; flex: none; width: 20px; height: 14px; border: 1px solid }
+.owner-left::before { color: #7d1d2c; background: repeating-linear-gradient(-45deg, currentColor 0 1px, #f5e0d0 1px 4px) }
+.owner-right::before { color: #1b4d33; background: repeating-linear-gradient(45deg, currentColor 0 1px, #e4e9cd 1px 4px) }
+
 @media (max-width: 820px) {
   main { grid-template: "header" "desk" "controls" / minmax(0, 1fr); height: auto }
   .desk { container-type: inline-size; padding: 6px }

@@ -3,6 +3,7 @@ import widgets/toasts
 import widgets/tooltips
 
 import ./commands
+import ./dressing { Dressing }
 import ./findings
 import ./map
 import ./timeline { Timeline }
@@ -25,7 +26,9 @@ view Page() {
     <div class="controls">
       <Toolbox/>
       <Timeline/>
+      <findings.Stranded/>
       <findings.Lakes/>
+      <Dressing/>
     </div>
     <toasts.ToastList/>
     <tooltips.Tooltips/>

@@ -1,5 +1,8 @@
 // What the survey has found so far, in words and figures.
+import ./banks { Bank }
+import ./dressing
 import ./session
+import ./stranded
 
 pub view Lakes() {
   live count = session.survey.river().lakes.size
@@ -26,5 +29,19 @@ pub view Lakes() {
         }
       </ol>
     }
+  </section>
+}
+
+pub view Stranded() {
+  <section class="stranded" aria-label="Stranded land">
+    <h2>"Stranded across the river"</h2>
+    <dl>
+      for owner in Bank.all {
+        <div class="owner-{owner.name}">
+          <dt>{dressing.look.country(owner)}</dt>
+          <dd>{stranded.tally(session.scraps, owner).summary()}</dd>
+        </div>
+      }
+    </dl>
   </section>
 }

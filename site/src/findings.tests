@@ -1,8 +1,12 @@
-import test_tabs { css }
+import test_tabs { BrowserTab, css }
 
+import ./banks { Bank }
+import ./era { eras }
 import ./labels
+import ./point { Point }
 import ./poster/water
 import ./sample
+import ./stranded
 import ./survey { Survey }
 import ./visitor { open_paused, shows, year }
 
@@ -39,4 +43,72 @@ test "a lake's button goes to the very spring of its cutoff" {
   expect tab.count(css(".lakes .later")) == 3 and tab.count(css(".ripple")) == 1
   tab.type("Year", "{first - 1}")
   expect tab.texts(css(".lakes h2")) == ["0 lakes"] and tab.count(css(".ripple")) == 0
+}
+
+test "each country's stranded land is given by its own name, for the year that's shown" {
+  survey = opening_river_in(1600)
+  scraps = stranded.scraps(survey.border(), survey.river().points)
+  tab = open_paused()
+  tab.type("Year", "1600")
+  expect tab.texts(css(".stranded dt")) == ["Valdoria", "Ostmere"]
+  expect tab.texts(css(".stranded dd"))
+    == Bank.all.map(owner => stranded.tally(scraps, owner).summary())
+  tab.type("Year", "1400")
+  expect tab.texts(css(".stranded dd")) == ["none", "none"]
+}
+
+// Which country's ink crosses a short line to the east of a place, if either does.
+fn hatching_at(tab: BrowserTab, x: F64, y: F64) -> Bank? {
+  seen = List.filled_by(7, i => visitor.color_at(tab, (x + F64(i) * 0.1, y)))
+  darkest = try seen.min_by(color => color.r + color.g + color.b)
+  if darkest.b > 150 { return none }
+  if darkest.r > darkest.g { :left } else { :right }
+}
+
+test "land between the border and the river is hatched for its owner, and other land isn't" {
+  survey = opening_river_in(1660)
+  tab = open_paused()
+  tab.click("Old channels")
+
+  // On a line down the map, look halfway between the two, wherever each crosses it just once.
+  var owners = Set<Bank>()
+  for x in 5000..95_000 by 2000 {
+    border_y = only_crossing(survey.border(), x) else continue
+    river_y = only_crossing(survey.river().points, x) else continue
+    if (river_y - border_y).abs() < 4.0 { continue }
+    owner = if river_y < border_y { Bank.left } else { Bank.right }
+    expect hatching_at(tab, F64(x) / 1000.0, (river_y + border_y) / 2.0) == owner
+    owners.add(owner)
+  }
+
+  expect owners.size == 2
+  expect hatching_at(tab, 15.0, 2.0) is none and hatching_at(tab, 15.0, 58.0) is none
+}
+
+// How many kilometers down a line is at x, unless it's steep or doubles back there.
+fn only_crossing(line: [Point], x: Int) -> F64? {
+  near = line.filter(point => (point.x - x).abs() < 1200).map(point => point.y)
+  (top, bottom) = (try near.min(), try near.max())
+  if bottom - top < 3000 { F64(top + bottom) / 2000.0 } else { none }
+}
+
+test "an era's channel stays on the map in its own color, until old channels are hidden" {
+  tab = open_paused()
+  tab.type("Year", "1540")
+  survey = opening_river_in(1540)
+  tab.click("Stranded land")
+
+  // The 1500 channel's furthest point from the river of 1540 has nothing on top of it.
+  point = survey.river_in(1500).points.max_by(past => {
+    (survey.river().points + survey.border()).map(other => other.squared_distance(past)).min()
+      else 0
+  }) else panic("a river has points")
+
+  place = (F64(point.x) / 1000.0, F64(point.y) / 1000.0)
+  expect shows(tab, place, eras[2].color)
+  tab.click("Old channels")
+  expect not shows(tab, place, eras[2].color)
+  tab.click("Old channels")
+  tab.type("Year", "1450")
+  expect not shows(tab, place, eras[2].color)
 }

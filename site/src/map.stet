@@ -1,6 +1,7 @@
 // The canvas that shows the poster.
 import browser
 
+import ./dressing
 import ./hand
 import ./overlay { Overlay }
 import ./poster/poster { Poster }
@@ -21,12 +22,12 @@ fn watch_width(canvas: HTMLCanvasElement) {
 }
 
 task paint {
-  restart on session.survey, @scale
+  restart on session.survey, dressing.look, @scale
 
   await next_draw()
   canvas = document.element("canvas#poster")
   if @poster?.scale != @scale { @poster = Poster(canvas, @scale) }
-  if edit @poster is some(poster) { poster.draw(session.survey) }
+  if edit @poster is some(poster) { poster.draw(session.survey, dressing.look) }
 }
 
 pub view Map() {

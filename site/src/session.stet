@@ -5,6 +5,7 @@ import ./era { first_year }
 import ./point { Point }
 import ./rock { Site }
 import ./sample
+import ./stranded
 import ./survey { Survey }
 
 pub table Pace | label: Str | years_a_second: F64 {
@@ -23,6 +24,8 @@ pub var survey = opening_survey()
 pub var history = History<Survey>.new(max_steps: 20)
 pub var is_playing = not Window.matches_media("(prefers-reduced-motion: reduce)")
 pub var pace = Pace.steady
+
+pub live scraps = stranded.scraps(@survey.border(), @survey.river().points)
 
 fn opening_survey() -> Survey {
   var opening = sample.survey(opening_seed)

@@ -1,5 +1,5 @@
 // What the page tests share: the things that a visitor does and sees.
-import test_tabs { BrowserTab, css, open_blank_tab, wait }
+import test_tabs { BrowserTab, TestColor, css, open_blank_tab, wait }
 
 // The page doesn't start by itself for someone who has asked for less motion.
 pub fn open_paused() -> BrowserTab {
@@ -60,10 +60,14 @@ pub fn play_until(tab: BrowserTab, wanted: Int) {
   tab.type("Year", "{wanted}")
 }
 
+pub fn color_at(tab: BrowserTab, place: (F64, F64)) -> TestColor {
+  (x, y) = pixel_of(tab, place)
+  tab.color_at(css("#poster"), x, y)
+}
+
 // Whether the poster has this color at a place, near enough.
 pub fn shows(tab: BrowserTab, place: (F64, F64), color: Str) -> Bool {
-  (x, y) = pixel_of(tab, place)
-  seen = tab.color_at(css("#poster"), x, y)
+  seen = color_at(tab, place)
   [(seen.r, 1), (seen.g, 3), (seen.b, 5)].all(((level, at)) => {
     (level - (color[at..at + 2].parse_digits(16) else panic("a color is #rrggbb"))).abs() <= 6
   })

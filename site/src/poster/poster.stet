@@ -1,8 +1,10 @@
 // Puts the poster together, from the bottom layer to the top.
 import browser
 
+import ../banks { Bank }
 import ../era { era_length }
 import ../labels
+import ../look { Look }
 import ../river { River }
 import ../rock { Rock }
 import ../survey { Survey }
@@ -10,6 +12,7 @@ import ./ground
 import ./layer { Layer }
 import ./outcrop
 import ./sheet { Pen }
+import ./treaty
 import ./water
 
 pub type Poster {
@@ -30,22 +33,32 @@ pub fn Poster.new(canvas: HTMLCanvasElement, scale: F64) -> Poster {
   }
 }
 
-pub fn Poster.draw(edit self, survey: Survey) {
+pub fn Poster.draw(edit self, survey: Survey, look: Look) {
   pen = @pen
-  river = survey.river()
   pen.fill_style = sheet.paper
   pen.fill_rect(0, 0, sheet.width, sheet.height)
   sheet.on_map(pen, () => ground.draw_countries(pen, survey.border()))
-  @traces.show(
-    pen,
-    survey.past_rivers(ground.years_a_trace),
-    (on, past) => ground.draw_trace(on, past),
-  )
-  @channels.show(pen, survey.past_rivers(era_length), (on, past) => ground.draw_channel(on, past))
-  @rock.show(pen, [river.rock], (on, rock) => outcrop.draw(on, rock))
-  sheet.on_map(pen, () => {
-    for lake in river.lakes { water.draw_lake(pen, lake, river.year) }
-    water.draw_river(pen, river.points)
-    for label in labels.for_lakes(river.lakes) { water.draw_label(pen, label) }
-  })
+  if look.shows_channels { @draw_past(survey) }
+  @rock.show(pen, [survey.river().rock], (on, rock) => outcrop.draw(on, rock))
+  sheet.on_map(pen, () => draw_present(pen, survey, look))
+}
+
+fn Poster.draw_past(edit self, survey: Survey) {
+  traces = survey.past_rivers(ground.years_a_trace)
+  @traces.show(@pen, traces, (on, past) => ground.draw_trace(on, past))
+  @channels.show(@pen, survey.past_rivers(era_length), (on, past) => ground.draw_channel(on, past))
+}
+
+fn draw_present(pen: Pen, survey: Survey, look: Look) {
+  river = survey.river()
+  if look.shows_stranded {
+    for owner in Bank.all {
+      treaty.draw_stranded(pen, survey.border(), river.points, owner)
+    }
+  }
+
+  for lake in river.lakes { water.draw_lake(pen, lake, river.year) }
+  treaty.draw_border(pen, survey.border())
+  water.draw_river(pen, river.points)
+  for label in labels.for_lakes(river.lakes) { water.draw_label(pen, label) }
 }

@@ -27,8 +27,13 @@ pub const river_water = "#1f6aa8"
 pub const deep_water = "#123c63"
 
 pub table land_color(bank: Bank) -> Str {
-  :left  => "#f1ddc6"
-  :right => "#e2e5c6"
+  :left  => "#f5e0d0"
+  :right => "#e4e9cd"
+}
+
+pub table country_ink(bank: Bank) -> Str {
+  :left  => "#7d1d2c"
+  :right => "#1b4d33"
 }
 
 // Sizes a canvas to hold the poster at `scale` times its plain size.
@@ -77,7 +82,12 @@ pub fn fill(pen: Pen, color: Str) {
 }
 
 // `font` is a CSS font without its family, such as "italic 12px".
-pub data Style { font: Text, color: Text = ink, align: CanvasTextAlign = :center, spacing: F64 = 0.0 }
+pub data Style {
+  font: Text,
+  color: Text = ink,
+  align: CanvasTextAlign = :center,
+  spacing: F64 = 0.0,
+}
 
 // Writes on the baseline y. Text that's wider than `room` is squeezed to fit.
 pub fn write(pen: Pen, text: Str, x: F64, y: F64, style: Style, room: F64 = width) {
