@@ -87,6 +87,11 @@ main > header p { margin-top: 6px; color: var(--muted-foreground); line-height: 
 .owner-left::before { color: #7d1d2c; background: repeating-linear-gradient(-45deg, currentColor 0 1px, #f5e0d0 1px 4px) }
 .owner-right::before { color: #1b4d33; background: repeating-linear-gradient(45deg, currentColor 0 1px, #e4e9cd 1px 4px) }
 
+.names { display: grid; grid-template-columns: repeat(3, minmax(0, 1fr)); gap: 6px }
+.names label { gap: 2px; font-size: 12px; color: var(--muted-foreground) }
+.names input { width: 100%; min-width: 0; padding-inline: 7px }
+.dressing .row { column-gap: 20px }
+
 @media (max-width: 820px) {
   main { grid-template: "header" "desk" "controls" / minmax(0, 1fr); height: auto }
   .desk { container-type: inline-size; padding: 6px }

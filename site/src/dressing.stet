@@ -5,6 +5,11 @@ pub var look = Look {}
 
 pub view Dressing() {
   <section class="dressing" aria-label="Poster">
+    <div class="names">
+      <label>"River" <input maxlength="24" value={edit @look.river}/></label>
+      <label>"Left bank" <input maxlength="24" value={edit @look.left_bank}/></label>
+      <label>"Right bank" <input maxlength="24" value={edit @look.right_bank}/></label>
+    </div>
     <div class="row">
       <label><input type="checkbox" checked={edit @look.shows_channels}/>"Old channels"</label>
       <label><input type="checkbox" checked={edit @look.shows_stranded}/>"Stranded land"</label>

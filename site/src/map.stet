@@ -27,7 +27,7 @@ task paint {
   await next_draw()
   canvas = document.element("canvas#poster")
   if @poster?.scale != @scale { @poster = Poster(canvas, @scale) }
-  if edit @poster is some(poster) { poster.draw(session.survey, dressing.look) }
+  if edit @poster is some(poster) { poster.draw(session.survey, session.scraps, dressing.look) }
 }
 
 pub view Map() {
@@ -42,7 +42,7 @@ pub view Map() {
     <canvas
       id="poster"
       role="img"
-      aria-label="A map of the river in {session.survey.year}"
+      aria-label="{dressing.look.title()}, as surveyed in {session.survey.year}. {dressing.look.subtitle()}"
       on.mount={watch_width(element)}
     ></canvas>
     <Overlay/>

@@ -2,7 +2,7 @@
 import browser
 
 import ../banks { Bank }
-import ../era { era_of }
+import ../era { Era, era_of }
 import ../point { Point }
 import ../river { River }
 import ./sheet { Pen }
@@ -36,11 +36,13 @@ fn draw_grid(pen: Pen) {
 // A pale band where the river once ran. The dark edge that each one leaves uncovered looks like the
 // ridges on the inside of a real bend.
 pub fn draw_trace(pen: Pen, river: River) {
-  color = era_of(river.year).color
+  era = era_of(river.year)
   sheet.follow(pen, river.points)
-  sheet.stroke(pen, mixed(color, sheet.paper, 0.15), sheet.channel_width)
-  sheet.stroke(pen, mixed(color, sheet.paper, 0.55), sheet.channel_width - 1.2)
+  sheet.stroke(pen, mixed(era.color, sheet.paper, 0.15), sheet.channel_width)
+  sheet.stroke(pen, trace_color(era), sheet.channel_width - 1.2)
 }
+
+pub fn trace_color(era: Era) -> Text { mixed(era.color, sheet.paper, 0.58) }
 
 // The channel as it was when an era began.
 pub fn draw_channel(pen: Pen, river: River) {

@@ -7,9 +7,11 @@ import ../labels
 import ../look { Look }
 import ../river { River }
 import ../rock { Rock }
+import ../stranded { Scrap }
 import ../survey { Survey }
 import ./ground
 import ./layer { Layer }
+import ./margin
 import ./outcrop
 import ./sheet { Pen }
 import ./treaty
@@ -33,7 +35,7 @@ pub fn Poster.new(canvas: HTMLCanvasElement, scale: F64) -> Poster {
   }
 }
 
-pub fn Poster.draw(edit self, survey: Survey, look: Look) {
+pub fn Poster.draw(edit self, survey: Survey, scraps: [Scrap], look: Look) {
   pen = @pen
   pen.fill_style = sheet.paper
   pen.fill_rect(0, 0, sheet.width, sheet.height)
@@ -41,6 +43,7 @@ pub fn Poster.draw(edit self, survey: Survey, look: Look) {
   if look.shows_channels { @draw_past(survey) }
   @rock.show(pen, [survey.river().rock], (on, rock) => outcrop.draw(on, rock))
   sheet.on_map(pen, () => draw_present(pen, survey, look))
+  margin.draw(pen, survey.river(), scraps, look)
 }
 
 fn Poster.draw_past(edit self, survey: Survey) {

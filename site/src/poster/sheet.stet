@@ -41,6 +41,8 @@ pub fn pen_for(canvas: HTMLCanvasElement, scale: F64) -> Pen {
   canvas.width = (width * scale).round()
   canvas.height = (height * scale).round()
   pen = canvas.get_context("2d") else panic("a canvas has a 2D context")
+  pen.line_cap = :round
+  pen.line_join = :round
   pen.scale(F64(canvas.width) / width, F64(canvas.height) / height)
   pen
 }
@@ -55,8 +57,6 @@ pub fn on_map(pen: Pen, draw: fn()) {
   pen.begin_path()
   pen.rect(0, 0, map_width, map_height)
   pen.clip()
-  pen.line_cap = :round
-  pen.line_join = :round
   draw()
   pen.restore()
 }
@@ -88,6 +88,8 @@ pub data Style {
   align: CanvasTextAlign = :center,
   spacing: F64 = 0.0,
 }
+
+pub fn capitals(text: Str) -> Text { String.to_upper_case(text) }
 
 // Writes on the baseline y. Text that's wider than `room` is squeezed to fit.
 pub fn write(pen: Pen, text: Str, x: F64, y: F64, style: Style, room: F64 = width) {

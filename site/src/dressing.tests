@@ -1,0 +1,30 @@
+import test_tabs { css }
+
+import ./visitor { open_paused }
+
+with test_tabs
+
+test "names go on the poster as they're typed, and a blank one gets a stand-in" {
+  tab = open_paused()
+  tab.type("River", " Wend ")
+  tab.type("Left bank", "Ünterland")
+  tab.type("Right bank", "  ")
+  expect tab.attribute(css("#poster"), "aria-label")
+    == "The Wanderings of the Wend, as surveyed in 1660. "
+      + "Made the border of Ünterland and Right Bank by the treaty of 1400"
+  expect tab.texts(css(".stranded dt")) == ["Ünterland", "Right Bank"]
+}
+
+test "typing a name doesn't set off the shortcuts" {
+  tab = open_paused()
+  tab.press_in("River", "s")
+  expect visitor.year(tab) == 1660 and tab.is_disabled("Undo")
+}
+
+test "the key fills in each era's color once it has begun" {
+  tab = open_paused()
+  tab.type("Year", "1470")
+  swatches = List.filled_by(3, i => (1.8 + 4.0 * F64(i), 65.0))
+  expect visitor.shows(tab, swatches[0], "#8a6fae") and visitor.shows(tab, swatches[1], "#d98fb0")
+  expect visitor.shows(tab, swatches[2], "#f6eeda")
+}
