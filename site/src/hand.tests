@@ -11,7 +11,7 @@ test "a stroke becomes a river from edge to edge, with a country on each side, a
   tab = open_paused()
   visitor.drag(tab, eastward)
   expect year(tab) == 1400
-  for x in [1.0, 45.0, 99.0] { expect shows(tab, (x, 15.22), sheet.river_water) }
+  for x in [0.5, 45.0, 99.5] { expect shows(tab, (x, 15.22), sheet.river_water) }
   expect shows(tab, (5.0, 5.0), sheet.land_color(:left))
   expect shows(tab, (5.0, 25.0), sheet.land_color(:right))
   wait(1s)
@@ -51,13 +51,13 @@ test "Undo brings back the map that a new border replaced, and Redo the new one"
   tab = open_paused()
   draw_border(tab, eastward)
   tab.click("Surprise me")
-  expect not shows(tab, (1.0, 15.22), sheet.river_water)
+  expect not shows(tab, (0.5, 15.22), sheet.river_water)
   tab.click("Undo")
-  expect shows(tab, (1.0, 15.22), sheet.river_water) and tab.is_visible("Play")
+  expect shows(tab, (0.5, 15.22), sheet.river_water) and tab.is_visible("Play")
   tab.press("control+z")
   expect year(tab) == 1660 and tab.is_disabled("Undo")
   tab.click("Redo")
-  expect year(tab) == 1400 and shows(tab, (1.0, 15.22), sheet.river_water)
+  expect year(tab) == 1400 and shows(tab, (0.5, 15.22), sheet.river_water)
 }
 
 // Rock is speckled with cracks, so this looks at a few places close together.

@@ -21,5 +21,5 @@ pub fn Layer.show<T: Copy + Equal + Owned>(edit self, poster: Pen, items: [T], d
   fresh = items[@drawn.size..]
   for item in fresh { sheet.on_map(@pen, () => draw(@pen, item)) }
   @drawn.extend(fresh)
-  poster.draw_image(@canvas, 0, 0, sheet.width, sheet.height)
+  if not items.is_empty() { poster.draw_image(@canvas, 0, 0, sheet.width, sheet.height) }
 }

@@ -14,7 +14,7 @@ import ./water
 
 const map_right = map_left + sheet.map_width
 const map_bottom = map_top + sheet.map_height
-const key_top = map_bottom + 34.0
+const key_top = map_bottom + 38.0
 
 // Where the key's three columns begin.
 const eras_left = map_left
@@ -28,6 +28,7 @@ const figure = Style { font: "11px" }
 pub fn draw(pen: Pen, river: River, scraps: [Scrap], look: Look) {
   draw_title(pen, river.year, look)
   draw_frame(pen)
+  draw_scale(pen)
   draw_eras(pen, river.year)
   draw_signs(pen, river)
   draw_stranded(pen, scraps, look)
@@ -62,6 +63,14 @@ fn draw_frame(pen: Pen) {
   sheet.fill(pen, sheet.ink)
 }
 
+fn draw_scale(pen: Pen) {
+  style = Style { font: "9px", color: sheet.faint_ink }
+  for km in 0..=100 by 10 {
+    x = map_left + F64(km) * 1000.0 / sheet.meters_a_pixel
+    sheet.write(pen, if km == 100 { "100 km" } else { "{km}" }, x, map_bottom + 14.0, style)
+  }
+}
+
 // An era's swatch stays empty until the river gets there.
 fn draw_eras(pen: Pen, year: Int) {
   sheet.write(pen, "FORMER CHANNELS", eras_left, key_top, heading)
@@ -81,7 +90,8 @@ fn draw_eras(pen: Pen, year: Int) {
     sheet.write(pen, "{era.start}", x + 18.0, key_top + 45.0, Style { ..figure, color })
   }
 
-  note = "Deep: the channel in that year. Pale: the land it crossed in the next {era_length} springs."
+  note =
+    "Deep: the channel in that year. Pale: the land it crossed in the next {era_length} springs."
   note_style = Style { ..caption, font: "italic 12px", color: sheet.faint_ink }
   sheet.write(pen, note, eras_left, key_top + 64.0, note_style, room: 480.0)
 }
@@ -103,7 +113,7 @@ fn begin_sign(pen: Pen, row: Int, words: Str) {
   y = key_top + 14.0 + F64(row) * 15.5
   sheet.write(pen, words, signs_left + 38.0, y + 4.0, caption)
   pen.begin_path()
-  pen.move_to(signs_left, y)
+  pen.move_to(signs_left + 4.0, y)
   pen.line_to(signs_left + 28.0, y)
 }
 

@@ -20,6 +20,7 @@ import ./water
 pub type Poster {
   pub readonly scale: F64,
   pen: Pen,
+  countries: Layer<ground.Countries>,
   traces: Layer<Frozen<River>>,
   channels: Layer<Frozen<River>>,
   rock: Layer<Frozen<Rock>>,
@@ -29,6 +30,7 @@ pub fn Poster.new(canvas: HTMLCanvasElement, scale: F64) -> Poster {
   Poster {
     scale,
     pen: sheet.pen_for(canvas, scale),
+    countries: Layer.new(scale),
     traces: Layer.new(scale),
     channels: Layer.new(scale),
     rock: Layer.new(scale),
@@ -39,7 +41,8 @@ pub fn Poster.draw(edit self, survey: Survey, scraps: [Scrap], look: Look) {
   pen = @pen
   pen.fill_style = sheet.paper
   pen.fill_rect(0, 0, sheet.width, sheet.height)
-  sheet.on_map(pen, () => ground.draw_countries(pen, survey.border()))
+  countries = ground.Countries { border: survey.border(), soil: survey.soil, look }
+  @countries.show(pen, [countries], (on, these) => ground.draw_countries(on, these))
   if look.shows_channels { @draw_past(survey) }
   @rock.show(pen, [survey.river().rock], (on, rock) => outcrop.draw(on, rock))
   sheet.on_map(pen, () => draw_present(pen, survey, look))

@@ -11,12 +11,31 @@ import ./sheet { Pen }
 pub const lake_water = "#8fd0ea"
 pub const label_paper = "#f4fbfd"
 
+// The arrows are this many points in from the river's ends.
+const arrow_inset = 6
+
 const year_style = sheet.Style { font: "italic bold 11px", color: sheet.deep_water }
 
 pub fn draw_river(pen: Pen, points: [Point]) {
   sheet.follow(pen, points)
   sheet.stroke(pen, sheet.deep_water, sheet.channel_width)
   sheet.stroke(pen, sheet.river_water, sheet.channel_width - 2.0)
+  draw_arrow(pen, points[..min(points.size, arrow_inset)])
+  draw_arrow(pen, points[..max(points.size - arrow_inset, 0)])
+}
+
+// An arrowhead at the end of a stretch, to show which way it flows.
+fn draw_arrow(pen: Pen, stretch: [Point]) {
+  [.., before, _, last] = stretch else return
+  tip = sheet.place_of(last)
+  heading = (tip - sheet.place_of(before)).unit()
+  back = tip - heading * 3.5
+  pen.begin_path()
+  for corner in [back + heading.left() * 2.3, tip, back - heading.left() * 2.3] {
+    pen.line_to(corner.x, corner.y)
+  }
+
+  sheet.stroke(pen, label_paper, 1.2)
 }
 
 // Silt plugs a lake's two ends, so over its first years it draws back from its neck to a crescent.

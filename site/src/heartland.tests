@@ -1,0 +1,19 @@
+import ./shapes { line_through }
+
+fn middle_of(corners: [(Int, Int)], bank: Bank) -> Point {
+  of(line_through(corners), bank)?.middle else panic("the country has some land")
+}
+
+test "each name is on its own side, whichever way the river flows" {
+  east = [(0, 30_000), (100_000, 30_000)]
+  expect middle_of(east, :left).y < 15_000 and middle_of(east, :right).y > 45_000
+  expect middle_of(east.reversed(), :left).y > 45_000
+  south = [(30_000, 0), (30_000, 60_000)]
+  expect middle_of(south, :right).x < 20_000 and middle_of(south, :left).x > 50_000
+}
+
+test "a small country's name fits inside it" {
+  notch = line_through([(40_000, 60_000), (40_000, 45_000), (56_000, 45_000), (56_000, 60_000)])
+  found = of(notch, :right) else panic("the country has some land")
+  expect found.middle.x == 48_000 and found.middle.y > 45_000 and found.half_width <= 8100.0
+}
