@@ -1,3 +1,4 @@
+import icons { Icon }
 import widgets/shortcuts
 import widgets/toasts
 import widgets/tooltips
@@ -5,12 +6,15 @@ import widgets/tooltips
 import ./commands
 import ./dressing { Dressing }
 import ./findings
+import ./help { Help }
 import ./map
+import ./saving
 import ./timeline { Timeline }
 import ./toolbox { Toolbox }
 
 view Page() {
   var keys = shortcuts.Listener()
+  var shows_help = false
 
   <main
     class="light"
@@ -18,18 +22,23 @@ view Page() {
   >
     <header>
       <h1>"Let the Line Meander"</h1>
-      <p>
-        "Draw a border between two countries. It becomes a river, and the river won't stay put."
-      </p>
+      <p>"Draw a border. It becomes a river, and a river won't stay put."</p>
     </header>
     <div class="desk"><map.Map/></div>
     <div class="controls">
       <Toolbox/>
       <Timeline/>
       <findings.Stranded/>
-      <findings.Lakes/>
       <Dressing/>
+      <findings.Lakes/>
     </div>
+    <footer>
+      <button aria-busy={saving.save_poster.running} on.click={saving.save_poster()}>
+        <Icon name={icons.download}/>"Save poster"
+      </button>
+      <button class="ghost" on.click={@shows_help = true}>"How it works"</button>
+    </footer>
+    if @shows_help { <Help on.close={@shows_help = false}/> }
     <toasts.ToastList/>
     <tooltips.Tooltips/>
   </main>

@@ -44,3 +44,23 @@ test "the survey stops in 2000, and can be played again from the treaty" {
   tab.click("Replay")
   expect year(tab) == 1400 and tab.is_visible("Pause")
 }
+
+test "the help lists the keys, and they don't act behind it" {
+  tab = open_paused()
+  tab.click("How it works")
+  expect tab.has_text(css("dialog"), "Play or pause")
+  tab.press("p")
+  tab.click("Close")
+  expect tab.is_visible("Play") and tab.count(css("dialog")) == 0
+  tab.press("p")
+  expect tab.is_visible("Pause")
+}
+
+test "the whole poster fits a phone and a short laptop screen" {
+  tab = open_paused()
+  (width, height) = each((360, 740), (1280, 600))
+  tab.resize(width, height)
+  sheet = tab.bounding_box(css(".sheet"))
+  expect sheet.x + sheet.width <= F64(width) and sheet.y + sheet.height <= F64(height)
+  expect sheet.width > 340.0 and not tab.overflows_horizontally(css("html"))
+}

@@ -10,6 +10,7 @@ pub const all: List<Command<Action>> = [
   Command { id: :pick(:border), label: "Draw a border", keys: "b" },
   Command { id: :pick(:rock), label: "Paint rock", keys: "r" },
   Command { id: :pick(:eraser), label: "Erase rock", keys: "e" },
+  Command { id: :pick(:look), label: "Look around", keys: "l" },
   Command { id: :play_or_pause, label: "Play or pause", keys: "p" },
   Command { id: :surprise, label: "Surprise me", keys: "s" },
   Command { id: :undo, label: "Undo", keys: "mod+z" },

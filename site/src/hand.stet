@@ -12,6 +12,7 @@ pub table Tool | label: Str | hint: Str {
   border       | "Border"   | "Drag across the map. The river will flow the way that you draw."
   rock         | "Rock"     | "Paint rock in the river's way, or across it to hold that stretch still."
   eraser       | "Eraser"   | "Rub out rock, and let the river loose again."
+  look         | "Look"     | "Drag to move about. Scroll, pinch or double-click to zoom."
 }
 
 pub fn Tool.is_brush(self) -> Bool { self is :rock | :eraser }
@@ -37,6 +38,11 @@ pub fn pick(chosen: Tool) {
 pub fn set_brush_radius(meters: u16) { @brush_radius = meters }
 
 pub fn press(event: PointerEvent) {
+  if @tool == :look { return }
+
+  // Otherwise the frame round the poster would take the drag to be a pan.
+  event.stop_propagation()
+
   // A second finger means a pinch or a slip, and not a stroke.
   if @drag is not none { return abandon() }
   if event.button != 0 { return }

@@ -104,3 +104,25 @@ test "Undo or a change of tool ends a stroke, so the rest of the drag does nothi
   expect is_rock(tab, 15.0, 5.0) == (key == "b")
   expect not is_rock(tab, 50.0, 5.0) and year(tab) == 1660
 }
+
+test "Look moves about a zoomed poster, and leaves the map alone" {
+  tab = open_paused()
+  tab.click("Zoom in")
+  wait(1s)
+  before = tab.bounding_box(css(".sheet"))
+  tab.click("Look")
+  visitor.drag(tab, [(50.0, 30.0), (48.0, 30.0), (35.0, 30.0)])
+  expect tab.bounding_box(css(".sheet")).x < before.x
+  expect year(tab) == 1660 and tab.is_disabled("Undo")
+}
+
+test "rock lands under the brush on a zoomed poster, which stays still" {
+  tab = open_paused()
+  tab.click("Zoom in")
+  wait(1s)
+  before = tab.bounding_box(css(".sheet"))
+  tab.click("Rock")
+  visitor.drag(tab, [(40.0, 41.0), (45.0, 41.0), (60.0, 41.0)])
+  expect tab.bounding_box(css(".sheet")) == before
+  expect is_rock(tab, 59.0, 41.0) and not is_rock(tab, 64.0, 41.0)
+}

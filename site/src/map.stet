@@ -1,5 +1,6 @@
 // The canvas that shows the poster.
 import browser
+import extra/zoomable { Zoom, Zoomable }
 
 import ./dressing
 import ./hand
@@ -12,9 +13,11 @@ import ./session
 const largest_scale = 3.0
 
 var shown_width = sheet.width
+var zoom = Zoom.new()
 var poster: Poster? = none
 
-live scale = (@shown_width / sheet.width).clamp(0.5, largest_scale)
+// A new scale means drawing everything again, so it follows the zoom in steps.
+live scale = (@shown_width / sheet.width * @zoom.scale.ceil()).clamp(0.5, largest_scale)
 
 fn watch_width(canvas: HTMLCanvasElement) {
   ResizeObserver(_ => @shown_width = F64(canvas.client_width) * window.device_pixel_ratio)
@@ -31,8 +34,14 @@ task paint {
 }
 
 pub view Map() {
+  <Zoomable class="easel" label="Poster" zoom={edit @zoom} most={4.0} wheel_zooms>
+    <Sheet/>
+  </Zoomable>
+}
+
+view Sheet() {
   <div
-    class="sheet"
+    class="sheet tool-{hand.tool.name}"
     on.pointerdown={hand.press(event)}
     on.pointermove={hand.move(event)}
     on.pointerup={hand.lift(event)}

@@ -7,7 +7,7 @@ import ./session { Pace }
 pub view Timeline() {
   <section class="timeline" aria-label="Time">
     <div class="row">
-      <p class="year"><small>"Spring of "</small><b>{session.survey.year}</b></p>
+      <p class="year">"Spring of "<b>{session.survey.year}</b></p>
       <button class="primary end" on.click={session.play_or_pause()}>
         if session.is_playing {
           <Icon name={icons.pause}/>"Pause"

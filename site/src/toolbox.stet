@@ -13,6 +13,7 @@ pub view Toolbox() {
           match tool {
             :border => <Icon name={icons.pen_line}/>
             :rock => <Icon name={icons.mountain}/>
+            :look => <Icon name={icons.hand}/>
             :eraser => <Icon name={icons.eraser}/>
           }
           {tool.label}
