@@ -64,3 +64,18 @@ test "the whole poster fits a phone and a short laptop screen" {
   expect sheet.x + sheet.width <= F64(width) and sheet.y + sheet.height <= F64(height)
   expect sheet.width > 340.0 and not tab.overflows_horizontally(css("html"))
 }
+
+test "once the slider is let go, the poster is just as it was when that year first came" {
+  tab = open_paused()
+  places = List.filled_by(40, i => (20.0 + F64(i) * 0.3, 41.0))
+  before = places.map(place => visitor.color_at(tab, place))
+  visitor.play_until(tab, 1700)
+  width = tab.bounding_box("Year").width
+  tab.point_at("Year", width / 2.0, 5.0)
+  tab.pointer_down()
+  tab.point_at("Year", width / 4.0, 5.0)
+  tab.pointer_up()
+  expect 1530 < year(tab) < 1570
+  tab.type("Year", "1660")
+  expect places.map(place => visitor.color_at(tab, place)) == before
+}

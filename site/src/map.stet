@@ -8,6 +8,7 @@ import ./overlay { Overlay }
 import ./poster/poster { Poster }
 import ./poster/sheet
 import ./session
+import ./timeline
 
 // The canvas has as many pixels as the screen gives it, up to this many times the poster's size.
 const largest_scale = 3.0
@@ -25,12 +26,12 @@ fn watch_width(canvas: HTMLCanvasElement) {
 }
 
 task paint {
-  restart on session.survey, dressing.look, @scale
+  restart on session.survey, dressing.look, timeline.is_held, @scale
 
   await next_draw()
   canvas = document.element("canvas#poster")
   if @poster?.scale != @scale { @poster = Poster(canvas, @scale) }
-  if edit @poster is some(poster) { poster.draw(session.survey, session.scraps, dressing.look) }
+  if edit @poster is some(poster) { poster.draw(session.survey, session.scraps, dressing.look, is_draft: timeline.is_held) }
 }
 
 pub view Map() {

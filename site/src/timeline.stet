@@ -4,6 +4,9 @@ import icons { Icon }
 import ./era { first_year, last_year }
 import ./session { Pace }
 
+// Whether the slider is being dragged.
+pub var is_held = false
+
 pub view Timeline() {
   <section class="timeline" aria-label="Time">
     <div class="row">
@@ -24,6 +27,10 @@ pub view Timeline() {
       min={first_year}
       max={last_year}
       value={session.survey.year}
+      on.pointerdown={@is_held = true}
+      on.pointerup={@is_held = false}
+      on.pointercancel={@is_held = false}
+      on.blur={@is_held = false}
       on.input={session.wind_to(value)}
     />
     <div class="segmented" role="group" aria-label="Pace">

@@ -11,9 +11,13 @@ pub fn Layer.new<T>(scale: F64) -> Layer<T> {
   Layer { canvas, pen: sheet.pen_for(canvas, scale) }
 }
 
+pub fn Layer.can_go_on_to<T: Equal>(self, items: [T]) -> Bool {
+  @drawn.size <= items.size and @drawn == items[..@drawn.size]
+}
+
 // Lays the items over the poster. If they go on from last time's, only the new ones are drawn.
 pub fn Layer.show<T: Copy + Equal + Owned>(edit self, poster: Pen, items: [T], draw: fn(Pen, T)) {
-  if @drawn.size > items.size or @drawn != items[..@drawn.size] {
+  if not @can_go_on_to(items) {
     @pen.clear_rect(0, 0, sheet.width, sheet.height)
     @drawn.clear()
   }

@@ -37,21 +37,25 @@ pub fn Poster.new(canvas: HTMLCanvasElement, scale: F64) -> Poster {
   }
 }
 
-pub fn Poster.draw(edit self, survey: Survey, scraps: [Scrap], look: Look) {
+// A draft leaves out the pale traces if they would all have to be drawn again, which is slow.
+pub fn Poster.draw(edit self, survey: Survey, scraps: [Scrap], look: Look, is_draft: Bool = false) {
   pen = @pen
   pen.fill_style = sheet.paper
   pen.fill_rect(0, 0, sheet.width, sheet.height)
   countries = ground.Countries { border: survey.border(), soil: survey.soil, look }
   @countries.show(pen, [countries], (on, these) => ground.draw_countries(on, these))
-  if look.shows_channels { @draw_past(survey) }
+  if look.shows_channels { @draw_past(survey, is_draft) }
   @rock.show(pen, [survey.river().rock], (on, rock) => outcrop.draw(on, rock))
   sheet.on_map(pen, () => draw_present(pen, survey, look))
   margin.draw(pen, survey.river(), scraps, look)
 }
 
-fn Poster.draw_past(edit self, survey: Survey) {
+fn Poster.draw_past(edit self, survey: Survey, is_draft: Bool) {
   traces = survey.past_rivers(ground.years_a_trace)
-  @traces.show(@pen, traces, (on, past) => ground.draw_trace(on, past))
+  if not is_draft or @traces.can_go_on_to(traces) {
+    @traces.show(@pen, traces, (on, past) => ground.draw_trace(on, past))
+  }
+
   @channels.show(@pen, survey.past_rivers(era_length), (on, past) => ground.draw_channel(on, past))
 }
 
