@@ -1,5 +1,6 @@
 import math { tau }
 
+import ./rock { smallest_brush }
 import ./shapes { river_through, sites_around }
 
 fn after(years: Int, take river: River, soil: u64 = 1) -> River {
@@ -36,4 +37,11 @@ test "a stretch that's painted with rock doesn't move at all, while the rest doe
   later = after(200, river)
   expect held.all(point => later.points.has(point))
   expect river.points.count(point => later.points.has(point)) < held.size + 30
+}
+
+test "one dab of the smallest brush holds the point under it, at any slant" (soil: u8, at: u8) {
+  var river = after(60, wavy_river(), soil: u64(soil))
+  point = river.points[Int(at) * river.points.size / 256]
+  river.lay_rock(sites_around(point, smallest_brush))
+  expect after(40, river, soil: u64(soil)).points.has(point)
 }

@@ -11,6 +11,9 @@ pub const rows = map_height / stone_spacing + 1
 // it's far enough for the whole channel.
 const clearance = 965
 
+// A brush with less of a radius than this could cross the river and not reach its banks.
+pub const smallest_brush = 1500
+
 pub type Column = Int where 0 <= it < columns
 pub type Row = Int where 0 <= it < rows
 

@@ -1,4 +1,7 @@
+import random
+
 import ./shapes { line_through, sites_around }
+import ./vector { Vector }
 
 fn survey_of(corners: [(Int, Int)]) -> Survey { Survey(line_through(corners), 7) }
 
@@ -48,4 +51,69 @@ test "rock that's laid in the past replaces the future, but a brush that changes
   survey.lay_rock(brush)
   expect survey.latest_year() == 1410
   expect survey.river().rock.has(brush[0]) and not survey.river_in(1409).rock.has(brush[0])
+}
+
+// The checks below are written from the brief, and share no geometry with the river's own rules.
+
+fn side_of(a: Point, b: Point, point: Point) -> Int {
+  ((b.x - a.x) * (point.y - a.y) - (b.y - a.y) * (point.x - a.x)).clamp(-1, 1)
+}
+
+fn crosses_itself(line: [Point]) -> Bool {
+  for i in 1..line.size {
+    for j in 1..i - 1 {
+      (a, b, c, d) = (line[i - 1], line[i], line[j - 1], line[j])
+      if (a.x - c.x).abs() > 2000 { continue }
+      if side_of(a, b, c) * side_of(a, b, d) < 0 and side_of(c, d, a) * side_of(c, d, b) < 0 {
+        return true
+      }
+    }
+  }
+
+  false
+}
+
+// Half of the channel is 450 meters, and a stone's radius is 400.
+fn touches_rock(river: River) -> Bool {
+  for i in 1..river.points.size {
+    (a, b) = (Vector.at(river.points[i - 1]), Vector.at(river.points[i]))
+    for site in sites_around(river.points[i], 1800) {
+      if river.rock.has(site) and Vector.at(site.middle()).distance_to_line(a, b) < 850.0 {
+        return true
+      }
+    }
+  }
+
+  false
+}
+
+fn length_of(line: [Point]) -> F64 {
+  List.filled_by(line.size - 1, i => (Vector.at(line[i + 1]) - Vector.at(line[i])).length()).sum()
+}
+
+fn anywhere(edit rng: random.Rng) -> Point { Point { x: rng.below(100_000), y: rng.below(60_000) } }
+
+test "through six centuries of scribbles and rock, the river keeps its rules" {
+  set_time_limit(120s)
+  seed = each(0..10)
+  var rng = random.new(seed)
+  scribble = List.filled_by(2 + seed % 9, _ => anywhere(edit rng))
+  var survey = Survey(scribble, u64(seed)) catch _ { return }
+  while not survey.is_finished() {
+    if rng.below(40) == 0 {
+      survey.lay_rock(sites_around(anywhere(edit rng), u16(1000 + rng.below(5000))))
+    }
+
+    before = survey.river()
+    survey.pass_spring()
+    after = survey.river()
+
+    // A year's wear changes the river's length by a few km at most. Any more has gone into lakes.
+    new_lakes = after.lakes[before.lakes.size..]
+    lost = length_of(before.points) - length_of(after.points)
+    expect (lost - new_lakes.sum(lake => length_of(lake.points))).abs() < 4000.0
+    if survey.year % 10 == 0 {
+      expect not crosses_itself(after.points) and not touches_rock(after)
+    }
+  }
 }

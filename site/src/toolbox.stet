@@ -3,6 +3,7 @@ import icons { Icon }
 
 import ./commands
 import ./hand { Tool }
+import ./rock { smallest_brush }
 import ./session
 
 pub view Toolbox() {
@@ -27,7 +28,7 @@ pub view Toolbox() {
           "Brush"
           <input
             type="range"
-            min="1000"
+            min={smallest_brush}
             max="6000"
             step="500"
             value={hand.brush_radius}
