@@ -181,6 +181,11 @@ pub fn River.cut_necks(edit self) {
     @points.has(point) or any i in old @lakes.size..@lakes.size { @lakes[i].points.has(point) }
   }
 
+  // No water is counted twice, so there's no lake without a cutoff. A neck's two points are in
+  // both.
+  claim old @points.size
+    == @points.size + @lakes[old @lakes.size..].sum(lake => lake.points.size - 2)
+
   var from = 0
   while from < @points.size {
     if far_side_of_neck(@points, from) is some(to) { @cut_off(from, to) }
