@@ -41,7 +41,10 @@ test "the survey stops in 2000, and can be played again from the treaty" {
   tab.click("Play")
   wait(7s)
   expect year(tab) == 2000
+  tab.click("Rock")
+  expect tab.has_text(css("body"), "The survey is over.")
   tab.click("Replay")
+  expect not tab.has_text(css("body"), "The survey is over.")
   expect year(tab) == 1400 and tab.is_visible("Pause")
 }
 
@@ -78,4 +81,11 @@ test "once the slider is let go, the poster is just as it was when that year fir
   expect 1530 < year(tab) < 1570
   tab.type("Year", "1660")
   expect places.map(place => visitor.color_at(tab, place)) == before
+}
+
+test "pressing things at random breaks nothing" {
+  set_time_limit(120s)
+  tab = open_paused()
+  tab.run_random_steps(40)
+  expect 1400 <= year(tab) <= 2000
 }

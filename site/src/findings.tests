@@ -112,3 +112,14 @@ test "an era's channel stays on the map in its own color, until old channels are
   tab.type("Year", "1450")
   expect not shows(tab, place, eras[2].color)
 }
+
+test "a lake's label has writing on it, which doesn't change as the years go by" {
+  middle = labels.for_lakes(opening_river_in(1660).river().lakes)[0].middle
+  places =
+    List.filled_by(20, i => (F64(middle.x - 1000 + i * 100) / 1000.0, F64(middle.y) / 1000.0))
+  tab = open_paused()
+  writing = places.map(place => visitor.color_at(tab, place))
+  expect writing.count(color => color.r < 160) >= 3
+  tab.type("Year", "1647")
+  expect places.map(place => visitor.color_at(tab, place)) == writing
+}

@@ -31,7 +31,9 @@ task paint {
   await next_draw()
   canvas = document.element("canvas#poster")
   if @poster?.scale != @scale { @poster = Poster(canvas, @scale) }
-  if edit @poster is some(poster) { poster.draw(session.survey, session.scraps, dressing.look, is_draft: timeline.is_held) }
+  if edit @poster is some(poster) {
+    poster.draw(session.survey, session.scraps, dressing.look, is_draft: timeline.is_held)
+  }
 }
 
 pub view Map() {

@@ -21,7 +21,13 @@ pub view Toolbox() {
         </button>
       }
     </div>
-    <p class="hint">{hand.tool.hint}</p>
+    <p class="hint">
+      if hand.tool.is_brush() and session.survey.is_finished() {
+        "The survey is over. Slide back to an earlier year, where rock can change the river."
+      } else {
+        {hand.tool.hint}
+      }
+    </p>
     <div class="row">
       if hand.tool.is_brush() {
         <label class="brush-size">
