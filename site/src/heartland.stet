@@ -14,18 +14,20 @@ const frame_weight = 2.2
 // `half_width` is how far the name can run each way, in meters.
 pub data Heartland { middle: Point, half_width: F64 }
 
-pub fn of(border: [Point], bank: Bank) -> Heartland? {
+// The name keeps away from the border, and from any other water that it's given.
+pub fn of(border: [Point], bank: Bank, water: [Point] = []) -> Heartland? {
   polygon = banks.outline(border, bank)
+  obstacles = border + water
   var best: Heartland? = none
   var most_room = 0.0
   for y in search_step..map_height by search_step {
     for x in search_step..map_width by search_step {
       middle = Point { x, y }
-      (to_frame, to_border) = (room_in_frame(middle), room_beside(border, middle))
-      room = min(to_frame * frame_weight, to_border)
+      (to_frame, to_water) = (room_in_frame(middle), room_beside(obstacles, middle))
+      room = min(to_frame * frame_weight, to_water)
       if room > most_room and is_inside(polygon, middle) {
         most_room = room
-        best = Heartland { middle, half_width: min(to_frame, to_border) }
+        best = Heartland { middle, half_width: min(to_frame, to_water) }
       }
     }
   }
@@ -37,9 +39,9 @@ fn room_in_frame(point: Point) -> F64 {
   min(F64(min(point.x, map_width - point.x)), aspect * F64(min(point.y, map_height - point.y)))
 }
 
-fn room_beside(border: [Point], point: Point) -> F64 {
+fn room_beside(obstacles: [Point], point: Point) -> F64 {
   var room = F64.infinity()
-  for other in border {
+  for other in obstacles {
     offset = Vector.at(other) - Vector.at(point)
     room = min(room, Vector { x: offset.x, y: offset.y * aspect }.length())
   }

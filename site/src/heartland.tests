@@ -17,3 +17,9 @@ test "a small country's name fits inside it" {
   found = of(notch, :right) else panic("the country has some land")
   expect found.middle.x == 48_000 and found.middle.y > 45_000 and found.half_width <= 8100.0
 }
+
+test "a name moves aside for a lake" {
+  border = line_through([(0, 30_000), (100_000, 30_000)])
+  lake = line_through([(0, 50_000), (60_000, 50_000)])
+  expect (of(border, :right, water: lake)?.middle.x else 0) > 70_000
+}

@@ -14,7 +14,7 @@ import ./sheet { Pen }
 pub const years_a_trace = 5
 
 // The part of the map that no spring changes.
-pub data Countries { border: List<Point>, soil: u64, look: Look }
+pub data Countries { border: List<Point>, first_lakes: List<Point>, soil: u64, look: Look }
 
 pub fn draw_countries(pen: Pen, countries: Countries) {
   for bank in Bank.all {
@@ -28,7 +28,7 @@ pub fn draw_countries(pen: Pen, countries: Countries) {
 }
 
 fn draw_name(pen: Pen, countries: Countries, bank: Bank) {
-  found = heartland.of(countries.border, bank) else return
+  found = heartland.of(countries.border, bank, water: countries.first_lakes) else return
   name = sheet.capitals(countries.look.country(bank))
   room = 1.7 * found.half_width / sheet.meters_a_pixel
   size = (room / F64(name.char_count())).clamp(9.0, 25.0)

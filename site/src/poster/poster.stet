@@ -2,7 +2,7 @@
 import browser
 
 import ../banks { Bank }
-import ../era { era_length }
+import ../era { era_length, first_year }
 import ../labels
 import ../look { Look }
 import ../river { River }
@@ -42,7 +42,8 @@ pub fn Poster.draw(edit self, survey: Survey, scraps: [Scrap], look: Look, is_dr
   pen = @pen
   pen.fill_style = sheet.paper
   pen.fill_rect(0, 0, sheet.width, sheet.height)
-  countries = ground.Countries { border: survey.border(), soil: survey.soil, look }
+  first_lakes = survey.river_in(first_year).lakes.flat_map(lake => lake.points)
+  countries = ground.Countries { border: survey.border(), first_lakes, soil: survey.soil, look }
   @countries.show(pen, [countries], (on, these) => ground.draw_countries(on, these))
   if look.shows_channels { @draw_past(survey, is_draft) }
   @rock.show(pen, [survey.river().rock], (on, rock) => outcrop.draw(on, rock))
