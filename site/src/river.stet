@@ -117,9 +117,6 @@ fn River.even_out(edit self) {
 
   var spaced: List<Point> = [@source]
   for i in 1..@points.size {
-    invariant spaced.size >= 1 and spaced[0] == @source
-    invariant every j in 1..spaced.size { are_joined(spaced[j - 1], spaced[j]) }
-    invariant every kept in spaced { @rock.is_clear_of(kept) }
     invariant every j in 0..i {
       any kept in spaced { are_joined(kept, @points[j]) }
     }

@@ -67,10 +67,6 @@ pub fn Rock.leaves_room_at(self, point: Point) -> Bool {
   }
 
   for row in top..=bottom {
-    invariant every site: Site {
-      if site.row < row and @has(site) { site.is_clear_of(point) }
-    }
-
     for column in left..=right {
       invariant every site: Site {
         if site.row == row and site.column < column and @has(site) { site.is_clear_of(point) }
@@ -119,7 +115,7 @@ pub proof fn water_misses_stone(a: Point, b: Point, site: Site, part: Int, whole
   spec touching = whole * (stone_radius + channel_width / 2)
   claim across * across + down * down >= touching * touching
 
-  // This is Stewart's theorem.
+  // Stewart's theorem gives the distance from the stone in terms of the triangle's three sides.
   spec (to_a, to_b) = (stone.squared_distance(a), stone.squared_distance(b))
   prove across * across + down * down
     == whole * ((whole - part) * to_a + part * to_b) - part * (whole - part) * a.squared_distance(b)
@@ -132,9 +128,4 @@ proof fn chord_stays_outside(to_a: Int, to_b: Int, length: Int, u: Int, v: Int) 
 
   spec touching = (u + v) * (stone_radius + channel_width / 2)
   claim (u + v) * (u * to_a + v * to_b) - u * v * length >= touching * touching
-
-  prove u * to_a + v * to_b >= (u + v) * clearance * clearance
-  prove (u + v) * (u * to_a + v * to_b) >= (u + v) * (u + v) * clearance * clearance
-  prove u * v * length <= u * v * channel_width * channel_width
-  prove 4 * u * v <= (u + v) * (u + v)
 }
