@@ -1,5 +1,8 @@
 import test_tabs { css }
 
+import ./banks { Bank }
+import ./heartland
+import ./sample
 import ./visitor { open_paused }
 
 with test_tabs
@@ -27,4 +30,18 @@ test "the key fills in each era's color once it has begun" {
   swatches = List.filled_by(3, i => (1.8 + 4.0 * F64(i), 65.0))
   expect visitor.shows(tab, swatches[0], "#8a6fae") and visitor.shows(tab, swatches[1], "#d98fb0")
   expect visitor.shows(tab, swatches[2], "#f6eeda")
+}
+
+test "a country's name is written on its own bank" {
+  tab = open_paused()
+  border = sample.survey(2).border()
+  lines = Bank.all.map(bank => {
+    middle = heartland.of(border, bank)?.middle else panic("each country has land")
+    (F64(middle.x) / 1000.0, F64(middle.y) / 1000.0)
+  })
+
+  before = lines.map(line => visitor.colors_along(tab, line, 3))
+  tab.type("Left bank", "Wu")
+  expect visitor.colors_along(tab, lines[0], 3) != before[0]
+  expect visitor.colors_along(tab, lines[1], 3) == before[1]
 }

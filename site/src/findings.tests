@@ -123,3 +123,34 @@ test "a lake's label has writing on it, which doesn't change as the years go by"
   tab.type("Year", "1647")
   expect places.map(place => visitor.color_at(tab, place)) == writing
 }
+
+test "the border stays dashed where it was drawn, with pale ground where the river has passed" {
+  tab = open_paused()
+  visitor.draw_border(tab, [(20.0, 15.0), (80.0, 15.0)])
+  visitor.play_until(tab, 1560)
+  tab.click("Stranded land")
+  expect visitor.colors_along(tab, (40.0, 15.0), 8).count(color => color.r + color.b < 160) > 15
+
+  // This is the color of the era of 1500, mixed with the paper's.
+  expect List
+    .filled_by(100, i => (20.0 + F64(i) * 0.6, 16.5))
+    .any(place => shows(tab, place, "#dbad98"))
+}
+
+test "the poster's key gives each country its own figure" {
+  var survey = opening_river_in(1400)
+  var has_scraps = [false, false]
+  while has_scraps[0] == has_scraps[1] {
+    survey.pass_spring()
+    scraps = stranded.scraps(survey.border(), survey.river().points)
+    for i, owner in Bank.all { has_scraps[i] = scraps.any(scrap => scrap.owner == owner) }
+  }
+
+  tab = open_paused()
+  tab.type("Year", "{survey.year}")
+
+  // Only a figure runs this far along its line, since "none" is short.
+  for i, y in [66.7, 69.8] {
+    expect visitor.colors_along(tab, (85.0, y), 3).any(color => color.r < 180) == has_scraps[i]
+  }
+}

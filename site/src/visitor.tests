@@ -72,3 +72,8 @@ pub fn shows(tab: BrowserTab, place: (F64, F64), color: Str) -> Bool {
     (level - (color[at..at + 2].parse_digits(16) else panic("a color is #rrggbb"))).abs() <= 6
   })
 }
+
+// The colors along a line that runs east from a place, at every 100 meters for so many kilometers.
+pub fn colors_along(tab: BrowserTab, from: (F64, F64), length: Int) -> List<TestColor> {
+  List.filled_by(length * 10, i => color_at(tab, (from.0 + F64(i) / 10.0, from.1)))
+}
