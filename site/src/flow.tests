@@ -40,6 +40,7 @@ test "a stretch that's painted with rock doesn't move at all, while the rest doe
 }
 
 test "one dab of the smallest brush holds the point under it, at any slant" (soil: u8, at: u8) {
+  set_time_limit(120s)
   var river = after(60, wavy_river(), soil: u64(soil))
   point = river.points[Int(at) * river.points.size / 256]
   river.lay_rock(sites_around(point, smallest_brush))

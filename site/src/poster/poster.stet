@@ -46,8 +46,9 @@ pub fn Poster.draw(edit self, survey: Survey, scraps: [Scrap], look: Look, is_dr
   countries = ground.Countries { border: survey.border(), first_lakes, soil: survey.soil, look }
   @countries.show(pen, [countries], (on, these) => ground.draw_countries(on, these))
   if look.shows_channels { @draw_past(survey, is_draft) }
+  if look.shows_stranded { sheet.on_map(pen, () => draw_stranded(pen, survey)) }
   @rock.show(pen, [survey.river().rock], (on, rock) => outcrop.draw(on, rock))
-  sheet.on_map(pen, () => draw_present(pen, survey, look))
+  sheet.on_map(pen, () => draw_present(pen, survey))
   margin.draw(pen, survey.river(), scraps, look)
 }
 
@@ -60,14 +61,14 @@ fn Poster.draw_past(edit self, survey: Survey, is_draft: Bool) {
   @channels.show(@pen, survey.past_rivers(era_length), (on, past) => ground.draw_channel(on, past))
 }
 
-fn draw_present(pen: Pen, survey: Survey, look: Look) {
-  river = survey.river()
-  if look.shows_stranded {
-    for owner in Bank.all {
-      treaty.draw_stranded(pen, survey.border(), river.points, owner)
-    }
+fn draw_stranded(pen: Pen, survey: Survey) {
+  for owner in Bank.all {
+    treaty.draw_stranded(pen, survey.border(), survey.river().points, owner)
   }
+}
 
+fn draw_present(pen: Pen, survey: Survey) {
+  river = survey.river()
   for lake in river.lakes { water.draw_lake(pen, lake, river.year) }
   treaty.draw_border(pen, survey.border())
   water.draw_river(pen, river.points)
