@@ -1,17 +1,8 @@
-import test_tabs { BrowserTab, TestFile, wait }
+import test_tabs
 
-import ./visitor { open_paused }
+import ./visitor { open_paused, save }
 
 with test_tabs
-
-fn save(tab: BrowserTab) -> TestFile {
-  before = tab.downloads().size
-  tab.click("Save poster")
-
-  // The browser encodes the picture in real time, which the test's clock can't hurry.
-  while tab.downloads().size == before { wait(200ms) }
-  tab.downloads()[before]
-}
 
 test "the saved poster is a PNG at three times the size, and follows what's on the page" {
   set_time_limit(120s)

@@ -1,5 +1,5 @@
 // What the page tests share: the things that a visitor does and sees.
-import test_tabs { BrowserTab, TestColor, css, open_blank_tab, wait }
+import test_tabs { BrowserTab, TestColor, TestFile, css, open_blank_tab, wait }
 
 // The page doesn't start by itself for someone who has asked for less motion.
 pub fn open_paused() -> BrowserTab {
@@ -58,6 +58,15 @@ pub fn play_until(tab: BrowserTab, wanted: Int) {
   tab.click("Play")
   while year(tab) < wanted { wait(1s) }
   tab.type("Year", "{wanted}")
+}
+
+pub fn save(tab: BrowserTab) -> TestFile {
+  before = tab.downloads().size
+  tab.click("Save poster")
+
+  // The browser encodes the picture in real time, which the test's clock can't hurry.
+  while tab.downloads().size == before { wait(200ms) }
+  tab.downloads()[before]
 }
 
 pub fn color_at(tab: BrowserTab, place: (F64, F64)) -> TestColor {

@@ -1,0 +1,95 @@
+// The countries' names, as they're seen on the page and on the saved poster.
+import test_tabs { BrowserTab, TestColor, css }
+
+import ./print { pixels_a_km }
+import ./reader { Reading, read_names }
+import ./sample
+import ./visitor { open_paused, play_until }
+
+with test_tabs
+
+fn is_whole(name: Reading, letters: Int) -> Bool {
+  name.letters == letters and name.is_legible and name.is_on_page
+}
+
+// What the page shows along the middle of a name.
+fn colors_through(tab: BrowserTab, name: Reading) -> List<TestColor> {
+  (left, right) = (F64(name.bounds.left), F64(name.bounds.right))
+  y = F64(name.bounds.top + name.bounds.bottom) / 2.0 / F64(pixels_a_km)
+  List.filled_by(50, i => {
+    visitor.color_at(tab, ((left + (right - left) * F64(i) / 50.0) / F64(pixels_a_km), y))
+  })
+}
+
+test "the opening map ends with both names whole and on open land, and its history unchanged" {
+  set_time_limit(180s)
+  (left_bank, letters) = each(("Valdoria", 8), ("Grand Duchy of Valdoria", 20))
+  tab = open_paused()
+  tab.type("Left bank", left_bank)
+  play_until(tab, 2000)
+  names = read_names(tab)
+  expect is_whole(names[0], letters) and names[0].is_on_open_land
+  expect is_whole(names[1], 7) and names[1].is_on_open_land
+  lakes = tab.texts(css(".lakes li"))
+  expect lakes.size == 14 and lakes[0] == "1636" and lakes[13] == "1995"
+  expect tab.texts(css(".stranded dd")) == ["273 km² in 4 scraps", "519 km² in 3 scraps"]
+}
+
+test "a name gets out of the way of rock, and Undo puts it back" {
+  set_time_limit(180s)
+  tab = open_paused()
+  before = read_names(tab)
+  tab.click("Rock")
+  visitor.drag(tab, [(50.0, 52.0), (55.0, 52.0)])
+  names = read_names(tab)
+  expect is_whole(names[1], 7) and names[1].is_on_open_land
+  expect names[0] == before[0]
+  tab.click("Undo")
+  expect read_names(tab) == before
+}
+
+test "a name with no open land left is written on top of the rock, on its own side" {
+  set_time_limit(180s)
+  tab = open_paused()
+  tab.click("Rock")
+
+  // The brush goes down from the border to the frame, once every 3 km.
+  border = sample.survey(2).border()
+  for km in 0..=102 by 3 {
+    x = min(km, 100) * 1000
+    top = border.filter(point => (point.x - x).abs() < 1000).map(point => point.y).max() else 0
+    visitor.drag(tab, [(F64(x) / 1000.0, F64(top) / 1000.0 + 2.0), (F64(x) / 1000.0, 60.0)])
+  }
+
+  names = read_names(tab)
+  expect is_whole(names[1], 7) and not names[1].is_on_open_land
+  expect border.all(point => point.y * pixels_a_km / 1000 < names[1].bounds.top)
+  expect is_whole(names[0], 8) and names[0].is_on_open_land
+}
+
+test "names that nothing comes near stay still" {
+  set_time_limit(180s)
+  tab = open_paused()
+  before = read_names(tab)
+  expect is_whole(before[0], 8) and is_whole(before[1], 7)
+  expect before.all(name => name.is_on_open_land)
+  colors = before.map(name => colors_through(tab, name))
+  play_until(tab, 1700)
+  expect read_names(tab) == before
+  for year in 1660..=1700 by 10 {
+    tab.type("Year", "{year}")
+    expect before.map(name => colors_through(tab, name)) == colors
+  }
+}
+
+test "the names are where they were when a year is slid back to" {
+  set_time_limit(180s)
+  tab = open_paused()
+  play_until(tab, 1950)
+  before = read_names(tab)
+  colors = before.map(name => colors_through(tab, name))
+  play_until(tab, 2000)
+  tab.type("Year", "1950")
+  expect before.map(name => colors_through(tab, name)) == colors
+  expect read_names(tab) == before and before.all(name => name.is_on_page)
+}

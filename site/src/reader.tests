@@ -1,0 +1,124 @@
+// Reads the countries' names off a saved poster, by comparing it with one that has no names. It
+// goes by the pixels alone, and knows nothing of how a name is placed or drawn.
+import test_tabs { BrowserTab }
+
+import ./banks { Bank }
+import ./poster/sheet
+import ./print { Color, Print, pixels_a_km }
+import ./visitor
+
+// Land is judged in squares of this many pixels, in which a contour line hardly shows.
+const square = 10
+
+// In pixels of the print, with all four edges included.
+pub data Bounds { left: Int, top: Int, right: Int, bottom: Int }
+
+pub data Reading {
+  // Each capital letter is one piece of ink.
+  letters: Int,
+  bounds: Bounds,
+  // Whether there's nothing but plain ground between the letters.
+  is_legible: Bool,
+  // Whether the place is the country's own bare land, when the name is taken away.
+  is_on_open_land: Bool,
+  // Whether the page has ink where the print does.
+  is_on_page: Bool,
+}
+
+// The left bank's name, and then the right's.
+pub fn read_names(tab: BrowserTab) -> List<Reading> {
+  named = Print.saved_from(tab)
+  fields = ["Left bank", "Right bank"]
+  names = fields.map(field => tab.value(field))
+
+  // A blank name would get a stand-in, so this is a direction mark, which has no ink.
+  for field in fields { tab.type(field, "\u{200e}") }
+  bare = Print.saved_from(tab)
+  for i, field in fields { tab.type(field, names[i]) }
+  Bank.all.map(bank => read_name(tab, named, bare, bank))
+}
+
+fn read_name(tab: BrowserTab, named: Print, bare: Print, bank: Bank) -> Reading {
+  inked = named.differences(bare).filter(((x, y)) => ink_share(named.at(x, y), bank) > 0.25)
+  letters = pieces_of(inked).filter(piece => piece.size > 20)
+  ink = letters.flat_map(letter => letter)
+  (xs, ys) = (ink.map(pixel => pixel.0), ink.map(pixel => pixel.1))
+  bounds = Bounds {
+    left: xs.min() else 0,
+    top: ys.min() else 0,
+    right: xs.max() else 0,
+    bottom: ys.max() else 0,
+  }
+
+  Reading {
+    letters: letters.size,
+    bounds,
+    is_legible: squares_in(bounds).all(((x, y)) => ink_share(mean_of(named, x, y), bank) > -0.1),
+    is_on_open_land: squares_in(bounds).all(((x, y)) => is_open(bare, x, y, bank)),
+    is_on_page: page_has_ink(tab, named, ink),
+  }
+}
+
+// How much of a country's ink has been mixed into its land to make a color, or -1 if that won't do.
+fn ink_share(color: Color, bank: Bank) -> F64 {
+  (land, ink) = (Color.of(sheet.land_color(bank)), Color.of(sheet.country_ink(bank)))
+  share = (land.g - color.g) / (land.g - ink.g)
+  if color.distance_to(land + (ink - land) * share) < 12.0 { share } else { -1.0 }
+}
+
+fn is_open(bare: Print, x: Int, y: Int, bank: Bank) -> Bool {
+  color = mean_of(bare, x, y)
+  difference = color.distance_to(Color.of(sheet.land_color(bank)))
+  difference < 16.0 and difference < color.distance_to(Color.of(sheet.land_color(bank.opposite())))
+}
+
+fn mean_of(picture: Print, left: Int, top: Int, side: Int = square) -> Color {
+  var sum = Color {}
+  for y in top..top + side {
+    for x in left..left + side { sum += picture.at(x, y) }
+  }
+
+  sum / F64(side * side)
+}
+
+// The top left corners of squares that cover the bounds.
+fn squares_in(bounds: Bounds) -> List<(Int, Int)> {
+  var corners = List<(Int, Int)>()
+  for y in bounds.top..=bounds.bottom by square {
+    for x in bounds.left..=bounds.right by square {
+      corners.push((min(x, bounds.right + 1 - square), min(y, bounds.bottom + 1 - square)))
+    }
+  }
+
+  corners
+}
+
+// Groups the pixels that touch.
+fn pieces_of(pixels: [(Int, Int)]) -> List<List<(Int, Int)>> {
+  var unseen = Set.of(pixels), pieces = List<List<(Int, Int)>>()
+  for first in pixels {
+    if not unseen.swap_remove(first) { continue }
+    var piece: List<(Int, Int)> = [first], next = 0
+    while piece.get(next) is some((x, y)) {
+      for i in 0..9 {
+        neighbor = (x + i % 3 - 1, y + i / 3 - 1)
+        if unseen.swap_remove(neighbor) { piece.push(neighbor) }
+      }
+
+      next += 1
+    }
+
+    pieces.push(piece)
+  }
+
+  pieces
+}
+
+// The page is coarser than the print, so this looks at where the ink is thickest.
+fn page_has_ink(tab: BrowserTab, named: Print, ink: [(Int, Int)]) -> Bool {
+  thickest_first = ink.sorted_by(((x, y)) => mean_of(named, x - 2, y - 2, 5).g.to_int_clamped())
+  thickest_first[..min(thickest_first.size, 20)].all(((x, y)) => {
+    place = ((F64(x) + 0.5) / F64(pixels_a_km), (F64(y) + 0.5) / F64(pixels_a_km))
+    visitor.color_at(tab, place).g < 200
+  })
+}
