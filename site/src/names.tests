@@ -1,9 +1,15 @@
 // The countries' names, as they're seen on the page and on the saved poster.
+import random
 import test_tabs { BrowserTab, TestColor, css }
 
+import ./banks { Bank }
+import ./point { Point }
 import ./print { pixels_a_km }
 import ./reader { Reading, read_names }
 import ./sample
+import ./shapes
+import ./survey { Survey }
+import ./vector { Vector }
 import ./visitor { open_paused, play_until }
 
 with test_tabs
@@ -92,4 +98,55 @@ test "the names are where they were when a year is slid back to" {
   tab.type("Year", "1950")
   expect before.map(name => colors_through(tab, name)) == colors
   expect read_names(tab) == before and before.all(name => name.is_on_page)
+}
+
+// The shapes that leave a country least room: a strip along the top or down the side, and a corner.
+const cramped_borders: List<List<(F64, F64)>> = [
+  [(5.0, 3.5), (95.0, 3.5)],
+  [(4.0, 5.0), (4.0, 55.0)],
+  [(2.0, 22.0), (22.0, 2.0)],
+]
+
+const some_names: List<Text> = [
+  "Wu",
+  "Ostmere",
+  "Grand Duchy of Valdoria",
+  "Donaudampfschiffsufer",
+  "WWWWWWWWWWWWWWWWWWWWWWWW",
+]
+
+fn anywhere(edit rng: random.Rng) -> (F64, F64) {
+  (3.0 + 94.0 * rng.float(), 3.0 + 54.0 * rng.float())
+}
+
+test "any name is whole, on its own side, and on open land if there's room, on any map in any year" {
+  set_time_limit(240s)
+  seed = each(0..8)
+  var rng = random.new(u64(seed))
+  stroke = cramped_borders.get(seed) else List.filled_by(seed - 1, _ => anywhere(edit rng))
+  names = List.filled_by(2, _ => some_names[rng.below(some_names.size)])
+  tab = open_paused()
+  tab.type("Left bank", names[0])
+  tab.type("Right bank", names[1])
+  visitor.draw_border(tab, stroke)
+  play_until(tab, 1401 + rng.below(600))
+  tab.click("Rock")
+  for _ in 0..rng.below(4) { visitor.drag(tab, [anywhere(edit rng), anywhere(edit rng)]) }
+
+  points = stroke.map(((x, y)) => Vector { x: x * 1000.0, y: y * 1000.0 }.point())
+  border = Survey(points, 0).border()
+  for i, name in read_names(tab) {
+    expect is_whole(name, names[i].replace(" ", "").size)
+    expect corners_of(name).all(corner => shapes.is_on_bank(corner, border, Bank.all[i]))
+
+    // At the smallest size, even a W and the space after it take less than 1.2 km.
+    expect name.is_on_open_land or name.most_room < names[i].size * 12 / 10 + 2
+  }
+}
+
+fn corners_of(name: Reading) -> List<Point> {
+  reader.Bounds { left, top, right, bottom } = name.bounds
+  [(left, top), (right, top), (left, bottom), (right, bottom)].map(((x, y)) => {
+    Point { x: x * 1000 / pixels_a_km, y: y * 1000 / pixels_a_km }
+  })
 }

@@ -21,6 +21,8 @@ pub data Reading {
   is_legible: Bool,
   // Whether the place is the country's own bare land, when the name is taken away.
   is_on_open_land: Bool,
+  // The widest band of the country's bare land that's 2.5 km high, in kilometers.
+  most_room: Int,
   // Whether the page has ink where the print does.
   is_on_page: Bool,
 }
@@ -55,6 +57,7 @@ fn read_name(tab: BrowserTab, named: Print, bare: Print, bank: Bank) -> Reading 
     bounds,
     is_legible: squares_in(bounds).all(((x, y)) => ink_share(mean_of(named, x, y), bank) > -0.1),
     is_on_open_land: squares_in(bounds).all(((x, y)) => is_open(bare, x, y, bank)),
+    most_room: most_room(bare, bank),
     is_on_page: page_has_ink(tab, named, ink),
   }
 }
@@ -70,6 +73,21 @@ fn is_open(bare: Print, x: Int, y: Int, bank: Bank) -> Bool {
   color = mean_of(bare, x, y)
   difference = color.distance_to(Color.of(sheet.land_color(bank)))
   difference < 16.0 and difference < color.distance_to(Color.of(sheet.land_color(bank.opposite())))
+}
+
+fn most_room(bare: Print, bank: Bank) -> Int {
+  band = 5 * pixels_a_km / 2
+  var heights = List.filled(print.width / square, 0), widest = 0
+  for y in 0..print.height by square {
+    var run = 0
+    for column, edit height in heights {
+      height = if is_open(bare, column * square, y, bank) { height + square } else { 0 }
+      run = if height >= band { run + square } else { 0 }
+      widest = max(widest, run)
+    }
+  }
+
+  widest / pixels_a_km
 }
 
 fn mean_of(picture: Print, left: Int, top: Int, side: Int = square) -> Color {

@@ -1,7 +1,9 @@
 // Lines and patches for the other tests to use.
+import ./banks { Bank }
 import ./point { Point }
 import ./river { River }
 import ./rock { Site, sites_along }
+import ./vector { Vector }
 
 // Straight lines from corner to corner, with a point at least every 500 meters.
 pub fn line_through(corners: [(Int, Int)]) -> List<Point> {
@@ -23,4 +25,16 @@ pub fn river_through(corners: [(Int, Int)]) -> River {
 
 pub fn sites_around(middle: Point, radius: u16) -> List<Site> {
   sites_along(middle, middle, radius)
+}
+
+// A bank's outline goes once round any place that's on it.
+pub fn is_on_bank(place: Point, line: [Point], bank: Bank) -> Bool {
+  outline = banks.outline(line, bank).map(point => Vector.at(point) - Vector.at(place))
+  var turned = 0.0
+  for i, a in outline {
+    b = outline[(i + 1) % outline.size]
+    turned += a.dot(b.left()).atan2(a.dot(b))
+  }
+
+  turned.abs() > 3.0
 }
