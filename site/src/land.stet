@@ -1,0 +1,215 @@
+// What covers each part of the map, as one country's name sees it.
+//
+// The map is divided into small squares. A square counts as covered if anything might reach into
+// it, so a square that's open is open all over.
+import ./banks { Bank }
+import ./labels
+import ./point { Point, channel_width, map_height, map_width }
+import ./river { River }
+import ./rock { Rock, Site }
+
+// In meters.
+pub const square = 250
+
+const columns = map_width / square
+const rows = map_height / square
+
+// How far each thing's ink goes from its middle, in meters.
+const border_reach = 220
+const channel_reach = channel_width / 2
+const lake_reach = 550
+const leader_reach = 250
+const stone_reach = 450
+
+// The river may well get this far in the next few decades.
+const riverside_reach = 2500
+
+// These go from the best place for a name to the worst.
+pub type Cover =
+  | open
+  // It's open too, but the river is close.
+  | riverside
+  // An old channel, its pale ground, hatching or rock.
+  | marked
+  // The river, a lake or a lake's label.
+  | water
+  // The border, or the other country.
+  | abroad
+  | other_name
+
+pub fn Cover.is_no_worse_than(self, other: Cover) -> Bool { Int(self) <= Int(other) }
+
+// A block of squares inside the frame. `right` and `bottom` are just past its last ones.
+pub data Plot { left: Int, top: Int, right: Int, bottom: Int }
+  where 0 <= left <= right <= columns and 0 <= top <= bottom <= rows
+
+pub fn Plot.has_size(self, width: Int, height: Int) -> Bool {
+  @right - @left == width and @bottom - @top == height
+}
+
+pub fn Plot.overlaps(self, other: Plot) -> Bool {
+  @left < other.right and other.left < @right and @top < other.bottom and other.top < @bottom
+}
+
+pub fn Plot.is_reached_by(self, channel: [Point]) -> Bool {
+  for i in 1..channel.size {
+    if @overlaps(plot_around(channel[i - 1], channel[i], channel_reach)) { return true }
+  }
+
+  false
+}
+
+fn plot_around(a: Point, b: Point, reach: u16) -> Plot {
+  Plot {
+    left: max(min(a.x, b.x) - reach, 0) / square,
+    top: max(min(a.y, b.y) - reach, 0) / square,
+    right: min(max(a.x, b.x) + reach + square - 1, map_width) / square,
+    bottom: min(max(a.y, b.y) + reach + square - 1, map_height) / square,
+  }
+}
+
+pub type Land { bank: Bank, covers: List<Cover> }
+  claim @covers.size == columns * rows
+
+// A country with nothing on it yet.
+pub fn Land.new(border: [Point], bank: Bank) -> Land {
+  var land = Land { bank, covers: List.filled(columns * rows, Cover.open) }
+  land.cover_far_bank(border, :abroad)
+  land.cover_line(border, border_reach, :abroad)
+  land
+}
+
+pub fn Land.add_old_channel(edit self, channel: [Point]) {
+  @cover_line(channel, channel_reach, :marked)
+}
+
+// Adds a year's river, with its hatching, its lakes and its rock.
+pub fn Land.add_present(edit self, river: River) {
+  for i in 0..river.points.size by 4 {
+    @cover(plot_around(river.points[i], river.points[i], riverside_reach), :riverside)
+  }
+
+  @cover_far_bank(river.points, :marked)
+  @cover_rock(river.rock)
+  @cover_line(river.points, channel_reach, :water)
+  for lake in river.lakes { @cover_line(lake.points, lake_reach, :water) }
+  for label in labels.for_lakes(river.lakes) { @cover_label(label) }
+}
+
+// Where two things meet, the worse one counts.
+pub fn Land.cover(edit self, plot: Plot, cover: Cover) {
+  for row in plot.top..plot.bottom {
+    for i in row * columns + plot.left..row * columns + plot.right {
+      if @covers[i].is_no_worse_than(cover) { @covers[i] = cover }
+    }
+  }
+}
+
+fn Land.cover_line(edit self, line: [Point], reach: u16, cover: Cover) {
+  for i in 1..line.size { @cover(plot_around(line[i - 1], line[i], reach), cover) }
+}
+
+// Covers each square whose middle is across a line from this country's bank.
+fn Land.cover_far_bank(edit self, line: [Point], cover: Cover) {
+  polygon = banks.outline(line, @bank.opposite())
+  var crossings = List.filled(rows, List<Int>())
+  for i, a in polygon {
+    b = polygon[(i + 1) % polygon.size]
+    for row in first_square_from(min(a.y, b.y))..first_square_from(max(a.y, b.y)) {
+      x = a.x + (b.x - a.x) * (row * square + square / 2 - a.y) / (b.y - a.y)
+      crossings[row].push(first_square_from(x))
+    }
+  }
+
+  for row, sides in crossings {
+    for pair in sides.sorted().chunks(2) {
+      @cover(Plot { left: pair[0], top: row, right: pair[1], bottom: row + 1 }, cover)
+    }
+  }
+}
+
+fn first_square_from(meters: Int) -> Int { (meters + square / 2 - 1) / square }
+
+fn Land.cover_rock(edit self, stones: Rock) {
+  for row in 0..rock.rows {
+    for column in 0..rock.columns {
+      site = Site { column, row }
+      if stones.has(site) {
+        @cover(plot_around(site.middle(), site.middle(), stone_reach), :marked)
+      }
+    }
+  }
+}
+
+fn Land.cover_label(edit self, label: labels.Label) {
+  Point { x, y } = label.middle
+  corner = Point { x: x - labels.width / 2, y: y - labels.height / 2 }
+  @cover(
+    plot_around(corner, Point { x: x + labels.width / 2, y: y + labels.height / 2 }, 0),
+    :water,
+  )
+  @cover_leader(label.anchor, label.middle)
+}
+
+// A leader may be long and slanting, so it's covered in short pieces.
+fn Land.cover_leader(edit self, from: Point, to: Point) {
+  if point.are_joined(from, to) { return @cover(plot_around(from, to, leader_reach), :water) }
+  @cover_leader(from, from.halfway_to(to))
+  @cover_leader(from.halfway_to(to), to)
+}
+
+fn Land.at(self, column: Int, row: Int) -> Cover { @covers[row * columns + column] }
+
+// Whether none of a plot's squares is worse than `worst`.
+pub spec fn Land.allows(self, plot: Plot, worst: Cover) -> Bool {
+  every row in plot.top..plot.bottom {
+    every column in plot.left..plot.right { @at(column, row).is_no_worse_than(worst) }
+  }
+}
+
+pub fn Land.worst_in(self, plot: Plot) -> Cover {
+  claim every cover: Cover { result.is_no_worse_than(cover) == @allows(plot, cover) }
+
+  var worst = Cover.open
+  for row in plot.top..plot.bottom {
+    for column in plot.left..plot.right {
+      if worst.is_no_worse_than(@at(column, row)) { worst = @at(column, row) }
+    }
+  }
+
+  worst
+}
+
+// Of the plots of this size that have nothing worse than `worst`, the one that's nearest a point.
+pub fn Land.room_for(self, width: Int, height: Int, worst: Cover, near: Point) -> Plot? {
+  require width > 0, height > 0
+  claim if result is some(plot) { plot.has_size(width, height) and @allows(plot, worst) }
+  claim if result is none {
+    every plot: Plot { not (plot.has_size(width, height) and @allows(plot, worst)) }
+  }
+
+  var best: Plot? = none
+  var least_distance = 0
+
+  // In each column, the first row of the unbroken run of good squares that has got this far.
+  var tops = List.filled(columns, 0)
+  for row in 0..rows {
+    // The first of the unbroken run of columns that are tall enough.
+    var left = 0
+    for column in 0..columns {
+      if not @at(column, row).is_no_worse_than(worst) { tops[column] = row + 1 }
+      if row + 1 - tops[column] < height { left = column + 1 }
+      if column + 1 - left < width { continue }
+      (right, bottom) = (column + 1, row + 1)
+      across = (2 * right - width) * square / 2 - near.x
+      down = (2 * bottom - height) * square / 2 - near.y
+      distance = across * across + down * down
+      if best is none or distance < least_distance {
+        best = Plot { left: right - width, top: bottom - height, right, bottom }
+        least_distance = distance
+      }
+    }
+  }
+
+  best
+}
