@@ -4,6 +4,9 @@ pub const first_year = 1400
 pub const era_length = 50
 pub const last_year = first_year + era_length * colors.size
 
+// The river moves less than its own width in this many years, so a trace this often leaves no gaps.
+pub const years_a_trace = 5
+
 pub type Year = Int where first_year <= it <= last_year
 
 // Blue is kept for water, and neighbors are far apart in hue or in tone.

@@ -3,7 +3,9 @@ import ./banks { Bank }
 import ./point { Point, map_height, map_width }
 import ./vector { Vector }
 
-const search_step = 4000
+// A narrow country may slip between the places that are tried, and then they're tried closer
+// together.
+const search_steps = [4000, 1000, 250]
 
 // A name is wide and low, so it needs this many times more room across than up and down.
 const aspect = 2.5
@@ -16,16 +18,23 @@ pub data Heartland { middle: Point, half_width: F64 }
 
 // The name keeps away from the border, and from any other water that it's given.
 pub fn of(border: [Point], bank: Bank, water: [Point] = []) -> Heartland? {
-  polygon = banks.outline(border, bank)
-  obstacles = border + water
+  for step in search_steps {
+    if search(banks.outline(border, bank), border + water, step) is some(found) { return found }
+  }
+
+  none
+}
+
+fn search(polygon: [Point], obstacles: [Point], step: Int) -> Heartland? {
   var best: Heartland? = none
   var most_room = 0.0
-  for y in search_step..map_height by search_step {
-    for x in search_step..map_width by search_step {
+  for y in step..map_height by step {
+    for x in step..map_width by step {
       middle = Point { x, y }
+      if not is_inside(polygon, middle) { continue }
       (to_frame, to_water) = (room_in_frame(middle), room_beside(obstacles, middle))
       room = min(to_frame * frame_weight, to_water)
-      if room > most_room and is_inside(polygon, middle) {
+      if room > most_room {
         most_room = room
         best = Heartland { middle, half_width: min(to_frame, to_water) }
       }

@@ -23,3 +23,7 @@ test "a name moves aside for a lake" {
   lake = line_through([(0, 50_000), (60_000, 50_000)])
   expect (of(border, :right, water: lake)?.middle.x else 0) > 70_000
 }
+
+test "a country that's only a narrow strip has a heartland too" {
+  expect middle_of([(0, 2000), (100_000, 2000)], :left).y == 1000
+}

@@ -24,11 +24,14 @@ const stone_reach = 450
 // The river may well get this far in the next few decades.
 const riverside_reach = 2500
 
+// A name looks cramped within this many squares of the frame.
+const verge = 6
+
 // These go from the best place for a name to the worst.
 pub type Cover =
   | open
-  // It's open too, but the river is close.
-  | riverside
+  // It's open too, but the river or the frame is close.
+  | cramped
   // An old channel, its pale ground, hatching or rock.
   | marked
   // The river, a lake or a lake's label.
@@ -51,14 +54,52 @@ pub fn Plot.overlaps(self, other: Plot) -> Bool {
   @left < other.right and other.left < @right and @top < other.bottom and other.top < @bottom
 }
 
-pub fn Plot.is_reached_by(self, channel: [Point]) -> Bool {
-  for i in 1..channel.size {
-    if @overlaps(plot_around(channel[i - 1], channel[i], channel_reach)) { return true }
+// Whether a spring, or a change of rock, may have brought anything onto this plot.
+pub fn Plot.may_be_reached(self, before: River, after: River) -> Bool {
+  for i in 1..after.points.size {
+    if @is_near(after.points[i - 1], after.points[i], channel_reach) { return true }
+  }
+
+  (after.rock != before.rock and @touches(after.rock))
+    or (after.lakes.size > before.lakes.size and @is_near_lakes(after, before.lakes.size))
+}
+
+fn Plot.touches(self, stones: Rock) -> Bool {
+  var is_touching = false
+  each_stone(stones, stone => is_touching = is_touching or @is_near(stone, stone, stone_reach))
+  is_touching
+}
+
+// A cutoff puts the land inside its loop on the other bank, so that counts as well as the shore.
+fn Plot.is_near_lakes(self, river: River, from: Int) -> Bool {
+  placed = labels.for_lakes(river.lakes)
+  for i in from..river.lakes.size {
+    points = river.lakes[i].points + [placed[i].middle]
+    (xs, ys) = (points.map(point => point.x).sorted(), points.map(point => point.y).sorted())
+    (first, last) = (Point { x: xs[0], y: ys[0] }, Point { x: xs[xs.size - 1], y: ys[ys.size - 1] })
+    if @is_near(first, last, labels.width / 2) { return true }
   }
 
   false
 }
 
+fn each_stone(stones: Rock, visit: fn(Point)) {
+  for row in 0..rock.rows {
+    for column in 0..rock.columns {
+      site = Site { column, row }
+      if stones.has(site) { visit(site.middle()) }
+    }
+  }
+}
+
+fn Plot.is_near(self, a: Point, b: Point, reach: u16) -> Bool {
+  max(a.x, b.x) + reach > @left * square
+    and min(a.x, b.x) - reach < @right * square
+    and max(a.y, b.y) + reach > @top * square
+    and min(a.y, b.y) - reach < @bottom * square
+}
+
+// The squares that are near the line between two points.
 fn plot_around(a: Point, b: Point, reach: u16) -> Plot {
   Plot {
     left: max(min(a.x, b.x) - reach, 0) / square,
@@ -74,6 +115,15 @@ pub type Land { bank: Bank, covers: List<Cover> }
 // A country with nothing on it yet.
 pub fn Land.new(border: [Point], bank: Bank) -> Land {
   var land = Land { bank, covers: List.filled(columns * rows, Cover.open) }
+  for edge in [
+    Plot { left: 0, top: 0, right: columns, bottom: verge },
+    Plot { left: 0, top: rows - verge, right: columns, bottom: rows },
+    Plot { left: 0, top: 0, right: verge, bottom: rows },
+    Plot { left: columns - verge, top: 0, right: columns, bottom: rows },
+  ] {
+    land.cover(edge, :cramped)
+  }
+
   land.cover_far_bank(border, :abroad)
   land.cover_line(border, border_reach, :abroad)
   land
@@ -86,11 +136,11 @@ pub fn Land.add_old_channel(edit self, channel: [Point]) {
 // Adds a year's river, with its hatching, its lakes and its rock.
 pub fn Land.add_present(edit self, river: River) {
   for i in 0..river.points.size by 4 {
-    @cover(plot_around(river.points[i], river.points[i], riverside_reach), :riverside)
+    @cover(plot_around(river.points[i], river.points[i], riverside_reach), :cramped)
   }
 
   @cover_far_bank(river.points, :marked)
-  @cover_rock(river.rock)
+  each_stone(river.rock, stone => @cover(plot_around(stone, stone, stone_reach), :marked))
   @cover_line(river.points, channel_reach, :water)
   for lake in river.lakes { @cover_line(lake.points, lake_reach, :water) }
   for label in labels.for_lakes(river.lakes) { @cover_label(label) }
@@ -129,17 +179,6 @@ fn Land.cover_far_bank(edit self, line: [Point], cover: Cover) {
 }
 
 fn first_square_from(meters: Int) -> Int { (meters + square / 2 - 1) / square }
-
-fn Land.cover_rock(edit self, stones: Rock) {
-  for row in 0..rock.rows {
-    for column in 0..rock.columns {
-      site = Site { column, row }
-      if stones.has(site) {
-        @cover(plot_around(site.middle(), site.middle(), stone_reach), :marked)
-      }
-    }
-  }
-}
 
 fn Land.cover_label(edit self, label: labels.Label) {
   Point { x, y } = label.middle

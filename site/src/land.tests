@@ -7,11 +7,11 @@ fn cover_at(land: Land, x: Int, y: Int) -> Cover { land.at(x / square, y / squar
 
 test "a country ends at the border, whichever way that runs" {
   north = Land(line_through(eastward), :left)
-  expect [0, 29_700, 29_800, 59_900].map(y => cover_at(north, 99_900, y))
-    == [:open, :open, :abroad, :abroad]
+  expect [1400, 29_700, 29_800, 59_900].map(y => cover_at(north, 98_400, y))
+    == [:cramped, :open, :abroad, :abroad]
   west = Land(line_through([(30_000, 0), (30_000, 60_000)]), :right)
-  expect [0, 29_700, 29_800, 99_900].map(x => cover_at(west, x, 0))
-    == [:open, :open, :abroad, :abroad]
+  expect [1400, 29_700, 29_800, 99_900].map(x => cover_at(west, x, 1600))
+    == [:cramped, :open, :abroad, :abroad]
 }
 
 test "the river, its hatching, old channels and rock each cover their own ground" {
@@ -21,9 +21,9 @@ test "the river, its hatching, old channels and rock each cover their own ground
   river.lay_rock(sites_around(Point { x: 50_000, y: 3000 }, 1000))
   land.add_present(river)
   expected: List<(Int, Cover)> = [
-    (1400, :open), (1600, :marked), (4400, :marked), (4600, :open),
+    (1400, :cramped), (1600, :marked), (4400, :marked), (4600, :open),
     (9400, :open), (9600, :marked), (10_400, :marked), (10_600, :open),
-    (19_400, :riverside), (19_600, :water), (20_400, :water), (20_600, :marked),
+    (19_400, :cramped), (19_600, :water), (20_400, :water), (20_600, :marked),
     (29_700, :marked), (40_000, :abroad),
   ]
   for (y, cover) in expected { expect cover_at(land, 50_000, y) == cover }
@@ -48,7 +48,8 @@ test "the nearest room is found, even if it's an exact fit in a corner" {
   expect land.room_for(40, 4, :open, middle) == Plot { left: 180, top: 38, right: 220, bottom: 42 }
   land.cover(Plot { left: 0, top: 0, right: 360, bottom: 240 }, :marked)
   land.cover(Plot { left: 360, top: 4, right: 400, bottom: 240 }, :water)
-  expect land.room_for(40, 4, :open, middle) == Plot { left: 360, top: 0, right: 400, bottom: 4 }
-  expect land.room_for(41, 4, :open, middle) is none and land.room_for(40, 5, :open, middle) is none
+  expect land.room_for(40, 4, :cramped, middle) == Plot { left: 360, top: 0, right: 400, bottom: 4 }
+  expect land.room_for(41, 4, :cramped, middle) is none
+    and land.room_for(40, 5, :cramped, middle) is none
   expect land.room_for(41, 4, :marked, middle)?.left == 179
 }

@@ -45,13 +45,14 @@ test "a name gets out of the way of rock, and Undo puts it back" {
   set_time_limit(180s)
   tab = open_paused()
   before = read_names(tab)
+  colors = colors_through(tab, before[1])
   tab.click("Rock")
   visitor.drag(tab, [(50.0, 52.0), (55.0, 52.0)])
   names = read_names(tab)
   expect is_whole(names[1], 7) and names[1].is_on_open_land
   expect names[0] == before[0]
   tab.click("Undo")
-  expect read_names(tab) == before
+  expect colors_through(tab, before[1]) == colors and read_names(tab) == before
 }
 
 test "a name with no open land left is written on top of the rock, on its own side" {
@@ -119,11 +120,24 @@ fn anywhere(edit rng: random.Rng) -> (F64, F64) {
   (3.0 + 94.0 * rng.float(), 3.0 + 54.0 * rng.float())
 }
 
+fn border_of(stroke: [(F64, F64)]) -> List<Point>? {
+  points = stroke.map(((x, y)) => Vector { x: x * 1000.0, y: y * 1000.0 }.point())
+  (Survey(points, 0) catch _ { return none }).border()
+}
+
+// The page refuses a stroke that leaves a country no land, so such a one is drawn again.
+fn scribble(edit rng: random.Rng, corners: Int) -> List<(F64, F64)> {
+  loop {
+    stroke = List.filled_by(corners, _ => anywhere(edit rng))
+    if border_of(stroke) is not none { return stroke }
+  }
+}
+
 test "any name is whole, on its own side, and on open land if there's room, on any map in any year" {
   set_time_limit(240s)
   seed = each(0..8)
   var rng = random.new(u64(seed))
-  stroke = cramped_borders.get(seed) else List.filled_by(seed - 1, _ => anywhere(edit rng))
+  stroke = cramped_borders.get(seed) else scribble(edit rng, seed - 1)
   names = List.filled_by(2, _ => some_names[rng.below(some_names.size)])
   tab = open_paused()
   tab.type("Left bank", names[0])
@@ -133,8 +147,7 @@ test "any name is whole, on its own side, and on open land if there's room, on a
   tab.click("Rock")
   for _ in 0..rng.below(4) { visitor.drag(tab, [anywhere(edit rng), anywhere(edit rng)]) }
 
-  points = stroke.map(((x, y)) => Vector { x: x * 1000.0, y: y * 1000.0 }.point())
-  border = Survey(points, 0).border()
+  border = border_of(stroke) else panic("the page took the stroke")
   for i, name in read_names(tab) {
     expect is_whole(name, names[i].replace(" ", "").size)
     expect corners_of(name).all(corner => shapes.is_on_bank(corner, border, Bank.all[i]))

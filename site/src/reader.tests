@@ -1,6 +1,6 @@
 // Reads the countries' names off a saved poster, by comparing it with one that has no names. It
 // goes by the pixels alone, and knows nothing of how a name is placed or drawn.
-import test_tabs { BrowserTab }
+import test_tabs { BrowserTab, wait }
 
 import ./banks { Bank }
 import ./poster/sheet
@@ -23,7 +23,7 @@ pub data Reading {
   is_on_open_land: Bool,
   // The widest band of the country's bare land that's 2.5 km high, in kilometers.
   most_room: Int,
-  // Whether the page has ink where the print does.
+  // Whether the page has each letter where the print does.
   is_on_page: Bool,
 }
 
@@ -37,7 +37,14 @@ pub fn read_names(tab: BrowserTab) -> List<Reading> {
   for field in fields { tab.type(field, "\u{200e}") }
   bare = Print.saved_from(tab)
   for i, field in fields { tab.type(field, names[i]) }
-  Bank.all.map(bank => read_name(tab, named, bare, bank))
+
+  // On so fine a screen the page has the same pixels as the print.
+  tab.resize(1440, 900, pixel_ratio: 4.0)
+  wait(1s)
+  readings = Bank.all.map(bank => read_name(tab, named, bare, bank))
+  tab.resize(1280, 800)
+  wait(1s)
+  readings
 }
 
 fn read_name(tab: BrowserTab, named: Print, bare: Print, bank: Bank) -> Reading {
@@ -58,7 +65,7 @@ fn read_name(tab: BrowserTab, named: Print, bare: Print, bank: Bank) -> Reading 
     is_legible: squares_in(bounds).all(((x, y)) => ink_share(mean_of(named, x, y), bank) > -0.1),
     is_on_open_land: squares_in(bounds).all(((x, y)) => is_open(bare, x, y, bank)),
     most_room: most_room(bare, bank),
-    is_on_page: page_has_ink(tab, named, ink),
+    is_on_page: page_has_ink(tab, named, letters),
   }
 }
 
@@ -132,11 +139,11 @@ fn pieces_of(pixels: [(Int, Int)]) -> List<List<(Int, Int)>> {
   pieces
 }
 
-// The page is coarser than the print, so this looks at where the ink is thickest.
-fn page_has_ink(tab: BrowserTab, named: Print, ink: [(Int, Int)]) -> Bool {
-  thickest_first = ink.sorted_by(((x, y)) => mean_of(named, x - 2, y - 2, 5).g.to_int_clamped())
-  thickest_first[..min(thickest_first.size, 20)].all(((x, y)) => {
+fn page_has_ink(tab: BrowserTab, named: Print, letters: [List<(Int, Int)>]) -> Bool {
+  letters.all(letter => {
+    (x, y) = letter[letter.size / 2]
     place = ((F64(x) + 0.5) / F64(pixels_a_km), (F64(y) + 0.5) / F64(pixels_a_km))
-    visitor.color_at(tab, place).g < 200
+    seen = visitor.color_at(tab, place)
+    Color { r: F64(seen.r), g: F64(seen.g), b: F64(seen.b) }.distance_to(named.at(x, y)) <= 6.0
   })
 }

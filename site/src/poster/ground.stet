@@ -3,18 +3,13 @@ import browser
 
 import ../banks { Bank }
 import ../era { Era, era_of }
-import ../heartland
-import ../look { Look }
 import ../point { Point }
 import ../river { River }
 import ./contours
 import ./sheet { Pen }
 
-// The river moves less than its own width in this many years, so a trace this often leaves no gaps.
-pub const years_a_trace = 5
-
 // The part of the map that no spring changes.
-pub data Countries { border: List<Point>, first_lakes: List<Point>, soil: u64, look: Look }
+pub data Countries { border: List<Point>, soil: u64 }
 
 pub fn draw_countries(pen: Pen, countries: Countries) {
   for bank in Bank.all {
@@ -24,22 +19,6 @@ pub fn draw_countries(pen: Pen, countries: Countries) {
 
   contours.draw(pen, countries.soil)
   draw_grid(pen)
-  for bank in Bank.all { draw_name(pen, countries, bank) }
-}
-
-fn draw_name(pen: Pen, countries: Countries, bank: Bank) {
-  found = heartland.of(countries.border, bank, water: countries.first_lakes) else return
-  name = sheet.capitals(countries.look.country(bank))
-  room = 1.7 * found.half_width / sheet.meters_a_pixel
-  size = (room / F64(name.char_count())).clamp(9.0, 25.0)
-  style = sheet.Style {
-    font: "{size}px",
-    color: "{sheet.country_ink(bank)}c0",
-    spacing: 0.35 * size,
-  }
-
-  middle = sheet.place_of(found.middle)
-  sheet.write(pen, name, middle.x, middle.y + size / 3.0, style, room: room)
 }
 
 // The squares are 10 km across.

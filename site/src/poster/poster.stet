@@ -2,7 +2,7 @@
 import browser
 
 import ../banks { Bank }
-import ../era { era_length, first_year }
+import ../era { era_length, years_a_trace }
 import ../labels
 import ../look { Look }
 import ../river { River }
@@ -11,6 +11,7 @@ import ../stranded { Scrap }
 import ../survey { Survey }
 import ./ground
 import ./layer { Layer }
+import ./lettering { Lettering }
 import ./margin
 import ./outcrop
 import ./sheet { Pen }
@@ -24,6 +25,7 @@ pub type Poster {
   traces: Layer<Frozen<River>>,
   channels: Layer<Frozen<River>>,
   rock: Layer<Frozen<Rock>>,
+  lettering: Lettering,
 }
 
 pub fn Poster.new(canvas: HTMLCanvasElement, scale: F64) -> Poster {
@@ -34,6 +36,7 @@ pub fn Poster.new(canvas: HTMLCanvasElement, scale: F64) -> Poster {
     traces: Layer.new(scale),
     channels: Layer.new(scale),
     rock: Layer.new(scale),
+    lettering: Lettering(),
   }
 }
 
@@ -42,18 +45,18 @@ pub fn Poster.draw(edit self, survey: Survey, scraps: [Scrap], look: Look, is_dr
   pen = @pen
   pen.fill_style = sheet.paper
   pen.fill_rect(0, 0, sheet.width, sheet.height)
-  first_lakes = survey.river_in(first_year).lakes.flat_map(lake => lake.points)
-  countries = ground.Countries { border: survey.border(), first_lakes, soil: survey.soil, look }
+  countries = ground.Countries { border: survey.border(), soil: survey.soil }
   @countries.show(pen, [countries], (on, these) => ground.draw_countries(on, these))
   if look.shows_channels { @draw_past(survey, is_draft) }
   if look.shows_stranded { sheet.on_map(pen, () => draw_stranded(pen, survey)) }
   @rock.show(pen, [survey.river().rock], (on, rock) => outcrop.draw(on, rock))
   sheet.on_map(pen, () => draw_present(pen, survey))
+  sheet.on_map(pen, () => @lettering.draw(pen, survey, look))
   margin.draw(pen, survey.river(), scraps, look)
 }
 
 fn Poster.draw_past(edit self, survey: Survey, is_draft: Bool) {
-  traces = survey.past_rivers(ground.years_a_trace)
+  traces = survey.past_rivers(years_a_trace)
   if not is_draft or @traces.can_go_on_to(traces) {
     @traces.show(@pen, traces, (on, past) => ground.draw_trace(on, past))
   }

@@ -93,9 +93,27 @@ pub fn capitals(text: Str) -> Text { String.to_upper_case(text) }
 
 // Writes on the baseline y. Text that's wider than `room` is squeezed to fit.
 pub fn write(pen: Pen, text: Str, x: F64, y: F64, style: Style, room: F64 = width) {
+  set_style(pen, style)
+  pen.fill_text(text, x, y, max_width: room)
+}
+
+// How far some text's ink goes each way from the place where it's written.
+pub data Ink { left: F64, right: F64, above: F64, below: F64 }
+
+pub fn measure(pen: Pen, text: Str, style: Style) -> Ink {
+  set_style(pen, style)
+  metrics = pen.measure_text(text)
+  Ink {
+    left: metrics.actual_bounding_box_left,
+    right: metrics.actual_bounding_box_right,
+    above: metrics.actual_bounding_box_ascent,
+    below: metrics.actual_bounding_box_descent,
+  }
+}
+
+fn set_style(pen: Pen, style: Style) {
   pen.font = "{style.font} {typeface}"
   pen.fill_style = style.color
   pen.text_align = style.align
   pen.letter_spacing = "{style.spacing}px"
-  pen.fill_text(text, x, y, max_width: room)
 }

@@ -1,0 +1,56 @@
+// Chooses where a name goes on one year's map.
+import ./land { Cover, Land, Plot }
+import ./point { Point }
+import ./setting { Setting }
+
+// A setting, and how many of the land's squares it takes up.
+pub data Shape { setting: Setting, width: Int, height: Int } where width > 0 and height > 0
+
+// `cover` is the worst that's under the name.
+pub data Place { shape: Shape, plot: Plot, cover: Cover }
+  where plot.has_size(shape.width, shape.height)
+
+pub fn Place.is_open(self) -> Bool { @cover.is_no_worse_than(:cramped) }
+
+// Whether any of the shapes fits somewhere that has nothing worse than `worst`.
+spec fn has_room(land: Land, shapes: [Shape], worst: Cover) -> Bool {
+  any shape in shapes {
+    any plot: Plot {
+      plot.has_size(shape.width, shape.height) and land.allows(plot, worst)
+    }
+  }
+}
+
+// A name goes on the best ground that it fits on, and then has the first shape that fits there.
+// It's none only if no shape fits inside the frame.
+pub fn choose(land: Land, shapes: [Shape], near: Point, previous: Place?) -> Place? {
+  claim if result is some(place) { place.cover == land.worst_in(place.plot) }
+  claim if result is some(place) { shapes.has(place.shape) or previous?.shape == place.shape }
+
+  // It's on open land if there's room, or failing that off the water, or in its own country, or at
+  // least off the other name.
+  claim every worst: Cover {
+    if worst != :open and has_room(land, shapes, worst) {
+      result is some(place) and land.allows(place.plot, worst)
+    }
+  }
+
+  // It stays as it was, if that's still open land.
+  claim if previous is some(last) and land.allows(last.plot, :cramped) {
+    result?.plot == last.plot and result?.shape == last.shape
+  }
+
+  kept = previous.map(last => Place { ..last, cover: land.worst_in(last.plot) })
+  for worst in Cover.all {
+    if kept is some(place) and (place.is_open() or place.cover.is_no_worse_than(worst)) {
+      return place
+    }
+
+    for shape in shapes {
+      plot = land.room_for(shape.width, shape.height, worst, near) else continue
+      return Place { shape, plot, cover: land.worst_in(plot) }
+    }
+  }
+
+  none
+}

@@ -1,0 +1,82 @@
+// The countries' names, which are written over everything else on the map.
+import browser
+import math { pi }
+
+import ../banks { Bank }
+import ../gazetteer { Gazetteer }
+import ../land
+import ../look { Look }
+import ../placing { Place, Shape }
+import ../setting { Setting }
+import ../survey { Survey }
+import ./sheet { Pen, Style }
+
+const square = F64(land.square) / sheet.meters_a_pixel
+
+// The gaps round a name and between its lines, as shares of its size.
+const border_gap = 0.18
+const line_gap = 0.4
+
+pub type Lettering { names: List<Text>, gazetteer: Gazetteer }
+
+pub fn Lettering.new() -> Lettering { Lettering { names: [], gazetteer: Gazetteer([], []) } }
+
+pub fn Lettering.draw(edit self, pen: Pen, survey: Survey, look: Look) {
+  names = Bank.all.map(bank => sheet.capitals(look.country(bank)))
+  if names != @names {
+    @gazetteer = Gazetteer(shapes_of(pen, names[0]), shapes_of(pen, names[1]))
+    @names = names
+  }
+
+  for i, place in @gazetteer.places(survey) { draw_name(pen, place, Bank.all[i]) }
+}
+
+fn shapes_of(pen: Pen, name: Str) -> List<Shape> {
+  setting.all_for(name).map(way => {
+    inks = inks_of(pen, way)
+    gaps = 2.0 * border_gap * F64(way.size)
+    along = squares_for((inks.map(ink => ink.left + ink.right).max() else 0.0) + gaps)
+    across = squares_for(height_of(inks, way) + gaps)
+    (width, height) = if way.is_turned { (across, along) } else { (along, across) }
+    Shape { setting: way, width, height }
+  })
+}
+
+fn squares_for(pixels: F64) -> Int { (pixels / square).ceil().to_int_clamped() }
+
+fn inks_of(pen: Pen, way: Setting) -> List<sheet.Ink> {
+  way.lines.map(line => sheet.measure(pen, line, style_of(way)))
+}
+
+fn height_of(inks: [sheet.Ink], way: Setting) -> F64 {
+  inks.sum(ink => ink.above + ink.below) + F64(inks.size - 1) * line_gap * F64(way.size)
+}
+
+fn style_of(way: Setting) -> Style {
+  Style { font: "{way.size}px", spacing: way.spacing * F64(way.size) }
+}
+
+fn draw_name(pen: Pen, place: Place, bank: Bank) {
+  (way, plot) = (place.shape.setting, place.plot)
+  (width, height) = (F64(place.shape.width) * square, F64(place.shape.height) * square)
+  pen.save()
+  pen.translate(F64(plot.left) * square + width / 2.0, F64(plot.top) * square + height / 2.0)
+
+  // A name that has no open land brings a patch of its own.
+  if not place.is_open() {
+    pen.begin_path()
+    pen.round_rect(-width / 2.0, -height / 2.0, width, height, border_gap * F64(way.size))
+    sheet.fill(pen, sheet.land_color(bank))
+  }
+
+  if way.is_turned { pen.rotate(-pi / 2.0) }
+  style = Style { ..style_of(way), color: "{sheet.country_ink(bank)}c0" }
+  inks = inks_of(pen, way)
+  var top = -height_of(inks, way) / 2.0
+  for i, ink in inks {
+    sheet.write(pen, way.lines[i], (ink.left - ink.right) / 2.0, top + ink.above, style)
+    top += ink.above + ink.below + line_gap * F64(way.size)
+  }
+
+  pen.restore()
+}
