@@ -11,7 +11,7 @@ import ./shapes { is_on_bank, line_through, sites_around }
 fn shapes_of(name: Str) -> List<Shape> {
   setting.all_for(name).map(way => {
     longest = way.lines.map(line => line.char_count()).max() else 0
-    along = squares_for(F64(longest * way.size) * (0.7 + way.spacing))
+    along = squares_for(F64(longest * way.size * (70 + way.spacing)) / 100.0)
     across = squares_for(F64(way.lines.size * way.size) * 1.1)
     (width, height) = if way.is_turned { (across, along) } else { (along, across) }
     Shape { setting: way, width, height }

@@ -219,6 +219,13 @@ pub fn Land.worst_in(self, plot: Plot) -> Cover {
   worst
 }
 
+// Whether a column is good from `top` to just above `bottom`, and is no longer so further up.
+spec fn Land.is_run(self, column: Int, top: Int, bottom: Int, worst: Cover) -> Bool {
+  0 <= top <= bottom
+    and (top == 0 or not @at(column, top - 1).is_no_worse_than(worst))
+    and every row in top..bottom { @at(column, row).is_no_worse_than(worst) }
+}
+
 // Of the plots of this size that have nothing worse than `worst`, the one that's nearest a point.
 pub fn Land.room_for(self, width: Int, height: Int, worst: Cover, near: Point) -> Plot? {
   require width > 0, height > 0
@@ -233,12 +240,47 @@ pub fn Land.room_for(self, width: Int, height: Int, worst: Cover, near: Point) -
   // In each column, the first row of the unbroken run of good squares that has got this far.
   var tops = List.filled(columns, 0)
   for row in 0..rows {
+    invariant tops.size == columns
+    invariant every c in 0..columns { @is_run(c, tops[c], row, worst) }
+    invariant if best is some(plot) { plot.has_size(width, height) and @allows(plot, worst) }
+    invariant every plot: Plot {
+      if best is none and plot.has_size(width, height) and plot.bottom <= row {
+        not @allows(plot, worst)
+      }
+    }
+
     // The first of the unbroken run of columns that are tall enough.
     var left = 0
     for column in 0..columns {
+      invariant tops.size == columns and 0 <= left <= column
+      invariant every c in 0..column { @is_run(c, tops[c], row + 1, worst) }
+      invariant every c in column..columns { @is_run(c, tops[c], row, worst) }
+      invariant every c in left..column { row + 1 - tops[c] >= height }
+      invariant left == 0 or row + 1 - tops[left - 1] < height
+      invariant if best is some(plot) { plot.has_size(width, height) and @allows(plot, worst) }
+      invariant every plot: Plot {
+        if best is none
+            and plot.has_size(width, height)
+            and (plot.bottom <= row or (plot.bottom == row + 1 and plot.right <= column)) {
+          not @allows(plot, worst)
+        }
+      }
+
       if not @at(column, row).is_no_worse_than(worst) { tops[column] = row + 1 }
       if row + 1 - tops[column] < height { left = column + 1 }
-      if column + 1 - left < width { continue }
+      if column + 1 - left < width {
+        // A plot that ended here would take in the bad square at the top of the short column.
+        prove every plot: Plot {
+          if plot.has_size(width, height) and plot.bottom == row + 1 and plot.right == column + 1 {
+            not @allows(plot, worst)
+          }
+        } by {
+          spoils(self, plot, left - 1, tops[max(left - 1, 0)] - 1, worst)
+        }
+
+        continue
+      }
+
       (right, bottom) = (column + 1, row + 1)
       across = (2 * right - width) * square / 2 - near.x
       down = (2 * bottom - height) * square / 2 - near.y
@@ -251,4 +293,12 @@ pub fn Land.room_for(self, width: Int, height: Int, worst: Cover, near: Point) -
   }
 
   best
+}
+
+proof fn spoils(land: Land, plot: Plot, column: Int, row: Int, worst: Cover) {
+  claim if plot.left <= column < plot.right
+      and plot.top <= row < plot.bottom
+      and land.allows(plot, worst) {
+    land.at(column, row).is_no_worse_than(worst)
+  }
 }

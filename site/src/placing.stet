@@ -41,12 +41,18 @@ pub fn choose(land: Land, shapes: [Shape], near: Point, previous: Place?) -> Pla
   }
 
   kept = previous.map(last => Place { ..last, cover: land.worst_in(last.plot) })
-  for worst in Cover.all {
+  for rank, worst in Cover.all {
+    invariant every better: Cover {
+      if Int(better) < rank { not has_room(land, shapes, better) }
+    }
+
     if kept is some(place) and (place.is_open() or place.cover.is_no_worse_than(worst)) {
       return place
     }
 
-    for shape in shapes {
+    for i, shape in shapes {
+      invariant not has_room(land, shapes[..i], worst)
+
       plot = land.room_for(shape.width, shape.height, worst, near) else continue
       return Place { shape, plot, cover: land.worst_in(plot) }
     }

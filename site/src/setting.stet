@@ -5,14 +5,14 @@ import unicode
 pub const smallest_size = 9
 const sizes = [25, 22, 19, 17, 15, 13, 11, smallest_size]
 
-// The gap after each letter, as a share of the size.
-const wide_spacing = 0.35
-const close_spacing = 0.1
+// The gap after each letter, as a percentage of the size.
+const wide_spacing = 35
+const close_spacing = 10
 
 pub data Setting {
   lines: List<Text>,
   size: Int = smallest_size,
-  spacing: F64 = close_spacing,
+  spacing: Int = close_spacing,
   // Whether it reads up the map.
   is_turned: Bool = false,
   breaks_words: Bool = false,

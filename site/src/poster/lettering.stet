@@ -53,7 +53,7 @@ fn height_of(inks: [sheet.Ink], way: Setting) -> F64 {
 }
 
 fn style_of(way: Setting) -> Style {
-  Style { font: "{way.size}px", spacing: way.spacing * F64(way.size) }
+  Style { font: "{way.size}px", spacing: F64(way.spacing * way.size) / 100.0 }
 }
 
 fn draw_name(pen: Pen, place: Place, bank: Bank) {
