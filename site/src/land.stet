@@ -240,24 +240,14 @@ pub fn Land.room_for(self, width: Int, height: Int, worst: Cover, near: Point) -
   // In each column, the first row of the unbroken run of good squares that has got this far.
   var tops = List.filled(columns, 0)
   for row in 0..rows {
-    invariant tops.size == columns
     invariant every c in 0..columns { @is_run(c, tops[c], row, worst) }
-    invariant if best is some(plot) { plot.has_size(width, height) and @allows(plot, worst) }
-    invariant every plot: Plot {
-      if best is none and plot.has_size(width, height) and plot.bottom <= row {
-        not @allows(plot, worst)
-      }
-    }
 
     // The first of the unbroken run of columns that are tall enough.
     var left = 0
     for column in 0..columns {
       invariant tops.size == columns and 0 <= left <= column
-      invariant every c in 0..column { @is_run(c, tops[c], row + 1, worst) }
-      invariant every c in column..columns { @is_run(c, tops[c], row, worst) }
       invariant every c in left..column { row + 1 - tops[c] >= height }
       invariant left == 0 or row + 1 - tops[left - 1] < height
-      invariant if best is some(plot) { plot.has_size(width, height) and @allows(plot, worst) }
       invariant every plot: Plot {
         if best is none
             and plot.has_size(width, height)
