@@ -92,7 +92,7 @@ fn has_open_room(survey: Survey, bank: Bank, shapes: [Shape]) -> Bool {
   for past in survey.past_rivers(5) { chart.add_old_channel(past.points) }
   chart.add_present(survey.river())
   shapes.any(shape => {
-    chart.room_for(shape.width, shape.height, :cramped, survey.border()[0]) is not none
+    chart.room_for(shape.width, shape.height, :brink, survey.border()[0]) is not none
   })
 }
 
@@ -144,6 +144,18 @@ test "year by year, a name is clear of everything if it can be, and moves only w
 
     before = places
   }
+}
+
+test "a name that the river hems in doesn't creep along in front of it" {
+  var survey = Survey(line_through(borders[5]), 2)
+  var gazetteer = gazetteer_of("VALDORIA", "OSTMERE")
+  var plots = Set<Plot>()
+  while survey.year < 1720 {
+    survey.pass_spring()
+    if survey.year > 1620 { plots.add(gazetteer.places(survey)[1].plot) }
+  }
+
+  expect plots.size <= 3
 }
 
 type Step = play(u8) | slide_back(u8) | paint_on(Bank) | erase | undo | new_border(Bool)

@@ -21,8 +21,10 @@ const lake_reach = 550
 const leader_reach = 250
 const stone_reach = 450
 
-// The river may well get this far in the next few decades.
-const riverside_reach = 2500
+// A name that's put right beside the river would soon have to move again.
+const cramped_reach = 2500
+const pinched_reach = 1500
+const brink_reach = 850
 
 // A name looks cramped within this many squares of the frame.
 const verge = 6
@@ -30,8 +32,10 @@ const verge = 6
 // These go from the best place for a name to the worst.
 pub type Cover =
   | open
-  // It's open too, but the river or the frame is close.
+  // These three are open land too, closer and closer to the river. The first is also by the frame.
   | cramped
+  | pinched
+  | brink
   // An old channel, its pale ground, hatching or rock.
   | marked
   // The river, a lake or a lake's label.
@@ -136,9 +140,11 @@ pub fn Land.add_old_channel(edit self, channel: [Point]) {
 // Adds a year's river, with its hatching, its lakes and its rock.
 pub fn Land.add_present(edit self, river: River) {
   for i in 0..river.points.size by 4 {
-    @cover(plot_around(river.points[i], river.points[i], riverside_reach), :cramped)
+    @cover(plot_around(river.points[i], river.points[i], cramped_reach), :cramped)
   }
 
+  @cover_line(river.points, pinched_reach, :pinched)
+  @cover_line(river.points, brink_reach, :brink)
   @cover_far_bank(river.points, :marked)
   each_stone(river.rock, stone => @cover(plot_around(stone, stone, stone_reach), :marked))
   @cover_line(river.points, channel_reach, :water)

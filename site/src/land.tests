@@ -23,7 +23,8 @@ test "the river, its hatching, old channels and rock each cover their own ground
   expected: List<(Int, Cover)> = [
     (1400, :cramped), (1600, :marked), (4400, :marked), (4600, :open),
     (9400, :open), (9600, :marked), (10_400, :marked), (10_600, :open),
-    (19_400, :cramped), (19_600, :water), (20_400, :water), (20_600, :marked),
+    (17_600, :cramped), (18_600, :pinched), (19_400, :brink), (19_600, :water), (20_400, :water),
+    (20_600, :marked),
     (29_700, :marked), (40_000, :abroad),
   ]
   for (y, cover) in expected { expect cover_at(land, 50_000, y) == cover }

@@ -10,7 +10,7 @@ pub data Shape { setting: Setting, width: Int, height: Int } where width > 0 and
 pub data Place { shape: Shape, plot: Plot, cover: Cover }
   where plot.has_size(shape.width, shape.height)
 
-pub fn Place.is_open(self) -> Bool { @cover.is_no_worse_than(:cramped) }
+pub fn Place.is_open(self) -> Bool { @cover.is_no_worse_than(:brink) }
 
 // Whether any of the shapes fits somewhere that has nothing worse than `worst`.
 spec fn has_room(land: Land, shapes: [Shape], worst: Cover) -> Bool {
@@ -21,8 +21,7 @@ spec fn has_room(land: Land, shapes: [Shape], worst: Cover) -> Bool {
   }
 }
 
-// A name goes on the best ground that it fits on, and then has the first shape that fits there.
-// It's none only if no shape fits inside the frame.
+// A name goes on the best ground that it fits on. It's none only if no shape fits inside the frame.
 pub fn choose(land: Land, shapes: [Shape], near: Point, previous: Place?) -> Place? {
   claim if result is some(place) { place.cover == land.worst_in(place.plot) }
   claim if result is some(place) { shapes.has(place.shape) or previous?.shape == place.shape }
@@ -30,13 +29,13 @@ pub fn choose(land: Land, shapes: [Shape], near: Point, previous: Place?) -> Pla
   // It's on open land if there's room, or failing that off the water, or in its own country, or at
   // least off the other name.
   claim every worst: Cover {
-    if worst != :open and has_room(land, shapes, worst) {
+    if Cover.brink.is_no_worse_than(worst) and has_room(land, shapes, worst) {
       result is some(place) and land.allows(place.plot, worst)
     }
   }
 
   // It stays as it was, if that's still open land.
-  claim if previous is some(last) and land.allows(last.plot, :cramped) {
+  claim if previous is some(last) and land.allows(last.plot, :brink) {
     result?.plot == last.plot and result?.shape == last.shape
   }
 
@@ -50,8 +49,10 @@ pub fn choose(land: Land, shapes: [Shape], near: Point, previous: Place?) -> Pla
       return place
     }
 
-    for i, shape in shapes {
-      invariant not has_room(land, shapes[..i], worst)
+    // A large name that only just fits beside the river would be nudged along year after year.
+    in_order = shapes.sorted_by(shape => if worst == :open { 0 } else { shape.setting.size })
+    for i, shape in in_order {
+      invariant not has_room(land, in_order[..i], worst)
 
       plot = land.room_for(shape.width, shape.height, worst, near) else continue
       return Place { shape, plot, cover: land.worst_in(plot) }
