@@ -38,12 +38,32 @@ pub fn Gazetteer.places(edit self, survey: Survey) -> List<Place> {
   for year in first_year..=survey.year {
     river = survey.river_in(year)
     if @entries.get(year - first_year)?.river == river { continue }
+    still_right = @places_before_more_rock(river)
     @forget_from(survey, year)
-    places = @next_places(survey, river)
+    places = still_right else @next_places(survey, river)
     @entries.push(Entry { river, places })
   }
 
   @entries[survey.year - first_year].places
+}
+
+// More rock can't make another place better, so a stroke needs no search until it reaches a name.
+fn Gazetteer.places_before_more_rock(self, river: River) -> List<Place>? {
+  entry = try @entries.get(river.year - first_year)
+
+  // A year's first change of rock starts a search that wasn't made without it.
+  if @entries.get(river.year - first_year - 1) is some(last)
+      and (last.river.rock == entry.river.rock or last.river.rock == river.rock) {
+    return none
+  }
+
+  is_unaffected = river.points == entry.river.points
+    and river.lakes == entry.river.lakes
+    and river.rock.has_all_of(entry.river.rock)
+    and not entry.places.any(
+      place => place.is_open() and place.plot.may_be_reached(entry.river, river)
+    )
+  if is_unaffected { entry.places } else { none }
 }
 
 fn Gazetteer.forget_from(edit self, survey: Survey, year: Year) {

@@ -158,7 +158,15 @@ test "a name that the river hems in doesn't creep along in front of it" {
   expect plots.size <= 3
 }
 
-type Step = play(u8) | slide_back(u8) | paint_on(Bank) | erase | undo | new_border(Bool)
+type Step =
+  | play(u8)
+  | slide_back(u8)
+  | paint_on(Bank)
+  | paint_at(Point)
+  | erase
+  | undo
+  | new_border(Bool)
+
 type Steps = List<Step> where it.size <= 6
 
 test "a year's places don't depend on how it was reached" (steps: Steps) {
@@ -167,11 +175,12 @@ test "a year's places don't depend on how it was reached" (steps: Steps) {
   var gazetteer = gazetteer_of("VALDORIA", "OSTMERE")
   var places = gazetteer.places(survey)
   for step in steps {
-    if step is :paint_on(_) | :erase | :new_border(_) { undone = survey }
+    if step is :paint_on(_) | :paint_at(_) | :erase | :new_border(_) { undone = survey }
     match step {
       :play(years) => for _ in 0..years % 100 { survey.pass_spring() }
       :slide_back(years) => survey.wind_to(survey.year - years % 50)
       :paint_on(bank) => survey.lay_rock(sites_around(middle_of(places[Int(bank)].plot), 3000))
+      :paint_at(middle) => survey.lay_rock(sites_around(middle, 20_000))
       :erase => survey.clear_rock(sites_around(Point { x: 50_000, y: 30_000 }, 60_000))
       :undo => survey = undone
       :new_border(is_same_line) =>
@@ -194,6 +203,38 @@ test "a name that has stepped aside for rock isn't moved again by rock that miss
   expect moved[0] == first[0] and moved[1].plot != first[1].plot
   survey.lay_rock(sites_around(Point { x: 80_000, y: 55_000 }, 3000))
   expect gazetteer.places(survey) == moved
+}
+
+test "as a country is painted over bit by bit, its name is where a fresh start would put it" {
+  var survey = sample.survey(2)
+  survey.pass_spring()
+  var gazetteer = gazetteer_of("VALDORIA", "OSTMERE")
+  for i in 0..33 {
+    survey.lay_rock(sites_around(Point { x: i % 11 * 10_000, y: 55_000 - i / 11 * 15_000 }, 10_000))
+    var fresh = gazetteer_of("VALDORIA", "OSTMERE")
+    expect gazetteer.places(survey) == fresh.places(survey)
+  }
+
+  expect not gazetteer.places(survey)[1].is_open()
+}
+
+test "rock that's painted far from a name with no room leaves it where a fresh start would" {
+  set_time_limit(120s)
+  var survey = Survey(line_through(borders[5]), each(2, 3, 4))
+  bulky = [Shape { setting: setting.Setting { lines: ["W"] }, width: 40, height: 24 }]
+  var gazetteer = Gazetteer(shapes_of("VALDORIA"), bulky)
+  var years_on_top = 0
+  for i in 0..30 {
+    for _ in 0..15 { survey.pass_spring() }
+    if not gazetteer.places(survey)[1].is_open() { years_on_top += 1 }
+    for x in [20_000, 80_000] {
+      survey.lay_rock(sites_around(Point { x: x + i * 500, y: 55_000 }, 1500))
+      var fresh = Gazetteer(shapes_of("VALDORIA"), bulky)
+      expect gazetteer.places(survey) == fresh.places(survey)
+    }
+  }
+
+  expect years_on_top > 10
 }
 
 test "a name that's on top of rock goes back to open land as soon as some is cleared" {

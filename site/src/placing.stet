@@ -40,14 +40,23 @@ pub fn choose(land: Land, shapes: [Shape], near: Point, previous: Place?) -> Pla
   }
 
   kept = previous.map(last => Place { ..last, cover: land.worst_in(last.plot) })
+  if kept is some(place) and place.is_open() { return place }
+
+  // Asking this first saves searching each grade of open land in vain, as rock is being painted.
+  has_open_room = shapes.reversed().any(shape => {
+    land.room_for(shape.width, shape.height, :brink, near) is not none
+  })
+
   for rank, worst in Cover.all {
     invariant every better: Cover {
       if Int(better) < rank { not has_room(land, shapes, better) }
     }
 
-    if kept is some(place) and (place.is_open() or place.cover.is_no_worse_than(worst)) {
+    if kept is some(place) and place.cover.is_no_worse_than(worst) {
       return place
     }
+
+    if worst.is_no_worse_than(:brink) and not has_open_room { continue }
 
     // A large name that only just fits beside the river would be nudged along year after year.
     in_order = shapes.sorted_by(shape => if worst == :open { 0 } else { shape.setting.size })

@@ -41,6 +41,10 @@ pub fn Rock.new() -> Rock {
 
 pub fn Rock.has(self, site: Site) -> Bool { @stones[site.index()] }
 
+pub fn Rock.has_all_of(self, other: Rock) -> Bool {
+  @stones.size.all_below(i => @stones[i] or not other.stones[i])
+}
+
 pub fn Rock.set(edit self, site: Site, is_stone: Bool) {
   claim @has(site) == is_stone
   claim every other: Site { other == site or @has(other) == (old self).has(other) }
