@@ -23,6 +23,29 @@ It's written in Stet, whose pages are experimental. It has only been tried in Ch
 - **Look** pans and zooms. Name the river and the countries, and **Save poster** downloads a PNG.
   Nothing is kept after a reload.
 
+## The countries' names
+
+Each name is written once and whole, inside the frame, on its own side of the original border. It
+lies on open land, clear of the river, the old channels and their pale ground, the lakes and their
+labels, the hatching and the rock. It stays put until something comes within a few hundred meters
+of it, and then moves, and shrinks if it has to, from at most 25 px down to 9 px. At 9 px it may
+also close up its letters, wrap between its words, or turn to read up the map.
+
+A name's place follows from the history up to the year that's shown. So a year looks the same
+however you got to it, and the saved poster matches the page.
+
+The limits:
+
+- **If a country has no open land that's large enough, its name is written on top** of whatever is
+  there, on a patch of the country's color. It covers rock, old channels or hatching in preference
+  to water, and goes back to open land when some is freed.
+- Room is measured in squares of 250 m, with a small gap round the letters, so a name can miss a
+  clearing that's only a few hundred meters larger than itself. A lake's silted ends count as lake,
+  and old channels and hatching count even while they're switched off.
+- If the whole country is too small for the name at 9 px, a word is broken across lines. If it's too
+  small even for that, as a thin slanting strip may be, the name crosses the border, though it never
+  covers the other name.
+
 ## The rules
 
 The river is a list of points in whole meters, on a map of 100 by 60 km, and its channel is 900 m
@@ -40,6 +63,10 @@ wide. flow.stet proposes where each point should go, and only river.stet can mov
 - **Every cutoff makes exactly one lake,** which is that very loop, and has that year. There's no
   lake without a cutoff, and later springs don't change a lake's record.
 - **Each lake gets exactly one label,** which has its year and is anchored on it.
+- **When a name is placed, no room is missed.** Given a chart of what covers each square, and the
+  shapes that the name may take, it goes on open land if any shape fits there. Failing that it keeps
+  off the water if it can, and failing that inside its own country. It's always inside the frame,
+  and it keeps last year's place and size if that's still open land.
 
 **Only tested:**
 
@@ -48,8 +75,13 @@ wide. flow.stet proposes where each point should go, and only river.stet can mov
 - That every neck which is narrow enough is found, and that the river doesn't cross itself.
 - Turning a stroke into a border, and keeping labels apart.
 - The stranded land and its figures, which leave out scraps of under 1 km².
+- The rest of what's said of the names: making the chart, measuring the letters, choosing the
+  shapes, noticing the years in which a name has to be placed again, and that a year's places don't
+  depend on how it was reached.
 - The controls and the drawing. Page tests read the panel's figures and the canvas's colors. They
-  can't read lettering on the canvas, so the poster's words were checked by eye.
+  also decode the saved poster, count the letters of the countries' names, look at what's under
+  them, and compare them with the page. They can't tell one letter from another, so the poster's
+  words, and names in other scripts, were checked by eye.
 
 The drawing takes two liberties. A lake's ends silt up over its first years, and the outline of rock
 is smoothed.
@@ -61,7 +93,8 @@ It's all in site/src.
 | | |
 |-|-|
 | The rules | point, rock, river, survey, labels |
-| The geography | flow, stroke, banks, stranded, heartland, era, sample |
+| The geography | flow, stroke, banks, stranded, era, sample |
+| The names | setting, land, heartland, placing, gazetteer |
 | The drawing | poster/ |
 | The state | session, hand, commands, look, saving |
 | The views | app, map, overlay, toolbox, timeline, findings, dressing, help |
