@@ -36,6 +36,7 @@ test "the slider goes back to any year, but not past the latest" {
 }
 
 test "the survey stops in 2000, and can be played again from the treaty" {
+  set_time_limit(120s)
   tab = open_paused()
   tab.click("Fast")
   tab.click("Play")

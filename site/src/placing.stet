@@ -52,9 +52,7 @@ pub fn choose(land: Land, shapes: [Shape], near: Point, previous: Place?) -> Pla
       if Int(better) < rank { not has_room(land, shapes, better) }
     }
 
-    if kept is some(place) and place.cover.is_no_worse_than(worst) {
-      return place
-    }
+    if kept is some(place) and place.cover.is_no_worse_than(worst) { return place }
 
     if worst.is_no_worse_than(:brink) and not has_open_room { continue }
 
