@@ -27,8 +27,8 @@ It's written in Stet, whose pages are experimental. It has only been tried in Ch
 
 Each name is written once and whole, inside the frame, on its own side of the original border. It
 lies on open land, clear of the river, the old channels and their pale ground, the lakes and their
-labels, the hatching and the rock. It stays put until something comes within a few hundred meters
-of it, and then moves, and shrinks if it has to, from at most 25 px down to 9 px. At 9 px it may
+labels, the hatching and the rock. It stays put until something comes closer than a kilometer
+to it, and then moves, and shrinks if it has to, from at most 25 px down to 9 px. At 9 px it may
 also close up its letters, wrap between its words, or turn to read up the map.
 
 A name's place follows from the history up to the year that's shown. So a year looks the same
