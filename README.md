@@ -14,7 +14,8 @@ It's written in Stet, whose pages are experimental. It has only been tried in Ch
 ## Using it
 
 - **Border.** Drag across the map, or press Surprise me. The line is carried on to the map's edges,
-  and flows the way that it was drawn. A loop that's drawn shut is a lake from the start.
+  and flows the way that it was drawn. A loop that's drawn shut is a lake from the start, unless it's
+  so tiny that it's smoothed away with the hand's tremor.
 - **Rock** and **Eraser.** Rock in the river's way turns it. Rock that's painted across it lands on
   both banks and holds that stretch still, though a cutoff elsewhere can still bypass it.
 - **The slider** goes back to any year, and so does a lake's button. Changing the rock in the past
@@ -50,6 +51,10 @@ The limits:
 
 The river is a list of points in whole meters, on a map of 100 by 60 km, and its channel is 900 m
 wide. flow.stet proposes where each point should go, and only river.stet can move one.
+
+The stretch from one point to the next is a reach, and is usually 300 to 640 m long. Neighbors on
+the river are always close together, so **a loop of under 10 reaches isn't cut off, however narrow
+its neck, unless the river crosses itself there.**
 
 **Proved,** for any proposal and any painting:
 

@@ -38,3 +38,15 @@ expect not are_joined(Point { x: 0, y: 0 }, Point { x: 540, y: 720 })
 pub fn Point.fewest_reaches_to(self, other: Point) -> Int {
   max((@x - other.x).abs(), (@y - other.y).abs()) / channel_width
 }
+
+// Whether the straight line from a to b passes through the one from c to d. Touching doesn't count.
+pub fn lines_cross(a: Point, b: Point, c: Point, d: Point) -> Bool {
+  separates(a, b, c, d) and separates(c, d, a, b)
+}
+
+// Whether c and d are on opposite sides of the straight line through a and b.
+fn separates(a: Point, b: Point, c: Point, d: Point) -> Bool {
+  to_c = (b.x - a.x) * (c.y - a.y) - (b.y - a.y) * (c.x - a.x)
+  to_d = (b.x - a.x) * (d.y - a.y) - (b.y - a.y) * (d.x - a.x)
+  to_c < 0 < to_d or to_d < 0 < to_c
+}

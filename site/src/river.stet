@@ -1,8 +1,9 @@
 // The river and its rules. Other files can propose changes, but only this one can make them.
-import ./point { Point, are_joined }
+import ./point { Point, are_joined, lines_cross }
 import ./rock { Rock, Site }
 
 // Any two neighbors on the river are close together, so it takes this many reaches to make a loop.
+// A shorter one is a curl, and is cut off only if the river crosses itself there.
 const shortest_loop = 10
 
 // No point moves further than this in a year, which is too little to hop over a stone or a neck.
@@ -15,7 +16,7 @@ const longest_reach = 640
 // A loop that the river has abandoned. It runs from one side of its neck round to the other.
 pub type Lake { pub readonly year: Int, pub readonly points: List<Point> }
   // Its neck was narrower than the channel.
-  claim @points.size > shortest_loop and are_joined(@points[0], @points[@points.size - 1])
+  claim @points.size > 2 and are_joined(@points[0], @points[@points.size - 1])
 
 pub type River {
   pub readonly source: Point,
@@ -143,7 +144,8 @@ fn River.even_out(edit self) {
 
 // Cuts off the loop between two of the river's points, if its neck is narrower than the channel.
 fn River.cut_off(edit self, from: Size, to: Size) -> ignorable Bool {
-  require from + shortest_loop <= to < @points.size
+  require from + 2 <= to < @points.size
+  proved require to - from >= shortest_loop or closes_curl(@points, from, to)
   claim result == are_joined(old @points[from], old @points[to])
   claim if not result { identical(self, old self) }
   claim identical(self, River { ..old self, points: @points, lakes: @lakes })
@@ -183,11 +185,38 @@ pub fn River.cut_necks(edit self) {
   claim old @points.size
     == @points.size + @lakes[old @lakes.size..].sum(lake => lake.points.size - 2)
 
-  var from = 0
-  while from < @points.size {
-    if far_side_of_neck(@points, from) is some(to) { @cut_off(from, to) }
-    from += 1
+  // A cutoff makes a new reach, which may cross another, so the search starts over after each.
+  while (first_neck(@points) else first_curl(@points)) is some((from, to)) { @cut_off(from, to) }
+}
+
+fn first_neck(points: [Point]) -> (Size, Size)? {
+  for from in 0..points.size {
+    if far_side_of_neck(points, from) is some(to) { return (from, to) }
   }
+
+  none
+}
+
+// The neck of the first short loop in which the river crosses itself.
+fn first_curl(points: [Point]) -> (Size, Size)? {
+  for from in 0..points.size {
+    for to in from + 2..min(from + shortest_loop, points.size) {
+      if are_joined(points[from], points[to]) and closes_curl(points, from, to) {
+        return (from, to)
+      }
+    }
+  }
+
+  none
+}
+
+// Whether the reaches that leave two points cross, or the reaches that arrive at them do.
+fn closes_curl(points: [Point], from: Size, to: Size) -> Bool {
+  require from < to < points.size
+
+  (a, b) = (points[from], points[to])
+  (to + 1 < points.size and lines_cross(a, points[from + 1], b, points[to + 1]))
+    or (from > 0 and lines_cross(points[from - 1], a, points[to - 1], b))
 }
 
 // The point furthest downstream that's across a neck from this one.

@@ -38,6 +38,31 @@ test "two necks that break in one year make two lakes" {
   expect river.lakes.map(lake => lake.points[0].x) == [20_000, 60_000]
 }
 
+// A hairpin that's 200 meters wide, and so many reaches from one side of its neck to the other.
+fn hairpin(reaches: Int) -> River {
+  points = List.filled_by(reaches + 1, i => {
+    Point { x: 400 * min(i, reaches - i), y: if 2 * i < reaches { 0 } else { 200 } }
+  })
+
+  River.along(points, 1500) else panic("the line is unbroken")
+}
+
+test "a loop of ten reaches is cut off, and a shorter one is left however narrow its neck" {
+  reaches = each(2..=11)
+  var river = hairpin(reaches)
+  river.cut_necks()
+  expect river.lakes.size == if reaches >= 10 { 1 } else { 0 }
+}
+
+test "a short loop in which the river crosses itself becomes a lake" {
+  var river = river_through([(0, 2000), (2000, 2000), (2000, 1250), (1250, 1250), (1250, 4000)])
+  line = river.points
+  river.cut_necks()
+  expect (line[2], line[9]) == (Point { x: 1000, y: 2000 }, Point { x: 1250, y: 1708 })
+  expect river.lakes.map(lake => lake.value) == [Lake { year: 1500, points: line[2..10] }]
+  expect river.points == line[..3] + line[9..]
+}
+
 test "the quick search for a neck agrees with trying every point" (corners: List<(u8, u8)>) {
   if corners.is_empty() { return }
   points = line_through(corners[..min(corners.size, 8)].map(((x, y)) => (Int(x) * 50, Int(y) * 50)))

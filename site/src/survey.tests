@@ -112,8 +112,53 @@ test "through six centuries of scribbles and rock, the river keeps its rules" {
     new_lakes = after.lakes[before.lakes.size..]
     lost = length_of(before.points) - length_of(after.points)
     expect (lost - new_lakes.sum(lake => length_of(lake.points))).abs() < 4000.0
-    if survey.year % 10 == 0 {
-      expect not crosses_itself(after.points) and not touches_rock(after)
-    }
+    expect not crosses_itself(after.points)
+    if survey.year % 10 == 0 { expect not touches_rock(after) }
   }
+}
+
+// A hand that shakes, or goes round and round, makes loops and hairpins of every small size.
+fn shaky_stroke(edit rng: random.Rng) -> List<Point> {
+  var at = Vector.at(anywhere(edit rng))
+  step = 1000.0 + 8000.0 * rng.float()
+  List.filled_by(5 + rng.below(60), _ => {
+    at = Vector.at((at + Vector { x: rng.float() - 0.4, y: rng.float() - 0.5 } * step).point())
+    at.point()
+  })
+}
+
+fn coiled_stroke(edit rng: random.Rng) -> List<Point> {
+  radius = 300.0 + 3000.0 * rng.float()
+  advance = radius * (0.1 + rng.float())
+  List.filled_by(400, i => {
+    turn = F64(i) * 0.2
+    Vector {
+      x: 10_000.0 + advance * turn + radius * turn.cos(),
+      y: 30_000.0 + radius * turn.sin(),
+    }.point()
+  })
+}
+
+fn expect_no_crossing(stroke: [Point], soil: u64) {
+  var survey = Survey(stroke, soil) catch _ { return }
+  while survey.year < 1420 {
+    expect not crosses_itself(survey.river().points)
+    survey.pass_spring()
+  }
+}
+
+test "a shaky or a coiled stroke never leaves the river crossing itself" (
+  seed: u64,
+  is_coiled: Bool,
+) {
+  set_time_limit(120s)
+  var rng = random.new(seed)
+  stroke = if is_coiled { coiled_stroke(edit rng) } else { shaky_stroke(edit rng) }
+  expect_no_crossing(stroke, seed)
+}
+
+test "a small loop that's drawn shut, or a hairpin that closes later, doesn't stay in the river" {
+  seed = u64(each(4, 8, 180, 236, 414, 458, 472, 533, 580))
+  var rng = random.new(seed)
+  expect_no_crossing(shaky_stroke(edit rng), seed)
 }
