@@ -1,6 +1,8 @@
 // The river and its rules. Other files can propose changes, but only this one can make them.
-import ./point { Point, are_joined, lines_cross }
+import ./point { Point, are_joined, channel_width, lines_cross }
 import ./rock { Rock, Site }
+
+part proofs/necks
 
 // Any two neighbors on the river are close together, so it takes this many reaches to make a loop.
 // A shorter one is a curl, and is cut off only if the river crosses itself there.
@@ -31,6 +33,26 @@ pub type River {
   claim every i in 1..@points.size { are_joined(@points[i - 1], @points[i]) }
   // It never enters rock.
   claim every point in @points { @rock.is_clear_of(point) }
+
+spec fn is_unbroken(line: [Point]) -> Bool {
+  every i in 1..line.size { are_joined(line[i - 1], line[i]) }
+}
+
+// Whether every loop of ten reaches or more has a neck that's at least as wide as the channel.
+spec fn has_no_neck(line: [Point]) -> Bool {
+  every from in 0..line.size {
+    every to in from + 10..line.size { not are_joined(line[from], line[to]) }
+  }
+}
+
+spec fn never_crosses(line: [Point]) -> Bool {
+  every i in 1..line.size {
+    every j in i + 1..line.size { not lines_cross(line[i - 1], line[i], line[j - 1], line[j]) }
+  }
+}
+
+// Whether there's nothing left to cut off.
+pub spec fn River.is_settled(self) -> Bool { has_no_neck(@points) and never_crosses(@points) }
 
 // A river in open country. It's none if the points don't make an unbroken line.
 pub fn River.along(points: [Point], year: Int) -> River? {
@@ -83,6 +105,7 @@ pub fn River.pass_spring(edit self, targets: [Point]) {
   claim @source == old @source and @mouth == old @mouth and @rock == old @rock
   claim @lakes.size >= old @lakes.size and @lakes[..old @lakes.size] == old @lakes
   claim every i in old @lakes.size..@lakes.size { @lakes[i].year == @year }
+  claim @is_settled()
 
   @year += 1
   @drift(targets)
@@ -170,6 +193,7 @@ fn River.cut_off(edit self, from: Size, to: Size) -> ignorable Bool {
 // Breaks through every neck that's narrower than the channel.
 pub fn River.cut_necks(edit self) {
   claim identical(self, River { ..old self, points: @points, lakes: @lakes })
+  claim @is_settled()
 
   // The old lakes stay as they were, and the new ones have this year.
   claim @lakes.size >= old @lakes.size and @lakes[..old @lakes.size] == old @lakes
@@ -187,9 +211,13 @@ pub fn River.cut_necks(edit self) {
 
   // A cutoff makes a new reach, which may cross another, so the search starts over after each.
   while (first_neck(@points) else first_curl(@points)) is some((from, to)) { @cut_off(from, to) }
+  proof crossing_is_found(@points)
 }
 
 fn first_neck(points: [Point]) -> (Size, Size)? {
+  claim if result is some((from, to)) { from + shortest_loop <= to < points.size }
+  claim if result is none and is_unbroken(points) { has_no_neck(points) }
+
   for from in 0..points.size {
     if far_side_of_neck(points, from) is some(to) { return (from, to) }
   }
@@ -199,6 +227,12 @@ fn first_neck(points: [Point]) -> (Size, Size)? {
 
 // The neck of the first short loop in which the river crosses itself.
 fn first_curl(points: [Point]) -> (Size, Size)? {
+  claim if result is some((from, to)) {
+    from + 2 <= to < points.size and closes_curl(points, from, to)
+  }
+
+  claim if result is none { has_no_curl(points) }
+
   for from in 0..points.size {
     for to in from + 2..min(from + shortest_loop, points.size) {
       if are_joined(points[from], points[to]) and closes_curl(points, from, to) {
@@ -208,6 +242,14 @@ fn first_curl(points: [Point]) -> (Size, Size)? {
   }
 
   none
+}
+
+spec fn has_no_curl(line: [Point]) -> Bool {
+  every from in 0..line.size {
+    every to in from + 2..min(from + shortest_loop, line.size) {
+      not (are_joined(line[from], line[to]) and closes_curl(line, from, to))
+    }
+  }
 }
 
 // Whether the reaches that leave two points cross, or the reaches that arrive at them do.
@@ -223,10 +265,29 @@ fn closes_curl(points: [Point], from: Size, to: Size) -> Bool {
 fn far_side_of_neck(points: [Point], from: Size) -> Size? {
   require from < points.size
   claim if result is some(to) { from + shortest_loop <= to < points.size }
+  claim if result is none and is_unbroken(points) {
+    every to in from + shortest_loop..points.size { not are_joined(points[from], points[to]) }
+  }
 
   var to = points.size - 1
   while to >= from + shortest_loop {
+    invariant to < points.size
+    invariant if is_unbroken(points) {
+      every i in max(to + 1, from + shortest_loop)..points.size {
+        not are_joined(points[from], points[i])
+      }
+    }
+
     if are_joined(points[from], points[to]) { return to }
+    prove every i in 0..to {
+      if is_unbroken(points) and to - i < points[from].fewest_reaches_to(points[to]) {
+        not are_joined(points[from], points[i])
+      }
+    } by {
+      spans_at_most(points, i, to)
+      joined_are_near(points[from], points[i])
+    }
+
     to -= max(1, points[from].fewest_reaches_to(points[to]))
   }
 
