@@ -54,6 +54,59 @@ spec fn never_crosses(line: [Point]) -> Bool {
 // Whether there's nothing left to cut off.
 pub spec fn River.is_settled(self) -> Bool { has_no_neck(@points) and never_crosses(@points) }
 
+// Whether this is what a spring may make of last year's river. Its points shift a little and are
+// spaced out again, and then it loses just the loops that are this year's lakes.
+pub spec fn River.follows(self, last: River) -> Bool {
+  @year == last.year + 1
+    and @lakes.size >= last.lakes.size
+    and @lakes[..last.lakes.size] == last.lakes
+    and (every lake in @lakes[last.lakes.size..] { lake.year == @year })
+    and is_spring(last.points, @points, @lakes[last.lakes.size..])
+}
+
+spec fn is_spring(before: [Point], after: [Point], lakes: [Frozen<Lake>]) -> Bool {
+  any shifted: List<Point> {
+    any spaced: List<Point> {
+      is_shifted(before, shifted) and is_respaced(shifted, spaced) and is_cut(spaced, after, lakes)
+    }
+  }
+}
+
+spec fn is_shifted(before: [Point], after: [Point]) -> Bool {
+  after.size == before.size
+    and every i in 0..after.size { after[i].squared_distance(before[i]) <= 200 * 200 }
+}
+
+// This is no way to lose a loop, since every old point is still in the water, or to gain one.
+spec fn is_respaced(before: [Point], after: [Point]) -> Bool {
+  (every point in before {
+    any kept in after { kept.squared_distance(point) <= 300 * 300 }
+  })
+    and (every point in after {
+      any known in before { are_joined(known, point) }
+    })
+}
+
+// Whether one line comes from another by a cutoff for each of the lakes, and by nothing else.
+pub spec fn is_cut(before: [Point], after: [Point], lakes: [Frozen<Lake>]) -> Bool {
+  lake = lakes.last() else return after == before
+  any between: List<Point> {
+    is_cut(before, between, lakes[..lakes.size - 1])
+      and any from in 0..between.size { is_cutoff(between, after, lake.points, from) }
+  }
+}
+
+// Whether a line loses this loop, and goes straight across a neck that's narrower than the channel.
+spec fn is_cutoff(before: [Point], after: [Point], lost: [Point], from: Int) -> Bool {
+  to = from + lost.size - 1
+  0 <= from
+    and from + 2 <= to < before.size
+    and lost == before[from..to + 1]
+    and after == before[..from + 1] + before[to..]
+    and before[from].squared_distance(before[to]) < channel_width * channel_width
+    and (to - from >= 10 or not never_crosses(before))
+}
+
 // A river in open country. It's none if the points don't make an unbroken line.
 pub fn River.along(points: [Point], year: Int) -> River? {
   claim (result is not none)
@@ -105,19 +158,23 @@ pub fn River.pass_spring(edit self, targets: [Point]) {
   claim @source == old @source and @mouth == old @mouth and @rock == old @rock
   claim @lakes.size >= old @lakes.size and @lakes[..old @lakes.size] == old @lakes
   claim every i in old @lakes.size..@lakes.size { @lakes[i].year == @year }
-  claim @is_settled()
+  claim @follows(old self) and @is_settled()
 
   @year += 1
   @drift(targets)
+  spec shifted = @points
   @even_out()
+  spec spaced = @points
   @cut_necks()
+  prove is_shifted(old @points, shifted)
+    and is_respaced(shifted, spaced)
+    and is_cut(spaced, @points, @lakes[old @lakes.size..])
 }
 
 // A point stays where it is if its move would break a rule.
 fn River.drift(edit self, targets: [Point]) {
   require targets.size == @points.size
-  claim identical(self, River { ..old self, points: @points }) and @points.size == old @points.size
-  claim every i in 0..@points.size { @points[i].is_within(longest_move, (old @points)[i]) }
+  claim identical(self, River { ..old self, points: @points }) and is_shifted(old @points, @points)
 
   for i in 1..@points.size - 1 {
     target = targets[i]
@@ -132,17 +189,16 @@ fn River.drift(edit self, targets: [Point]) {
 
 // Drops points where they're crowded, and adds them where the river has stretched.
 fn River.even_out(edit self) {
-  claim identical(self, River { ..old self, points: @points })
-
-  // It's no way to lose a loop, since every old point is still by the water.
-  claim every point in old @points {
-    any kept in @points { are_joined(kept, point) }
-  }
+  claim identical(self, River { ..old self, points: @points }) and is_respaced(old @points, @points)
 
   var spaced: List<Point> = [@source]
   for i in 1..@points.size {
     invariant every j in 0..i {
-      any kept in spaced { are_joined(kept, @points[j]) }
+      any kept in spaced { kept.is_within(shortest_reach, @points[j]) }
+    }
+
+    invariant every added in spaced {
+      any known in @points { are_joined(known, added) }
     }
 
     invariant if i < @points.size {
@@ -193,7 +249,7 @@ fn River.cut_off(edit self, from: Size, to: Size) -> ignorable Bool {
 // Breaks through every neck that's narrower than the channel.
 pub fn River.cut_necks(edit self) {
   claim identical(self, River { ..old self, points: @points, lakes: @lakes })
-  claim @is_settled()
+  claim is_cut(old @points, @points, @lakes[old @lakes.size..]) and @is_settled()
 
   // The old lakes stay as they were, and the new ones have this year.
   claim @lakes.size >= old @lakes.size and @lakes[..old @lakes.size] == old @lakes
@@ -210,7 +266,20 @@ pub fn River.cut_necks(edit self) {
     == @points.size + @lakes[old @lakes.size..].sum(lake => lake.points.size - 2)
 
   // A cutoff makes a new reach, which may cross another, so the search starts over after each.
-  while (first_neck(@points) else first_curl(@points)) is some((from, to)) { @cut_off(from, to) }
+  while (first_neck(@points) else first_curl(@points)) is some((from, to)) {
+    invariant is_cut(old @points, @points, @lakes[old @lakes.size..])
+
+    spec (between, earlier) = (@points, @lakes)
+    @cut_off(from, to)
+    prove if @lakes.size > earlier.size {
+      is_cutoff(between, @points, @lakes[@lakes.size - 1].points, from)
+    }
+
+    prove if @lakes.size > earlier.size {
+      @lakes[old @lakes.size..][..@lakes.size - old @lakes.size - 1] == earlier[old @lakes.size..]
+    }
+  }
+
   proof crossing_is_found(@points)
 }
 
