@@ -1,6 +1,6 @@
 // The river and its rules. Other files can propose changes, but only this one can make them.
 import ./point { Point, are_joined, channel_width, lines_cross }
-import ./rock { Rock, Site }
+import ./rock { Rock, Site, stone_radius, water_misses_stone }
 
 part proofs/necks
 
@@ -33,6 +33,20 @@ pub type River {
   claim every i in 1..@points.size { are_joined(@points[i - 1], @points[i]) }
   // It never enters rock.
   claim every point in @points { @rock.is_clear_of(point) }
+
+// No water touches a stone, at any place `part / whole` of the way along a reach, out to both
+// banks.
+pub proof fn channel_misses_rock(river: River, i: Int, site: Site, part: Int, whole: Int) {
+  require 0 < i < river.points.size, river.rock.has(site), 0 <= part <= whole
+
+  spec (a, b, stone) = (river.points[i - 1], river.points[i], site.middle())
+  spec across = (whole - part) * a.x + part * b.x - whole * stone.x
+  spec down = (whole - part) * a.y + part * b.y - whole * stone.y
+  spec touching = whole * (stone_radius + channel_width / 2)
+  claim across * across + down * down >= touching * touching
+
+  water_misses_stone(a, b, site, part, whole)
+}
 
 spec fn is_unbroken(line: [Point]) -> Bool {
   every i in 1..line.size { are_joined(line[i - 1], line[i]) }

@@ -3,7 +3,7 @@ import ./banks { Bank }
 import ./era { Year, first_year, last_year }
 import ./flow
 import ./point { Point }
-import ./river { River }
+import ./river { River, is_cut }
 import ./rock { Site }
 import ./stroke
 
@@ -24,10 +24,21 @@ pub type Survey {
   claim every river in @rivers {
     river.source == @rivers[0].source and river.mouth == @rivers[0].mouth
   }
+  // Each year's river and lakes go on from the year before's, by one spring and nothing else.
+  claim every i in 1..@rivers.size { @rivers[i].follows(@rivers[i - 1]) }
+  claim every lake in @rivers[0].lakes { lake.year == first_year }
+  claim every river in @rivers { river.is_settled() }
 
 // Makes a stroke into a border. Any loop that's been drawn shut is cut off in the treaty's own
 // year.
 pub fn Survey.new(drawn: [Point], soil: u64) -> Survey {
+  claim if succeeds {
+    result.year == first_year
+      and result.latest_year() == first_year
+      and stroke.line_from(drawn) is some(line)
+      and is_cut(line, result.border(), result.river().lakes)
+  }
+
   line = stroke.line_from(drawn) else fail Refusal.too_short
   var river = River.along(line, first_year) else panic("a stroke's line is unbroken")
   river.cut_necks()
@@ -38,11 +49,15 @@ pub fn Survey.new(drawn: [Point], soil: u64) -> Survey {
   Survey { soil, rivers: [Frozen.of(river)], year: first_year }
 }
 
-pub fn Survey.river(self) -> Frozen<River> { @river_in(@year) }
+pub fn Survey.river(self) -> Frozen<River> {
+  claim result.year == @year and @rivers.has(result)
+
+  @river_in(@year)
+}
 
 pub fn Survey.river_in(self, year: Year) -> Frozen<River> {
   require year <= @latest_year()
-  claim result.year == year
+  claim result.year == year and @rivers.has(result)
 
   @rivers[year - first_year]
 }
@@ -55,7 +70,11 @@ pub fn Survey.past_rivers(self, step: Int) -> List<Frozen<River>> {
 }
 
 // The border stays where the river first ran.
-pub fn Survey.border(self) -> read List<Point> { @rivers[0].points }
+pub fn Survey.border(self) -> read List<Point> {
+  claim result == @river_in(first_year).points
+
+  @rivers[0].points
+}
 
 pub fn Survey.latest_year(self) -> Year { first_year + @rivers.size - 1 }
 
@@ -66,6 +85,8 @@ pub fn Survey.pass_spring(edit self) {
 
   // What's been recorded is never changed by time passing.
   claim @rivers.size >= old @rivers.size and @rivers[..old @rivers.size] == old @rivers
+  claim @soil == old @soil and @latest_year() == max(old @latest_year(), @year)
+  claim if @year > old @latest_year() { @river().rock == old @river().rock }
 
   if @is_finished() { return }
   if @year == @latest_year() {
@@ -80,17 +101,39 @@ pub fn Survey.pass_spring(edit self) {
 // Shows another year, or the nearest one that's been recorded.
 pub fn Survey.wind_to(edit self, year: Int) {
   claim identical(self, Survey { ..old self, year: @year })
+  claim if first_year <= year <= @latest_year() { @year == year }
 
   @year = year.clamp(first_year, @latest_year())
 }
 
+// Whether two surveys agree on all but this year's rock, and what would have come of it.
+spec fn Survey.is_repainted(self, before: Survey) -> Bool {
+  @year == before.year
+    and @soil == before.soil
+    and @rivers[..@year - first_year] == before.rivers[..@year - first_year]
+    and @river().points == before.river().points
+    and @river().lakes == before.river().lakes
+    and if @river().rock == before.river().rock { self == before } else { @latest_year() == @year }
+}
+
 pub fn Survey.lay_rock(edit self, sites: [Site]) {
+  claim @is_repainted(old self)
+  claim every site: Site {
+    is_dry = every point in @river().points { site.is_clear_of(point) }
+    @river().rock.has(site) == ((old @river()).rock.has(site) or (sites.has(site) and is_dry))
+  }
+
   var river = @river().value
   river.lay_rock(sites)
   @change_rock(river)
 }
 
 pub fn Survey.clear_rock(edit self, sites: [Site]) {
+  claim @is_repainted(old self)
+  claim every site: Site {
+    @river().rock.has(site) == ((old @river()).rock.has(site) and not sites.has(site))
+  }
+
   var river = @river().value
   river.clear_rock(sites)
   @change_rock(river)
@@ -99,7 +142,7 @@ pub fn Survey.clear_rock(edit self, sites: [Site]) {
 // Different rock makes a different future, so any later years are forgotten.
 fn Survey.change_rock(edit self, take river: River) {
   proved require river.year == @year
-  proved require river.source == @river().source and river.mouth == @river().mouth
+  proved require river.points == @river().points and river.lakes == @river().lakes
 
   if river.rock == @river().rock { return }
   @rivers.truncate(@year - first_year)
