@@ -3,8 +3,9 @@
 // The map is divided into small squares. A square counts as covered if anything might reach into
 // it, so a square that's open is open all over.
 import ./banks { Bank }
+import ./ink { border_reach, channel_reach, lake_reach, leader_reach, stone_reach }
 import ./labels
-import ./point { Point, channel_width, map_height, map_width }
+import ./point { Point, map_height, map_width }
 import ./river { River }
 import ./rock { Rock, Site }
 
@@ -14,17 +15,14 @@ pub const square = 250
 const columns = map_width / square
 const rows = map_height / square
 
-// How far each thing's ink goes from its middle, in meters.
-const border_reach = 220
-const channel_reach = channel_width / 2
-const lake_reach = 550
-const leader_reach = 250
-const stone_reach = 450
-
 // A name that's put right beside the river would soon have to move again.
 const cramped_reach = 2500
 const pinched_reach = 1500
 const brink_reach = 850
+
+// A new lake, its label and the label's leader are all within this of the lake and the label's
+// middle.
+const cutoff_reach = max(max(lake_reach, leader_reach), max(labels.width, labels.height) / 2)
 
 // A name looks cramped within this many squares of the frame.
 const verge = 6
@@ -81,7 +79,7 @@ fn Plot.is_near_lakes(self, river: River, from: Int) -> Bool {
     points = river.lakes[i].points + [placed[i].middle]
     (xs, ys) = (points.map(point => point.x).sorted(), points.map(point => point.y).sorted())
     (first, last) = (Point { x: xs[0], y: ys[0] }, Point { x: xs[xs.size - 1], y: ys[ys.size - 1] })
-    if @is_near(first, last, labels.width / 2) { return true }
+    if @is_near(first, last, cutoff_reach) { return true }
   }
 
   false

@@ -32,9 +32,7 @@ pub fn read_names(tab: BrowserTab) -> List<Reading> {
   named = Print.saved_from(tab)
   fields = ["Left bank", "Right bank"]
   names = fields.map(field => tab.value(field))
-
-  // A blank name would get a stand-in, so this is a direction mark, which has no ink.
-  for field in fields { tab.type(field, "\u{200e}") }
+  visitor.hide_names(tab)
   bare = Print.saved_from(tab)
   for i, field in fields { tab.type(field, names[i]) }
 

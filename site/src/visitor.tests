@@ -60,6 +60,11 @@ pub fn play_until(tab: BrowserTab, wanted: Int) {
   tab.type("Year", "{wanted}")
 }
 
+// A blank name would get a stand-in, so this is a direction mark, which has no ink.
+pub fn hide_names(tab: BrowserTab) {
+  for field in ["Left bank", "Right bank"] { tab.type(field, "\u{200e}") }
+}
+
 pub fn save(tab: BrowserTab) -> TestFile {
   before = tab.downloads().size
   tab.click("Save poster")

@@ -1,7 +1,8 @@
 // Rock, drawn as a gray mass. Its outline is found one square of the stones' grid at a time.
 import browser
 
-import ../rock { Rock, Site, columns, rows }
+import ../ink
+import ../rock { Rock, Site, columns, rows, stone_spacing }
 import ../vector { Vector }
 import ./sheet { Pen }
 
@@ -25,7 +26,7 @@ pub fn draw(pen: Pen, stones: Rock) {
   pen.fill_style = stone_gray
   pen.fill(body)
   pen.stroke_style = shadow
-  pen.line_width = 1.3
+  pen.line_width = sheet.pixels(ink.rock_outline_width)
   pen.stroke(outline)
   pen.line_width = 0.6
   pen.stroke(cracks)
@@ -61,7 +62,7 @@ fn patch_in(sites: [Site], stones: Rock) -> List<Corner> {
 fn edge_between(stone: Site, soil: Site, stones: Rock) -> Vector {
   share = (F64(stones_around(stone, stones) + stones_around(soil, stones)) - 6.0) / 6.0
   (from, to) = (sheet.place_of(stone.middle()), sheet.place_of(soil.middle()))
-  from + (to - from) * share.clamp(0.15, 0.75)
+  from + (to - from) * share.clamp(0.15, F64(ink.rock_overhang) / F64(stone_spacing))
 }
 
 fn stones_around(site: Site, stones: Rock) -> Int {

@@ -47,6 +47,8 @@ pub fn pen_for(canvas: HTMLCanvasElement, scale: F64) -> Pen {
   pen
 }
 
+pub fn pixels(meters: Int) -> F64 { F64(meters) / meters_a_pixel }
+
 // Where a point is drawn, from the map's corner.
 pub fn place_of(point: Point) -> Vector { Vector.at(point) / meters_a_pixel }
 

@@ -2,6 +2,7 @@
 import browser
 
 import ../banks { Bank }
+import ../ink
 import ../point { Point }
 import ./sheet { Pen }
 
@@ -14,7 +15,7 @@ pub fn draw_border(pen: Pen, border: [Point]) {
 
 // Strokes the pen's path with a border's dashes and dots.
 pub fn draw_as_border(pen: Pen) {
-  sheet.stroke(pen, sheet.paper, 4.4)
+  sheet.stroke(pen, sheet.paper, sheet.pixels(ink.border_width))
   pen.set_line_dash([8.0, 4.0, 0.1, 4.0])
   sheet.stroke(pen, sheet.ink, 2.0)
   pen.set_line_dash(List<F64>())

@@ -2,6 +2,7 @@
 import browser
 import math { pi }
 
+import ../ink
 import ../labels { Label }
 import ../point { Point }
 import ../river { Lake }
@@ -47,7 +48,7 @@ pub fn draw_lake(pen: Pen, lake: Lake, year: Int) {
   follow_shore(pen, middle.reversed())
   pen.close_path()
   sheet.fill(pen, lake_water)
-  sheet.stroke(pen, sheet.deep_water, 1.0)
+  sheet.stroke(pen, sheet.deep_water, sheet.pixels(ink.shore_width))
 }
 
 fn follow_shore(pen: Pen, middle: [Vector]) {
@@ -55,22 +56,25 @@ fn follow_shore(pen: Pen, middle: [Vector]) {
   for i in 0..last {
     outward = (middle[i + 1] - middle[max(i - 1, 0)]).unit().left()
     fullness = (pi * F64(i) / F64(last)).sin().sqrt()
-    shore = middle[i] + outward * (0.55 * sheet.channel_width * fullness)
+    shore = middle[i] + outward * (sheet.pixels(ink.lake_width) / 2.0 * fullness)
     pen.line_to(shore.x, shore.y)
   }
 }
 
 pub fn draw_label(pen: Pen, label: Label) {
   (anchor, middle) = (sheet.place_of(label.anchor), sheet.place_of(label.middle))
+  line_width = sheet.pixels(ink.label_line_width)
   pen.begin_path()
   pen.move_to(anchor.x, anchor.y)
   pen.line_to(middle.x, middle.y)
-  sheet.stroke(pen, sheet.deep_water, 0.8)
+  sheet.stroke(pen, sheet.deep_water, line_width)
 
-  size = Vector { x: F64(labels.width), y: F64(labels.height) } / sheet.meters_a_pixel - 1.0
+  // Half of the rim is outside the box, and two labels that are side by side don't quite touch.
+  size =
+    Vector { x: sheet.pixels(labels.width), y: sheet.pixels(labels.height) } - (line_width + 0.2)
   pen.begin_path()
   pen.round_rect(middle.x - size.x / 2.0, middle.y - size.y / 2.0, size.x, size.y, 4)
   sheet.fill(pen, label_paper)
-  sheet.stroke(pen, sheet.deep_water, 0.8)
+  sheet.stroke(pen, sheet.deep_water, line_width)
   sheet.write(pen, "{label.year}", middle.x, middle.y + 3.8, year_style)
 }

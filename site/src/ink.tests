@@ -1,0 +1,77 @@
+// Holds the saved poster against the chart that the names are placed by.
+import test_tabs
+
+import ./banks { Bank }
+import ./land { Cover, Land, Plot, square }
+import ./point { Point }
+import ./print { Print, pixels_a_km }
+import ./rock
+import ./sample
+import ./survey { Survey }
+import ./visitor { open_paused }
+
+with test_tabs
+
+fn chart_of(survey: Survey, bank: Bank) -> Land {
+  var chart = Land(survey.border(), bank)
+  for past in survey.past_rivers(5) { chart.add_old_channel(past.points) }
+  chart.add_present(survey.river())
+  chart
+}
+
+// The squares that a pixel of the print is in. It may straddle two.
+fn plot_of(x: Int, y: Int) -> Plot {
+  pixels_a_square = pixels_a_km * square
+  Plot {
+    left: x * 1000 / pixels_a_square,
+    top: y * 1000 / pixels_a_square,
+    right: ((x + 1) * 1000).ceil_div(pixels_a_square),
+    bottom: ((y + 1) * 1000).ceil_div(pixels_a_square),
+  }
+}
+
+// The first few pixels that differ from the treaty's map, where a chart has nothing worse than
+// this.
+fn uncharted(treaty: Print, later: Print, survey: Survey, worst: Cover) -> List<(Int, Int)> {
+  changed = later.differences(treaty)
+  expect changed.size > 100_000
+
+  // The river has left its first bed, which the chart only calls marked.
+  var at_treaty = survey
+  at_treaty.wind_to(1400)
+  found = Bank.all.flat_map(bank => {
+    charts = [chart_of(survey, bank), chart_of(at_treaty, bank)]
+    changed.filter(((x, y)) => {
+      charts.all(chart => chart.worst_in(plot_of(x, y)).is_no_worse_than(worst))
+    })
+  })
+
+  found[..min(found.size, 5)]
+}
+
+test "all that's drawn is on the chart, and the river, the lakes and their labels count as water" {
+  set_time_limit(180s)
+  shows_all = each(false, true)
+  tab = open_paused()
+  visitor.hide_names(tab)
+  if not shows_all {
+    tab.click("Old channels")
+    tab.click("Stranded land")
+  }
+
+  tab.type("Year", "1400")
+  treaty = Print.saved_from(tab)
+  visitor.play_until(tab, 1900)
+  var survey = sample.survey(2)
+  while survey.year < 1900 { survey.pass_spring() }
+  if shows_all {
+    tab.click("Rock")
+    visitor.drag(tab, [(10.1, 5.1), (80.1, 55.1)])
+    survey.lay_rock(
+      rock.sites_along(Point { x: 10_100, y: 5100 }, Point { x: 80_100, y: 55_100 }, 3000)
+    )
+  }
+
+  worst: Cover = if shows_all { :brink } else { :marked }
+  expect uncharted(treaty, Print.saved_from(tab), survey, worst) == []
+}
