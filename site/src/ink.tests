@@ -1,4 +1,4 @@
-// Holds the saved poster against the chart that the names are placed by.
+// Holds the saved poster against the rules and the chart that say how far its ink may go.
 import test_tabs
 
 import ./banks { Bank }
@@ -8,6 +8,7 @@ import ./print { Print, pixels_a_km }
 import ./rock
 import ./sample
 import ./survey { Survey }
+import ./vector { Vector }
 import ./visitor { open_paused }
 
 with test_tabs
@@ -30,8 +31,7 @@ fn plot_of(x: Int, y: Int) -> Plot {
   }
 }
 
-// The first few pixels that differ from the treaty's map, where a chart has nothing worse than
-// this.
+// The first few pixels that differ from the treaty's map, where the charts are within `worst`.
 fn uncharted(treaty: Print, later: Print, survey: Survey, worst: Cover) -> List<(Int, Int)> {
   changed = later.differences(treaty)
   expect changed.size > 100_000
@@ -74,4 +74,28 @@ test "all that's drawn is on the chart, and the river, the lakes and their label
 
   worst: Cover = if shows_all { :brink } else { :marked }
   expect uncharted(treaty, Print.saved_from(tab), survey, worst) == []
+}
+
+test "rock that's painted over the river is drawn along it, with a gap beside the water" {
+  set_time_limit(180s)
+  tab = open_paused()
+  visitor.hide_names(tab)
+  bare = Print.saved_from(tab)
+  tab.click("Rock")
+  var survey = sample.survey(2)
+  while survey.year < 1660 { survey.pass_spring() }
+  points = survey.river().points[100..200]
+  visitor.drag(
+    tab,
+    points.chunks(5).list().map(part => (F64(part[0].x) / 1000.0, F64(part[0].y) / 1000.0)),
+  )
+  stone = Print.saved_from(tab).differences(bare).map(((x, y)) => {
+    Vector { x: F64(x) + 0.5, y: F64(y) + 0.5 } * (1000.0 / F64(pixels_a_km))
+  })
+
+  for i in 1..points.size - 5 {
+    (a, b) = (Vector.at(points[i - 1]), Vector.at(points[i]))
+    near = stone.filter(place => (place.x - a.x).abs() < 2000.0 and (place.y - a.y).abs() < 2000.0)
+    expect near.size > 1000 and near.all(place => place.distance_to_line(a, b) > 500.0)
+  }
 }

@@ -20,8 +20,7 @@ const cramped_reach = 2500
 const pinched_reach = 1500
 const brink_reach = 850
 
-// A new lake, its label and the label's leader are all within this of the lake and the label's
-// middle.
+// All that a cutoff adds to the map is within this of its lake's points and its label's middle.
 const cutoff_reach = max(max(lake_reach, leader_reach), max(labels.width, labels.height) / 2)
 
 // A name looks cramped within this many squares of the frame.

@@ -34,8 +34,7 @@ pub type River {
   // It never enters rock.
   claim every point in @points { @rock.is_clear_of(point) }
 
-// No water touches a stone, at any place `part / whole` of the way along a reach, out to both
-// banks.
+// From bank to bank, no water touches a stone, at any place `part / whole` of the way down a reach.
 pub proof fn channel_misses_rock(river: River, i: Int, site: Site, part: Int, whole: Int) {
   require 0 < i < river.points.size, river.rock.has(site), 0 <= part <= whole
 
