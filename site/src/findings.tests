@@ -2,9 +2,11 @@ import test_tabs { BrowserTab, css }
 
 import ./banks { Bank }
 import ./era { eras }
+import ./glyphs { Bounds }
 import ./labels
 import ./point { Point }
 import ./poster/water
+import ./print { Print, pixels_a_km }
 import ./sample
 import ./stranded
 import ./survey { Survey }
@@ -122,6 +124,30 @@ test "a lake's label has writing on it, which doesn't change as the years go by"
   expect writing.count(color => color.r < 160) >= 3
   tab.type("Year", "1647")
   expect places.map(place => visitor.color_at(tab, place)) == writing
+}
+
+test "each lake's label gives the year in which that lake first appeared" {
+  set_time_limit(180s)
+  var survey = sample.survey(2), years = List<Text>()
+  while not survey.is_finished() {
+    survey.pass_spring()
+    while years.size < survey.river().lakes.size { years.push("{survey.year}") }
+  }
+
+  // The subtitle is in italics, as the labels are.
+  tab = open_paused()
+  plain = Print.saved_from(tab)
+  tab.type("Left bank", "0 1 2 3 4 5 6 7 8 9")
+  visitor.play_until(tab, 2000)
+  poster = Print.saved_from(tab)
+  figures = glyphs.specimens(poster, plain, glyphs.subtitle_line, "0123456789")
+  written = labels.for_lakes(survey.river().lakes).map(label => {
+    (x, y) = (label.middle.x * pixels_a_km / 1000, label.middle.y * pixels_a_km / 1000)
+    inside = Bounds { left: x - 40, top: y - 15, right: x + 40, bottom: y + 15 }
+    glyphs.read_line(glyphs.dark_glyphs(poster, inside), figures)
+  })
+
+  expect written == years and years.size == 14
 }
 
 test "the border stays dashed where it was drawn, with pale ground where the river has passed" {

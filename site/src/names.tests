@@ -3,6 +3,7 @@ import random
 import test_tabs { BrowserTab, TestColor, css }
 
 import ./banks { Bank }
+import ./glyphs
 import ./point { Point }
 import ./print { pixels_a_km }
 import ./reader { Reading, read_names }
@@ -14,8 +15,8 @@ import ./visitor { open_paused, play_until }
 
 with test_tabs
 
-fn is_whole(name: Reading, letters: Int) -> Bool {
-  name.letters == letters and name.is_legible and name.is_on_page
+fn is_whole(name: Reading, typed: Str) -> Bool {
+  name.letters == typed.replace(" ", "").upper_ascii() and name.is_legible and name.is_on_page
 }
 
 // What the page shows along the middle of a name.
@@ -29,16 +30,24 @@ fn colors_through(tab: BrowserTab, name: Reading) -> List<TestColor> {
 
 test "the opening map ends with both names whole and on open land, and its history unchanged" {
   set_time_limit(180s)
-  (left_bank, letters) = each(("Valdoria", 8), ("Grand Duchy of Valdoria", 20))
+  left_bank = each("Valdoria", "Grand Duchy of Valdoria")
   tab = open_paused()
   tab.type("Left bank", left_bank)
   play_until(tab, 2000)
   names = read_names(tab)
-  expect is_whole(names[0], letters) and names[0].is_on_open_land
-  expect is_whole(names[1], 7) and names[1].is_on_open_land
+  expect is_whole(names[0], left_bank) and names[0].is_on_open_land
+  expect is_whole(names[1], "Ostmere") and names[1].is_on_open_land
   lakes = tab.texts(css(".lakes li"))
   expect lakes.size == 14 and lakes[0] == "1636" and lakes[13] == "1995"
   expect tab.texts(css(".stranded dd")) == ["273 km² in 4 scraps", "519 km² in 3 scraps"]
+}
+
+test "every letter of the alphabet is written as it was typed" {
+  set_time_limit(180s)
+  tab = open_paused()
+  tab.type("Left bank", "Sphinx of black quartz")
+  tab.type("Right bank", "Judge my vow")
+  expect read_names(tab).map(name => name.letters) == ["SPHINXOFBLACKQUARTZ", "JUDGEMYVOW"]
 }
 
 test "a name gets out of the way of rock, and Undo puts it back" {
@@ -49,7 +58,7 @@ test "a name gets out of the way of rock, and Undo puts it back" {
   tab.click("Rock")
   visitor.drag(tab, [(50.0, 52.0), (55.0, 52.0)])
   names = read_names(tab)
-  expect is_whole(names[1], 7) and names[1].is_on_open_land
+  expect is_whole(names[1], "Ostmere") and names[1].is_on_open_land
   expect names[0] == before[0]
   tab.click("Undo")
   expect colors_through(tab, before[1]) == colors and read_names(tab) == before
@@ -69,16 +78,16 @@ test "a name with no open land left is written on top of the rock, on its own si
   }
 
   names = read_names(tab)
-  expect is_whole(names[1], 7) and not names[1].is_on_open_land
+  expect is_whole(names[1], "Ostmere") and not names[1].is_on_open_land
   expect border.all(point => point.y * pixels_a_km / 1000 < names[1].bounds.top)
-  expect is_whole(names[0], 8) and names[0].is_on_open_land
+  expect is_whole(names[0], "Valdoria") and names[0].is_on_open_land
 }
 
 test "names that nothing comes near stay still" {
   set_time_limit(180s)
   tab = open_paused()
   before = read_names(tab)
-  expect is_whole(before[0], 8) and is_whole(before[1], 7)
+  expect is_whole(before[0], "Valdoria") and is_whole(before[1], "Ostmere")
   expect before.all(name => name.is_on_open_land)
   colors = before.map(name => colors_through(tab, name))
   play_until(tab, 1700)
@@ -149,7 +158,7 @@ test "any name is whole, on its own side, and on open land if there's room, on a
 
   border = border_of(stroke) else panic("the page took the stroke")
   for i, name in read_names(tab) {
-    expect is_whole(name, names[i].replace(" ", "").size)
+    expect is_whole(name, names[i])
     expect corners_of(name).all(corner => shapes.is_on_bank(corner, border, Bank.all[i]))
 
     // At the smallest size, even a W and the space after it take less than 1.2 km.
@@ -158,7 +167,7 @@ test "any name is whole, on its own side, and on open land if there's room, on a
 }
 
 fn corners_of(name: Reading) -> List<Point> {
-  reader.Bounds { left, top, right, bottom } = name.bounds
+  glyphs.Bounds { left, top, right, bottom } = name.bounds
   [(left, top), (right, top), (left, bottom), (right, bottom)].map(((x, y)) => {
     Point { x: x * 1000 / pixels_a_km, y: y * 1000 / pixels_a_km }
   })

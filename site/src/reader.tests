@@ -3,6 +3,7 @@
 import test_tabs { BrowserTab, wait }
 
 import ./banks { Bank }
+import ./glyphs { Bounds, Specimen, title_line }
 import ./poster/sheet
 import ./print { Color, Print, pixels_a_km }
 import ./visitor
@@ -10,12 +11,9 @@ import ./visitor
 // Land is judged in squares of this many pixels, in which a contour line hardly shows.
 const square = 10
 
-// In pixels of the print, with all four edges included.
-pub data Bounds { left: Int, top: Int, right: Int, bottom: Int }
-
 pub data Reading {
-  // Each capital letter is one piece of ink.
-  letters: Int,
+  // The name's capitals, without its spaces. Each is one piece of ink.
+  letters: Text,
   bounds: Bounds,
   // Whether there's nothing but plain ground between the letters.
   is_legible: Bool,
@@ -29,36 +27,43 @@ pub data Reading {
 
 // The left bank's name, and then the right's.
 pub fn read_names(tab: BrowserTab) -> List<Reading> {
-  named = Print.saved_from(tab)
-  fields = ["Left bank", "Right bank"]
+  fields = ["River", "Left bank", "Right bank"]
   names = fields.map(field => tab.value(field))
+
+  // Each of the two prints has half of the alphabet in its title.
+  (first_half, second_half) = ("ABCDEFGHIJKLM", "NOPQRSTUVWXYZ")
+  tab.type("River", first_half)
+  named = Print.saved_from(tab)
+  tab.type("River", second_half)
   visitor.hide_names(tab)
   bare = Print.saved_from(tab)
   for i, field in fields { tab.type(field, names[i]) }
+  alphabet = glyphs.specimens(named, bare, title_line, first_half)
+    + glyphs.specimens(bare, named, title_line, second_half)
+  expect glyphs.read_line(glyphs.dark_glyphs(named, title_line)[..18], alphabet)
+    == "THEWANDERINGSOFTHE"
 
   // On so fine a screen the page has the same pixels as the print.
   tab.resize(1440, 900, pixel_ratio: 4.0)
   wait(1s)
-  readings = Bank.all.map(bank => read_name(tab, named, bare, bank))
+  readings = Bank.all.map(bank => read_name(tab, named, bare, bank, alphabet))
   tab.resize(1280, 800)
   wait(1s)
   readings
 }
 
-fn read_name(tab: BrowserTab, named: Print, bare: Print, bank: Bank) -> Reading {
+fn read_name(
+  tab: BrowserTab,
+  named: Print,
+  bare: Print,
+  bank: Bank,
+  alphabet: [Specimen],
+) -> Reading {
   inked = named.differences(bare).filter(((x, y)) => ink_share(named.at(x, y), bank) > 0.25)
-  letters = pieces_of(inked).filter(piece => piece.size > 20)
-  ink = letters.flat_map(letter => letter)
-  (xs, ys) = (ink.map(pixel => pixel.0), ink.map(pixel => pixel.1))
-  bounds = Bounds {
-    left: xs.min() else 0,
-    top: ys.min() else 0,
-    right: xs.max() else 0,
-    bottom: ys.max() else 0,
-  }
-
+  letters = glyphs.pieces_of(inked)
+  bounds = glyphs.bounds_of(letters.flat_map(letter => letter))
   Reading {
-    letters: letters.size,
+    letters: glyphs.read_block(letters, alphabet),
     bounds,
     is_legible: squares_in(bounds).all(((x, y)) => ink_share(mean_of(named, x, y), bank) > -0.1),
     is_on_open_land: squares_in(bounds).all(((x, y)) => is_open(bare, x, y, bank)),
@@ -114,27 +119,6 @@ fn squares_in(bounds: Bounds) -> List<(Int, Int)> {
   }
 
   corners
-}
-
-// Groups the pixels that touch.
-fn pieces_of(pixels: [(Int, Int)]) -> List<List<(Int, Int)>> {
-  var unseen = Set.of(pixels), pieces = List<List<(Int, Int)>>()
-  for first in pixels {
-    if not unseen.swap_remove(first) { continue }
-    var piece: List<(Int, Int)> = [first], next = 0
-    while piece.get(next) is some((x, y)) {
-      for i in 0..9 {
-        neighbor = (x + i % 3 - 1, y + i / 3 - 1)
-        if unseen.swap_remove(neighbor) { piece.push(neighbor) }
-      }
-
-      next += 1
-    }
-
-    pieces.push(piece)
-  }
-
-  pieces
 }
 
 fn page_has_ink(tab: BrowserTab, named: Print, letters: [List<(Int, Int)>]) -> Bool {
