@@ -19,9 +19,25 @@ pub fn for_lakes(lakes: [Frozen<Lake>]) -> List<Label> {
     result[i].year == lakes[i].year and lakes[i].points.has(result[i].anchor)
   }
 
+  claim are_for(result, lakes)
+
   var labels = List<Label>()
   for lake in lakes { labels.push(label_for(lake, labels)) }
   labels
+}
+
+// Whether each label is the one that its lake gets, once the older lakes have had theirs.
+pub spec fn are_for(labels: [Label], lakes: [Frozen<Lake>]) -> Bool {
+  labels.size == lakes.size
+    and every i in 0..lakes.size { labels[i] == label_for(lakes[i], labels[..i]) }
+}
+
+// A label never moves, however many lakes come after it.
+pub proof fn never_move(before: [Label], after: [Label], lakes: [Frozen<Lake>]) {
+  require before.size <= lakes.size, are_for(before, lakes[..before.size]), are_for(after, lakes)
+  claim before == after[..before.size]
+
+  if before.size > 0 { never_move(before[..before.size - 1], after, lakes) }
 }
 
 fn label_for(lake: Lake, placed: [Label]) -> Label {

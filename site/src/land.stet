@@ -4,9 +4,9 @@
 // it, so a square that's open is open all over.
 import ./banks { Bank }
 import ./ink { border_reach, channel_reach, lake_reach, leader_reach, stone_reach }
-import ./labels
+import ./labels { Label }
 import ./point { Point, map_height, map_width }
-import ./river { River }
+import ./river { Lake, River }
 import ./rock { Rock, Site }
 
 // In meters.
@@ -51,46 +51,111 @@ pub fn Plot.has_size(self, width: Int, height: Int) -> Bool {
   @right - @left == width and @bottom - @top == height
 }
 
+pub spec fn Plot.has_squares(self) -> Bool { @left < @right and @top < @bottom }
+
 pub fn Plot.overlaps(self, other: Plot) -> Bool {
   @left < other.right and other.left < @right and @top < other.bottom and other.top < @bottom
 }
 
+// Whether the plot is clear of the box that has these corners, and of a margin round it.
+spec fn Plot.misses(self, a: Point, b: Point, across: Int, down: Int) -> Bool {
+  (a.x + across <= @left * square and b.x + across <= @left * square)
+    or (a.x - across >= @right * square and b.x - across >= @right * square)
+    or (a.y + down <= @top * square and b.y + down <= @top * square)
+    or (a.y - down >= @bottom * square and b.y - down >= @bottom * square)
+}
+
+pub spec fn Plot.misses_line(self, line: [Point], reach: Int) -> Bool {
+  every i in 1..line.size { @misses(line[i - 1], line[i], reach, reach) }
+}
+
+pub spec fn Plot.misses_rock(self, stones: Rock) -> Bool {
+  every site: Site {
+    if stones.has(site) {
+      @misses(site.middle(), site.middle(), stone_reach, stone_reach)
+    }
+  }
+}
+
+spec fn Plot.misses_label(self, label: Label) -> Bool {
+  @misses(label.middle, label.middle, labels.width / 2, labels.height / 2)
+}
+
+// The river, the lakes and their labels. This leaves out the labels' leaders.
+pub spec fn Plot.misses_water(self, river: River) -> Bool {
+  @misses_line(river.points, channel_reach)
+    and (every lake in river.lakes { @misses_line(lake.points, lake_reach) })
+    and any placed: List<Label> {
+      labels.are_for(placed, river.lakes) and every label in placed { @misses_label(label) }
+    }
+}
+
 // Whether a spring, or a change of rock, may have brought anything onto this plot.
 pub fn Plot.may_be_reached(self, before: River, after: River) -> Bool {
+  claim if not result and after.has_lakes_of(before) and @misses_water(before) {
+    @misses_water(after)
+  }
+
+  claim if not result and @misses_rock(before.rock) { @misses_rock(after.rock) }
+
   for i in 1..after.points.size {
     if @is_near(after.points[i - 1], after.points[i], channel_reach) { return true }
   }
 
-  (after.rock != before.rock and @touches(after.rock))
-    or (after.lakes.size > before.lakes.size and @is_near_lakes(after, before.lakes.size))
+  if after.rock != before.rock and @touches(after.rock) { return true }
+  if after.lakes.size <= before.lakes.size { return false }
+  placed = labels.for_lakes(after.lakes)
+  prove every earlier: List<Label> {
+    if after.has_lakes_of(before) and labels.are_for(earlier, before.lakes) {
+      earlier == placed[..before.lakes.size]
+    }
+  } by {
+    labels.never_move(earlier, placed, after.lakes)
+  }
+
+  prove if after.has_lakes_of(before) and @misses_water(before) {
+    every label in placed[..before.lakes.size] { @misses_label(label) }
+  }
+
+  @is_near_lakes(after.lakes, placed, before.lakes.size)
 }
 
 fn Plot.touches(self, stones: Rock) -> Bool {
-  var is_touching = false
-  each_stone(stones, stone => is_touching = is_touching or @is_near(stone, stone, stone_reach))
-  is_touching
+  claim result == not @misses_rock(stones)
+
+  stones.sites().any(site => @is_near(site.middle(), site.middle(), stone_reach))
 }
 
 // A cutoff puts the land inside its loop on the other bank, so that counts as well as the shore.
-fn Plot.is_near_lakes(self, river: River, from: Int) -> Bool {
-  placed = labels.for_lakes(river.lakes)
-  for i in from..river.lakes.size {
-    points = river.lakes[i].points + [placed[i].middle]
-    (xs, ys) = (points.map(point => point.x).sorted(), points.map(point => point.y).sorted())
-    (first, last) = (Point { x: xs[0], y: ys[0] }, Point { x: xs[xs.size - 1], y: ys[ys.size - 1] })
+fn Plot.is_near_lakes(self, lakes: [Frozen<Lake>], placed: [Label], from: Size) -> Bool {
+  require placed.size == lakes.size
+  claim if not result {
+    every i in from..lakes.size {
+      @misses_line(lakes[i].points, lake_reach) and @misses_label(placed[i])
+    }
+  }
+
+  for i in from..lakes.size {
+    (first, last) = corners_of(lakes[i].points, placed[i].middle)
     if @is_near(first, last, cutoff_reach) { return true }
   }
 
   false
 }
 
-fn each_stone(stones: Rock, visit: fn(Point)) {
-  for row in 0..rock.rows {
-    for column in 0..rock.columns {
-      site = Site { column, row }
-      if stones.has(site) { visit(site.middle()) }
-    }
+// The corners of the smallest box that holds some points and one more.
+fn corners_of(points: [Point], other: Point) -> (Point, Point) {
+  claim every point in points + [other] {
+    result.0.x <= point.x <= result.1.x and result.0.y <= point.y <= result.1.y
   }
+
+  var first = other, last = other
+  for point in points {
+    first = Point { x: min(first.x, point.x), y: min(first.y, point.y) }
+    last = Point { x: max(last.x, point.x), y: max(last.y, point.y) }
+  }
+
+  (first, last)
 }
 
 fn Plot.is_near(self, a: Point, b: Point, reach: u16) -> Bool {
@@ -115,6 +180,10 @@ pub type Land { bank: Bank, covers: List<Cover> }
 
 // A country with nothing on it yet.
 pub fn Land.new(border: [Point], bank: Bank) -> Land {
+  claim every plot: Plot {
+    if result.is_free_of(plot, :abroad) { plot.misses_line(border, border_reach) }
+  }
+
   var land = Land { bank, covers: List.filled(columns * rows, Cover.open) }
   for edge in [
     Plot { left: 0, top: 0, right: columns, bottom: verge },
@@ -131,11 +200,25 @@ pub fn Land.new(border: [Point], bank: Bank) -> Land {
 }
 
 pub fn Land.add_old_channel(edit self, channel: [Point]) {
+  claim @keeps_all_of(old self)
+  claim every plot: Plot {
+    if @is_free_of(plot, :marked) { plot.misses_line(channel, channel_reach) }
+  }
+
   @cover_line(channel, channel_reach, :marked)
 }
 
 // Adds a year's river, with its hatching, its lakes and its rock.
 pub fn Land.add_present(edit self, river: River) {
+  claim @keeps_all_of(old self)
+  claim every plot: Plot {
+    if @is_free_of(plot, :marked) { plot.misses_rock(river.rock) }
+  }
+
+  claim every plot: Plot {
+    if @is_free_of(plot, :water) { plot.misses_water(river) }
+  }
+
   for i in 0..river.points.size by 4 {
     @cover(plot_around(river.points[i], river.points[i], cramped_reach), :cramped)
   }
@@ -143,27 +226,124 @@ pub fn Land.add_present(edit self, river: River) {
   @cover_line(river.points, pinched_reach, :pinched)
   @cover_line(river.points, brink_reach, :brink)
   @cover_far_bank(river.points, :marked)
-  each_stone(river.rock, stone => @cover(plot_around(stone, stone, stone_reach), :marked))
+  @cover_rock(river.rock)
   @cover_line(river.points, channel_reach, :water)
-  for lake in river.lakes { @cover_line(lake.points, lake_reach, :water) }
-  for label in labels.for_lakes(river.lakes) { @cover_label(label) }
+  @cover_lakes(river.lakes)
+  spec with_lakes = self
+  placed = labels.for_lakes(river.lakes)
+  @cover_labels(placed)
+  prove every plot: Plot {
+    if @is_free_of(plot, :water) {
+      with_lakes.is_free_of(plot, :water) and plot.misses_line(river.points, channel_reach)
+    }
+  }
+
+  prove labels.are_for(placed, river.lakes)
+}
+
+fn Land.cover_rock(edit self, stones: Rock) {
+  claim @keeps_all_of(old self)
+  claim every plot: Plot {
+    if @is_free_of(plot, :marked) { plot.misses_rock(stones) }
+  }
+
+  middles = stones.sites().map(site => site.middle())
+  for i, stone in middles {
+    invariant @keeps_all_of(old self)
+    invariant every plot: Plot {
+      if @is_free_of(plot, :marked) {
+        every done in middles[..i] { plot.misses(done, done, stone_reach, stone_reach) }
+      }
+    }
+
+    @cover(plot_around(stone, stone, stone_reach), :marked)
+  }
+}
+
+fn Land.cover_lakes(edit self, lakes: [Frozen<Lake>]) {
+  claim @keeps_all_of(old self)
+  claim every plot: Plot {
+    if @is_free_of(plot, :water) {
+      every lake in lakes { plot.misses_line(lake.points, lake_reach) }
+    }
+  }
+
+  for lake in lakes { @cover_line(lake.points, lake_reach, :water) }
+}
+
+fn Land.cover_labels(edit self, placed: [Label]) {
+  claim @keeps_all_of(old self)
+  claim every plot: Plot {
+    if @is_free_of(plot, :water) {
+      every label in placed { plot.misses_label(label) }
+    }
+  }
+
+  for label in placed { @cover_label(label) }
 }
 
 // Where two things meet, the worse one counts.
 pub fn Land.cover(edit self, plot: Plot, cover: Cover) {
+  claim @keeps_all_of(old self)
+  claim every other: Plot {
+    if @is_free_of(other, cover) and plot.has_squares() { not other.overlaps(plot) }
+  }
+
   for row in plot.top..plot.bottom {
+    invariant every j in 0..@covers.size { (old @covers)[j].is_no_worse_than(@covers[j]) }
+    invariant every r in plot.top..row {
+      every c in plot.left..plot.right { cover.is_no_worse_than(@at(c, r)) }
+    }
+
     for i in row * columns + plot.left..row * columns + plot.right {
+      invariant every j in 0..@covers.size { (old @covers)[j].is_no_worse_than(@covers[j]) }
+      invariant every r in plot.top..row {
+        every c in plot.left..plot.right { cover.is_no_worse_than(@at(c, r)) }
+      }
+
+      invariant every j in row * columns + plot.left..i { cover.is_no_worse_than(@covers[j]) }
+
       if @covers[i].is_no_worse_than(cover) { @covers[i] = cover }
     }
+  }
+
+  prove every other: Plot {
+    if @is_free_of(other, cover) and plot.has_squares() { not other.overlaps(plot) }
+  } by {
+    stays_apart(self, plot, other, cover, max(plot.left, other.left), max(plot.top, other.top))
+  }
+}
+
+proof fn stays_apart(land: Land, covered: Plot, free: Plot, cover: Cover, column: Int, row: Int) {
+  require land.is_free_of(free, cover)
+  require every r in covered.top..covered.bottom {
+    every c in covered.left..covered.right { cover.is_no_worse_than(land.at(c, r)) }
+  }
+
+  claim not (covered.left <= column < covered.right
+    and covered.top <= row < covered.bottom
+    and free.left <= column < free.right
+    and free.top <= row < free.bottom)
+
+  prove if covered.left <= column < covered.right and covered.top <= row < covered.bottom {
+    cover.is_no_worse_than(land.at(column, row))
   }
 }
 
 fn Land.cover_line(edit self, line: [Point], reach: u16, cover: Cover) {
+  proved require reach > 0
+  claim @keeps_all_of(old self)
+  claim every plot: Plot {
+    if @is_free_of(plot, cover) { plot.misses_line(line, reach) }
+  }
+
   for i in 1..line.size { @cover(plot_around(line[i - 1], line[i], reach), cover) }
 }
 
 // Covers each square whose middle is across a line from this country's bank.
 fn Land.cover_far_bank(edit self, line: [Point], cover: Cover) {
+  claim @keeps_all_of(old self)
+
   polygon = banks.outline(line, @bank.opposite())
   var crossings = List.filled(rows, List<Int>())
   for i, a in polygon {
@@ -183,7 +363,12 @@ fn Land.cover_far_bank(edit self, line: [Point], cover: Cover) {
 
 fn first_square_from(meters: Int) -> Int { (meters + square / 2 - 1) / square }
 
-fn Land.cover_label(edit self, label: labels.Label) {
+fn Land.cover_label(edit self, label: Label) {
+  claim @keeps_all_of(old self)
+  claim every plot: Plot {
+    if @is_free_of(plot, :water) { plot.misses_label(label) }
+  }
+
   Point { x, y } = label.middle
   corner = Point { x: x - labels.width / 2, y: y - labels.height / 2 }
   @cover(
@@ -195,6 +380,8 @@ fn Land.cover_label(edit self, label: labels.Label) {
 
 // A leader may be long and slanting, so it's covered in short pieces.
 fn Land.cover_leader(edit self, from: Point, to: Point) {
+  claim @keeps_all_of(old self)
+
   if point.are_joined(from, to) { return @cover(plot_around(from, to, leader_reach), :water) }
   @cover_leader(from, from.halfway_to(to))
   @cover_leader(from.halfway_to(to), to)
@@ -206,6 +393,22 @@ fn Land.at(self, column: Int, row: Int) -> Cover { @covers[row * columns + colum
 pub spec fn Land.allows(self, plot: Plot, worst: Cover) -> Bool {
   every row in plot.top..plot.bottom {
     every column in plot.left..plot.right { @at(column, row).is_no_worse_than(worst) }
+  }
+}
+
+// Whether all of a plot's squares are better than this cover.
+pub spec fn Land.is_free_of(self, plot: Plot, cover: Cover) -> Bool {
+  plot.has_squares() and every row in plot.top..plot.bottom {
+    every column in plot.left..plot.right { not cover.is_no_worse_than(@at(column, row)) }
+  }
+}
+
+// Whether this chart still shows all that an earlier one did.
+pub spec fn Land.keeps_all_of(self, earlier: Land) -> Bool {
+  every plot: Plot {
+    every cover: Cover {
+      if @is_free_of(plot, cover) { earlier.is_free_of(plot, cover) }
+    }
   }
 }
 

@@ -71,10 +71,13 @@ pub spec fn River.is_settled(self) -> Bool { has_no_neck(@points) and never_cros
 // spaced out again, and then it loses just the loops that are this year's lakes.
 pub spec fn River.follows(self, last: River) -> Bool {
   @year == last.year + 1
-    and @lakes.size >= last.lakes.size
-    and @lakes[..last.lakes.size] == last.lakes
+    and @has_lakes_of(last)
     and (every lake in @lakes[last.lakes.size..] { lake.year == @year })
     and is_spring(last.points, @points, @lakes[last.lakes.size..])
+}
+
+pub spec fn River.has_lakes_of(self, earlier: River) -> Bool {
+  @lakes.size >= earlier.lakes.size and @lakes[..earlier.lakes.size] == earlier.lakes
 }
 
 spec fn is_spring(before: [Point], after: [Point], lakes: [Frozen<Lake>]) -> Bool {

@@ -41,6 +41,25 @@ pub fn Rock.new() -> Rock {
 
 pub fn Rock.has(self, site: Site) -> Bool { @stones[site.index()] }
 
+// The sites that have a stone.
+pub fn Rock.sites(self) -> List<Site> {
+  claim every site: Site { result.has(site) == @has(site) }
+
+  var found = List<Site>()
+  for row in 0..rows {
+    for column in 0..columns {
+      invariant every site: Site {
+        found.has(site)
+          == (@has(site) and (site.row < row or (site.row == row and site.column < column)))
+      }
+
+      if @has(Site { column, row }) { found.push(Site { column, row }) }
+    }
+  }
+
+  found
+}
+
 pub fn Rock.has_all_of(self, other: Rock) -> Bool {
   @stones.size.all_below(i => @stones[i] or not other.stones[i])
 }
