@@ -90,6 +90,13 @@ pub spec fn Plot.misses_water(self, river: River) -> Bool {
     }
 }
 
+// Whether a year has no cutoff, and has neither the river nor any rock on this plot.
+pub spec fn Plot.is_left_alone(self, before: River, after: River) -> Bool {
+  after.lakes.size == before.lakes.size
+    and @misses_line(after.points, channel_reach)
+    and @misses_rock(after.rock)
+}
+
 // Whether a spring, or a change of rock, may have brought anything onto this plot.
 pub fn Plot.may_be_reached(self, before: River, after: River) -> Bool {
   claim if not result and after.has_lakes_of(before) and @misses_water(before) {
@@ -97,6 +104,7 @@ pub fn Plot.may_be_reached(self, before: River, after: River) -> Bool {
   }
 
   claim if not result and @misses_rock(before.rock) { @misses_rock(after.rock) }
+  claim if @is_left_alone(before, after) { not result }
 
   for i in 1..after.points.size {
     if @is_near(after.points[i - 1], after.points[i], channel_reach) { return true }

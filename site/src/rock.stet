@@ -61,6 +61,12 @@ pub fn Rock.sites(self) -> List<Site> {
 }
 
 pub fn Rock.has_all_of(self, other: Rock) -> Bool {
+  claim if result {
+    every site: Site {
+      if other.has(site) { @has(site) }
+    }
+  }
+
   @stones.size.all_below(i => @stones[i] or not other.stones[i])
 }
 

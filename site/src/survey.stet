@@ -62,6 +62,9 @@ pub fn Survey.river_in(self, year: Year) -> Frozen<River> {
   @rivers[year - first_year]
 }
 
+// The river in each year, from the treaty's to this one.
+pub spec fn Survey.history(self) -> [Frozen<River>] { @rivers[..@year - first_year + 1] }
+
 // The river at the treaty and at regular steps since, not counting this year's.
 pub fn Survey.past_rivers(self, step: Int) -> List<Frozen<River>> {
   require step > 0
