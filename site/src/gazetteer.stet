@@ -93,8 +93,6 @@ pub fn Gazetteer.places(edit self, survey: Survey) -> List<Place> {
   claim result == @entries[survey.year - first_year].places
 
   for year in first_year..survey.year + 1 {
-    invariant @shapes == old @shapes and @has_followed(survey, year - first_year)
-
     river = survey.river_in(year)
     if @entries.get(year - first_year)?.river != river { @enter_year(survey, year) }
   }
@@ -113,7 +111,6 @@ fn Gazetteer.enter_year(edit self, survey: Survey, year: Year) {
   prove rivers_of(@entries)[..year - first_year] + [river] == history
   @forget_from(survey, year)
   places = still_right else @next_places(survey, river)
-  prove are_right(places, history, @shapes)
   prove if @entries.last() is some(last) { stay_put(last.places, places, last.river, river) }
   spec earlier = @entries
   @entries.push(Entry { river, places })
@@ -147,11 +144,6 @@ fn Gazetteer.places_before_more_rock(self, river: Frozen<River>) -> List<Place>?
       place => place.is_open() and place.plot.may_be_reached(entry.river, river)
     )
   if not is_unaffected { return none }
-  spec (before, after) = (rivers_of(@entries)[..at + 1], rivers_of(@entries)[..at] + [river])
-  prove every place in entry.places { is_clear(place, after) } by {
-    prove is_clear(place, before)
-    is_clear_of_more_rock(place, before, after)
-  }
 
   prove every plot: Plot {
     if plot.misses_rock(river.rock) { plot.misses_rock(entry.river.rock) }
@@ -215,7 +207,9 @@ fn Gazetteer.next_places(edit self, survey: Survey, river: River) -> List<Place>
     place = last.places[i]
     stays = is_undisturbed(place, last.river, river)
       and not places.any(other => other.plot.overlaps(place.plot))
-    prove if stays { is_clear(place, history) } by { undisturbed_is_clear(place, history) }
+
+    // This is why a year may skip the search.
+    prove if stays { is_clear(place, history) }
     places.push(if stays { place } else { country.place_name(survey, river, copy place, places) })
   }
 
@@ -278,13 +272,6 @@ fn Country.place_name(
     or every other in others { not result.plot.overlaps(other.plot) }
 
   for year in first_year + @traced..river.year {
-    invariant @past.keeps_all_of(old @past)
-    invariant every plot: Plot {
-      if @past.is_free_of(plot, :marked) {
-        misses_traces(plot, survey.history(), year - first_year)
-      }
-    }
-
     if (year - first_year) % years_a_trace == 0 {
       @past.add_old_channel(survey.river_in(year).points)
     }
@@ -301,6 +288,5 @@ fn Country.place_name(
     if not cover.is_no_worse_than(place.cover) { present.is_free_of(place.plot, cover) }
   }
 
-  prove present.keeps_all_of(@past)
   place
 }

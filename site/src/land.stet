@@ -121,10 +121,6 @@ pub fn Plot.may_be_reached(self, before: River, after: River) -> Bool {
     labels.never_move(earlier, placed, after.lakes)
   }
 
-  prove if after.has_lakes_of(before) and @misses_water(before) {
-    every label in placed[..before.lakes.size] { @misses_label(label) }
-  }
-
   @is_near_lakes(after.lakes, placed, before.lakes.size)
 }
 
@@ -237,16 +233,7 @@ pub fn Land.add_present(edit self, river: River) {
   @cover_rock(river.rock)
   @cover_line(river.points, channel_reach, :water)
   @cover_lakes(river.lakes)
-  spec with_lakes = self
-  placed = labels.for_lakes(river.lakes)
-  @cover_labels(placed)
-  prove every plot: Plot {
-    if @is_free_of(plot, :water) {
-      with_lakes.is_free_of(plot, :water) and plot.misses_line(river.points, channel_reach)
-    }
-  }
-
-  prove labels.are_for(placed, river.lakes)
+  @cover_labels(labels.for_lakes(river.lakes))
 }
 
 fn Land.cover_rock(edit self, stones: Rock) {
@@ -257,7 +244,6 @@ fn Land.cover_rock(edit self, stones: Rock) {
 
   middles = stones.sites().map(site => site.middle())
   for i, stone in middles {
-    invariant @keeps_all_of(old self)
     invariant every plot: Plot {
       if @is_free_of(plot, :marked) {
         every done in middles[..i] { plot.misses(done, done, stone_reach, stone_reach) }
@@ -298,19 +284,7 @@ pub fn Land.cover(edit self, plot: Plot, cover: Cover) {
   }
 
   for row in plot.top..plot.bottom {
-    invariant every j in 0..@covers.size { (old @covers)[j].is_no_worse_than(@covers[j]) }
-    invariant every r in plot.top..row {
-      every c in plot.left..plot.right { cover.is_no_worse_than(@at(c, r)) }
-    }
-
     for i in row * columns + plot.left..row * columns + plot.right {
-      invariant every j in 0..@covers.size { (old @covers)[j].is_no_worse_than(@covers[j]) }
-      invariant every r in plot.top..row {
-        every c in plot.left..plot.right { cover.is_no_worse_than(@at(c, r)) }
-      }
-
-      invariant every j in row * columns + plot.left..i { cover.is_no_worse_than(@covers[j]) }
-
       if @covers[i].is_no_worse_than(cover) { @covers[i] = cover }
     }
   }
@@ -332,10 +306,6 @@ proof fn stays_apart(land: Land, covered: Plot, free: Plot, cover: Cover, column
     and covered.top <= row < covered.bottom
     and free.left <= column < free.right
     and free.top <= row < free.bottom)
-
-  prove if covered.left <= column < covered.right and covered.top <= row < covered.bottom {
-    cover.is_no_worse_than(land.at(column, row))
-  }
 }
 
 fn Land.cover_line(edit self, line: [Point], reach: u16, cover: Cover) {

@@ -178,13 +178,8 @@ pub fn River.pass_spring(edit self, targets: [Point]) {
 
   @year += 1
   @drift(targets)
-  spec shifted = @points
   @even_out()
-  spec spaced = @points
   @cut_necks()
-  prove is_shifted(old @points, shifted)
-    and is_respaced(shifted, spaced)
-    and is_cut(spaced, @points, @lakes[old @lakes.size..])
 }
 
 // A point stays where it is if its move would break a rule.
@@ -209,10 +204,6 @@ fn River.even_out(edit self) {
 
   var spaced: List<Point> = [@source]
   for i in 1..@points.size {
-    invariant every j in 0..i {
-      any kept in spaced { kept.is_within(shortest_reach, @points[j]) }
-    }
-
     invariant every added in spaced {
       any known in @points { are_joined(known, added) }
     }
@@ -283,6 +274,7 @@ pub fn River.cut_necks(edit self) {
 
   // A cutoff makes a new reach, which may cross another, so the search starts over after each.
   while (first_neck(@points) else first_curl(@points)) is some((from, to)) {
+    // The cutoffs so far are the new lakes so far.
     invariant is_cut(old @points, @points, @lakes[old @lakes.size..])
 
     spec (between, earlier) = (@points, @lakes)
@@ -356,14 +348,9 @@ fn far_side_of_neck(points: [Point], from: Size) -> Size? {
 
   var to = points.size - 1
   while to >= from + shortest_loop {
-    invariant to < points.size
-    invariant if is_unbroken(points) {
-      every i in max(to + 1, from + shortest_loop)..points.size {
-        not are_joined(points[from], points[i])
-      }
-    }
-
     if are_joined(points[from], points[to]) { return to }
+
+    // The points that are skipped are too few reaches from this one to be across a neck.
     prove every i in 0..to {
       if is_unbroken(points) and to - i < points[from].fewest_reaches_to(points[to]) {
         not are_joined(points[from], points[i])

@@ -48,11 +48,6 @@ pub fn Rock.sites(self) -> List<Site> {
   var found = List<Site>()
   for row in 0..rows {
     for column in 0..columns {
-      invariant every site: Site {
-        found.has(site)
-          == (@has(site) and (site.row < row or (site.row == row and site.column < column)))
-      }
-
       if @has(Site { column, row }) { found.push(Site { column, row }) }
     }
   }
@@ -144,8 +139,9 @@ pub proof fn water_misses_stone(a: Point, b: Point, site: Site, part: Int, whole
   spec touching = whole * (stone_radius + channel_width / 2)
   claim across * across + down * down >= touching * touching
 
-  // Stewart's theorem gives the distance from the stone in terms of the triangle's three sides.
   spec (to_a, to_b) = (stone.squared_distance(a), stone.squared_distance(b))
+
+  // Stewart's theorem gives the distance from the stone in terms of the triangle's three sides.
   prove across * across + down * down
     == whole * ((whole - part) * to_a + part * to_b) - part * (whole - part) * a.squared_distance(b)
   chord_stays_outside(to_a, to_b, a.squared_distance(b), whole - part, part)

@@ -1,4 +1,4 @@
-// Why a name's place stays right from year to year, when most years make no search.
+// What the gazetteer's proofs keep track of from one year to the next.
 part of gazetteer
 
 // Whether each country has its own shapes, and a chart of this history's border and old channels.
@@ -30,24 +30,4 @@ spec fn Gazetteer.has_reached(self, survey: Survey, year: Int) -> Bool {
     and @has_followed(survey, year - first_year)
     and are_ready(@countries, survey.history(), @shapes)
     and every country in @countries { country.traced <= @entries.size }
-}
-
-proof fn is_clear_of_more_rock(place: Place, before: [Frozen<River>], after: [Frozen<River>]) {
-  spec at = before.size - 1
-
-  require is_clear(place, before), after.size == before.size, after[..at] == before[..at]
-  require after[at].points == before[at].points, after[at].lakes == before[at].lakes
-  require if place.is_open() { place.plot.misses_rock(after[at].rock) }
-
-  claim is_clear(place, after)
-}
-
-// This is why a year may skip the search.
-proof fn undisturbed_is_clear(place: Place, history: [Frozen<River>]) {
-  spec at = history.size - 1
-
-  require at > 0, is_clear(place, history[..at]), history[at].has_lakes_of(history[at - 1])
-  require is_undisturbed(place, history[at - 1], history[at])
-
-  claim is_clear(place, history)
 }

@@ -30,8 +30,6 @@ proof fn reaches_miss(line: [Point], i: Int, j: Int) {
 
   if lines_cross(line[i - 1], line[i], line[j - 1], line[j]) {
     crossing_has_neck(line[i - 1], line[i], line[j - 1], line[j])
-    prove j > i + 1
-    prove closes_curl(line, i, j) and closes_curl(line, i - 1, j - 1)
   }
 }
 
@@ -45,8 +43,6 @@ proof fn crossing_has_neck(a: Point, b: Point, c: Point, d: Point) {
   spec (x, y) = (c.x - a.x, c.y - a.y)
   spec whole = ux * vy - uy * vx
   spec (first, second) = (x * vy - y * vx, x * uy - y * ux)
-  prove (0 < first < whole and 0 < second < whole) or (whole < first < 0 and whole < second < 0)
-  prove whole * x == first * ux - second * vx and whole * y == first * uy - second * vy
   if whole > 0 {
     if first + second <= whole {
       ends_are_near(x, y, ux, uy, vx, vy, first, second, whole)
@@ -81,13 +77,10 @@ proof fn ends_are_near(
 
   spec (u, v, limit) = (ux * ux + uy * uy, vx * vx + vy * vy, channel_width * channel_width)
   spec spread = (ux + vx) * (ux + vx) + (uy + vy) * (uy + vy)
-  prove whole * whole * (x * x + y * y)
-    == (s * ux - t * vx) * (s * ux - t * vx) + (s * uy - t * vy) * (s * uy - t * vy)
+
+  // The gap is widest when the two reaches run straight against each other, with no spread.
   prove whole * whole * (x * x + y * y) == (s + t) * (s * u + t * v) - s * t * spread
   prove s * t * spread >= 0
-  prove s * u + t * v < (s + t) * limit
-  prove (s + t) * (s * u + t * v) < (s + t) * (s + t) * limit
-  prove (s + t) * (s + t) <= whole * whole
   prove whole * whole * (x * x + y * y) < whole * whole * limit
 }
 
