@@ -33,5 +33,7 @@ pub const eras =
 // The survey's last year counts as part of its last era.
 pub fn era_of(year: Year) -> Era { eras[min((year - first_year) / era_length, eras.size - 1)] }
 
+// The chart has only the traces, so each era's channel has to be one of them.
+expect era_length % years_a_trace == 0
 expect Set.of(colors).size == colors.size
 expect [1400, 1449, 1450, 2000].map(year => era_of(year).start) == [1400, 1400, 1450, 1950]

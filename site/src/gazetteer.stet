@@ -81,6 +81,8 @@ spec fn stay_put(last: [Place], places: [Place], before: River, after: River) ->
 
 // Each name is given as the shapes that it may take, with the handsomest first.
 pub fn Gazetteer.new(left_bank: [Shape], right_bank: [Shape]) -> Gazetteer {
+  claim result.shapes.size == 2 and result.shapes[0] == left_bank and result.shapes[1] == right_bank
+
   Gazetteer { shapes: [left_bank, right_bank] }
 }
 

@@ -68,6 +68,8 @@ pub spec fn Survey.history(self) -> [Frozen<River>] { @rivers[..@year - first_ye
 // The river at the treaty and at regular steps since, not counting this year's.
 pub fn Survey.past_rivers(self, step: Int) -> List<Frozen<River>> {
   require step > 0
+  claim result.size == (@year - first_year).ceil_div(step)
+  claim every i, past in result { past == @history()[i * step] }
 
   List.filled_by((@year - first_year).ceil_div(step), i => @rivers[i * step])
 }
