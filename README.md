@@ -39,7 +39,8 @@ The limits:
 
 - **If a country has no open land that's large enough, its name is written on top** of whatever is
   there, on a patch of the country's color. It covers rock, old channels or hatching in preference
-  to water, and goes back to open land when some is freed.
+  to water, and goes back to open land when a cutoff or the eraser frees some. A name that's on water
+  also looks for drier ground every 25 years, so it may be that late in finding some.
 - Room is measured in squares of 250 m, with a small gap round the letters, so a name can miss a
   clearing that's only a few hundred meters larger than itself. A lake's silted ends count as lake,
   and old channels and hatching count even while they're switched off.

@@ -19,6 +19,10 @@ part proofs/names
 // A name that could be smaller takes no more than this share of the heartland's width.
 const widest_share = 0.95
 
+// The river may move off some other part of a country in any year, but a search in every year would
+// be too slow. So a name that's on water looks for drier ground this often.
+const years_on_water = 25
+
 // The places are the left bank's and then the right's.
 data Entry { river: Frozen<River>, places: List<Place> }
 
@@ -221,6 +225,8 @@ fn Gazetteer.next_places(edit self, survey: Survey, river: River) -> List<Place>
 // Most years change nothing for a name, and this is much quicker than charting the land.
 fn is_undisturbed(place: Place, before: River, after: River) -> Bool {
   if place.is_open() { return not place.plot.may_be_reached(before, after) }
+
+  if place.cover == :water and (after.year - first_year) % years_on_water == 0 { return false }
 
   // The river leaves its mark wherever it goes, so only a cutoff or the eraser can open up land.
   after.lakes.size == before.lakes.size

@@ -1,7 +1,7 @@
 import random
 
 import ./labels
-import ./land { Plot }
+import ./land { Cover, Plot }
 import ./rock
 import ./sample
 import ./setting
@@ -144,6 +144,41 @@ test "year by year, a name is clear of everything if it can be, and moves only w
 
     before = places
   }
+}
+
+// The kind of ground that a search would find for a name, on a chart that has the old channels.
+fn best_ground(take chart: Land, survey: Survey, shapes: [Shape], last: Place) -> Cover {
+  chart.add_present(survey.river())
+  place = placing.choose(chart, shapes, survey.border()[0], last) else panic("it fits the frame")
+  if place.is_open() { :open } else { place.cover }
+}
+
+test "in a narrow country, a name is on the ground that a search in every year would find" {
+  set_time_limit(180s)
+  (corners, soil) = each(
+    ([(45_000, 58_000), (45_000, 12_000), (51_000, 12_000), (51_000, 58_000)], 0),
+    ([(40_000, 58_000), (40_000, 42_000), (56_000, 42_000), (56_000, 58_000)], 2),
+  )
+  var survey = Survey(line_through(corners), u64(soil))
+  var gazetteer = gazetteer_of("VALDORIA", "DONAUDAMPFSCHIFFSUFER")
+  var chart = Land(survey.border(), :right), last = gazetteer.places(survey)[1]
+  var grounds = Set<Cover>(), years_late = 0
+  while not survey.is_finished() {
+    if survey.year % 5 == 0 { chart.add_old_channel(survey.river().points) }
+    survey.pass_spring()
+    place = gazetteer.places(survey)[1]
+    ground: Cover = if place.is_open() { :open } else { place.cover }
+    is_best =
+      ground == :open or ground == best_ground(chart, survey, gazetteer.countries[1].shapes, last)
+
+    // Only a name that's on water may be late to move.
+    years_late = if is_best { 0 } else { years_late + 1 }
+    expect is_best or (ground == :water and years_late < 25)
+    grounds.add(ground)
+    last = place
+  }
+
+  expect grounds.has(:marked) and grounds.has(:water)
 }
 
 test "a name that the river hems in doesn't creep along in front of it" {
