@@ -50,6 +50,18 @@ test "every letter of the alphabet is written as it was typed" {
   expect read_names(tab).map(name => name.letters) == ["SPHINXOFBLACKQUARTZ", "JUDGEMYVOW"]
 }
 
+test "a name that's wrapped to fit a small country reads from its top line down" {
+  set_time_limit(180s)
+  tab = open_paused()
+  tab.type("Left bank", "Grand Duchy of Valdoria")
+  visitor.draw_border(tab, [(2.0, 15.0), (14.0, 15.0), (14.0, 2.0)])
+  name = read_names(tab)[0]
+  expect is_whole(name, "Grand Duchy of Valdoria") and name.is_on_open_land
+
+  // At the smallest size a capital is 0.6 km tall, so this is at least two lines, and isn't turned.
+  expect 1.2 < F64(name.bounds.bottom - name.bounds.top) / F64(pixels_a_km) < 5.0
+}
+
 test "a name gets out of the way of rock, and Undo puts it back" {
   set_time_limit(180s)
   tab = open_paused()
