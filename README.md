@@ -39,8 +39,8 @@ The limits:
 
 - **If a country has no open land that's large enough, its name is written on top** of whatever is
   there, on a patch of the country's color. It covers rock, old channels or hatching in preference
-  to water, and goes back to open land when a cutoff or the eraser frees some. A name that's on water
-  also looks for drier ground every 25 years, so it may be that late in finding some.
+  to water, and goes back to open land when a cutoff or the eraser frees some. A name that's on
+  water also looks for drier ground every 25 years, so it may be that late in finding some.
 - Room is measured in squares of 250 m, with a small gap round the letters, so a name can miss a
   clearing that's only a few hundred meters larger than itself. A lake's silted ends count as lake,
   and old channels and hatching count even while they're switched off.
@@ -57,37 +57,58 @@ The stretch from one point to the next is a reach, and is usually 300 to 640 m l
 the river are always close together, so **a loop of under 10 reaches isn't cut off, however narrow
 its neck, unless the river crosses itself there.**
 
-**Proved,** for any proposal and any painting:
+**Proved of the river,** in every year of a survey, for any proposal and any painting:
 
-- **The river is one unbroken line between its two ends.** Each point is less than a channel's width
-  from the next, and the ends are the same in every year.
-- **It never enters rock.** Every point keeps its distance from every stone, and that's enough for
-  the whole channel between the points, out to both banks. Painting rock never moves the river.
+- **It's one unbroken line between its two ends.** Each point is less than a channel's width from
+  the next, and the ends are the same in every year.
+- **It never enters rock.** No part of the channel, out to both banks, overlaps a stone.
 - **A loop is cut off only when its neck is narrower than the channel.** A neck is measured from
-  midstream to midstream. Nothing else in a spring can lose a loop: a point moves at most 200 m, and
-  one that's dropped for being crowded is still within a channel's width of the river.
+  midstream to midstream. Nothing else in a whole spring can lose a loop: a point moves at most
+  200 m, and one that's dropped for being crowded is within 300 m of one that's kept.
+- **No neck is missed, and the river doesn't cross itself.** No loop of 10 reaches or more is left
+  with a neck that's narrower than the channel, and no reach passes through another. In a shorter
+  loop the banks may overlap, and a point may lie exactly on a reach.
 - **Every cutoff makes exactly one lake,** which is that very loop, and has that year. There's no
-  lake without a cutoff, and later springs don't change a lake's record.
-- **Each lake gets exactly one label,** which has its year and is anchored on it.
+  lake without a cutoff. That goes for the loops that are drawn shut, too.
+- **Each year goes on from the year before,** by one spring, and keeps all its lakes as they were.
+  Playing and sliding change no year that's been recorded.
+- **Painting and erasing change only that year's rock.** Its river and lakes stay as they were, and
+  so do the earlier years. Stones land on just the brushed sites that are clear of the river. The
+  later years are forgotten, but only if the rock did change.
+- **Each lake gets exactly one label,** which has its year, is anchored on it, and never moves.
+
+**Proved of the names:**
+
 - **When a name is placed, no room is missed.** Given a chart of what covers each square, and the
   shapes that the name may take, it goes on open land if any shape fits there. Failing that it keeps
   off the water if it can, and failing that inside its own country. It's always inside the frame,
   and it keeps last year's place and size if that's still open land.
+- **A name that's written without a patch is clear,** in every year and however that was reached.
+  Its box misses the border, the river, the old channels, the lakes, their labels and the rock, at
+  the sizes in ink.stet and labels.stet. That includes the many years that skip the search.
+- **It stays put** in a year with no cutoff, if neither the river, rock nor the other name is on it.
+- Each country's place is made from that country's own shapes.
+
+The proofs stop at the values that are handed to the drawing, and say nothing of a call that panics
+or never ends. Those on the names don't say that the chart leaves open all the land that it could.
 
 **Only tested:**
 
 - That the river moves at all: bends grow outward and creep downstream, and rock on both banks holds
   a stretch still.
-- That every neck which is narrow enough is found, and that the river doesn't cross itself.
-- Turning a stroke into a border, and keeping labels apart.
+- Turning a stroke into a border, and a brush into sites. Keeping labels apart.
 - The stranded land and its figures, which leave out scraps of under 1 km².
-- The rest of what's said of the names: making the chart, measuring the letters, choosing the
-  shapes, noticing the years in which a name has to be placed again, and that a year's places don't
-  depend on how it was reached.
-- The controls and the drawing. Page tests read the panel's figures and the canvas's colors. They
-  also decode the saved poster, count the letters of the countries' names, look at what's under
-  them, and compare them with the page. They can't tell one letter from another, so the poster's
-  words, and names in other scripts, were checked by eye.
+- That a name is on its own side, and misses the hatching, the labels' leaders and the other name.
+  That it has open land when there's room, and stays put through a cutoff that's far away. Measuring
+  the letters, choosing the shapes, and that a year's places don't depend on how it was reached.
+- That the drawing keeps to its sizes. The drawing and the chart take them from one place, and a
+  test holds each pixel of a saved poster against the chart. The rock's outline is tried against the
+  river for all 65,536 patterns of nearby stones.
+- The controls, Undo and the rest of the drawing. Page tests read the panel's figures and the
+  canvas's colors. They also decode the saved poster, and read each lake's year and the countries'
+  names from it, by shapes that they learn from its heading. They look at what's under the names,
+  and compare them with the page. They know only A to Z and the figures, so the words of the
+  subtitle and the key, and names in other scripts, were checked by eye.
 
 The drawing takes two liberties. A lake's ends silt up over its first years, and the outline of rock
 is smoothed.
@@ -101,7 +122,8 @@ It's all in site/src.
 | The rules | point, rock, river, survey, labels |
 | The geography | flow, stroke, banks, stranded, era, sample |
 | The names | setting, land, heartland, placing, gazetteer |
-| The drawing | poster/ |
+| The drawing | ink, poster/ |
+| Lemmas for the proofs | proofs/ |
 | The state | session, hand, commands, look, saving |
 | The views | app, map, overlay, toolbox, timeline, findings, dressing, help |
 
