@@ -89,3 +89,34 @@ proof fn joined_are_near(a: Point, b: Point) {
     (a.x - b.x).abs() < channel_width and (a.y - b.y).abs() < channel_width
   }
 }
+
+// The code and its claims share `lines_cross`, so this holds it to what crossing means. Two lines
+// that are not parallel meet `s / whole` of the way along one, and `t / whole` along the other.
+pub proof fn no_crossing_is_overlooked(
+  a: Point,
+  b: Point,
+  c: Point,
+  d: Point,
+  s: Int,
+  t: Int,
+  whole: Int,
+) {
+  require 0 < s < whole, 0 < t < whole
+  require (b.x - a.x) * (d.y - c.y) != (b.y - a.y) * (d.x - c.x)
+  require whole * a.x + s * (b.x - a.x) == whole * c.x + t * (d.x - c.x)
+  require whole * a.y + s * (b.y - a.y) == whole * c.y + t * (d.y - c.y)
+  claim lines_cross(a, b, c, d)
+
+  spec (ux, uy, vx, vy) = (b.x - a.x, b.y - a.y, d.x - c.x, d.y - c.y)
+  spec turn = ux * vy - uy * vx
+  spec (to_c, to_a) = (ux * (c.y - a.y) - uy * (c.x - a.x), vx * (a.y - c.y) - vy * (a.x - c.x))
+  prove whole * (c.x - a.x) == s * ux - t * vx and whole * (c.y - a.y) == s * uy - t * vy
+  prove whole * to_c == -t * turn and whole * to_a == s * turn
+  is_between(-to_c, turn, t, whole)
+  is_between(to_a, turn, s, whole)
+}
+
+proof fn is_between(side: Int, turn: Int, part: Int, whole: Int) {
+  require 0 < part < whole, turn != 0, whole * side == part * turn
+  claim 0 < side < turn or turn < side < 0
+}
