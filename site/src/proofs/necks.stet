@@ -110,8 +110,6 @@ pub proof fn no_crossing_is_overlooked(
   spec (ux, uy, vx, vy) = (b.x - a.x, b.y - a.y, d.x - c.x, d.y - c.y)
   spec turn = ux * vy - uy * vx
   spec (to_c, to_a) = (ux * (c.y - a.y) - uy * (c.x - a.x), vx * (a.y - c.y) - vy * (a.x - c.x))
-  prove whole * (c.x - a.x) == s * ux - t * vx and whole * (c.y - a.y) == s * uy - t * vy
-  prove whole * to_c == -t * turn and whole * to_a == s * turn
   is_between(-to_c, turn, t, whole)
   is_between(to_a, turn, s, whole)
 }
