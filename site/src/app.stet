@@ -18,7 +18,10 @@ view Page() {
 
   <main
     class="light"
-    on.keydown={if @keys.press(event, commands.all) is some(action) { commands.run(action) }}
+    on.keydown={
+      action = @keys.press(event, commands.all) else return
+      if action.repeats() or not event.repeat { commands.run(action) }
+    }
   >
     <header>
       <h1>"Let the Line Meander"</h1>

@@ -18,6 +18,9 @@ pub const all: List<Command<Action>> = [
   Command { id: :cancel, label: "Drop the border that's being drawn", keys: "escape" },
 ]
 
+// Whether it goes on while its key is held. Surprises would soon push a map out of Undo's reach.
+pub fn Action.repeats(self) -> Bool { self is :undo | :redo }
+
 pub fn run(action: Action) {
   if action != :play_or_pause { hand.abandon() }
   match action {
