@@ -24,6 +24,18 @@ test "a loop that's drawn shut is a lake from the start, and no part of the bord
   expect survey.border().all(point => point.y >= 29_000)
 }
 
+fn arc(middle: Vector, radius: F64, from: F64, sweep: F64) -> List<Point> {
+  List.filled_by(100, i => {
+    angle = from + sweep * F64(i) / 99.0
+    (middle + Vector { x: angle.cos(), y: angle.sin() } * radius).point()
+  })
+}
+
+test "a stroke in the shape of a C becomes the river, and not a lake" {
+  drawn = arc(Vector { x: 50_000.0, y: 30_000.0 }, 18_000.0, 1.4, 5.0)
+  expect Survey(drawn, 7).river().lakes.size == 0
+}
+
 test "the survey stops at its last year, with the border where it was" {
   var survey = straight_until(2000)
   survey.pass_spring()
