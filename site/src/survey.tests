@@ -36,6 +36,19 @@ test "a stroke in the shape of a C becomes the river, and not a lake" {
   expect Survey(drawn, 7).river().lakes.size == 0
 }
 
+test "the border follows the whole of any open curve, whichever way it faces" (seed: u64) {
+  var rng = random.new(seed)
+  middle = Vector { x: 25_000.0 + 50_000.0 * rng.float(), y: 25_000.0 + 10_000.0 * rng.float() }
+  drawn = arc(middle, 12_000.0 + 10_000.0 * rng.float(), 6.3 * rng.float(), 2.0 + 3.6 * rng.float())
+  river = Survey(drawn, seed).river()
+  expect river.lakes.size == 0
+
+  // Smoothing rounds off the corner at each end.
+  for point in drawn {
+    expect river.points.any(other => other.is_within(1000, point))
+  }
+}
+
 test "the survey stops at its last year, with the border where it was" {
   var survey = straight_until(2000)
   survey.pass_spring()
