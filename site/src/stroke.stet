@@ -15,7 +15,8 @@ const shortest = 6000.0
 pub fn line_from(stroke: [Point]) -> List<Point>? {
   drawn = respaced(stroke.filter(is_inland).map(Vector.at))
   if F64(drawn.size) * spacing < shortest { return none }
-  var line = respaced([way_out(drawn.reversed())] + drawn + [way_out(drawn)])
+  (source, mouth) = ends_for(drawn)
+  var line = respaced([source] + drawn + [mouth])
   for _ in 0..smoothing_passes { line = smoothed(line) }
   respaced(line).map(Vector.point)
 }
@@ -24,9 +25,24 @@ fn is_inland(point: Point) -> Bool {
   margin <= point.x <= map_width - margin and margin <= point.y <= map_height - margin
 }
 
-// Where a line's end is carried on to the edge: somewhere near, roughly the way that it was
-// heading, and without running into the line itself if that can be helped.
-fn way_out(line: [Vector]) -> Vector {
+// A way to carry one of a line's ends straight on to the edge.
+data WayOut { end: Vector, exit: Vector, cost: Int, meets_line: Bool }
+
+// Where a line's two ends are carried on to the edge. If it can be helped, neither runs into the
+// line or into the other, since that would close a loop that wasn't drawn.
+fn ends_for(line: [Vector]) -> (Vector, Vector) {
+  mouths = ways_out(line)
+  pairs = ways_out(line.reversed()).flat_map(source => mouths.map(mouth => (source, mouth)))
+  best = pairs.min_by(((source, mouth)) => {
+    meetings = [source.meets_line, mouth.meets_line, source.meets(mouth) or mouth.meets(source)]
+    (meetings.count(meets => meets), source.cost + mouth.cost)
+  }) else panic("each end has four ways out")
+
+  (best.0.exit, best.1.exit)
+}
+
+// The cheapest goes somewhere near, roughly the way that the line was heading.
+fn ways_out(line: [Vector]) -> List<WayOut> {
   end = line[line.size - 1]
   heading = (end - line[max(line.size - 16, 0)]).unit()
   exits = [
@@ -35,12 +51,14 @@ fn way_out(line: [Vector]) -> Vector {
     Vector { x: end.x, y: 0.0 },
     Vector { x: end.x, y: F64(map_height) },
   ]
-  best = exits.min_by(exit => {
+  exits.map(exit => {
     cost = (exit - end).length() * (1.25 - heading.dot((exit - end).unit()))
-    (is_in_the_way(line, end, exit), cost.to_int_clamped())
+    WayOut { end, exit, cost: cost.to_int_clamped(), meets_line: is_in_the_way(line, end, exit) }
   })
+}
 
-  best else panic("there are four exits")
+fn WayOut.meets(self, other: WayOut) -> Bool {
+  is_in_the_way(respaced([other.end, other.exit]), @end, @exit)
 }
 
 fn is_in_the_way(line: [Vector], end: Vector, exit: Vector) -> Bool {
