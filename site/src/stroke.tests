@@ -28,3 +28,12 @@ test "any scribble makes an unbroken line from edge to edge" (stroke: List<Point
   for i in 1..line.size { expect are_joined(line[i - 1], line[i]) }
   for end in [line[0], line[line.size - 1]] { expect end.x is 0 | 100_000 or end.y is 0 | 60_000 }
 }
+
+test "a quick stroke from one edge to the other isn't too short" {
+  flick = [
+    Point { x: 500, y: 5000 },
+    Point { x: 50_000, y: 30_000 },
+    Point { x: 99_500, y: 55_000 },
+  ]
+  expect line_from(flick) is not none
+}
