@@ -37,3 +37,20 @@ test "a quick stroke from one edge to the other isn't too short" {
   ]
   expect line_from(flick) is not none
 }
+
+test "a line takes in all that was drawn inland, however few points there are" (
+  a: Point,
+  b: Point,
+  c: Point,
+) {
+  passed = line_through([a, b, c].map(point => (point.x, point.y)))
+    .filter(point => { 2000 <= point.x <= 98_000 and 2000 <= point.y <= 58_000 })
+
+  line = line_from([a, b, c]) else {
+    expect passed.all(point => point.is_within(7000, passed[0]))
+    return
+  }
+
+  // Smoothing takes up to a kilometer off the tip of a hairpin.
+  for point in passed { expect line.any(other => other.is_within(1500, point)) }
+}
