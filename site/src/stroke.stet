@@ -13,12 +13,19 @@ const shortest = 6000.0
 
 // It's none if the stroke is too short.
 pub fn line_from(stroke: [Point]) -> List<Point>? {
-  drawn = respaced(stroke.filter(is_inland).map(Vector.at))
+  drawn = respaced(filled_in(stroke.map(Vector.at)).filter(place => is_inland(place.point())))
   if F64(drawn.size) * spacing < shortest { return none }
   (source, mouth) = ends_for(drawn)
   var line = respaced([source] + drawn + [mouth])
   for _ in 0..smoothing_passes { line = smoothed(line) }
   respaced(line).map(Vector.point)
+}
+
+// A quick hand leaves long gaps between its points. This keeps them all, and adds more in the gaps.
+fn filled_in(stroke: [Vector]) -> List<Vector> {
+  var points: List<Vector> = [stroke.first() else return []]
+  for i in 1..stroke.size { points.extend(respaced(stroke[i - 1..i + 1])[1..]) }
+  points
 }
 
 fn is_inland(point: Point) -> Bool {
