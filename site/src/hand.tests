@@ -126,3 +126,12 @@ test "rock lands under the brush on a zoomed poster, which stays still" {
   expect tab.bounding_box(css(".sheet")) == before
   expect is_rock(tab, 59.0, 41.0) and not is_rock(tab, 64.0, 41.0)
 }
+
+test "a click on the poster's key lays no rock, and forgets no years" {
+  tab = open_paused()
+  tab.type("Year", "1500")
+  tab.click("Rock")
+  visitor.drag(tab, [(30.0, 69.0)])
+  tab.type("Year", "1660")
+  expect year(tab) == 1660 and not is_rock(tab, 30.0, 59.0)
+}
