@@ -1,6 +1,7 @@
 import test_tabs { BrowserTab, css, wait }
 
 import ./poster/outcrop { stone_gray }
+import ./vector { Vector }
 import ./visitor { draw_border, open_paused, shows, year }
 
 with test_tabs
@@ -134,4 +135,30 @@ test "a click on the poster's key lays no rock, and forgets no years" {
   visitor.drag(tab, [(30.0, 69.0)])
   tab.type("Year", "1660")
   expect year(tab) == 1660 and not is_rock(tab, 30.0, 59.0)
+}
+
+test "a brush that leaves the map on any side changes just the ground that it passes over" {
+  set_time_limit(120s)
+  path = each(
+    [(10.0, 5.0), (20.0, -8.0), (60.0, -8.0), (90.0, -1.0)],
+    [(10.0, 69.0), (60.0, 69.0), (70.0, 55.0), (90.0, 70.0)],
+    [(8.0, 5.0), (-3.8, 10.0), (-3.8, 50.0), (8.0, 55.0)],
+    [(92.0, 5.0), (103.8, 10.0), (103.8, 50.0), (92.0, 55.0)],
+  )
+  tab = open_paused()
+  tab.click("Rock")
+  visitor.drag(tab, path)
+  corners = path.map(((x, y)) => { Vector { x, y } })
+  for (x, y) in just_inside_frame() {
+    gaps = [1, 2, 3].map(i => { Vector { x, y }.distance_to_line(corners[i - 1], corners[i]) })
+    if gaps.any(gap => gap < 2.2) { expect is_rock(tab, x, y) }
+    if gaps.all(gap => gap > 4.0) { expect not is_rock(tab, x, y) }
+  }
+}
+
+fn just_inside_frame() -> List<(F64, F64)> {
+  [7.0, 15.0, 30.0, 53.0, 68.0, 90.0].flat_map(along => {
+    down = min(along, 59.0)
+    [(along, 1.0), (along, 59.0), (1.0, down), (99.0, down)]
+  })
 }
