@@ -6,6 +6,7 @@ import ./rock
 import ./sample
 import ./setting
 import ./shapes { is_on_bank, line_through, sites_around }
+import ./vector { Vector }
 
 // These stand in for a typeface, with letters that are 0.7 of the size each way.
 fn shapes_of(name: Str) -> List<Shape> {
@@ -27,7 +28,8 @@ fn gazetteer_of(left_bank: Str, right_bank: Str) -> Gazetteer {
 fn anywhere(edit rng: random.Rng) -> Point { Point { x: rng.below(100_000), y: rng.below(60_000) } }
 
 fn rock_over(edit survey: Survey, bank: Bank) {
-  everywhere = rock.sites_along(Point { x: 0, y: 30_000 }, Point { x: 100_000, y: 30_000 }, 30_000)
+  everywhere =
+    rock.sites_along(Vector { x: 0.0, y: 30_000.0 }, Vector { x: 100_000.0, y: 30_000.0 }, 30_000)
   survey.lay_rock(everywhere.filter(site => is_on_bank(site.middle(), survey.border(), bank)))
 }
 

@@ -1,10 +1,10 @@
 // The tool that's in hand, and what the pointer is doing with it on the map.
 import widgets/toasts
 
-import ./point { Point }
 import ./poster/sheet
 import ./rock
 import ./session
+import ./stroke { filled_in }
 import ./survey { Refusal }
 import ./vector { Vector }
 
@@ -17,18 +17,22 @@ pub table Tool | label: Str | hint: Str {
 
 pub fn Tool.is_brush(self) -> Bool { self is :rock | :eraser }
 
-data Drag { pointer: Int, points: List<Point>, has_changed_rock: Bool = false }
+data Drag { pointer: Int, places: List<Vector>, has_changed_rock: Bool = false }
 
 pub var tool = Tool.border
 pub var brush_radius: u16 = 3000
 
-// Where the pointer is, while it's over the poster.
-pub var place: Point? = none
+// Where the pointer is, while it's over the poster. That may be off the map.
+pub var place: Vector? = none
 
 var drag: Drag? = none
 
 // The border that's being drawn, if there is one.
-pub live stroke = if @tool == :border { @drag?.points else [] } else { [] }
+pub live sketch = if @tool == :border and @drag is some(drag) {
+  filled_in(drag.places).map(Vector.point)
+} else {
+  []
+}
 
 pub fn pick(chosen: Tool) {
   abandon()
@@ -46,29 +50,29 @@ pub fn press(event: PointerEvent) {
   // A second finger means a pinch or a slip, and not a stroke.
   if @drag is not none { return abandon() }
   if event.button != 0 { return }
-  @drag = Drag { pointer: event.id, points: [] }
+  @drag = Drag { pointer: event.id, places: [] }
   move(event)
 }
 
 pub fn move(event: PointerEvent) {
-  to = point_under(event)
+  to = place_under(event)
   @place = to
   var held = @drag else return
   if held.pointer != event.id { return }
   if @tool.is_brush() {
-    sites = rock.sites_along(held.points.last() else to, to, @brush_radius)
+    sites = rock.sites_along(held.places.last() else to, to, @brush_radius)
     if session.paint(sites, @tool == :rock, is_new_step: not held.has_changed_rock) {
       held.has_changed_rock = true
     }
   }
 
-  held.points.push(to)
+  held.places.push(to)
   @drag = held
 }
 
 pub fn lift(event: PointerEvent) {
   if @drag?.pointer != event.id { return }
-  points = @stroke
+  points = @sketch
   @drag = none
   if @tool == :border {
     session.draw_border(points) catch refusal { toasts.show(advice(refusal)) }
@@ -85,9 +89,9 @@ table advice(refusal: Refusal) -> Str {
   :no_land   => "That line leaves one country almost no land. Try crossing more of the map."
 }
 
-fn point_under(event: PointerEvent) -> Point {
+fn place_under(event: PointerEvent) -> Vector {
   on_poster = Vector { x: event.x, y: event.y } * (sheet.width / event.width)
-  ((on_poster - Vector { x: sheet.map_left, y: sheet.map_top }) * sheet.meters_a_pixel).point()
+  (on_poster - Vector { x: sheet.map_left, y: sheet.map_top }) * sheet.meters_a_pixel
 }
 
 // A button that's let go in another window is never reported.

@@ -3,7 +3,6 @@ import test_tabs
 
 import ./banks { Bank }
 import ./land { Cover, Land, Plot, square }
-import ./point { Point }
 import ./print { Print, pixels_a_km }
 import ./rock
 import ./sample
@@ -68,7 +67,7 @@ test "all that's drawn is on the chart, and the river, the lakes and their label
     tab.click("Rock")
     visitor.drag(tab, [(10.1, 5.1), (80.1, 55.1)])
     survey.lay_rock(
-      rock.sites_along(Point { x: 10_100, y: 5100 }, Point { x: 80_100, y: 55_100 }, 3000)
+      rock.sites_along(Vector { x: 10_100.0, y: 5100.0 }, Vector { x: 80_100.0, y: 55_100.0 }, 3000)
     )
   }
 

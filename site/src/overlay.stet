@@ -15,9 +15,9 @@ pub view Overlay() {
     aria-hidden="true"
   >
     <Ripples/>
-    if hand.stroke.size > 1 { <Sketch drawn={hand.stroke}/> }
-    if hand.tool.is_brush() and hand.place is some(point) {
-      place = sheet.place_of(point)
+    if hand.sketch.size > 1 { <Sketch drawn={hand.sketch}/> }
+    if hand.tool.is_brush() and hand.place is some(meters) {
+      place = meters / sheet.meters_a_pixel
       <circle
         class="brush"
         cx={place.x}

@@ -109,15 +109,17 @@ proof fn distant_site_is_clear(site: Site, point: Point) {
   claim if (site.middle().y - point.y).abs() >= clearance { site.is_clear_of(point) }
 }
 
-// The sites that a round brush covers as it goes straight from one point to another.
-pub fn sites_along(from: Point, to: Point, radius: u16) -> List<Site> {
-  (left, right) = (min(from.x, to.x) - radius, max(from.x, to.x) + radius)
-  (top, bottom) = (min(from.y, to.y) - radius, max(from.y, to.y) + radius)
+// The sites that a round brush covers as it goes straight from one place to another. Either may be
+// off the map.
+pub fn sites_along(from: Vector, to: Vector, radius: u16) -> List<Site> {
+  (a, b) = (from.point(), to.point())
+  (left, right) = (min(a.x, b.x) - radius, max(a.x, b.x) + radius)
+  (top, bottom) = (min(a.y, b.y) - radius, max(a.y, b.y) + radius)
   var sites = List<Site>()
   for row in nearest(top, rows)..=nearest(bottom, rows) {
     for column in nearest(left, columns)..=nearest(right, columns) {
       site = Site { column, row }
-      distance = Vector.at(site.middle()).distance_to_line(Vector.at(from), Vector.at(to))
+      distance = Vector.at(site.middle()).distance_to_line(from, to)
       if distance <= F64(radius) { sites.push(site) }
     }
   }

@@ -17,10 +17,10 @@ test "a brush covers just the sites within its radius" (middle: Point, steps: u8
     }
   }
 
-  expect sites_along(middle, middle, radius) == expected
+  expect sites_along(Vector.at(middle), Vector.at(middle), radius) == expected
 }
 
 test "a brush that moves quickly leaves no gaps" {
-  sites = sites_along(Point { x: 1000, y: 1000 }, Point { x: 41_000, y: 41_000 }, 300)
+  sites = sites_along(Vector { x: 1000.0, y: 1000.0 }, Vector { x: 41_000.0, y: 41_000.0 }, 300)
   expect sites == List.filled_by(81, i => Site { column: i + 2, row: i + 2 })
 }

@@ -24,7 +24,7 @@ pub fn river_through(corners: [(Int, Int)]) -> River {
 }
 
 pub fn sites_around(middle: Point, radius: u16) -> List<Site> {
-  sites_along(middle, middle, radius)
+  sites_along(Vector.at(middle), Vector.at(middle), radius)
 }
 
 // A bank's outline goes once round any place that's on it.

@@ -22,7 +22,7 @@ pub fn line_from(stroke: [Point]) -> List<Point>? {
 }
 
 // A quick hand leaves long gaps between its points. This keeps them all, and adds more in the gaps.
-fn filled_in(stroke: [Vector]) -> List<Vector> {
+pub fn filled_in(stroke: [Vector]) -> List<Vector> {
   var points: List<Vector> = [stroke.first() else return []]
   for i in 1..stroke.size { points.extend(respaced(stroke[i - 1..i + 1])[1..]) }
   points

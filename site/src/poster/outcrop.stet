@@ -66,7 +66,8 @@ fn edge_between(stone: Site, soil: Site, stones: Rock) -> Vector {
 }
 
 fn stones_around(site: Site, stones: Rock) -> Int {
-  rock.sites_along(site.middle(), site.middle(), 750).count(other => stones.has(other))
+  middle = Vector.at(site.middle())
+  rock.sites_along(middle, middle, 750).count(other => stones.has(other))
 }
 
 fn add_patch(body: Path2D, outline: Path2D, corners: [Corner]) {
