@@ -1,4 +1,5 @@
 import icons { Icon }
+import router
 import widgets/shortcuts
 import widgets/toasts
 import widgets/tooltips
@@ -7,10 +8,19 @@ import ./commands
 import ./dressing { Dressing }
 import ./findings
 import ./help { Help }
+import ./look { Look }
 import ./map
 import ./saving
+import ./session
 import ./timeline { Timeline }
 import ./toolbox { Toolbox }
+
+// The page keeps nothing, so leaving it loses whatever has been drawn, painted or named.
+task guard_work {
+  run while session.history.can_undo() or session.history.can_redo() or dressing.look != Look {}
+
+  await router.ask_before_leaving("Leave, and lose this map?")
+}
 
 view Page() {
   var keys = shortcuts.Listener()
