@@ -180,3 +180,12 @@ test "the poster's key gives each country its own figure" {
     expect visitor.colors_along(tab, (85.0, y), 3).any(color => color.r < 180) == has_scraps[i]
   }
 }
+
+test "a small loop's lake can be seen as well as its label" {
+  tab = open_paused()
+  curl = [(3.0, 30.0), (11.4, 30.0), (11.4, 28.6), (10.0, 28.6), (10.0, 34.0), (90.0, 34.0)]
+  visitor.draw_border(tab, curl)
+  expect tab.texts(css(".lakes h2")) == ["1 lake"]
+  nearby = List.filled_by(100, i => (9.8 + F64(i % 10) * 0.2, 28.3 + F64(i / 10) * 0.2))
+  expect nearby.count(place => shows(tab, place, water.lake_water)) >= 10
+}
