@@ -1,8 +1,8 @@
 import ./shapes { river_through }
 
-// The one lake that's left by a square loop, whose far corner is at (x + 2 km, y + 2 km).
-fn lake_at(x: Int, y: Int) -> Frozen<Lake> {
-  var river = river_through([(x, y), (x + 2000, y), (x + 2000, y + 2000), (x, y + 2000), (x, y)])
+// The one lake that's left by a square loop, whose far corner is at (x + side, y + side).
+fn lake_at(x: Int, y: Int, side: Int = 2000) -> Frozen<Lake> {
+  var river = river_through([(x, y), (x + side, y), (x + side, y + side), (x, y + side), (x, y)])
   river.cut_necks()
   river.lakes[0]
 }
@@ -23,5 +23,32 @@ test "lakes in a heap get labels that don't overlap, move or leave the map" {
     for other in labels[..i] {
       expect (a.x - other.middle.x).abs() >= 3200 or (a.y - other.middle.y).abs() >= 1500
     }
+  }
+}
+
+fn is_under(label: Label, point: Point) -> Bool {
+  (point.x - label.middle.x).abs() < 1600 and (point.y - label.middle.y).abs() < 750
+}
+
+// Where each lake is in its group, and how large.
+type Group = List<(u8, u8, u8)> where it.size <= 8
+
+test "a label leaves half of its lake in view, and the places that older labels point to" (
+  corner: Point,
+  group: Group,
+) {
+  lakes = group.map(((across, down, size)) => {
+    side = 600 + Int(size) * 12
+    x = min(corner.x + Int(across) * 40, 100_000 - side)
+    lake_at(x, min(corner.y + Int(down) * 20, 60_000 - side), side: side)
+  })
+
+  labels = for_lakes(lakes)
+  for i, label in labels {
+    // Silt takes up to a quarter from each end.
+    points = lakes[i].points
+    lasting = points[points.size / 4..points.size - points.size / 4]
+    expect 2 * lasting.count(point => is_under(label, point)) <= lasting.size
+    for older in labels[..i] { expect not is_under(label, older.anchor) }
   }
 }
