@@ -1,4 +1,5 @@
 // Finds a place on the map for each lake's year.
+import ./ink { lake_reach }
 import ./point { Point, map_height, map_width }
 import ./river { Lake }
 
@@ -49,24 +50,40 @@ fn label_for(lake: Lake, placed: [Label]) -> Label {
   for step in 0..lake.points.size / 3 {
     anchor = lake.points[if step % 2 == 0 { tip + step / 2 } else { tip - step / 2 - 1 }]
     middle = inside_frame(anchor.x, anchor.y)
-    if is_free(middle, placed) { return Label { year: lake.year, anchor, middle } }
+    if suits(middle, lake, placed) { return Label { year: lake.year, anchor, middle } }
   }
 
   anchor = lake.points[tip]
-  Label { year: lake.year, anchor, middle: free_place_near(anchor, placed) }
+  Label { year: lake.year, anchor, middle: free_place_near(anchor, lake, placed) }
 }
 
-fn free_place_near(anchor: Point, placed: [Label]) -> Point {
+fn free_place_near(anchor: Point, lake: Lake, placed: [Label]) -> Point {
   for ring in 1..=furthest_ring {
     for down in -ring..=ring {
       for across in -ring..=ring {
         middle = inside_frame(anchor.x + across * width, anchor.y + down * height)
-        if max(across.abs(), down.abs()) == ring and is_free(middle, placed) { return middle }
+        if max(across.abs(), down.abs()) == ring and suits(middle, lake, placed) { return middle }
       }
     }
   }
 
   inside_frame(anchor.x, anchor.y)
+}
+
+// A label keeps off the older ones and what they point to. It covers at most half of the water that
+// silt will leave in its own lake, so it stands beside a small one.
+fn suits(middle: Point, lake: Lake, placed: [Label]) -> Bool {
+  silted = lake.points.size / 4
+  lasting = lake.points[silted..lake.points.size - silted]
+  is_free(middle, placed)
+    and not placed.any(other => covers(middle, other.anchor))
+    and 2 * lasting.count(point => covers(middle, point)) <= lasting.size
+}
+
+// Whether a label with this middle reaches the water round one of a lake's points.
+fn covers(middle: Point, point: Point) -> Bool {
+  (point.x - middle.x).abs() < width / 2 + lake_reach
+    and (point.y - middle.y).abs() < height / 2 + lake_reach
 }
 
 fn is_free(middle: Point, placed: [Label]) -> Bool {

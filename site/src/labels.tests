@@ -1,15 +1,23 @@
-import ./shapes { river_through }
+import ./river { River }
+import ./shapes { line_through }
 
 // The one lake that's left by a square loop, whose far corner is at (x + side, y + side).
 fn lake_at(x: Int, y: Int, side: Int = 2000) -> Frozen<Lake> {
-  var river = river_through([(x, y), (x + side, y), (x + side, y + side), (x, y + side), (x, y)])
+  // A small loop is shrunk from a larger one, so that it has enough reaches to be cut off.
+  full = max(side, 1500)
+  points = line_through([(0, 0), (full, 0), (full, full), (0, full), (0, 0)]).map(point => {
+    Point { x: x + point.x * side / full, y: y + point.y * side / full }
+  })
+
+  var river = River.along(points, 1500) else panic("the line is unbroken")
   river.cut_necks()
   river.lakes[0]
 }
 
 test "a lake's year is written at its tip" {
-  tip = Point { x: 12_000, y: 12_000 }
-  expect for_lakes([lake_at(10_000, 10_000)]) == [Label { year: 1500, anchor: tip, middle: tip }]
+  tip = Point { x: 16_000, y: 16_000 }
+  expect for_lakes([lake_at(10_000, 10_000, side: 6000)])
+    == [Label { year: 1500, anchor: tip, middle: tip }]
 }
 
 test "lakes in a heap get labels that don't overlap, move or leave the map" {
