@@ -11,6 +11,17 @@ It's written in Stet, whose pages are experimental. It has only been tried in Ch
     stet test           # needs Node 22.15 or later, and Chromium
     stet prove
 
+## Open questions
+
+- **Should rock stop a cutoff from bypassing a stretch?** It doesn't, and about one held place in four
+  ends up in a lake by 2000. Stopping it would mean keeping such necks from closing.
+- **May a label move?** It never does, so it can lie over the river, which then looks broken, or hide
+  a small lake that came after its own. It could step aside instead.
+- **Should the map outlast a reload,** and Undo go back more than 20 steps? Either would mean keeping
+  the strokes, and playing them again.
+- **Should the keyboard draw and paint?** It can ask for a surprise, but drawing a border, painting
+  and erasing need a pointer. The arrow keys could steer a pen.
+
 ## Using it
 
 - **Border.** Drag across the map, or press Surprise me. The line is carried on to the map's edges,
@@ -21,8 +32,9 @@ It's written in Stet, whose pages are experimental. It has only been tried in Ch
 - **The slider** goes back to any year, and so does a lake's button. Changing the rock in the past
   starts history over from there.
 - **Undo** takes back a border or a stroke of rock, and returns to the year in which it was made.
+  It keeps the last 20 steps.
 - **Look** pans and zooms. Name the river and the countries, and **Save poster** downloads a PNG.
-  Nothing is kept after a reload.
+  Nothing is kept after a reload, so the browser asks first if anything has been made.
 
 ## The countries' names
 
@@ -62,12 +74,13 @@ its neck, unless the river crosses itself there.**
 - **It's one unbroken line between its two ends.** Each point is less than a channel's width from
   the next, and the ends are the same in every year.
 - **It never enters rock.** No part of the channel, out to both banks, overlaps a stone.
-- **A loop is cut off only when its neck is narrower than the channel.** A neck is measured from
-  midstream to midstream. Nothing else in a whole spring can lose a loop: a point moves at most
-  200 m, and one that's dropped for being crowded is within 300 m of one that's kept.
+- **A loop is cut off only when its neck is narrower than the channel.** A neck is measured between
+  two of the river's points, in midstream. Nothing else in a whole spring can lose a loop: a point
+  moves at most 200 m, and one that's dropped for being crowded is within 300 m of one that's kept.
 - **No neck is missed, and the river doesn't cross itself.** No loop of 10 reaches or more is left
-  with a neck that's narrower than the channel, and no reach passes through another. In a shorter
-  loop the banks may overlap, and a point may lie exactly on a reach.
+  with a neck that's narrower than the channel, and no reach passes through another. Between the
+  points a neck may be a little narrower. In a shorter loop the banks may overlap, and a point may
+  lie exactly on a reach, where a crossing isn't ruled out.
 - **Every cutoff makes exactly one lake,** which is that very loop, and has that year. There's no
   lake without a cutoff. That goes for the loops that are drawn shut, too.
 - **Each year goes on from the year before,** by one spring, and keeps all its lakes as they were.
@@ -96,7 +109,9 @@ or never ends. Those on the names don't say that the chart leaves open all the l
 
 - That the river moves at all: bends grow outward and creep downstream, and rock on both banks holds
   a stretch still.
-- Turning a stroke into a border, and a brush into sites. Keeping labels apart.
+- Turning a stroke into a border that follows it, however quickly it's drawn, and a brush into sites.
+- That labels keep apart, and each leaves half of its own lake in view, by standing beside a small
+  one. If there's no such place within six labels' distance, it goes on its lake regardless.
 - The stranded land and its figures, which leave out scraps of under 1 km².
 - That a name is on its own side, and misses the hatching, the labels' leaders and the other name.
   That it has open land when there's room, and stays put through a cutoff that's far away. Measuring
