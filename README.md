@@ -13,14 +13,8 @@ It's written in Stet, whose pages are experimental. It has only been tried in Ch
 
 ## Open questions
 
-- **Should rock stop a cutoff from bypassing a stretch?** It doesn't, and about one held place in four
-  ends up in a lake by 2000. Stopping it would mean keeping such necks from closing.
 - **May a label move?** It never does, so it can lie over the river, which then looks broken, or hide
   a small lake that came after its own. It could step aside instead.
-- **Should the map outlast a reload,** and Undo go back more than 20 steps? Either would mean keeping
-  the strokes, and playing them again.
-- **Should the keyboard draw and paint?** It can ask for a surprise, but drawing a border, painting
-  and erasing need a pointer. The arrow keys could steer a pen.
 
 ## Using it
 
@@ -28,13 +22,16 @@ It's written in Stet, whose pages are experimental. It has only been tried in Ch
   and flows the way that it was drawn. A loop that's drawn shut is a lake from the start, unless it's
   so tiny that it's smoothed away with the hand's tremor.
 - **Rock** and **Eraser.** Rock in the river's way turns it. Rock that's painted across it lands on
-  both banks and holds that stretch still, though a cutoff elsewhere can still bypass it.
+  both banks and holds that stretch's place. It doesn't stop a cutoff from bypassing the stretch,
+  which then ends up in a lake.
 - **The slider** goes back to any year, and so does a lake's button. Changing the rock in the past
   starts history over from there.
 - **Undo** takes back a border or a stroke of rock, and returns to the year in which it was made.
   It keeps the last 20 steps.
 - **Look** pans and zooms. Name the river and the countries, and **Save poster** downloads a PNG.
-  Nothing is kept after a reload, so the browser asks first if anything has been made.
+
+Drawing, painting and erasing need a pointer. For now a reload loses the map, so the browser asks
+first if anything has been made.
 
 ## The countries' names
 
@@ -67,7 +64,7 @@ wide. flow.stet proposes where each point should go, and only river.stet can mov
 
 The stretch from one point to the next is a reach, and is usually 300 to 640 m long. Neighbors on
 the river are always close together, so **a loop of under 10 reaches isn't cut off, however narrow
-its neck, unless the river crosses itself there.**
+its neck, unless the river crosses itself there.** Its lake may then be tiny.
 
 **Proved of the river,** in every year of a survey, for any proposal and any painting:
 
