@@ -1,5 +1,7 @@
 import ./river { River }
+import ./sample
 import ./shapes { line_through }
+import ./sight { gap_to_bank }
 
 // The one lake that's left by a square loop, whose far corner is at (x + side, y + side).
 fn lake_at(x: Int, y: Int, side: Int = 2000) -> Frozen<Lake> {
@@ -58,5 +60,15 @@ test "a label leaves half of its lake in view, and the places that older labels 
     lasting = points[points.size / 4..points.size - points.size / 4]
     expect 2 * lasting.count(point => is_under(label, point)) <= lasting.size
     for older in labels[..i] { expect not is_under(label, older.anchor) }
+  }
+}
+
+test "on the opening map, no label touches the channel in any year" {
+  var survey = sample.survey(2)
+  while not survey.is_finished() {
+    survey.pass_spring()
+    river = survey.river()
+    expect for_lakes(river.lakes).filter(label => gap_to_bank(label.middle, river.points) < 0.0)
+      == []
   }
 }

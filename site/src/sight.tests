@@ -1,0 +1,30 @@
+// What someone who looks at the poster would say of its labels. It's written from the README, and
+// shares no geometry with the code that places them.
+import ./point { Point }
+import ./vector { Vector }
+
+// The meters from the label that has this middle to the river's nearest bank, if that's under 2 km.
+// It's negative if the label is over the water.
+pub fn gap_to_bank(middle: Point, river: [Point]) -> F64 {
+  var gap = 2450.0
+  for i in 1..river.size {
+    if (river[i].x - middle.x).abs() > 5000 or (river[i].y - middle.y).abs() > 4200 { continue }
+    (from, to) = (Vector.at(river[i - 1]), Vector.at(river[i]))
+
+    // Along a straight line the gap falls and then rises, so a third can be dropped at each step.
+    var start = from - Vector.at(middle), end = to - Vector.at(middle)
+    for _ in 0..30 {
+      third = (end - start) / 3.0
+      if gap_to(start + third) < gap_to(end - third) { end -= third } else { start += third }
+    }
+
+    gap = min(gap, min(gap_to(start), gap_to(end)))
+  }
+
+  gap - 450.0
+}
+
+// From a label's edge to a place that's measured from its middle.
+fn gap_to(place: Vector) -> F64 {
+  Vector { x: max(place.x.abs() - 1600.0, 0.0), y: max(place.y.abs() - 750.0, 0.0) }.length()
+}
