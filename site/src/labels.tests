@@ -1,7 +1,10 @@
+import random
+
 import ./river { River }
 import ./sample
-import ./shapes { line_through }
+import ./shapes { coiled_stroke, line_through, shaky_stroke }
 import ./sight { gap_to_bank }
+import ./survey { Survey }
 
 // The one lake that's left by a square loop, whose far corner is at (x + side, y + side).
 fn lake_at(x: Int, y: Int, side: Int = 2000) -> Frozen<Lake> {
@@ -70,5 +73,26 @@ test "on the opening map, no label touches the channel in any year" {
     river = survey.river()
     expect for_lakes(river.lakes).filter(label => gap_to_bank(label.middle, river.points) < 0.0)
       == []
+  }
+}
+
+type Border = surprise | shaky | coiled
+
+// It's none if the page would refuse the stroke.
+fn survey_of(border: Border, seed: u64) -> Survey? {
+  if border == :surprise { return sample.survey(seed) }
+  var rng = random.new(seed)
+  stroke = if border == :coiled { coiled_stroke(edit rng) } else { shaky_stroke(edit rng) }
+  Survey(stroke, seed) catch _ { return none }
+}
+
+test "on any map, the river can be followed from end to end in every year" (seed: u64) {
+  set_time_limit(180s)
+  var survey = survey_of(each(Border.all), seed) else return
+  loop {
+    river = survey.river()
+    expect for_lakes(river.lakes).all(label => gap_to_bank(label.middle, river.points) >= 0.0)
+    if survey.is_finished() { break }
+    survey.pass_spring()
   }
 }

@@ -1,4 +1,6 @@
 // Lines and patches for the other tests to use.
+import random
+
 import ./banks { Bank }
 import ./point { Point }
 import ./river { River }
@@ -37,4 +39,28 @@ pub fn is_on_bank(place: Point, line: [Point], bank: Bank) -> Bool {
   }
 
   turned.abs() > 3.0
+}
+
+pub fn anywhere(edit rng: random.Rng) -> Point { Point { x: rng.below(100_000), y: rng.below(60_000) } }
+
+// A hand that shakes, or goes round and round, makes loops and hairpins of every small size.
+pub fn shaky_stroke(edit rng: random.Rng) -> List<Point> {
+  var at = Vector.at(anywhere(edit rng))
+  step = 1000.0 + 8000.0 * rng.float()
+  List.filled_by(5 + rng.below(60), _ => {
+    at = Vector.at((at + Vector { x: rng.float() - 0.4, y: rng.float() - 0.5 } * step).point())
+    at.point()
+  })
+}
+
+pub fn coiled_stroke(edit rng: random.Rng) -> List<Point> {
+  radius = 300.0 + 3000.0 * rng.float()
+  advance = radius * (0.1 + rng.float())
+  List.filled_by(400, i => {
+    turn = F64(i) * 0.2
+    Vector {
+      x: 10_000.0 + advance * turn + radius * turn.cos(),
+      y: 30_000.0 + radius * turn.sin(),
+    }.point()
+  })
 }

@@ -1,6 +1,6 @@
 import random
 
-import ./shapes { line_through, sites_around }
+import ./shapes { anywhere, coiled_stroke, line_through, shaky_stroke, sites_around }
 import ./vector { Vector }
 
 fn survey_of(corners: [(Int, Int)]) -> Survey { Survey(line_through(corners), 7) }
@@ -116,8 +116,6 @@ fn length_of(line: [Point]) -> F64 {
   List.filled_by(line.size - 1, i => (Vector.at(line[i + 1]) - Vector.at(line[i])).length()).sum()
 }
 
-fn anywhere(edit rng: random.Rng) -> Point { Point { x: rng.below(100_000), y: rng.below(60_000) } }
-
 test "through six centuries of scribbles and rock, the river keeps its rules" {
   set_time_limit(120s)
   seed = each(0..10)
@@ -140,28 +138,6 @@ test "through six centuries of scribbles and rock, the river keeps its rules" {
     expect not crosses_itself(after.points)
     if survey.year % 10 == 0 { expect not touches_rock(after) }
   }
-}
-
-// A hand that shakes, or goes round and round, makes loops and hairpins of every small size.
-fn shaky_stroke(edit rng: random.Rng) -> List<Point> {
-  var at = Vector.at(anywhere(edit rng))
-  step = 1000.0 + 8000.0 * rng.float()
-  List.filled_by(5 + rng.below(60), _ => {
-    at = Vector.at((at + Vector { x: rng.float() - 0.4, y: rng.float() - 0.5 } * step).point())
-    at.point()
-  })
-}
-
-fn coiled_stroke(edit rng: random.Rng) -> List<Point> {
-  radius = 300.0 + 3000.0 * rng.float()
-  advance = radius * (0.1 + rng.float())
-  List.filled_by(400, i => {
-    turn = F64(i) * 0.2
-    Vector {
-      x: 10_000.0 + advance * turn + radius * turn.cos(),
-      y: 30_000.0 + radius * turn.sin(),
-    }.point()
-  })
 }
 
 fn expect_no_crossing(stroke: [Point], soil: u64) {
