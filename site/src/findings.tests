@@ -3,7 +3,6 @@ import test_tabs { BrowserTab, css }
 import ./banks { Bank }
 import ./era { eras }
 import ./glyphs { Bounds }
-import ./labels
 import ./point { Point }
 import ./poster/water
 import ./print { Print, pixels_a_km }
@@ -22,11 +21,12 @@ fn opening_river_in(wanted: Int) -> Survey {
 }
 
 test "each lake is counted, listed by its year and drawn with a label" {
-  lakes = opening_river_in(1660).river().lakes
+  river = opening_river_in(1660).river()
+  lakes = river.lakes
   tab = open_paused()
   expect lakes.size == 4 and tab.texts(css(".lakes h2")) == ["4 lakes"]
   expect tab.texts(css(".lakes li")) == lakes.map(lake => "{lake.year}")
-  for i, label in labels.for_lakes(lakes) {
+  for i, label in river.labels {
     expect shows(
       tab,
       (F64(label.middle.x - 1350) / 1000.0, F64(label.middle.y) / 1000.0),
@@ -116,7 +116,7 @@ test "an era's channel stays on the map in its own color, until old channels are
 }
 
 test "a lake's label has writing on it, which doesn't change as the years go by" {
-  middle = labels.for_lakes(opening_river_in(1660).river().lakes)[0].middle
+  middle = opening_river_in(1660).river().labels[0].middle
   places =
     List.filled_by(20, i => (F64(middle.x - 1000 + i * 100) / 1000.0, F64(middle.y) / 1000.0))
   tab = open_paused()
@@ -141,7 +141,7 @@ test "each lake's label gives the year in which that lake first appeared" {
   visitor.play_until(tab, 2000)
   poster = Print.saved_from(tab)
   figures = glyphs.specimens(poster, plain, glyphs.subtitle_line, "0123456789")
-  written = labels.for_lakes(survey.river().lakes).map(label => {
+  written = survey.river().labels.map(label => {
     (x, y) = (label.middle.x * pixels_a_km / 1000, label.middle.y * pixels_a_km / 1000)
     inside = Bounds { left: x - 40, top: y - 15, right: x + 40, bottom: y + 15 }
     glyphs.read_line(glyphs.dark_glyphs(poster, inside), figures)

@@ -145,6 +145,7 @@ fn Gazetteer.places_before_more_rock(self, river: Frozen<River>) -> List<Place>?
 
   is_unaffected = river.points == entry.river.points
     and river.lakes == entry.river.lakes
+    and river.labels == entry.river.labels
     and river.rock.has_all_of(entry.river.rock)
     and not entry.places.any(
       place => place.is_open() and place.plot.may_be_reached(entry.river, river)

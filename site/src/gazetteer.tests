@@ -1,6 +1,5 @@
 import random
 
-import ./labels
 import ./land { Cover, Plot }
 import ./rock
 import ./sample
@@ -59,7 +58,7 @@ fn middle_of(plot: Plot) -> Point {
 fn gap_to_water(plot: Plot, river: River) -> F64 {
   var gap = gap_to_line(plot, river.points) - 450.0
   for lake in river.lakes { gap = min(gap, gap_to_line(plot, lake.points) - 545.0) }
-  for label in labels.for_lakes(river.lakes) {
+  for label in river.labels {
     gap = min(gap, gap_to_line(plot, line_between(label.anchor, label.middle)) - 40.0)
     for across in -1000..=1000 by 250 {
       place = Point { x: label.middle.x + across, y: label.middle.y }

@@ -13,6 +13,12 @@ const furthest_ring = 6
 // `anchor` is on the lake, and `middle` is where the year is written.
 pub data Label { year: Int, anchor: Point, middle: Point }
 
+// The top left one and the bottom right.
+pub fn Label.corners(self) -> (Point, Point) {
+  Point { x, y } = @middle
+  (Point { x: x - width / 2, y: y - height / 2 }, Point { x: x + width / 2, y: y + height / 2 })
+}
+
 // Older lakes choose first, so a label never moves once it's been placed.
 pub fn for_lakes(lakes: [Frozen<Lake>]) -> List<Label> {
   claim result.size == lakes.size

@@ -71,8 +71,7 @@ test "on the opening map, no label touches the channel in any year" {
   while not survey.is_finished() {
     survey.pass_spring()
     river = survey.river()
-    expect for_lakes(river.lakes).filter(label => gap_to_bank(label.middle, river.points) < 0.0)
-      == []
+    expect river.labels.filter(label => gap_to_bank(label.middle, river.points) < 0.0) == []
   }
 }
 
@@ -91,7 +90,7 @@ test "on any map, the river can be followed from end to end in every year" (seed
   var survey = survey_of(each(Border.all), seed) else return
   loop {
     river = survey.river()
-    expect for_lakes(river.lakes).all(label => gap_to_bank(label.middle, river.points) >= 0.0)
+    expect river.labels.all(label => gap_to_bank(label.middle, river.points) >= 0.0)
     if survey.is_finished() { break }
     survey.pass_spring()
   }

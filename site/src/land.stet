@@ -20,9 +20,6 @@ const cramped_reach = 2500
 const pinched_reach = 1500
 const brink_reach = 850
 
-// All that a cutoff adds to the map is within this of its lake's points and its label's middle.
-const cutoff_reach = max(max(lake_reach, leader_reach), max(labels.width, labels.height) / 2)
-
 // A name looks cramped within this many squares of the frame.
 const verge = 6
 
@@ -79,22 +76,22 @@ pub spec fn Plot.misses_rock(self, stones: Rock) -> Bool {
 
 spec fn Plot.misses_label(self, label: Label) -> Bool {
   @misses(label.middle, label.middle, labels.width / 2, labels.height / 2)
+    and @misses_line(leader_of(label), leader_reach)
 }
 
-// The river, the lakes and their labels. This leaves out the labels' leaders.
+// The river, the lakes and their labels.
 pub spec fn Plot.misses_water(self, river: River) -> Bool {
   @misses_line(river.points, channel_reach)
     and (every lake in river.lakes { @misses_line(lake.points, lake_reach) })
-    and any placed: List<Label> {
-      labels.are_for(placed, river.lakes) and every label in placed { @misses_label(label) }
-    }
+    and every label in river.labels { @misses_label(label) }
 }
 
-// Whether a year has no cutoff, and has neither the river nor any rock on this plot.
+// Whether a year has no cutoff, and has no river, rock or label that's just moved on this plot.
 pub spec fn Plot.is_left_alone(self, before: River, after: River) -> Bool {
   after.lakes.size == before.lakes.size
     and @misses_line(after.points, channel_reach)
     and @misses_rock(after.rock)
+    and every i, label in after.labels { before.labels.get(i) == label or @misses_label(label) }
 }
 
 // Whether a spring, or a change of rock, may have brought anything onto this plot.
@@ -106,22 +103,21 @@ pub fn Plot.may_be_reached(self, before: River, after: River) -> Bool {
   claim if not result and @misses_rock(before.rock) { @misses_rock(after.rock) }
   claim if @is_left_alone(before, after) { not result }
 
-  for i in 1..after.points.size {
-    if @is_near(after.points[i - 1], after.points[i], channel_reach) { return true }
+  @is_near_line(after.points, channel_reach)
+    or (after.rock != before.rock and @touches(after.rock))
+    or @is_near_lakes(after.lakes, before.lakes.size)
+    or @gets_a_label(before, after)
+}
+
+// Whether a label that's new, or has just moved, is on this plot.
+pub fn Plot.gets_a_label(self, before: River, after: River) -> Bool {
+  for i, label in after.labels {
+    if before.labels.get(i) == label { continue }
+    (first, last) = label.corners()
+    if @is_near(first, last, 0) or @is_near_line(leader_of(label), leader_reach) { return true }
   }
 
-  if after.rock != before.rock and @touches(after.rock) { return true }
-  if after.lakes.size <= before.lakes.size { return false }
-  placed = labels.for_lakes(after.lakes)
-  prove every earlier: List<Label> {
-    if after.has_lakes_of(before) and labels.are_for(earlier, before.lakes) {
-      earlier == placed[..before.lakes.size]
-    }
-  } by {
-    labels.never_move(earlier, placed, after.lakes)
-  }
-
-  @is_near_lakes(after.lakes, placed, before.lakes.size)
+  false
 }
 
 fn Plot.touches(self, stones: Rock) -> Bool {
@@ -131,17 +127,14 @@ fn Plot.touches(self, stones: Rock) -> Bool {
 }
 
 // A cutoff puts the land inside its loop on the other bank, so that counts as well as the shore.
-fn Plot.is_near_lakes(self, lakes: [Frozen<Lake>], placed: [Label], from: Size) -> Bool {
-  require placed.size == lakes.size
+fn Plot.is_near_lakes(self, lakes: [Frozen<Lake>], from: Size) -> Bool {
   claim if not result {
-    every i in from..lakes.size {
-      @misses_line(lakes[i].points, lake_reach) and @misses_label(placed[i])
-    }
+    every i in from..lakes.size { @misses_line(lakes[i].points, lake_reach) }
   }
 
   for i in from..lakes.size {
-    (first, last) = corners_of(lakes[i].points, placed[i].middle)
-    if @is_near(first, last, cutoff_reach) { return true }
+    (first, last) = corners_of(lakes[i].points, lakes[i].points[0])
+    if @is_near(first, last, lake_reach) { return true }
   }
 
   false
@@ -160,6 +153,16 @@ fn corners_of(points: [Point], other: Point) -> (Point, Point) {
   }
 
   (first, last)
+}
+
+fn Plot.is_near_line(self, line: [Point], reach: u16) -> Bool {
+  claim result == not @misses_line(line, reach)
+
+  for i in 1..line.size {
+    if @is_near(line[i - 1], line[i], reach) { return true }
+  }
+
+  false
 }
 
 fn Plot.is_near(self, a: Point, b: Point, reach: u16) -> Bool {
@@ -233,7 +236,7 @@ pub fn Land.add_present(edit self, river: River) {
   @cover_rock(river.rock)
   @cover_line(river.points, channel_reach, :water)
   @cover_lakes(river.lakes)
-  @cover_labels(labels.for_lakes(river.lakes))
+  @cover_labels(river.labels)
 }
 
 fn Land.cover_rock(edit self, stones: Rock) {
@@ -347,22 +350,17 @@ fn Land.cover_label(edit self, label: Label) {
     if @is_free_of(plot, :water) { plot.misses_label(label) }
   }
 
-  Point { x, y } = label.middle
-  corner = Point { x: x - labels.width / 2, y: y - labels.height / 2 }
-  @cover(
-    plot_around(corner, Point { x: x + labels.width / 2, y: y + labels.height / 2 }, 0),
-    :water,
-  )
-  @cover_leader(label.anchor, label.middle)
+  (first, last) = label.corners()
+  @cover(plot_around(first, last, 0), :water)
+  @cover_line(leader_of(label), leader_reach, :water)
 }
 
-// A leader may be long and slanting, so it's covered in short pieces.
-fn Land.cover_leader(edit self, from: Point, to: Point) {
-  claim @keeps_all_of(old self)
+// A leader may be long and slanting, so it's charted in short pieces.
+fn leader_of(label: Label) -> List<Point> { [label.anchor] + steps_to(label.middle, label.anchor) }
 
-  if point.are_joined(from, to) { return @cover(plot_around(from, to, leader_reach), :water) }
-  @cover_leader(from, from.halfway_to(to))
-  @cover_leader(from.halfway_to(to), to)
+fn steps_to(end: Point, start: Point) -> List<Point> {
+  if point.are_joined(start, end) { return [end] }
+  steps_to(start.halfway_to(end), start) + steps_to(end, start.halfway_to(end))
 }
 
 fn Land.at(self, column: Int, row: Int) -> Cover { @covers[row * columns + column] }

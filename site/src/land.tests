@@ -35,10 +35,11 @@ test "a lake and its label count as water, and the land inside the lake doesn't"
     (0, 30_000), (60_000, 30_000), (60_000, 10_000), (40_000, 10_000), (40_000, 60_000),
   ])
   river.cut_necks()
+  river.place_labels()
   var land = Land(river.points, :left)
   land.add_present(river)
   expect cover_at(land, 50_000, 9500) == :water and cover_at(land, 50_000, 20_000) == :open
-  label = labels.for_lakes(river.lakes)[0].middle
+  label = river.labels[0].middle
   expect cover_at(land, label.x + 1500, label.y - 700) == :water
   expect cover_at(land, label.x + 2000, label.y - 700) == :open
 }

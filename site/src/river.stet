@@ -1,4 +1,5 @@
 // The river and its rules. Other files can propose changes, but only this one can make them.
+import ./labels { Label }
 import ./point { Point, are_joined, channel_width, lines_cross }
 import ./rock { Rock, Site, stone_radius, water_misses_stone }
 
@@ -26,6 +27,8 @@ pub type River {
   pub readonly points: List<Point>,
   pub readonly rock: Frozen<Rock>,
   pub readonly lakes: List<Frozen<Lake>> = [],
+  // Where each lake's year is written.
+  pub readonly labels: List<Label> = [],
   pub readonly year: Int,
 }
   // The river is one unbroken line between its two ends.
@@ -180,6 +183,13 @@ pub fn River.pass_spring(edit self, targets: [Point]) {
   @drift(targets)
   @even_out()
   @cut_necks()
+}
+
+// Brings the labels up to date, once the year's necks have been cut.
+pub fn River.place_labels(edit self) {
+  claim identical(self, River { ..old self, labels: @labels })
+
+  @labels = labels.for_lakes(@lakes)
 }
 
 // A point stays where it is if its move would break a rule.

@@ -41,7 +41,9 @@ pub fn is_on_bank(place: Point, line: [Point], bank: Bank) -> Bool {
   turned.abs() > 3.0
 }
 
-pub fn anywhere(edit rng: random.Rng) -> Point { Point { x: rng.below(100_000), y: rng.below(60_000) } }
+pub fn anywhere(edit rng: random.Rng) -> Point {
+  Point { x: rng.below(100_000), y: rng.below(60_000) }
+}
 
 // A hand that shakes, or goes round and round, makes loops and hairpins of every small size.
 pub fn shaky_stroke(edit rng: random.Rng) -> List<Point> {

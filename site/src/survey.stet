@@ -46,6 +46,7 @@ pub fn Survey.new(drawn: [Point], soil: u64) -> Survey {
     fail Refusal.no_land
   }
 
+  river.place_labels()
   Survey { soil, rivers: [Frozen.of(river)], year: first_year }
 }
 
@@ -97,6 +98,7 @@ pub fn Survey.pass_spring(edit self) {
   if @year == @latest_year() {
     var river = @river().value
     river.pass_spring(flow.next_points(river, @soil))
+    river.place_labels()
     @rivers.push(Frozen.of(river))
   }
 
@@ -118,6 +120,7 @@ spec fn Survey.is_repainted(self, before: Survey) -> Bool {
     and @rivers[..@year - first_year] == before.rivers[..@year - first_year]
     and @river().points == before.river().points
     and @river().lakes == before.river().lakes
+    and @river().labels == before.river().labels
     and if @river().rock == before.river().rock { self == before } else { @latest_year() == @year }
 }
 
@@ -148,6 +151,7 @@ pub fn Survey.clear_rock(edit self, sites: [Site]) {
 fn Survey.change_rock(edit self, take river: River) {
   proved require river.year == @year
   proved require river.points == @river().points and river.lakes == @river().lakes
+  proved require river.labels == @river().labels
 
   if river.rock == @river().rock { return }
   @rivers.truncate(@year - first_year)

@@ -3,7 +3,6 @@ import browser
 
 import ../banks { Bank }
 import ../era { era_length, years_a_trace }
-import ../labels
 import ../look { Look }
 import ../river { River }
 import ../rock { Rock }
@@ -75,5 +74,5 @@ fn draw_present(pen: Pen, survey: Survey) {
   for lake in river.lakes { water.draw_lake(pen, lake, river.year) }
   treaty.draw_border(pen, survey.border())
   water.draw_river(pen, river.points)
-  for label in labels.for_lakes(river.lakes) { water.draw_label(pen, label) }
+  for label in river.labels { water.draw_label(pen, label) }
 }
