@@ -1,0 +1,52 @@
+// Upright rectangles on the map, such as the ground that a label covers.
+import ./point { Point }
+
+// In meters, with its edges included. It's empty if two opposite edges have passed each other.
+pub data Patch { left: Int, top: Int, right: Int, bottom: Int }
+
+pub fn Patch.at(point: Point) -> Patch {
+  Patch { left: point.x, top: point.y, right: point.x, bottom: point.y }
+}
+
+pub fn Patch.grown(self, across: Int, down: Int) -> Patch {
+  Patch { left: @left - across, top: @top - down, right: @right + across, bottom: @bottom + down }
+}
+
+// Whether a point is inside the patch, and not just on its edge.
+pub fn Patch.surrounds(self, point: Point) -> Bool {
+  @left < point.x < @right and @top < point.y < @bottom
+}
+
+// Whether any of the patch is less than so many meters from the straight line between a and b. The
+// line has to be too short to pass through the patch with both of its ends further away than that.
+pub fn Patch.is_near(self, a: Point, b: Point, meters: u16) -> Bool {
+  @left <= @right
+    and @top <= @bottom
+    and @may_be_near(a, b, meters)
+    and (is_near(a.x.clamp(@left, @right), a.y.clamp(@top, @bottom), a, b, meters)
+      or is_near(b.x.clamp(@left, @right), b.y.clamp(@top, @bottom), a, b, meters)
+      or is_near(@left, @top, a, b, meters)
+      or is_near(@right, @top, a, b, meters)
+      or is_near(@left, @bottom, a, b, meters)
+      or is_near(@right, @bottom, a, b, meters))
+}
+
+// This is quicker, since it only asks about the box round the line.
+pub fn Patch.may_be_near(self, a: Point, b: Point, meters: u16) -> Bool {
+  max(a.x, b.x) + meters > @left
+    and min(a.x, b.x) - meters < @right
+    and max(a.y, b.y) + meters > @top
+    and min(a.y, b.y) - meters < @bottom
+}
+
+// Whether (x, y) is less than so many meters from the straight line between a and b.
+fn is_near(x: Int, y: Int, a: Point, b: Point, meters: u16) -> Bool {
+  (along, aside) = (
+    (x - a.x) * (b.x - a.x) + (y - a.y) * (b.y - a.y),
+    (x - a.x) * (b.y - a.y) - (y - a.y) * (b.x - a.x),
+  )
+  (length, limit) = (a.squared_distance(b), Int(meters) * meters)
+  (x - a.x) * (x - a.x) + (y - a.y) * (y - a.y) < limit
+    or (x - b.x) * (x - b.x) + (y - b.y) * (y - b.y) < limit
+    or (0 < along < length and aside * aside < limit * length)
+}
