@@ -3,8 +3,9 @@ import random
 import ./river { River }
 import ./sample
 import ./shapes { coiled_stroke, line_through, shaky_stroke }
-import ./sight { gap_to_bank }
+import ./sight { gap_to_bank, hidden_of, is_hidden, lasting }
 import ./survey { Survey }
+import ./vector { Vector }
 
 // The one lake that's left by a square loop, whose far corner is at (x + side, y + side).
 fn lake_at(x: Int, y: Int, side: Int = 2000) -> Frozen<Lake> {
@@ -73,6 +74,28 @@ test "on the opening map, no label touches the channel in any year" {
     river = survey.river()
     expect river.labels.filter(label => gap_to_bank(label.middle, river.points) < 0.0) == []
   }
+}
+
+fn middles_in(river: River) -> List<Point> { river.labels.map(label => label.middle) }
+
+test "a small lake that forms under an older lake's label can be seen" {
+  var survey = sample.survey(198)
+  while not survey.is_finished() { survey.pass_spring() }
+  lake = survey.river().lakes.first_where(lake => lake.year == 1900) else panic("it's on this map")
+  expect lake.points.has(Point { x: 8053, y: 27_058 }) and lasting(lake).size == 17
+  expect hidden_of(lake, middles_in(survey.river())) <= 8
+}
+
+test "a coil's 32 labels leave its river and all its lakes in view" {
+  coil = List.filled_by(1001, i => {
+    t = F64(i) * 0.2
+    Vector { x: 10_000.0 + 400.0 * t + 1200.0 * t.cos(), y: 30_000.0 + 1200.0 * t.sin() }.point()
+  })
+
+  river = Survey(coil, 1).river()
+  expect river.lakes.size == 32 and river.labels.size == 32
+  expect river.lakes.count(lake => is_hidden(lake, middles_in(river))) == 0
+  expect river.labels.count(label => gap_to_bank(label.middle, river.points) < 0.0) == 0
 }
 
 type Border = surprise | shaky | coiled

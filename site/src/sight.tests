@@ -1,6 +1,7 @@
 // What someone who looks at the poster would say of its labels. It's written from the README, and
 // shares no geometry with the code that places them.
 import ./point { Point }
+import ./river { Lake }
 import ./vector { Vector }
 
 // The meters from the label that has this middle to the river's nearest bank, if that's under 2 km.
@@ -27,4 +28,22 @@ pub fn gap_to_bank(middle: Point, river: [Point]) -> F64 {
 // From a label's edge to a place that's measured from its middle.
 fn gap_to(place: Vector) -> F64 {
   Vector { x: max(place.x.abs() - 1600.0, 0.0), y: max(place.y.abs() - 750.0, 0.0) }.length()
+}
+
+// Silt takes up to a quarter from each end of a lake.
+pub fn lasting(lake: Lake) -> List<Point> {
+  lake.points[lake.points.size / 4..lake.points.size - lake.points.size / 4]
+}
+
+pub fn is_under(middle: Point, point: Point) -> Bool {
+  (point.x - middle.x).abs() < 1600 and (point.y - middle.y).abs() < 750
+}
+
+// How many of a lake's lasting points are under the labels that have these middles.
+pub fn hidden_of(lake: Lake, middles: [Point]) -> Int {
+  lasting(lake).count(point => middles.any(middle => is_under(middle, point)))
+}
+
+pub fn is_hidden(lake: Lake, middles: [Point]) -> Bool {
+  2 * hidden_of(lake, middles) > lasting(lake).size
 }
