@@ -3,7 +3,7 @@ import random
 import ./river { River }
 import ./sample
 import ./shapes { coiled_stroke, line_through, shaky_stroke }
-import ./sight { gap_to_bank, hidden_of, is_hidden, lasting }
+import ./sight { gap_to_bank, hidden_of, is_hidden, is_under, lasting }
 import ./survey { Survey }
 import ./vector { Vector }
 
@@ -40,14 +40,10 @@ test "lakes in a heap get labels that don't overlap, move or leave the map" {
   }
 }
 
-fn is_under(label: Label, point: Point) -> Bool {
-  (point.x - label.middle.x).abs() < 1600 and (point.y - label.middle.y).abs() < 750
-}
-
 // Where each lake is in its group, and how large.
 type Group = List<(u8, u8, u8)> where it.size <= 8
 
-test "a label leaves half of its lake in view, and the places that older labels point to" (
+test "labels leave half of each lake in a group in view, and the places that older labels point to" (
   corner: Point,
   group: Group,
 ) {
@@ -59,11 +55,8 @@ test "a label leaves half of its lake in view, and the places that older labels 
 
   labels = for_lakes(lakes)
   for i, label in labels {
-    // Silt takes up to a quarter from each end.
-    points = lakes[i].points
-    lasting = points[points.size / 4..points.size - points.size / 4]
-    expect 2 * lasting.count(point => is_under(label, point)) <= lasting.size
-    for older in labels[..i] { expect not is_under(label, older.anchor) }
+    expect not is_hidden(lakes[i], labels.map(other => other.middle))
+    for older in labels[..i] { expect not is_under(label.middle, older.anchor) }
   }
 }
 
@@ -108,12 +101,16 @@ fn survey_of(border: Border, seed: u64) -> Survey? {
   Survey(stroke, seed) catch _ { return none }
 }
 
-test "on any map, the river can be followed from end to end in every year" (seed: u64) {
+test "on any map and in every year, labels leave the river and half of each lake in view" (
+  seed: u64,
+) {
   set_time_limit(180s)
   var survey = survey_of(each(Border.all), seed) else return
   loop {
     river = survey.river()
-    expect river.labels.all(label => gap_to_bank(label.middle, river.points) >= 0.0)
+    middles = middles_in(river)
+    expect middles.all(middle => gap_to_bank(middle, river.points) >= 0.0)
+    expect not river.lakes.any(lake => is_hidden(lake, middles))
     if survey.is_finished() { break }
     survey.pass_spring()
   }
