@@ -1,5 +1,6 @@
 // Finds a place on the map for each lake's year.
 import ./ink { lake_reach }
+import ./patch { Patch }
 import ./point { Point, map_height, map_width }
 import ./river { Lake }
 
@@ -17,6 +18,15 @@ pub data Label { year: Int, anchor: Point, middle: Point }
 pub fn Label.corners(self) -> (Point, Point) {
   Point { x, y } = @middle
   (Point { x: x - width / 2, y: y - height / 2 }, Point { x: x + width / 2, y: y + height / 2 })
+}
+
+pub fn Label.hides(self, point: Point) -> Bool {
+  Patch.at(@middle).grown(width / 2, height / 2).surrounds(point)
+}
+
+// The points that silt will leave, since it takes up to a quarter from each end of a lake.
+pub fn lasting(lake: Lake) -> [Point] {
+  lake.points[lake.points.size / 4..lake.points.size - lake.points.size / 4]
 }
 
 // Older lakes choose first, so a label never moves once it's been placed.
@@ -79,11 +89,9 @@ fn free_place_near(anchor: Point, lake: Lake, placed: [Label]) -> Point {
 // A label keeps off the older ones and what they point to. It covers at most half of the water that
 // silt will leave in its own lake, so it stands beside a small one.
 fn suits(middle: Point, lake: Lake, placed: [Label]) -> Bool {
-  silted = lake.points.size / 4
-  lasting = lake.points[silted..lake.points.size - silted]
   is_free(middle, placed)
     and not placed.any(other => covers(middle, other.anchor))
-    and 2 * lasting.count(point => covers(middle, point)) <= lasting.size
+    and 2 * lasting(lake).count(point => covers(middle, point)) <= lasting(lake).size
 }
 
 // Whether a label with this middle reaches the water round one of a lake's points.

@@ -2,23 +2,10 @@ import random
 
 import ./river { River }
 import ./sample
-import ./shapes { coiled_stroke, line_through, shaky_stroke }
-import ./sight { gap_to_bank, hidden_of, is_hidden, is_under, lasting }
+import ./shapes { coiled_stroke, lake_at, shaky_stroke }
+import ./sight { gap_to_bank, hidden_of, is_hidden, is_under }
 import ./survey { Survey }
 import ./vector { Vector }
-
-// The one lake that's left by a square loop, whose far corner is at (x + side, y + side).
-fn lake_at(x: Int, y: Int, side: Int = 2000) -> Frozen<Lake> {
-  // A small loop is shrunk from a larger one, so that it has enough reaches to be cut off.
-  full = max(side, 1500)
-  points = line_through([(0, 0), (full, 0), (full, full), (0, full), (0, 0)]).map(point => {
-    Point { x: x + point.x * side / full, y: y + point.y * side / full }
-  })
-
-  var river = River.along(points, 1500) else panic("the line is unbroken")
-  river.cut_necks()
-  river.lakes[0]
-}
 
 test "a lake's year is written at its tip" {
   tip = Point { x: 16_000, y: 16_000 }
@@ -75,7 +62,7 @@ test "a small lake that forms under an older lake's label can be seen" {
   var survey = sample.survey(198)
   while not survey.is_finished() { survey.pass_spring() }
   lake = survey.river().lakes.first_where(lake => lake.year == 1900) else panic("it's on this map")
-  expect lake.points.has(Point { x: 8053, y: 27_058 }) and lasting(lake).size == 17
+  expect lake.points.has(Point { x: 8053, y: 27_058 }) and sight.lasting(lake).size == 17
   expect hidden_of(lake, middles_in(survey.river())) <= 8
 }
 

@@ -12,6 +12,17 @@ pub fn Patch.grown(self, across: Int, down: Int) -> Patch {
   Patch { left: @left - across, top: @top - down, right: @right + across, bottom: @bottom + down }
 }
 
+// It's cut across its longer side, and no whole meter is in both halves. A single point has none.
+pub fn Patch.halves(self) -> (Patch, Patch)? {
+  (across, down) = (@right - @left, @bottom - @top)
+  if across <= 0 and down <= 0 { return none }
+  if across >= down {
+    (Patch { ..self, right: @left + across / 2 }, Patch { ..self, left: @left + across / 2 + 1 })
+  } else {
+    (Patch { ..self, bottom: @top + down / 2 }, Patch { ..self, top: @top + down / 2 + 1 })
+  }
+}
+
 // Whether a point is inside the patch, and not just on its edge.
 pub fn Patch.surrounds(self, point: Point) -> Bool {
   @left < point.x < @right and @top < point.y < @bottom

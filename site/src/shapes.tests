@@ -3,7 +3,7 @@ import random
 
 import ./banks { Bank }
 import ./point { Point }
-import ./river { River }
+import ./river { Lake, River }
 import ./rock { Site, sites_along }
 import ./vector { Vector }
 
@@ -65,4 +65,17 @@ pub fn coiled_stroke(edit rng: random.Rng) -> List<Point> {
       y: 30_000.0 + radius * turn.sin(),
     }.point()
   })
+}
+
+// The one lake that's left by a square loop, whose far corner is at (x + side, y + side).
+pub fn lake_at(x: Int, y: Int, side: Int = 2000) -> Frozen<Lake> {
+  // A small loop is shrunk from a larger one, so that it has enough reaches to be cut off.
+  full = max(side, 1500)
+  points = line_through([(0, 0), (full, 0), (full, full), (0, full), (0, 0)]).map(point => {
+    Point { x: x + point.x * side / full, y: y + point.y * side / full }
+  })
+
+  var river = River.along(points, 1500) else panic("the line is unbroken")
+  river.cut_necks()
+  river.lakes[0]
 }

@@ -47,3 +47,18 @@ pub fn hidden_of(lake: Lake, middles: [Point]) -> Int {
 pub fn is_hidden(lake: Lake, middles: [Point]) -> Bool {
   2 * hidden_of(lake, middles) > lasting(lake).size
 }
+
+// Whether a label with this middle keeps the README's rules, with so many meters to spare.
+pub fn keeps_rules(
+  middle: Point,
+  river: [Point],
+  lakes: [Frozen<Lake>],
+  others: [Point],
+  spare: F64 = 0.0,
+) -> Bool {
+  1600 <= middle.x <= 98_400
+    and 750 <= middle.y <= 59_250
+    and others.all(other => (other.x - middle.x).abs() >= 3200 or (other.y - middle.y).abs() >= 1500)
+    and lakes.all(lake => hidden_of(lake, [middle]) == 0 or not is_hidden(lake, others + [middle]))
+    and gap_to_bank(middle, river) >= spare - 0.000_001
+}
