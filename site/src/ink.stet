@@ -24,3 +24,8 @@ pub const stone_reach = rock_overhang + rock_outline_width / 2
 
 // The thin line from a label to its lake is given a gap on each side.
 pub const leader_reach = label_line_width / 2 + 210
+
+pub const silting_years = 45
+
+// How many of a lake's points aren't drawn at each end, so many years after its cutoff.
+pub fn silted(points: Size, age: Int) -> Int { points * (min(age, silting_years) + 5) / 220 }

@@ -1,6 +1,5 @@
-// Finds a place on the map for each lake's year.
+// The label that gives a lake's year, and the place that it would take if there were no river.
 import ./ink { lake_reach }
-import ./patch { Patch }
 import ./point { Point, map_height, map_width }
 import ./river { Lake }
 
@@ -9,7 +8,7 @@ pub const width = 3200
 pub const height = 1500
 
 // How many labels' widths away a label may go, when there's no room for it on its own lake.
-const furthest_ring = 6
+pub const furthest_ring = 6
 
 // `anchor` is on the lake, and `middle` is where the year is written.
 pub data Label { year: Int, anchor: Point, middle: Point }
@@ -20,8 +19,10 @@ pub fn Label.corners(self) -> (Point, Point) {
   (Point { x: x - width / 2, y: y - height / 2 }, Point { x: x + width / 2, y: y + height / 2 })
 }
 
+pub fn Label.is_on_lake(self) -> Bool { @middle == inside_frame(@anchor.x, @anchor.y) }
+
 pub fn Label.hides(self, point: Point) -> Bool {
-  Patch.at(@middle).grown(width / 2, height / 2).surrounds(point)
+  (point.x - @middle.x).abs() < width / 2 and (point.y - @middle.y).abs() < height / 2
 }
 
 // The points that silt will leave, since it takes up to a quarter from each end of a lake.
@@ -29,32 +30,16 @@ pub fn lasting(lake: Lake) -> [Point] {
   lake.points[lake.points.size / 4..lake.points.size - lake.points.size / 4]
 }
 
-// Older lakes choose first, so a label never moves once it's been placed.
-pub fn for_lakes(lakes: [Frozen<Lake>]) -> List<Label> {
+// Where each label tries first, in its lake's own year. Older lakes choose before newer ones.
+pub fn first_choices(lakes: [Frozen<Lake>]) -> List<Label> {
   claim result.size == lakes.size
   claim every i in 0..lakes.size {
     result[i].year == lakes[i].year and lakes[i].points.has(result[i].anchor)
   }
 
-  claim are_for(result, lakes)
-
   var labels = List<Label>()
   for lake in lakes { labels.push(label_for(lake, labels)) }
   labels
-}
-
-// Whether each label is the one that its lake gets, once the older lakes have had theirs.
-pub spec fn are_for(labels: [Label], lakes: [Frozen<Lake>]) -> Bool {
-  labels.size == lakes.size
-    and every i in 0..lakes.size { labels[i] == label_for(lakes[i], labels[..i]) }
-}
-
-// A label never moves, however many lakes come after it.
-pub proof fn never_move(before: [Label], after: [Label], lakes: [Frozen<Lake>]) {
-  require before.size <= lakes.size, are_for(before, lakes[..before.size]), are_for(after, lakes)
-  claim before == after[..before.size]
-
-  if before.size > 0 { never_move(before[..before.size - 1], after, lakes) }
 }
 
 fn label_for(lake: Lake, placed: [Label]) -> Label {
@@ -100,13 +85,13 @@ fn covers(middle: Point, point: Point) -> Bool {
     and (point.y - middle.y).abs() < height / 2 + lake_reach
 }
 
-fn is_free(middle: Point, placed: [Label]) -> Bool {
+pub fn is_free(middle: Point, placed: [Label]) -> Bool {
   placed.all(other => {
     (other.middle.x - middle.x).abs() >= width or (other.middle.y - middle.y).abs() >= height
   })
 }
 
-fn inside_frame(x: Int, y: Int) -> Point {
+pub fn inside_frame(x: Int, y: Int) -> Point {
   Point {
     x: x.clamp(width / 2, map_width - width / 2),
     y: y.clamp(height / 2, map_height - height / 2),

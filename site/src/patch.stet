@@ -1,22 +1,25 @@
 // Upright rectangles on the map, such as the ground that a label covers.
-import ./point { Point }
+import ./point { Point, map_width }
 
-// In meters, with its edges included. It's empty if two opposite edges have passed each other.
-pub data Patch { left: Int, top: Int, right: Int, bottom: Int }
+// A patch may hang over the frame. JavaScript is much quicker with numbers that have a range.
+pub type Meters = Int where -map_width <= it <= 2 * map_width
+
+// Its edges are part of it. It's empty if two opposite ones have passed each other.
+pub data Patch { left: Meters, top: Meters, right: Meters, bottom: Meters }
 
 pub fn Patch.at(point: Point) -> Patch {
   Patch { left: point.x, top: point.y, right: point.x, bottom: point.y }
 }
 
-pub fn Patch.grown(self, across: Int, down: Int) -> Patch {
+pub fn Patch.grown(self, across: Meters, down: Meters) -> Patch {
   Patch { left: @left - across, top: @top - down, right: @right + across, bottom: @bottom + down }
 }
 
-// It's cut across its longer side, and no whole meter is in both halves. A single point has none.
+// They're kept about twice as wide as they're high, as a label is. A single point has none.
 pub fn Patch.halves(self) -> (Patch, Patch)? {
   (across, down) = (@right - @left, @bottom - @top)
   if across <= 0 and down <= 0 { return none }
-  if across >= down {
+  if across > 0 and across >= 2 * down {
     (Patch { ..self, right: @left + across / 2 }, Patch { ..self, left: @left + across / 2 + 1 })
   } else {
     (Patch { ..self, bottom: @top + down / 2 }, Patch { ..self, top: @top + down / 2 + 1 })
@@ -51,7 +54,7 @@ pub fn Patch.may_be_near(self, a: Point, b: Point, meters: u16) -> Bool {
 }
 
 // Whether (x, y) is less than so many meters from the straight line between a and b.
-fn is_near(x: Int, y: Int, a: Point, b: Point, meters: u16) -> Bool {
+fn is_near(x: Meters, y: Meters, a: Point, b: Point, meters: u16) -> Bool {
   (along, aside) = (
     (x - a.x) * (b.x - a.x) + (y - a.y) * (b.y - a.y),
     (x - a.x) * (b.y - a.y) - (y - a.y) * (b.x - a.x),

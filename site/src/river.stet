@@ -1,4 +1,5 @@
 // The river and its rules. Other files can propose changes, but only this one can make them.
+import ./labeling
 import ./labels { Label }
 import ./point { Point, are_joined, channel_width, lines_cross }
 import ./rock { Rock, Site, stone_radius, water_misses_stone }
@@ -189,7 +190,7 @@ pub fn River.pass_spring(edit self, targets: [Point]) {
 pub fn River.place_labels(edit self) {
   claim identical(self, River { ..old self, labels: @labels })
 
-  @labels = labels.for_lakes(@lakes)
+  @labels = labeling.for_year(@labels, @points, @lakes)
 }
 
 // A point stays where it is if its move would break a rule.

@@ -5,14 +5,17 @@ import ./patch { Patch }
 import ./point { Point, map_height, map_width }
 import ./river { Lake }
 
-// What's asked of a place, beyond the rules. The gaps are in meters.
+// In meters.
+pub type Gap = Int where 0 <= it <= 1000
+
+// What's asked of a place, beyond the rules.
 pub data Wish {
-  from_bank: Int = 0,
+  from_bank: Gap = 0,
   // A lake's point counts as hidden if the label comes this close to it.
-  from_lakes: Int = 0,
+  from_lakes: Gap = 0,
   // Whether the points that the other labels lead to have to stay in view.
   shows_anchors: Bool = false,
-} where 0 <= from_bank <= 1000 and 0 <= from_lakes <= 1000
+}
 
 // Points that no other label is on, and how many of them this one may hide.
 data Water { in_view: List<Point>, spare: Int }
@@ -60,8 +63,8 @@ fn Wish.from_midstream(self) -> u16 { u16(channel_reach + @from_bank) }
 
 // Whether the ground that a label would cover, from any of these middles, is enough to rule it out.
 // With just one middle, that's the whole label.
-pub fn Room.is_barred(self) -> Bool {
-  Patch { left, top, right, bottom } = @middles
+pub fn Room.bars(self, middles: Patch) -> Bool {
+  Patch { left, top, right, bottom } = middles
   core = Patch { left: right, top: bottom, right: left, bottom: top }.grown(width / 2, height / 2)
   (crowd, shore) =
     (core.grown(width / 2, height / 2), core.grown(@wish.from_lakes, @wish.from_lakes))
@@ -70,22 +73,27 @@ pub fn Room.is_barred(self) -> Bool {
     or @waters.any(water => water.in_view.count(point => shore.surrounds(point)) > water.spare)
 }
 
-// The middle that's nearest to any of the targets, of those that aren't barred. `best` is the one
-// to beat. Halving finds even a place with no meter to spare, and passes over most ground in bulk.
-pub fn Room.nearest(self, targets: [Point], best: Point? = none) -> Point? {
-  if best is some(known) and distance(Patch.at(known), targets) <= distance(@middles, targets) {
+// A middle that isn't barred, and is about as near to one of the targets as any.
+pub fn Room.nearest(self, targets: [Point]) -> Point? { @search(@middles, targets, none) }
+
+// Halving finds even a place with no meter to spare, and passes over most ground in bulk.
+fn Room.search(self, middles: Patch, targets: [Point], best: Point?) -> Point? {
+  // Looking for a place that's under a twentieth nearer would take most of the time.
+  if best is some(known)
+      and 9 * distance(Patch.at(known), targets) <= 10 * distance(middles, targets) {
     return best
   }
 
-  if @is_barred() { return best }
-  (one, other) = @middles.halves() else return Point { x: @middles.left, y: @middles.top }
+  if @bars(middles) { return best }
+  (one, other) = middles.halves() else return Point { x: middles.left, y: middles.top }
   (near, far) = if distance(one, targets) <= distance(other, targets) {
     (one, other)
   } else {
     (other, one)
   }
 
-  @part(far).nearest(targets, best: @part(near).nearest(targets, best: best))
+  here = @part(middles)
+  here.search(far, targets, here.search(near, targets, best))
 }
 
 fn Room.part(self, middles: Patch) -> Room {

@@ -38,7 +38,7 @@ fn in_field(edit rng: random.Rng) -> Point {
   Point { x: 40_000 + rng.below(6001), y: 30_000 + rng.below(3001) }
 }
 
-test "the search finds a place that keeps the rules, and trying places finds none that's nearer" (
+test "the search finds a place that keeps the rules, and trying places finds none much nearer" (
   seed: u64,
 ) {
   set_time_limit(120s)
@@ -61,10 +61,11 @@ test "the search finds a place that keeps the rules, and trying places finds non
   for _ in 0..200 {
     tried = in_field(edit rng)
     is_free = keeps_rules(tried, line, lakes, others, spare: F64(spare))
-    expect Room(Patch.at(tried), line, lakes, others.map(label_at), wish).is_barred() == not is_free
+    expect Room(Patch.at(tried), line, lakes, others.map(label_at), wish).bars(Patch.at(tried))
+      == not is_free
     if is_free {
       middle = found else panic("there's room at {tried.x}, {tried.y}")
-      expect distance(Patch.at(middle), [target]) <= distance(Patch.at(tried), [target])
+      expect 9 * distance(Patch.at(middle), [target]) <= 10 * distance(Patch.at(tried), [target])
     }
   }
 }

@@ -58,7 +58,9 @@ pub fn keeps_rules(
 ) -> Bool {
   1600 <= middle.x <= 98_400
     and 750 <= middle.y <= 59_250
-    and others.all(other => (other.x - middle.x).abs() >= 3200 or (other.y - middle.y).abs() >= 1500)
+    and others.all(
+      other => (other.x - middle.x).abs() >= 3200 or (other.y - middle.y).abs() >= 1500
+    )
     and lakes.all(lake => hidden_of(lake, [middle]) == 0 or not is_hidden(lake, others + [middle]))
     and gap_to_bank(middle, river) >= spare - 0.000_001
 }

@@ -74,5 +74,5 @@ fn draw_present(pen: Pen, survey: Survey) {
   for lake in river.lakes { water.draw_lake(pen, lake, river.year) }
   treaty.draw_border(pen, survey.border())
   water.draw_river(pen, river.points)
-  for label in river.labels { water.draw_label(pen, label) }
+  water.draw_labels(pen, river.labels)
 }

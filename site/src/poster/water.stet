@@ -41,7 +41,7 @@ fn draw_arrow(pen: Pen, stretch: [Point]) {
 
 // Silt plugs a lake's two ends, so over its first years it draws back from its neck to a crescent.
 pub fn draw_lake(pen: Pen, lake: Lake, year: Int) {
-  plug = lake.points.size * min(year - lake.year + 5, 50) / 220
+  plug = ink.silted(lake.points.size, year - lake.year)
   middle = lake.points[plug..lake.points.size - plug].map(sheet.place_of)
   pen.begin_path()
   follow_shore(pen, middle)
@@ -61,13 +61,19 @@ fn follow_shore(pen: Pen, middle: [Vector]) {
   }
 }
 
-pub fn draw_label(pen: Pen, label: Label) {
-  (anchor, middle) = (sheet.place_of(label.anchor), sheet.place_of(label.middle))
+// The leaders go underneath, so that none runs through another label's year.
+pub fn draw_labels(pen: Pen, placed: [Label]) {
+  for label in placed {
+    sheet.follow(pen, [label.anchor, label.middle])
+    sheet.stroke(pen, sheet.deep_water, sheet.pixels(ink.label_line_width))
+  }
+
+  for label in placed { draw_label(pen, label) }
+}
+
+fn draw_label(pen: Pen, label: Label) {
+  middle = sheet.place_of(label.middle)
   line_width = sheet.pixels(ink.label_line_width)
-  pen.begin_path()
-  pen.move_to(anchor.x, anchor.y)
-  pen.line_to(middle.x, middle.y)
-  sheet.stroke(pen, sheet.deep_water, line_width)
 
   // Half of the rim is outside the box, and two labels that are side by side don't quite touch.
   size =
