@@ -16,8 +16,7 @@ pub fn for_year(last: [Label], line: [Point], lakes: [Frozen<Lake>]) -> List<Lab
   require last.size <= lakes.size
 
   var placed: List<Label> = last
-  stuck = step_aside(edit placed, line, lakes)
-  var is_unsettled = stuck.any(i => not placed[i].is_on_lake())
+  var is_unsettled = step_aside(edit placed, last, line, lakes)
   if lakes.size > last.size {
     choices = labels.first_choices(lakes)
     for i in last.size..lakes.size {
@@ -29,30 +28,39 @@ pub fn for_year(last: [Label], line: [Point], lakes: [Frozen<Lake>]) -> List<Lab
 
   if is_unsettled {
     send_home(edit placed, line, lakes)
-    _ = step_aside(edit placed, line, lakes)
+    _ = step_aside(edit placed, last, line, lakes)
   }
 
   placed
 }
 
-// Moves each label that breaks a rule, and returns those that have nowhere to go. A move puts no
-// other label in the wrong, but it may leave room for one that had none.
-fn step_aside(edit placed: List<Label>, line: [Point], lakes: [Frozen<Lake>]) -> List<Int> {
-  var suspects = List.filled_by(placed.size, i => i)
+// Moves each label that breaks a rule and has somewhere to go. That puts no other in the wrong, but
+// it may leave room for one, or let one go back to last year's place. Returns whether any is left
+// in the wrong and off its lake.
+fn step_aside(
+  edit placed: List<Label>,
+  last: [Label],
+  line: [Point],
+  lakes: [Frozen<Lake>],
+) -> Bool {
   loop {
-    var stuck = List<Int>()
-    for i in suspects {
+    var has_moved = false, is_unsettled = false
+    for i in 0..placed.size {
       others = all_but(placed, i)
-      if suits(placed[i].middle, line, lakes, others) { continue }
-      if find_place(lakes[i], line, lakes, others) is some(label) {
-        placed[i] = label
-      } else {
-        stuck.push(i)
+      if i < last.size and last[i] != placed[i] and suits(last[i].middle, line, lakes, others) {
+        placed[i] = last[i]
+        has_moved = true
+      } else if not suits(placed[i].middle, line, lakes, others) {
+        if find_place(lakes[i], line, lakes, others) is some(label) {
+          placed[i] = label
+          has_moved = true
+        } else if not placed[i].is_on_lake() {
+          is_unsettled = true
+        }
       }
     }
 
-    if stuck.size == suspects.size { return stuck }
-    suspects = stuck
+    if not has_moved { return is_unsettled }
   }
 }
 
