@@ -229,9 +229,11 @@ fn is_undisturbed(place: Place, before: River, after: River) -> Bool {
 
   if place.cover == :water and (after.year - first_year) % years_on_water == 0 { return false }
 
-  // The river leaves its mark wherever it goes, so only a cutoff or the eraser can open up land.
+  // The river leaves its mark wherever it goes, so only a cutoff or the eraser opens up much land.
+  // A name doesn't move for the little that a label leaves behind.
   after.lakes.size == before.lakes.size
     and after.rock == before.rock
+    and not place.plot.gets_a_label(before, after)
     and (place.cover != :marked or not place.plot.may_be_reached(before, after))
 }
 

@@ -1,10 +1,11 @@
 import random
 
+import ./labels { Label }
 import ./land { Cover, Plot }
 import ./rock
 import ./sample
 import ./setting
-import ./shapes { is_on_bank, line_through, sites_around }
+import ./shapes { coiled_stroke, is_on_bank, line_through, sites_around }
 import ./vector { Vector }
 
 // These stand in for a typeface, with letters that are 0.7 of the size each way.
@@ -58,7 +59,12 @@ fn middle_of(plot: Plot) -> Point {
 fn gap_to_water(plot: Plot, river: River) -> F64 {
   var gap = gap_to_line(plot, river.points) - 450.0
   for lake in river.lakes { gap = min(gap, gap_to_line(plot, lake.points) - 545.0) }
-  for label in river.labels {
+  min(gap, gap_to_labels(plot, river.labels))
+}
+
+fn gap_to_labels(plot: Plot, placed: [Label]) -> F64 {
+  var gap = 1e9
+  for label in placed {
     gap = min(gap, gap_to_line(plot, line_between(label.anchor, label.middle)) - 40.0)
     for across in -1000..=1000 by 250 {
       place = Point { x: label.middle.x + across, y: label.middle.y }
@@ -194,6 +200,59 @@ test "a name that the river hems in doesn't creep along in front of it" {
   expect plots.size <= 3
 }
 
+test "on the opening map, no name touches a label in any year" {
+  set_time_limit(120s)
+  var survey = sample.survey(2)
+  var gazetteer = gazetteer_of("VALDORIA", "OSTMERE")
+  while not survey.is_finished() {
+    survey.pass_spring()
+    for place in gazetteer.places(survey) {
+      expect gap_to_labels(place.plot, survey.river().labels) >= 0.0
+    }
+  }
+}
+
+fn bulky(width: Int, height: Int) -> Shape {
+  Shape { setting: setting.Setting { lines: ["W"] }, width, height }
+}
+
+test "a name gives way to a label that moves onto it, and not to one that moves elsewhere" {
+  set_time_limit(120s)
+  (seed, shape) = each((1, bulky(300, 100)), (7, bulky(300, 100)), (12, bulky(380, 70)))
+  var rng = random.new(u64(seed))
+  var survey = Survey(coiled_stroke(edit rng), u64(seed))
+  var gazetteer = Gazetteer([shape], [shape])
+  var before = gazetteer.places(survey)[1], has_given_way = false
+  while not has_given_way {
+    expect not survey.is_finished()
+    survey.pass_spring()
+    (place, river) = (gazetteer.places(survey)[1], survey.river())
+    expect place.is_open() and gap_to_labels(place.plot, river.labels) >= 0.0
+    if place.plot != before.plot {
+      expect gap_to_anything(before.plot, survey, :right) < 1000.0
+      has_given_way = gap_to_labels(before.plot, river.labels) < 0.0
+        and river.lakes.all(lake => lake.year < river.year)
+    }
+
+    before = place
+  }
+}
+
+test "a name on a patch looks for another place if a label moves onto it, and only then" {
+  // In this year the label of 1767 moves, and there's no cutoff.
+  var survey = sample.survey(2)
+  while survey.year < 1767 { survey.pass_spring() }
+  first = survey.river().labels[8]
+  while survey.river().labels[8] == first { survey.pass_spring() }
+  (before, after) = (survey.river_in(survey.year - 1), survey.river())
+  cover = each(Cover.marked, Cover.water, Cover.abroad)
+  for (middle, stays) in [(after.labels[8].middle, false), (Point { x: 5000, y: 5000 }, true)] {
+    (left, top) = (middle.x / 250, middle.y / 250)
+    plot = Plot { left, top, right: left + 1, bottom: top + 1 }
+    expect is_undisturbed(Place { shape: bulky(1, 1), plot, cover }, before, after) == stays
+  }
+}
+
 type Step =
   | play(u8)
   | slide_back(u8)
@@ -257,15 +316,14 @@ test "as a country is painted over bit by bit, its name is where a fresh start w
 test "rock that's painted far from a name with no room leaves it where a fresh start would" {
   set_time_limit(120s)
   var survey = Survey(line_through(borders[5]), each(2, 3, 4))
-  bulky = [Shape { setting: setting.Setting { lines: ["W"] }, width: 40, height: 24 }]
-  var gazetteer = Gazetteer(shapes_of("VALDORIA"), bulky)
+  var gazetteer = Gazetteer(shapes_of("VALDORIA"), [bulky(40, 24)])
   var years_on_top = 0
   for i in 0..30 {
     for _ in 0..15 { survey.pass_spring() }
     if not gazetteer.places(survey)[1].is_open() { years_on_top += 1 }
     for x in [20_000, 80_000] {
       survey.lay_rock(sites_around(Point { x: x + i * 500, y: 55_000 }, 1500))
-      var fresh = Gazetteer(shapes_of("VALDORIA"), bulky)
+      var fresh = Gazetteer(shapes_of("VALDORIA"), [bulky(40, 24)])
       expect gazetteer.places(survey) == fresh.places(survey)
     }
   }
@@ -298,7 +356,7 @@ test "a name turns to fit a narrow country, and breaks a word only if nothing el
 }
 
 test "a name that's too large for its country crosses the border, and keeps off the other name" {
-  huge = Shape { setting: setting.Setting { lines: ["W"] }, width: 380, height: 100 }
+  huge = bulky(380, 100)
   var survey = Survey(line_through([(50_000, 2000), (50_000, 58_000)]), 1)
   usual = shapes_of("OSTMERE")
   (left_bank, right_bank) =
