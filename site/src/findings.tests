@@ -1,12 +1,15 @@
-import test_tabs { BrowserTab, css }
+import test_tabs { BrowserTab, TestColor, css }
 
 import ./banks { Bank }
 import ./era { eras }
 import ./glyphs { Bounds }
+import ./labels { Label }
 import ./point { Point }
 import ./poster/water
-import ./print { Print, pixels_a_km }
+import ./poster/sheet
+import ./print { Color, Print, pixels_a_km }
 import ./sample
+import ./sight
 import ./stranded
 import ./survey { Survey }
 import ./visitor { open_paused, shows, year }
@@ -150,7 +153,61 @@ test "each lake's label gives the year in which that lake first appeared" {
   expect written == years and years.size == 14
 }
 
+fn in_km(point: Point) -> (F64, F64) { (F64(point.x) / 1000.0, F64(point.y) / 1000.0) }
+
+test "the finished river shows from end to end, on the page and on the saved poster" {
+  set_time_limit(180s)
+  tab = open_paused()
+  visitor.play_until(tab, 2000)
+  poster = Print.saved_from(tab)
+
+  // This leaves out the arrows at its two ends. Only a leader, which is darker, may cross it.
+  river = opening_river_in(2000).river()
+  for point in river.points[8..river.points.size - 8] {
+    seen = poster.at(point.x * pixels_a_km / 1000, point.y * pixels_a_km / 1000)
+    expect seen.r <= Color.of(sheet.river_water).r and seen.b > 90.0
+  }
+
+  // The label of 1653 began here.
+  began = Point { x: 88_436, y: 21_346 }
+  beneath = river.points.filter(point => sight.is_under(began, point))
+  expect beneath.size >= 2 and beneath.all(point => shows(tab, in_km(point), sheet.river_water))
+  for label in river.labels {
+    margin = Point { x: label.middle.x - 1350, y: label.middle.y }
+    seen = poster.at(margin.x * pixels_a_km / 1000, margin.y * pixels_a_km / 1000)
+    expect seen == Color.of(water.label_paper) and shows(tab, in_km(margin), water.label_paper)
+  }
+}
+
+// What the page shows across the middle of each label.
+fn colors_of(tab: BrowserTab, placed: [Label]) -> List<TestColor> {
+  placed.flat_map(label => {
+    List.filled_by(7, i => {
+      visitor.color_at(tab, in_km(Point { x: label.middle.x - 1350 + i * 450, y: label.middle.y }))
+    })
+  })
+}
+
+test "labels are where they were after sliding back, and after rock is painted and undone" {
+  set_time_limit(180s)
+  survey = opening_river_in(2000)
+  placed = survey.river_in(1950).labels + survey.river().labels
+  tab = open_paused()
+  visitor.play_until(tab, 1950)
+  first_played = colors_of(tab, placed)
+  visitor.play_until(tab, 2000)
+  expect colors_of(tab, placed) != first_played
+  tab.type("Year", "1950")
+  expect colors_of(tab, placed) == first_played
+  tab.click("Rock")
+  visitor.drag(tab, [(5.0, 55.0)])
+  expect colors_of(tab, placed) == first_played
+  tab.click("Undo")
+  expect year(tab) == 1950 and colors_of(tab, placed) == first_played
+}
+
 test "the border stays dashed where it was drawn, with pale ground where the river has passed" {
+  set_time_limit(120s)
   tab = open_paused()
   visitor.draw_border(tab, [(20.0, 15.0), (80.0, 15.0)])
   visitor.play_until(tab, 1560)

@@ -23,7 +23,9 @@ test "a small lake that forms under an older lake's label can be seen" {
   while not survey.is_finished() { survey.pass_spring() }
   lake = survey.river().lakes.first_where(lake => lake.year == 1900) else panic("it's on this map")
   expect lake.points.has(Point { x: 8053, y: 27_058 }) and sight.lasting(lake).size == 17
-  expect hidden_of(lake, middles_in(survey.river())) <= 8
+  river = survey.river()
+  expect hidden_of(lake, middles_in(river)) <= 8
+  expect_well_placed(river.labels, river.labels, river.points, river.lakes)
 }
 
 test "a coil's 32 labels leave its river and all its lakes in view" {
@@ -57,14 +59,17 @@ test "on the opening map, labels start where they always have, and those far fro
 
 test "sliding back, and painting rock there, move no label" {
   var survey = sample.survey(2)
-  while survey.year < 1950 { survey.pass_spring() }
+  year = each(1900, 1950)
+  while survey.year < year { survey.pass_spring() }
   first_played = survey.river().labels
   while not survey.is_finished() { survey.pass_spring() }
-  expect survey.river().labels != first_played
-  survey.wind_to(1950)
+
+  // The last move on this map is between those two years.
+  expect (survey.river().labels[..first_played.size] == first_played) == (year == 1950)
+  survey.wind_to(year)
   expect survey.river().labels == first_played
   survey.lay_rock(sites_around(Point { x: 5000, y: 55_000 }, 3000))
-  expect survey.latest_year() == 1950 and survey.river().labels == first_played
+  expect survey.latest_year() == year and survey.river().labels == first_played
 }
 
 fn eastward_at(y: Int) -> List<Point> { line_through([(0, y), (100_000, y)]) }
