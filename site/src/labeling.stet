@@ -1,36 +1,87 @@
 // Where the lakes' labels stand in each year, given where they stood the year before.
 import ./ink { channel_reach, lake_reach }
-import ./labels { Label, furthest_ring, height, inside_frame, width }
+import ./labels {
+  Label, furthest_ring, height, helps_to_hide, inside_frame, is_under, is_under_any, keeps_rules,
+  width,
+}
 import ./patch { Patch }
 import ./point { Point }
-import ./river { Lake }
-import ./room { Room, Wish }
+import ./river { Lake, is_unbroken }
+import ./room { Wish, nearest, suits }
+
+part proofs/labeling
 
 // A label that was put right by the bank would creep along ahead of a bend.
 const roomy = Wish { from_bank: 1000 }
 const tactful = Wish { ..roomy, shows_anchors: true }
 const generous = Wish { ..tactful, from_lakes: lake_reach }
 
+// Whether each lake has one label, which keeps the rules. One that has no place within reach is on
+// its lake instead.
+pub spec fn are_placed(placed: [Label], line: [Point], lakes: [Frozen<Lake>]) -> Bool {
+  placed.size == lakes.size and are_for(placed, lakes) and every i in 0..placed.size {
+    is_right(placed, i, line, lakes)
+      or (placed[i].is_on_lake() and not has_place(lakes[i], line, lakes, rest_of(placed, i), 0))
+  }
+}
+
+// Whether each of last year's labels is as it was, unless it would break a rule there.
+pub spec fn stay_put(last: [Label], placed: [Label], line: [Point], lakes: [Frozen<Lake>]) -> Bool {
+  last.size <= placed.size and every i in 0..last.size {
+    placed[i] == last[i] or not keeps_rules(last[i].middle, line, lakes, rest_of(placed, i), 0)
+  }
+}
+
+// Whether these are the labels of the oldest so many lakes.
+pub spec fn are_for(placed: [Label], lakes: [Frozen<Lake>]) -> Bool {
+  placed.size <= lakes.size and every i in 0..placed.size { is_for(placed[i], lakes[i]) }
+}
+
+spec fn is_for(label: Label, lake: Lake) -> Bool {
+  label.year == lake.year and lake.points.has(label.anchor)
+}
+
+spec fn rest_of(placed: [Label], i: Int) -> [Label] { placed[..i] + placed[i + 1..] }
+
+spec fn is_right(placed: [Label], i: Int, line: [Point], lakes: [Frozen<Lake>]) -> Bool {
+  keeps_rules(placed[i].middle, line, lakes, rest_of(placed, i), 0)
+}
+
+// Whether any place within six labels of a lake's tip keeps the rules.
+spec fn has_place(
+  lake: Lake,
+  line: [Point],
+  lakes: [Frozen<Lake>],
+  others: [Label],
+  spare: Int,
+) -> Bool {
+  tip = lake.points[lake.points.size / 2]
+  any middle: Point {
+    labels.is_inside_frame(middle)
+      and (middle.x - tip.x).abs() <= 6 * 3200
+      and (middle.y - tip.y).abs() <= 6 * 1500
+      and keeps_rules(middle, line, lakes, others, spare)
+  }
+}
+
 // `last` has last year's labels, and the lakes after those are new.
 pub fn for_year(last: [Label], line: [Point], lakes: [Frozen<Lake>]) -> List<Label> {
-  require last.size <= lakes.size
+  proved require is_unbroken(line) and are_for(last, lakes)
+  claim are_placed(result, line, lakes) and stay_put(last, result, line, lakes)
 
   var placed: List<Label> = last
-  var is_unsettled = step_aside(edit placed, last, line, lakes)
+  is_unsettled = step_aside(edit placed, last, line, lakes)
+  if lakes.size == last.size and not is_unsettled { return placed }
   if lakes.size > last.size {
     choices = labels.first_choices(lakes)
     for i in last.size..lakes.size {
       found = new_label(choices[i], lakes[i], line, lakes, placed)
-      if found is none { is_unsettled = true }
       placed.push(found else at_home(lakes[i], line, placed))
     }
   }
 
-  if is_unsettled {
-    send_home(edit placed, line, lakes)
-    _ = step_aside(edit placed, last, line, lakes)
-  }
-
+  send_home(edit placed, line, lakes)
+  _ = step_aside(edit placed, last, line, lakes)
   placed
 }
 
@@ -43,16 +94,50 @@ fn step_aside(
   line: [Point],
   lakes: [Frozen<Lake>],
 ) -> Bool {
+  proved require is_unbroken(line)
+    and are_for(last, lakes)
+    and are_for(placed, lakes)
+    and last.size <= placed.size
+  claim placed.size == old placed.size
+    and are_for(placed, lakes)
+    and stay_put(last, placed, line, lakes)
+  claim every i in 0..placed.size {
+    is_right(placed, i, line, lakes) or not has_place(lakes[i], line, lakes, rest_of(placed, i), 0)
+  }
+
+  claim if not result or are_right_or_home(old placed, line, lakes) {
+    are_right_or_home(placed, line, lakes)
+  }
+
   loop {
+    invariant if are_right_or_home(old placed, line, lakes) {
+      are_right_or_home(placed, line, lakes)
+    }
+
     var has_moved = false, is_unsettled = false
     for i in 0..placed.size {
+      invariant if are_right_or_home(old placed, line, lakes) {
+        are_right_or_home(placed, line, lakes)
+      }
+
+      invariant if not has_moved {
+        every k in 0..i {
+          (k >= last.size
+              or placed[k] == last[k]
+              or not keeps_rules(last[k].middle, line, lakes, rest_of(placed, k), 0))
+            and (is_right(placed, k, line, lakes)
+              or (not has_place(lakes[k], line, lakes, rest_of(placed, k), 0)
+                and (is_unsettled or placed[k].is_on_lake())))
+        }
+      }
+
       others = all_but(placed, i)
       if i < last.size and last[i] != placed[i] and suits(last[i].middle, line, lakes, others) {
-        placed[i] = last[i]
+        move(edit placed, i, last[i], line, lakes)
         has_moved = true
       } else if not suits(placed[i].middle, line, lakes, others) {
         if find_place(lakes[i], line, lakes, others) is some(label) {
-          placed[i] = label
+          move(edit placed, i, label, line, lakes)
           has_moved = true
         } else if not placed[i].is_on_lake() {
           is_unsettled = true
@@ -64,32 +149,42 @@ fn step_aside(
   }
 }
 
+fn move(edit placed: List<Label>, i: Size, label: Label, _line: [Point], _lakes: [Frozen<Lake>]) {
+  proved require i < placed.size and keeps_rules(label.middle, _line, _lakes, rest_of(placed, i), 0)
+  claim placed == (old placed).with_item_at(i, label)
+  claim if are_right_or_home(old placed, _line, _lakes) { are_right_or_home(placed, _line, _lakes) }
+
+  placed[i] = label
+  prove rest_of(placed, i) == rest_of(old placed, i)
+  proof spoils_none(old placed, placed, i, _line, _lakes)
+}
+
 // A label that has nowhere to go is written on its lake, where it may put another in the wrong.
 // This ends, since it never moves a label that's on its lake.
 fn send_home(edit placed: List<Label>, line: [Point], lakes: [Frozen<Lake>]) {
-  var has_moved = true
-  while has_moved {
-    has_moved = false
+  proved require is_unbroken(line) and are_for(placed, lakes)
+  claim placed.size == old placed.size
+    and are_for(placed, lakes)
+    and are_right_or_home(placed, line, lakes)
+
+  loop {
+    var has_moved = false
     for i in 0..placed.size {
+      invariant if not has_moved {
+        every k in 0..i { is_right(placed, k, line, lakes) or placed[k].is_on_lake() }
+      }
+
       others = all_but(placed, i)
       if placed[i].is_on_lake() or suits(placed[i].middle, line, lakes, others) { continue }
       placed[i] = find_place(lakes[i], line, lakes, others) else at_home(lakes[i], line, others)
       has_moved = true
     }
+
+    if not has_moved { return }
   }
 }
 
 fn all_but(placed: [Label], i: Size) -> List<Label> { placed[..i] + placed[i + 1..] }
-
-fn suits(
-  middle: Point,
-  line: [Point],
-  lakes: [Frozen<Lake>],
-  others: [Label],
-  wish: Wish = Wish {},
-) -> Bool {
-  not Room(Patch.at(middle), line, lakes, others, wish).bars(Patch.at(middle))
-}
 
 fn new_label(
   choice: Label,
@@ -98,6 +193,10 @@ fn new_label(
   lakes: [Frozen<Lake>],
   others: [Label],
 ) -> Label? {
+  proved require is_unbroken(line) and is_for(choice, lake)
+  claim if result is some(label) { is_for(label, lake) }
+  claim if keeps_rules(choice.middle, line, lakes, others, 1000) { result?.middle == choice.middle }
+
   if not suits(choice.middle, line, lakes, others, wish: roomy) {
     return find_place(lake, line, lakes, others)
   }
@@ -108,6 +207,24 @@ fn new_label(
 
 // It's none if no place within reach keeps the rules.
 fn find_place(lake: Lake, line: [Point], lakes: [Frozen<Lake>], others: [Label]) -> Label? {
+  proved require is_unbroken(line)
+  claim if result is some(label) {
+    is_for(label, lake) and keeps_rules(label.middle, line, lakes, others, 0)
+  }
+
+  claim if result is none { not has_place(lake, line, lakes, others, 0) }
+  claim if has_place(lake, line, lakes, others, 1000) {
+    result is some(label) and keeps_rules(label.middle, line, lakes, others, 1000)
+  }
+
+  prove every middle: Point {
+    if keeps_rules(middle, line, lakes, others, 1000) {
+      keeps_rules(middle, line, lakes, others, 0)
+    }
+  } by {
+    labels.spare_is_more(middle, line, lakes, others)
+  }
+
   anchors = anchors_on(lake, line, others)
   for wish in [generous, tactful] {
     for anchor in anchors {
@@ -117,10 +234,10 @@ fn find_place(lake: Lake, line: [Point], lakes: [Frozen<Lake>], others: [Label])
   }
 
   // Each wish asks for more than the last, so the first that can't be met ends the search.
-  var middle = try Room(reach_of(lake), line, lakes, others, Wish {}).nearest(anchors)
+  var middle = try nearest(reach_of(lake), anchors, line, lakes, others)
   for wish in [roomy, tactful, generous] {
     if suits(middle, line, lakes, others, wish: wish) { continue }
-    middle = Room(reach_of(lake), line, lakes, others, wish).nearest(anchors) else break
+    middle = nearest(reach_of(lake), anchors, line, lakes, others, wish: wish) else break
   }
 
   led_from(middle, lake, anchors)
@@ -153,6 +270,8 @@ fn led_from(middle: Point, lake: Lake, anchors: [Point]) -> Label {
 // Where a leader may end, with those nearest the lake's tip first. It's on water that silt will
 // leave, and if it can be helped, that isn't under the river or another label.
 fn anchors_on(lake: Lake, line: [Point], others: [Label]) -> List<Point> {
+  claim every anchor in result { lake.points.has(anchor) }
+
   tip = lake.points[lake.points.size / 2]
   lasting = labels.lasting(lake).sorted_by(point => point.squared_distance(tip))
   seen = lasting.filter(point => {

@@ -3,7 +3,7 @@ import random
 import ./river { River }
 import ./sample
 import ./shapes { coiled_stroke, lake_at, line_through, shaky_stroke, sites_around }
-import ./sight { gap_to_bank, hidden_of, is_hidden, keeps_rules }
+import ./sight { gap_to_bank, hidden_of, is_hidden }
 import ./survey { Survey }
 import ./vector { Vector }
 
@@ -121,7 +121,7 @@ fn has_place(
     bottom: min(tip.y + 9000, 59_250),
   }
 
-  Room(reach, line, lakes, others, Wish { from_bank: spare }).nearest([tip]) is not none
+  nearest(reach, [tip], line, lakes, others, wish: Wish { from_bank: spare }) is not none
 }
 
 fn is_dry(point: Point, line: [Point]) -> Bool {
@@ -143,7 +143,7 @@ fn expect_well_placed(
   expect placed.map(label => label.year) == lakes.map(lake => lake.year)
   (were, middles) = (last.map(label => label.middle), placed.map(label => label.middle))
   is_kept = List.filled_by(placed.size, i => {
-    keeps_rules(middles[i], line, lakes, middles[..i] + middles[i + 1..])
+    sight.keeps_rules(middles[i], line, lakes, middles[..i] + middles[i + 1..])
   })
 
   changes = List.filled_by(placed.size, i => last.get(i) != placed[i]).count(is_new => is_new)
@@ -160,8 +160,8 @@ fn expect_well_placed(
 
     // Only a label that has no room may push out one that was in the right.
     if i < last.size {
-      expect not keeps_rules(were[i], line, lakes, middles[..i] + middles[i + 1..])
-      expect is_crowded or not keeps_rules(were[i], line, lakes, were[..i] + were[i + 1..])
+      expect not sight.keeps_rules(were[i], line, lakes, middles[..i] + middles[i + 1..])
+      expect is_crowded or not sight.keeps_rules(were[i], line, lakes, were[..i] + were[i + 1..])
     }
 
     // When several move, one may take a place that another is about to leave.
@@ -169,11 +169,11 @@ fn expect_well_placed(
     is_roomy = gap_to_bank(label.middle, line) > 999.999
     expect is_roomy or not has_place(lake, line, lakes, others, 1000)
     choice = labels.first_choices(lakes)[i].middle
-    if i >= last.size and keeps_rules(choice, line, lakes, were, spare: 1000.0) {
+    if i >= last.size and sight.keeps_rules(choice, line, lakes, were, spare: 1000.0) {
       expect label.middle == choice
     } else if not label.is_on_lake() {
       expect not sight.lasting(lake).any(point => {
-        keeps_rules(point, line, lakes, middles[..i] + middles[i + 1..], spare: 1000.0)
+        sight.keeps_rules(point, line, lakes, middles[..i] + middles[i + 1..], spare: 1000.0)
           and not others.any(other => sight.is_under(point, other.anchor))
       })
     }

@@ -1,5 +1,6 @@
 // The label that gives a lake's year, and the place that it would take if there were no river.
 import ./ink { lake_reach }
+import ./patch { Patch }
 import ./point { Point, map_height, map_width }
 import ./river { Lake }
 
@@ -11,7 +12,69 @@ pub const height = 1500
 pub const furthest_ring = 6
 
 // `anchor` is on the lake, and `middle` is where the year is written.
-pub data Label { year: Int, anchor: Point, middle: Point }
+pub data Label { year: Int, anchor: Point, middle: Point } where is_inside_frame(middle)
+
+pub fn is_inside_frame(middle: Point) -> Bool {
+  width / 2 <= middle.x <= map_width - width / 2
+    and height / 2 <= middle.y <= map_height - height / 2
+}
+
+// Whether a label with this middle is apart from the others, is off the channel by so many meters,
+// and doesn't help to hide over half of any lake.
+pub spec fn keeps_rules(
+  middle: Point,
+  line: [Point],
+  lakes: [Frozen<Lake>],
+  others: [Label],
+  spare: Int,
+) -> Bool {
+  (every other in others { are_apart(middle, other.middle) })
+    and (every i in 1..line.size { misses(middle, line[i - 1], line[i], spare) })
+    and every lake in lakes { not helps_to_hide(middle, lake, others) }
+}
+
+pub proof fn spare_is_more(middle: Point, line: [Point], lakes: [Frozen<Lake>], others: [Label]) {
+  claim if keeps_rules(middle, line, lakes, others, 1000) {
+    keeps_rules(middle, line, lakes, others, 0)
+  }
+
+  prove every i in 1..line.size {
+    if misses(middle, line[i - 1], line[i], 1000) { misses(middle, line[i - 1], line[i], 0) }
+  } by {
+    patch.comes_within_more(ground_of(middle), 450, 1450, line[i - 1], line[i])
+  }
+}
+
+pub spec fn are_apart(a: Point, b: Point) -> Bool {
+  (a.x - b.x).abs() >= 3200 or (a.y - b.y).abs() >= 1500
+}
+
+pub spec fn ground_of(middle: Point) -> Patch {
+  Patch {
+    left: middle.x - 1600,
+    top: middle.y - 750,
+    right: middle.x + 1600,
+    bottom: middle.y + 750,
+  }
+}
+
+// A bank is 450 m from midstream.
+pub spec fn misses(middle: Point, a: Point, b: Point, spare: Int) -> Bool {
+  not ground_of(middle).comes_within(450 + spare, a, b)
+}
+
+pub spec fn helps_to_hide(middle: Point, lake: Lake, others: [Label]) -> Bool {
+  hidden = lasting(lake).count(point => is_under(middle, point, 0) or is_under_any(others, point))
+  2 * hidden > lasting(lake).size and any point in lasting(lake) { is_under(middle, point, 0) }
+}
+
+pub spec fn is_under(middle: Point, point: Point, margin: Int) -> Bool {
+  (point.x - middle.x).abs() < 1600 + margin and (point.y - middle.y).abs() < 750 + margin
+}
+
+pub spec fn is_under_any(placed: [Label], point: Point) -> Bool {
+  any label in placed { is_under(label.middle, point, 0) }
+}
 
 // The top left one and the bottom right.
 pub fn Label.corners(self) -> (Point, Point) {

@@ -1,6 +1,6 @@
 import ./labeling
 import ./shapes { lake_at }
-import ./sight { is_hidden, is_under }
+import ./sight { is_hidden }
 
 test "a lake's year is written at its tip" {
   tip = Point { x: 16_000, y: 16_000 }
@@ -38,7 +38,7 @@ test "labels leave half of each lake in a group in view, and the places that old
   choices = first_choices(lakes)
   for i, choice in choices {
     expect not is_hidden(lakes[i], [choice.middle])
-    for older in choices[..i] { expect not is_under(choice.middle, older.anchor) }
+    for older in choices[..i] { expect not sight.is_under(choice.middle, older.anchor) }
   }
 
   // A label that keeps the rules at its first choice takes it, whatever leader ends there.
@@ -46,6 +46,6 @@ test "labels leave half of each lake in a group in view, and the places that old
   for i, label in labels {
     expect not is_hidden(lakes[i], labels.map(other => other.middle))
     if label.middle == choices[i].middle { continue }
-    for older in labels[..i] { expect not is_under(label.middle, older.anchor) }
+    for older in labels[..i] { expect not sight.is_under(label.middle, older.anchor) }
   }
 }

@@ -1,5 +1,7 @@
 // Upright rectangles on the map, such as the ground that a label covers.
-import ./point { Point, map_width }
+import ./point { Point, are_joined, channel_width, map_width }
+
+part proofs/reaches
 
 // A patch may hang over the frame. JavaScript is much quicker with numbers that have a range.
 pub type Meters = Int where -map_width <= it <= 2 * map_width
@@ -26,27 +28,93 @@ pub fn Patch.halves(self) -> (Patch, Patch)? {
   }
 }
 
+pub spec fn Patch.has(self, point: Point) -> Bool {
+  @left <= point.x <= @right and @top <= point.y <= @bottom
+}
+
 // Whether a point is inside the patch, and not just on its edge.
 pub fn Patch.surrounds(self, point: Point) -> Bool {
   @left < point.x < @right and @top < point.y < @bottom
 }
 
-// Whether any of the patch is less than so many meters from the straight line between a and b. The
-// line has to be too short to pass through the patch with both of its ends further away than that.
+// The way from the point (x, y) to the place that's `part / whole` of the way down a reach.
+spec data Gap { x: Int, y: Int, part: Int, whole: Int }
+
+// Whether any of the patch is less than so many meters from any place on the reach from a to b.
+pub spec fn Patch.comes_within(self, meters: Int, a: Point, b: Point) -> Bool {
+  any gap: Gap { @has_gap(gap, a, b, meters) }
+}
+
+spec fn Patch.has_gap(self, gap: Gap, a: Point, b: Point, meters: Int) -> Bool {
+  Gap { x, y, part, whole } = gap
+  (@left <= x <= @right and @top <= y <= @bottom and 0 <= part <= whole and whole > 0)
+    and is_short(
+      whole * (x - a.x) - part * (b.x - a.x),
+      whole * (y - a.y) - part * (b.y - a.y),
+      meters,
+      whole,
+    )
+}
+
+// Whether a step is under so many meters long, when it's given `whole` times too large.
+spec fn is_short(x: Int, y: Int, meters: Int, whole: Int) -> Bool {
+  x * x + y * y < (meters * whole) * (meters * whole)
+}
+
+pub proof fn larger_comes_within(small: Patch, large: Patch, meters: Int, a: Point, b: Point) {
+  require large.left <= small.left, small.right <= large.right
+  require large.top <= small.top, small.bottom <= large.bottom
+  claim if small.comes_within(meters, a, b) { large.comes_within(meters, a, b) }
+
+  prove every gap: Gap {
+    if small.has_gap(gap, a, b, meters) { large.has_gap(gap, a, b, meters) }
+  }
+}
+
+pub proof fn comes_within_more(patch: Patch, less: Int, more: Int, a: Point, b: Point) {
+  require 0 <= less <= more
+  claim if patch.comes_within(less, a, b) { patch.comes_within(more, a, b) }
+
+  prove every gap: Gap {
+    if patch.has_gap(gap, a, b, less) { patch.has_gap(gap, a, b, more) }
+  }
+}
+
+pub spec fn Patch.is_broad(self) -> Bool {
+  @right - @left >= channel_width and @bottom - @top >= channel_width
+}
+
+// A reach is too short to pass through a patch with neither of its ends near it. So it's enough to
+// try the corners, and the points that are nearest to those ends.
 pub fn Patch.is_near(self, a: Point, b: Point, meters: u16) -> Bool {
-  @left <= @right
-    and @top <= @bottom
-    and @may_be_near(a, b, meters)
-    and (is_near(a.x.clamp(@left, @right), a.y.clamp(@top, @bottom), a, b, meters)
-      or is_near(b.x.clamp(@left, @right), b.y.clamp(@top, @bottom), a, b, meters)
-      or is_near(@left, @top, a, b, meters)
-      or is_near(@right, @top, a, b, meters)
-      or is_near(@left, @bottom, a, b, meters)
-      or is_near(@right, @bottom, a, b, meters))
+  claim if result { @comes_within(meters, a, b) }
+  claim if @is_broad()
+      and are_joined(a, b)
+      and 2 * meters >= channel_width
+      and @comes_within(meters, a, b) {
+    result
+  }
+
+  if @left > @right or @top > @bottom or not @may_be_near(a, b, meters) { return false }
+  proof six_points_tell(self, a, b, meters)
+  is_near(a.x.clamp(@left, @right), a.y.clamp(@top, @bottom), a, b, meters)
+    or is_near(b.x.clamp(@left, @right), b.y.clamp(@top, @bottom), a, b, meters)
+    or is_near(@left, @top, a, b, meters)
+    or is_near(@right, @top, a, b, meters)
+    or is_near(@left, @bottom, a, b, meters)
+    or is_near(@right, @bottom, a, b, meters)
 }
 
 // This is quicker, since it only asks about the box round the line.
 pub fn Patch.may_be_near(self, a: Point, b: Point, meters: u16) -> Bool {
+  claim if @comes_within(meters, a, b) { result } by {
+    prove every gap: Gap {
+      if @has_gap(gap, a, b, meters) { result }
+    } by {
+      is_in_box_round_reach(self, a, b, meters, gap)
+    }
+  }
+
   max(a.x, b.x) + meters > @left
     and min(a.x, b.x) - meters < @right
     and max(a.y, b.y) + meters > @top
@@ -55,6 +123,8 @@ pub fn Patch.may_be_near(self, a: Point, b: Point, meters: u16) -> Bool {
 
 // Whether (x, y) is less than so many meters from the straight line between a and b.
 fn is_near(x: Meters, y: Meters, a: Point, b: Point, meters: u16) -> Bool {
+  claim result == is_near_reach(x - a.x, y - a.y, b.x - a.x, b.y - a.y, meters)
+
   (along, aside) = (
     (x - a.x) * (b.x - a.x) + (y - a.y) * (b.y - a.y),
     (x - a.x) * (b.y - a.y) - (y - a.y) * (b.x - a.x),

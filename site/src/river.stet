@@ -51,7 +51,7 @@ pub proof fn channel_misses_rock(river: River, i: Int, site: Site, part: Int, wh
   water_misses_stone(a, b, site, part, whole)
 }
 
-spec fn is_unbroken(line: [Point]) -> Bool {
+pub spec fn is_unbroken(line: [Point]) -> Bool {
   every i in 1..line.size { are_joined(line[i - 1], line[i]) }
 }
 
@@ -132,7 +132,10 @@ pub fn River.along(points: [Point], year: Int) -> River? {
   claim (result is not none)
     == (points.size >= 2 and every i in 1..points.size { are_joined(points[i - 1], points[i]) })
   claim if result is some(river) {
-    river.points == points and river.year == year and river.lakes.is_empty()
+    river.points == points
+      and river.year == year
+      and river.lakes.is_empty()
+      and river.labels.is_empty()
   }
 
   if points.size < 2 { return none }
@@ -175,7 +178,10 @@ pub fn River.clear_rock(edit self, sites: [Site]) {
 pub fn River.pass_spring(edit self, targets: [Point]) {
   require targets.size == @points.size
   claim @year == old @year + 1
-  claim @source == old @source and @mouth == old @mouth and @rock == old @rock
+  claim @source == old @source
+    and @mouth == old @mouth
+    and @rock == old @rock
+    and @labels == old @labels
   claim @lakes.size >= old @lakes.size and @lakes[..old @lakes.size] == old @lakes
   claim every i in old @lakes.size..@lakes.size { @lakes[i].year == @year }
   claim @follows(old self) and @is_settled()
@@ -188,7 +194,10 @@ pub fn River.pass_spring(edit self, targets: [Point]) {
 
 // Brings the labels up to date, once the year's necks have been cut.
 pub fn River.place_labels(edit self) {
+  proved require labeling.are_for(@labels, @lakes)
   claim identical(self, River { ..old self, labels: @labels })
+  claim labeling.are_placed(@labels, @points, @lakes)
+  claim labeling.stay_put(old @labels, @labels, @points, @lakes)
 
   @labels = labeling.for_year(@labels, @points, @lakes)
 }

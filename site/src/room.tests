@@ -1,7 +1,7 @@
 import random
 
 import ./shapes { lake_at, line_through }
-import ./sight { keeps_rules }
+import ./sight
 
 const corner = Point { x: 40_000, y: 30_000 }
 const field = Patch { left: 40_000, top: 30_000, right: 46_000, bottom: 33_000 }
@@ -14,24 +14,24 @@ test "a gap that a label fits to the meter is found, and one that's a meter less
   hairpin =
     line_through([(30_000, 31_000), (60_000, 31_000), (60_000, far_bank), (30_000, far_bank)])
   others = [40_123, 46_523 - narrower].map(x => label_at(Point { x, y: 32_000 }))
-  found = Room(field, hairpin, [], others, Wish {}).nearest([corner])
+  found = nearest(field, [corner], hairpin, [], others)
   expect found == if narrower + lower == 0 { some(Point { x: 43_323, y: 32_200 }) } else { none }
 }
 
 test "a wish can ask for a gap by the bank, by a lake, or by the end of another label's leader" {
   line = line_through([(30_000, 29_000), (60_000, 29_000)])
   column = Patch { ..field, right: 40_000 }
-  expect Room(column, line, [], [], Wish {}).nearest([corner])?.y == 30_200
-  expect Room(column, line, [], [], Wish { from_bank: 1000 }).nearest([corner])?.y == 31_200
+  expect nearest(column, [corner], line, [], [])?.y == 30_200
+  expect nearest(column, [corner], line, [], [], wish: Wish { from_bank: 1000 })?.y == 31_200
 
   // This lake's lasting points are on its east and south sides, and half are on the south.
   pond = [lake_at(39_700, 29_700, side: 600)]
-  below = Room(column, [], pond, [], Wish {}).nearest([corner]) else panic("there's room")
-  expect Room(column, [], pond, [], Wish { from_lakes: 500 }).nearest([corner])?.y == below.y + 500
+  below = nearest(column, [corner], [], pond, []) else panic("there's room")
+  expect nearest(column, [corner], [], pond, [], wish: Wish { from_lakes: 500 })?.y == below.y + 500
 
   led = [Label { year: 1500, anchor: corner, middle: Point { x: 10_000, y: 10_000 } }]
-  expect Room(column, [], [], led, Wish {}).nearest([corner]) == corner
-  expect Room(column, [], [], led, Wish { shows_anchors: true }).nearest([corner])?.y == 30_750
+  expect nearest(column, [corner], [], [], led) == corner
+  expect nearest(column, [corner], [], [], led, wish: Wish { shows_anchors: true })?.y == 30_750
 }
 
 fn in_field(edit rng: random.Rng) -> Point {
@@ -53,16 +53,15 @@ test "the search finds a place that keeps the rules, and trying places finds non
 
   (target, spare) = (in_field(edit rng), 1000 * rng.below(2))
   wish = Wish { from_bank: spare }
-  found = Room(field, line, lakes, others.map(label_at), wish).nearest([target])
+  found = nearest(field, [target], line, lakes, others.map(label_at), wish: wish)
   if found is some(middle) {
-    expect keeps_rules(middle, line, lakes, others, spare: F64(spare))
+    expect sight.keeps_rules(middle, line, lakes, others, spare: F64(spare))
   }
 
   for _ in 0..200 {
     tried = in_field(edit rng)
-    is_free = keeps_rules(tried, line, lakes, others, spare: F64(spare))
-    expect Room(Patch.at(tried), line, lakes, others.map(label_at), wish).bars(Patch.at(tried))
-      == not is_free
+    is_free = sight.keeps_rules(tried, line, lakes, others, spare: F64(spare))
+    expect suits(tried, line, lakes, others.map(label_at), wish: wish) == is_free
     if is_free {
       middle = found else panic("there's room at {tried.x}, {tried.y}")
       expect 9 * distance(Patch.at(middle), [target]) <= 10 * distance(Patch.at(tried), [target])

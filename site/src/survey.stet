@@ -2,6 +2,7 @@
 import ./banks { Bank }
 import ./era { Year, first_year, last_year }
 import ./flow
+import ./labeling
 import ./point { Point }
 import ./river { River, is_cut }
 import ./rock { Site }
@@ -28,6 +29,11 @@ pub type Survey {
   claim every i in 1..@rivers.size { @rivers[i].follows(@rivers[i - 1]) }
   claim every lake in @rivers[0].lakes { lake.year == first_year }
   claim every river in @rivers { river.is_settled() }
+  // Each lake has its label, which keeps the rules if it can, and moves only when it has to.
+  claim every river in @rivers { labeling.are_placed(river.labels, river.points, river.lakes) }
+  claim every i in 1..@rivers.size {
+    labeling.stay_put(@rivers[i - 1].labels, @rivers[i].labels, @rivers[i].points, @rivers[i].lakes)
+  }
 
 // Makes a stroke into a border. Any loop that's been drawn shut is cut off in the treaty's own
 // year.
