@@ -13,7 +13,11 @@ part proofs/labeling
 
 // A label that was put right by the bank would creep along ahead of a bend.
 const roomy = Wish { from_bank: 1000 }
+
+// A leader that ends under another label doesn't show which lake it means.
 const tactful = Wish { ..roomy, shows_anchors: true }
+
+// The rules count a lake's points, but its water is wider than they are.
 const generous = Wish { ..tactful, from_lakes: lake_reach }
 
 // Whether each lake has one label, which keeps the rules. One that has no place within reach is on
@@ -110,16 +114,8 @@ fn step_aside(
   }
 
   loop {
-    invariant if are_right_or_home(old placed, line, lakes) {
-      are_right_or_home(placed, line, lakes)
-    }
-
     var has_moved = false, is_unsettled = false
     for i in 0..placed.size {
-      invariant if are_right_or_home(old placed, line, lakes) {
-        are_right_or_home(placed, line, lakes)
-      }
-
       invariant if not has_moved {
         every k in 0..i {
           (k >= last.size
@@ -155,7 +151,6 @@ fn move(edit placed: List<Label>, i: Size, label: Label, _line: [Point], _lakes:
   claim if are_right_or_home(old placed, _line, _lakes) { are_right_or_home(placed, _line, _lakes) }
 
   placed[i] = label
-  prove rest_of(placed, i) == rest_of(old placed, i)
   proof spoils_none(old placed, placed, i, _line, _lakes)
 }
 
@@ -217,12 +212,11 @@ fn find_place(lake: Lake, line: [Point], lakes: [Frozen<Lake>], others: [Label])
     result is some(label) and keeps_rules(label.middle, line, lakes, others, 1000)
   }
 
+  // A place with a kilometer to spare keeps the rules without it too.
   prove every middle: Point {
     if keeps_rules(middle, line, lakes, others, 1000) {
       keeps_rules(middle, line, lakes, others, 0)
     }
-  } by {
-    labels.spare_is_more(middle, line, lakes, others)
   }
 
   anchors = anchors_on(lake, line, others)

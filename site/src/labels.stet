@@ -33,18 +33,6 @@ pub spec fn keeps_rules(
     and every lake in lakes { not helps_to_hide(middle, lake, others) }
 }
 
-pub proof fn spare_is_more(middle: Point, line: [Point], lakes: [Frozen<Lake>], others: [Label]) {
-  claim if keeps_rules(middle, line, lakes, others, 1000) {
-    keeps_rules(middle, line, lakes, others, 0)
-  }
-
-  prove every i in 1..line.size {
-    if misses(middle, line[i - 1], line[i], 1000) { misses(middle, line[i - 1], line[i], 0) }
-  } by {
-    patch.comes_within_more(ground_of(middle), 450, 1450, line[i - 1], line[i])
-  }
-}
-
 pub spec fn are_apart(a: Point, b: Point) -> Bool {
   (a.x - b.x).abs() >= 3200 or (a.y - b.y).abs() >= 1500
 }

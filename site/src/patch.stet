@@ -61,25 +61,6 @@ spec fn is_short(x: Int, y: Int, meters: Int, whole: Int) -> Bool {
   x * x + y * y < (meters * whole) * (meters * whole)
 }
 
-pub proof fn larger_comes_within(small: Patch, large: Patch, meters: Int, a: Point, b: Point) {
-  require large.left <= small.left, small.right <= large.right
-  require large.top <= small.top, small.bottom <= large.bottom
-  claim if small.comes_within(meters, a, b) { large.comes_within(meters, a, b) }
-
-  prove every gap: Gap {
-    if small.has_gap(gap, a, b, meters) { large.has_gap(gap, a, b, meters) }
-  }
-}
-
-pub proof fn comes_within_more(patch: Patch, less: Int, more: Int, a: Point, b: Point) {
-  require 0 <= less <= more
-  claim if patch.comes_within(less, a, b) { patch.comes_within(more, a, b) }
-
-  prove every gap: Gap {
-    if patch.has_gap(gap, a, b, less) { patch.has_gap(gap, a, b, more) }
-  }
-}
-
 pub spec fn Patch.is_broad(self) -> Bool {
   @right - @left >= channel_width and @bottom - @top >= channel_width
 }

@@ -133,8 +133,6 @@ fn may_reach(ground: Patch, a: Point, b: Point, wish: Wish) -> Bool {
         and middle.y + 750 <= ground.bottom {
       misses(middle, a, b, wish.from_bank)
     }
-  } by {
-    patch.larger_comes_within(ground_of(middle), ground, 450 + wish.from_bank, a, b)
   }
 
   ground.may_be_near(a, b, wish.from_midstream())
@@ -196,11 +194,6 @@ fn Room.bars(self, middles: Patch) -> Bool {
   core = Patch { left: right, top: bottom, right: left, bottom: top }.grown(width / 2, height / 2)
   (crowd, shore) =
     (core.grown(width / 2, height / 2), core.grown(@wish.from_lakes, @wish.from_lakes))
-  prove every middle: Point {
-    if middles.has(middle) and @allows(middle) { @allows_core(core, shore) }
-  } by {
-    core_is_covered(self, core, shore, middle)
-  }
 
   @others.any(other => crowd.surrounds(other))
     or @reaches.any(((a, b)) => core.is_near(a, b, @wish.from_midstream()))

@@ -41,9 +41,6 @@ proof fn spoils_not(
     is_right(before, j, line, lakes)
   claim is_right(after, j, line, lakes)
 
-  are_the_rest(before, j)
-  are_the_rest(after, i)
-  are_the_rest(after, j)
   prove every lake in lakes { not helps_to_hide(after[j].middle, lake, rest_of(after, j)) } by {
     hides_no_more(
       lake,
@@ -53,14 +50,6 @@ proof fn spoils_not(
       rest_of(before, j),
       rest_of(after, j),
     )
-  }
-}
-
-proof fn are_the_rest(placed: [Label], i: Int) {
-  require 0 <= i < placed.size
-  claim every k in 0..placed.size { k == i or rest_of(placed, i).has(placed[k]) }
-  claim every label in rest_of(placed, i) {
-    any k in 0..placed.size { k != i and placed[k] == label }
   }
 }
 
@@ -81,19 +70,4 @@ proof fn hides_no_more(
   }
 
   claim not helps_to_hide(label.middle, lake, after)
-
-  spec points = labels.lasting(lake)
-  if any point in points { is_under(moved.middle, point, 0) } {
-    room.count_grows(
-      points,
-      point => is_under(label.middle, point, 0) or is_under_any(after, point),
-      point => is_under(moved.middle, point, 0) or is_under_any(its_others, point),
-    )
-  } else {
-    room.count_grows(
-      points,
-      point => is_under(label.middle, point, 0) or is_under_any(after, point),
-      point => is_under(label.middle, point, 0) or is_under_any(before, point),
-    )
-  }
 }

@@ -67,17 +67,14 @@ proof fn near_place(x: Int, y: Int, dx: Int, dy: Int, meters: Int, part: Int, wh
   spec (along, aside, length) = (x * dx + y * dy, x * dy - y * dx, dx * dx + dy * dy)
   spec (across, down) = (whole * x - part * dx, whole * y - part * dy)
   spec (gap, rest) = (across * across + down * down, whole - part)
-  if along <= 0 {
-    prove gap == whole * whole * (x * x + y * y) - 2 * whole * part * along + part * part * length
-    prove whole * whole * (x * x + y * y) <= gap
-  } else if along >= length {
+  if along >= length {
     spec to_end = (x - dx) * (x - dx) + (y - dy) * (y - dy)
     prove gap == whole * whole * to_end + 2 * whole * rest * (along - length) + rest * rest * length
-    prove whole * rest >= 0
     prove whole * rest * (along - length) >= 0 and rest * rest * length >= 0
-    prove whole * whole * to_end <= gap
-  } else {
+  } else if along > 0 {
     spec slip = whole * along - part * length
+
+    // The gap has one part that's square across the reach, and one that's along it.
     prove gap * length == whole * whole * (aside * aside) + slip * slip
     divides_out(gap, aside, slip, meters, length, whole)
   }
@@ -87,9 +84,6 @@ proof fn divides_out(gap: Int, aside: Int, slip: Int, meters: Int, length: Int, 
   require gap * length == whole * whole * (aside * aside) + slip * slip
   require gap < (meters * whole) * (meters * whole), length > 0
   claim aside * aside < meters * meters * length
-
-  prove gap * length < (meters * whole) * (meters * whole) * length
-  prove slip * slip >= 0
 }
 
 // The reach meets the line of the patch's left or right edge, near the patch.
@@ -129,8 +123,6 @@ proof fn near_end(x: Int, y: Int, dx: Int, dy: Int, meters: Int, part: Int, whol
   require whole * x.abs() <= part * dx.abs(), whole * y.abs() <= part * dy.abs()
   claim is_short(x, y, meters, 1)
 
-  prove 2 * x.abs() <= dx.abs() and 2 * y.abs() <= dy.abs()
-
   shorter(2 * x, 2 * y, dx, dy, 900, 1)
 }
 
@@ -153,18 +145,10 @@ proof fn from_start(
   claim is_found(left, top, right, bottom, dx, dy, meters)
 
   if left > 0 {
-    on_the_way(left, dx, part, whole, dy, top - meters, bottom + meters)
     meets_edge(left, top, right, bottom, dx, dy, meters, left, left, dx)
   } else if right < 0 {
-    on_the_way(-right, -dx, part, whole, dy, top - meters, bottom + meters)
     meets_edge(left, top, right, bottom, dx, dy, meters, right, -right, -dx)
   }
-}
-
-proof fn on_the_way(x: Int, dx: Int, part: Int, whole: Int, dy: Int, low: Int, high: Int) {
-  require 0 <= part <= whole, whole > 0, x > 0, whole * x <= part * dx
-  require low < 0 < high, whole * low < part * dy < whole * high
-  claim x <= dx and dx * low < x * dy < dx * high
 }
 
 proof fn level_with(
@@ -186,18 +170,8 @@ proof fn level_with(
   if top - meters < 0 < bottom + meters {
     from_start(left, top, right, bottom, dx, dy, meters, part, whole)
   } else {
-    prove dy.abs() < 900
-    prove top - meters < dy < bottom + meters
     from_start(left - dx, top - dy, right - dx, bottom - dy, -dx, -dy, meters, whole - part, whole)
-    is_symmetric(left, top, dx, dy, meters)
-    is_symmetric(right, top, dx, dy, meters)
-    is_symmetric(left, bottom, dx, dy, meters)
-    is_symmetric(right, bottom, dx, dy, meters)
   }
-}
-
-proof fn is_symmetric(x: Int, y: Int, dx: Int, dy: Int, meters: Int) {
-  claim is_near_reach(x, y, dx, dy, meters) == is_near_reach(x - dx, y - dy, -dx, -dy, meters)
 }
 
 proof fn none_is_overlooked(
@@ -220,7 +194,6 @@ proof fn none_is_overlooked(
 
   spec (across, down) = (whole * x - part * dx, whole * y - part * dy)
   each_is_short(across, down, meters, whole)
-  prove whole * left <= whole * x <= whole * right and whole * top <= whole * y <= whole * bottom
   if whole * left <= part * dx <= whole * right {
     level_with(left, top, right, bottom, dx, dy, meters, part, whole)
   } else if whole * top <= part * dy <= whole * bottom {
@@ -248,8 +221,6 @@ proof fn is_in_box_round_reach(patch: Patch, a: Point, b: Point, meters: Int, ga
 proof fn is_alongside(x: Int, dx: Int, meters: Int, part: Int, whole: Int) {
   require 0 <= part <= whole, whole > 0, (whole * x - part * dx).abs() < meters * whole
   claim min(0, dx) - meters < x < max(0, dx) + meters
-
-  prove whole * min(0, dx) <= part * dx <= whole * max(0, dx)
 }
 
 // The nearest place on a reach is one of its ends, or is square across from the point.
@@ -281,7 +252,6 @@ proof fn is_square_across(x: Int, y: Int, dx: Int, dy: Int, meters: Int, along: 
 
   spec (across, down) = (length * x - along * dx, length * y - along * dy)
   prove across * across + down * down == length * (aside * aside)
-  prove length * (aside * aside) < length * (meters * meters * length)
 }
 
 // What `Patch.is_near` tries.

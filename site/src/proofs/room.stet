@@ -12,7 +12,7 @@ spec fn Water.allows(self, middle: Point, margin: Int) -> Bool {
   @in_view.count(point => is_under(middle, point, margin)) <= @spare
 }
 
-pub proof fn count_grows(points: [Point], few: fn(Point) -> Bool, many: fn(Point) -> Bool) {
+proof fn count_grows(points: [Point], few: fn(Point) -> Bool, many: fn(Point) -> Bool) {
   require every point in points {
     if few(point) { many(point) }
   }
@@ -48,44 +48,4 @@ proof fn water_is_right(water: Water, lake: Lake, others: [Label], middle: Point
     point => is_under(middle, point, margin),
   )
   count_range(water.in_view, point => is_under(middle, point, 0))
-}
-
-spec fn Room.allows_core(self, core: Patch, shore: Patch) -> Bool {
-  (every reach in @reaches {
-    not core.comes_within(450 + @wish.from_bank, reach.0, reach.1)
-  })
-    and every water in @waters {
-      water.in_view.count(point => shore.surrounds(point)) <= water.spare
-    }
-}
-
-// A label covers all of the core, so it runs into whatever the core does.
-proof fn core_is_covered(room: Room, core: Patch, shore: Patch, middle: Point) {
-  spec margin = room.wish.from_lakes
-
-  require middle.x - 1600 <= core.left, core.right <= middle.x + 1600
-  require middle.y - 750 <= core.top, core.bottom <= middle.y + 750
-  require every point: Point {
-    if shore.surrounds(point) { is_under(middle, point, margin) }
-  }
-
-  require room.allows(middle)
-
-  claim room.allows_core(core, shore)
-
-  prove every reach in room.reaches {
-    not core.comes_within(450 + room.wish.from_bank, reach.0, reach.1)
-  } by {
-    patch.larger_comes_within(core, ground_of(middle), 450 + room.wish.from_bank, reach.0, reach.1)
-  }
-
-  prove every water in room.waters {
-    water.in_view.count(point => shore.surrounds(point)) <= water.spare
-  } by {
-    count_grows(
-      water.in_view,
-      point => shore.surrounds(point),
-      point => is_under(middle, point, margin),
-    )
-  }
 }
