@@ -18,6 +18,9 @@ pub table Pace | label: Str | years_a_second: F64 {
 const opening_year = 1660
 const opening_seed: u64 = 2
 
+// Where hundreds of labels are short of room, the years go by more slowly so that frames don't.
+const longest_frame = 100ms
+
 pub var survey = opening_survey()
 
 // A finished survey takes some megabytes, so only so many are kept.
@@ -44,9 +47,10 @@ task pass_springs {
     // A hidden tab gets no frames, so a long gap counts as a short one.
     years_due += @pace.years_a_second * min(now - last_frame, 250.0) / 1000.0
     last_frame = now
+    began = Clock.monotonic()
     while years_due >= 1.0 {
       @survey.pass_spring()
-      years_due -= 1.0
+      years_due = if Clock.monotonic() - began < longest_frame { years_due - 1.0 } else { 0.0 }
     }
   }
 
