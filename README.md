@@ -11,11 +11,6 @@ It's written in Stet, whose pages are experimental. It has only been tried in Ch
     stet test           # needs Node 22.15 or later, and Chromium
     stet prove
 
-## Open questions
-
-- **May a label move?** It never does, so it can lie over the river, which then looks broken, or hide
-  a small lake that came after its own. It could step aside instead.
-
 ## Using it
 
 - **Border.** Drag across the map, or press Surprise me. The line is carried on to the map's edges,
@@ -33,13 +28,46 @@ It's written in Stet, whose pages are experimental. It has only been tried in Ch
 Drawing, painting and erasing need a pointer. For now a reload loses the map, so the browser asks
 first if anything has been made.
 
+## The lakes' labels
+
+Each lake has one label, 3.2 by 1.5 km, which gives its year. In every year these rules hold:
+
+- No part of a label covers the channel, out to both banks.
+- All the labels together leave in view at least half of each lake's lasting water. That's what silt
+  will leave, and it's counted as the middle half of the lake's points.
+- Labels keep apart and inside the frame, and each is on its own lake or has a leader to it. A leader
+  may cross the river, and passes under other labels.
+
+A label stays where it was the year before, unless it would break a rule there. Then it goes where
+it has a kilometer to spare from the river's bank, on its own lake if possible, and else close by.
+Failing that, it takes any place that keeps the rules. It keeps off the end of another label's
+leader, unless it would lose that kilometer by doing so.
+
+A new label is placed in the same way, but first tries the place that it would take if there were no
+river. That's at or near its lake's tip, or beside a small lake, and it goes there if that keeps the
+rules with the kilometer to spare.
+
+When a label is placed or moved, its leader ends on a part of its lake that the river doesn't cover,
+if there is one. The ends that silt up don't count. Each year keeps its labels, so it looks the same
+however you got to it.
+
+The limits:
+
+- **If no place within six labels' distance keeps the rules, the label is written on its lake**
+  regardless, until there is one. That distance is 19.2 km across and 9 km up or down, from the
+  lake's tip. A label that's in its way then moves, or is written on its own lake too.
+- Labels move one at a time, and none is shuffled along to make room for another.
+- Where hundreds of lakes are crowded together, the years go by more slowly than the pace says, so
+  that the page keeps answering.
+
 ## The countries' names
 
 Each name is written once and whole, inside the frame, on its own side of the original border. It
 lies on open land, clear of the river, the old channels and their pale ground, the lakes and their
 labels, the hatching and the rock. It stays put until something comes closer than a kilometer
 to it, and then moves, and shrinks if it has to, from at most 25 px down to 9 px. At 9 px it may
-also close up its letters, wrap between its words, or turn to read up the map.
+also close up its letters, wrap between its words, or turn to read up the map. It gives way to a
+label that has moved onto it, as it does to a new one.
 
 A name's place follows from the history up to the year that's shown. So a year looks the same
 however you got to it, and the saved poster matches the page.
@@ -49,7 +77,8 @@ The limits:
 - **If a country has no open land that's large enough, its name is written on top** of whatever is
   there, on a patch of the country's color. It covers rock, old channels or hatching in preference
   to water, and goes back to open land when a cutoff or the eraser frees some. A name that's on
-  water also looks for drier ground every 25 years, so it may be that late in finding some.
+  water also looks for drier ground every 25 years, so it may stay on water for that long. A name
+  doesn't move just because a label has left some land free.
 - Room is measured in squares of 250 m, with a small gap round the letters, so a name can miss a
   clearing that's only a few hundred meters larger than itself. A lake's silted ends count as lake,
   and old channels and hatching count even while they're switched off.
@@ -85,7 +114,19 @@ its neck, unless the river crosses itself there.** Its lake may then be tiny.
 - **Painting and erasing change only that year's rock.** Its river and lakes stay as they were, and
   so do the earlier years. Stones land on just the brushed sites that are clear of the river. The
   later years are forgotten, but only if the rock did change.
-- **Each lake gets exactly one label,** which has its year, is anchored on it, and never moves.
+
+**Proved of the labels,** in every year of a survey:
+
+- **Each lake has exactly one label,** which has its year and is anchored on it.
+- **No label covers the channel, overlaps another or helps to hide over half of a lake,** unless no
+  place within six labels' distance would do, with the others where they are. Then it's on its lake.
+  That goes for every place, to the meter, and for the whole channel between the river's points.
+- **A label is where it was the year before,** unless it would break a rule there, among the others
+  as they now stand. Painting, erasing and sliding move none.
+- **When a place is chosen,** it has the kilometer to spare if any within that distance does, and a
+  new label takes its first choice if that has.
+
+That a label is inside the frame is checked each time that one is made.
 
 **Proved of the names:**
 
@@ -94,9 +135,11 @@ its neck, unless the river crosses itself there.** Its lake may then be tiny.
   off the water if it can, and failing that inside its own country. It's always inside the frame,
   and it keeps last year's place and size if that's still open land.
 - **A name that's written without a patch is clear,** in every year and however that was reached.
-  Its box misses the border, the river, the old channels, the lakes, their labels and the rock, at
-  the sizes in ink.stet and labels.stet. That includes the many years that skip the search.
-- **It stays put** in a year with no cutoff, if neither the river, rock nor the other name is on it.
+  Its box misses the border, the river, the old channels, the lakes, their labels and leaders, and
+  the rock, at the sizes in ink.stet and labels.stet. That includes the many years that skip the
+  search.
+- **It stays put** in a year with no cutoff, if the river, rock and the other name aren't on it, and
+  no label or leader has just moved onto it.
 - Each country's place is made from that country's own shapes.
 
 The proofs stop at the values that are handed to the drawing, and say nothing of a call that panics
@@ -107,10 +150,11 @@ or never ends. Those on the names don't say that the chart leaves open all the l
 - That the river moves at all: bends grow outward and creep downstream, and rock on both banks holds
   a stretch still.
 - Turning a stroke into a border that follows it, however quickly it's drawn, and a brush into sites.
-- That labels keep apart, and each leaves half of its own lake in view, by standing beside a small
-  one. If there's no such place within six labels' distance, it goes on its lake regardless.
+- Which of the good places a label takes: its first choice, its own lake before a leader, and a near
+  place before a far one. That its leader ends clear of the river, and that a label which has room
+  never pushes out another.
 - The stranded land and its figures, which leave out scraps of under 1 km².
-- That a name is on its own side, and misses the hatching, the labels' leaders and the other name.
+- That a name is on its own side, and misses the hatching and the other name.
   That it has open land when there's room, and stays put through a cutoff that's far away. Measuring
   the letters, choosing the shapes, and that a year's places don't depend on how it was reached.
 - That the drawing keeps to its sizes. The drawing and the chart take them from one place, and a
@@ -122,6 +166,8 @@ or never ends. Those on the names don't say that the chart leaves open all the l
   and compare them with the page. They know only A to Z and the figures, so the words of the
   subtitle and the key, and names in other scripts, were checked by eye.
 
+How smoothly it plays was only measured by hand.
+
 The drawing takes two liberties. A lake's ends silt up over its first years, and the outline of rock
 is smoothed.
 
@@ -131,8 +177,9 @@ It's all in site/src.
 
 | | |
 |-|-|
-| The rules | point, rock, river, survey, labels |
+| The rules | point, rock, river, survey |
 | The geography | flow, stroke, banks, stranded, era, sample |
+| The labels | labels, patch, room, labeling |
 | The names | setting, land, heartland, placing, gazetteer |
 | The drawing | ink, poster/ |
 | Lemmas for the proofs | proofs/ |
