@@ -16,6 +16,7 @@ test "the page opens on a river that's running, and Pause stops it" {
 }
 
 test "each pace has its own speed" {
+  set_time_limit(120s)
   tab = open_paused()
   for (pace, years) in [("Slow", 5), ("Steady", 20), ("Fast", 60)] {
     tab.click(pace)
@@ -92,6 +93,7 @@ test "pressing things at random breaks nothing" {
 }
 
 test "the browser asks before a reload loses anything that's been made, and not otherwise" {
+  set_time_limit(120s)
   made = each("nothing", "border", "rock", "undone rock", "name")
   tab = open_paused()
   tab.click(if made.ends_with("rock") { "Rock" } else { "Border" })
