@@ -35,8 +35,8 @@ Each lake has one label, 3.2 by 1.5 km, which gives its year. In every year thes
 - No part of a label covers the channel, out to both banks.
 - All the labels together leave in view at least half of each lake's lasting water. That's what silt
   will leave, and it's counted as the middle half of the lake's points.
-- Labels keep apart and inside the frame, and each is on its own lake or has a leader to it. A leader
-  may cross the river, and passes under other labels.
+- Labels keep apart and inside the frame, and each is on its own lake or has a leader to it. A
+  leader may cross the river, and passes under other labels.
 
 A label stays where it was the year before, unless it would break a rule there. Then it goes where
 it has a kilometer to spare from the river's bank, on its own lake if possible, and else close by.
@@ -123,10 +123,10 @@ its neck, unless the river crosses itself there.** Its lake may then be tiny.
   That goes for every place, to the meter, and for the whole channel between the river's points.
 - **A label is where it was the year before,** unless it would break a rule there, among the others
   as they now stand. Painting, erasing and sliding move none.
-- **When a place is chosen,** it has the kilometer to spare if any within that distance does, and a
-  new label takes its first choice if that has.
 
-That a label is inside the frame is checked each time that one is made.
+The step that chooses a place is proved to find one with the kilometer to spare, if any within that
+distance has it, and to give a new label its first choice if that has. That a label is inside the
+frame is checked each time that one is made.
 
 **Proved of the names:**
 
@@ -150,9 +150,9 @@ or never ends. Those on the names don't say that the chart leaves open all the l
 - That the river moves at all: bends grow outward and creep downstream, and rock on both banks holds
   a stretch still.
 - Turning a stroke into a border that follows it, however quickly it's drawn, and a brush into sites.
-- Which of the good places a label takes: its first choice, its own lake before a leader, and a near
-  place before a far one. That its leader ends clear of the river, and that a label which has room
-  never pushes out another.
+- Working out a label's first choice, and which of a lake's points are its lasting water. That a
+  label prefers its own lake to a leader, and a near place to a far one. That its leader ends clear
+  of the river, and that a label which has room never pushes out another.
 - The stranded land and its figures, which leave out scraps of under 1 km².
 - That a name is on its own side, and misses the hatching and the other name.
   That it has open land when there's room, and stays put through a cutoff that's far away. Measuring
