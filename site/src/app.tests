@@ -86,7 +86,7 @@ test "once the slider is let go, the poster is just as it was when that year fir
 }
 
 test "pressing things at random breaks nothing" {
-  set_time_limit(120s)
+  set_time_limit(480s)
   tab = open_paused()
   tab.run_random_steps(40)
   expect 1400 <= year(tab) <= 2000

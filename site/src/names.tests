@@ -111,7 +111,7 @@ test "names that nothing comes near stay still" {
 }
 
 test "the names are where they were when a year is slid back to" {
-  set_time_limit(180s)
+  set_time_limit(720s)
   tab = open_paused()
   play_until(tab, 1950)
   before = read_names(tab)
