@@ -21,12 +21,33 @@ It's written in Stet, whose pages are experimental. It has only been tried in Ch
   which then ends up in a lake.
 - **The slider** goes back to any year, and so does a lake's button. Changing the rock in the past
   starts history over from there.
-- **Undo** takes back a border or a stroke of rock, and returns to the year in which it was made.
-  It keeps the last 20 steps.
+- **Undo** takes back a border, a stroke of rock or the opening of a map, and returns to the year in
+  which that was done. It keeps the last 20 steps.
 - **Look** pans and zooms. Name the river and the countries, and **Save poster** downloads a PNG.
 
-Drawing, painting and erasing need a pointer. For now a reload loses the map, so the browser asks
-first if anything has been made.
+Drawing, painting and erasing need a pointer.
+
+## Keeping a map
+
+A map is its border and soil, every recorded year with its rock, the year that's shown, the three
+names and the two checkboxes. The tool, the pace, the zoom and Undo's steps aren't part of it.
+
+- **Save map** downloads it, as "meander-1900.map" in 1900. **Open map** takes such a file, and so
+  does dropping one on the page.
+- **Keep** puts a copy on a shelf that all this browser's tabs share, and **My maps** lists them,
+  newest first. The shelf holds 12, and never two that are exactly alike. A map there never changes
+  or goes until it's removed, and Remove asks first. One that can't be read stays listed.
+- **The browser remembers one map,** the last that was changed in any tab, at most two seconds
+  behind. That begins once you've drawn, painted, named, unticked or opened anything, or pressed
+  Surprise me. A reload or a later visit opens it with nothing to undo, and it never replaces the
+  map in an open tab. The browser asks before you leave just when this tab has such a map, and it
+  isn't the remembered one.
+
+A map comes back paused in its year, and exactly as it was. From a file or the shelf that's one step
+of Undo, which brings back the earlier map with its names and checkboxes. If opening takes over a
+second, the page says so and offers Cancel. Whatever isn't a whole map, or wouldn't come back
+exactly, is refused with a message and changes nothing. If storage is full or switched off, the page
+says so, and files still work.
 
 ## The lakes' labels
 
