@@ -72,6 +72,29 @@ pub fn Rock.set(edit self, site: Site, is_stone: Bool) {
   @stones[site.index()] = is_stone
 }
 
+// Where each run of sites that differ from the other rock's begins and ends, in reading order.
+pub fn Rock.changes_from(self, other: Rock) -> List<u16> {
+  var edges = List<u16>()
+  for i in 0..@stones.size {
+    is_in_run = edges.size % 2 == 1
+    if (@stones[i] != other.stones[i]) != is_in_run { edges.push(u16(i)) }
+  }
+
+  edges
+}
+
+// The sites in the runs that `changes_from` gave.
+pub fn changed_sites(edges: [u16]) -> List<Site> {
+  var sites = List<Site>(), passed = 0
+  if edges.is_empty() { return sites }
+  for i in 0..columns * rows {
+    if edges.get(passed) == u16(i) { passed += 1 }
+    if passed % 2 == 1 { sites.push(Site { column: i % columns, row: i / columns }) }
+  }
+
+  sites
+}
+
 pub spec fn Rock.is_clear_of(self, point: Point) -> Bool {
   every site: Site {
     if @has(site) { site.is_clear_of(point) }

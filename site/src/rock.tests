@@ -24,3 +24,23 @@ test "a brush that moves quickly leaves no gaps" {
   sites = sites_along(Vector { x: 1000.0, y: 1000.0 }, Vector { x: 41_000.0, y: 41_000.0 }, 300)
   expect sites == List.filled_by(81, i => Site { column: i + 2, row: i + 2 })
 }
+
+fn rock_at(sites: [Site]) -> Rock {
+  var rock = Rock()
+  for site in sites { rock.set(site, true) }
+  rock
+}
+
+test "the changes between two rocks give back just the sites where they differ" (
+  before: List<Site>,
+  after: List<Site>,
+) {
+  differing = (before + after).filter(site => before.has(site) != after.has(site))
+  expect changed_sites(rock_at(after).changes_from(rock_at(before))) == rock_at(differing).sites()
+}
+
+test "a run of changes may go on from row to row, and to the map's last corner" {
+  everywhere = sites_along(Vector {}, Vector { x: 100_000.0, y: 60_000.0 }, 60_000)
+  expect everywhere.size == columns * rows
+  expect rock_at(everywhere).changes_from(Rock()) == [0] and changed_sites([0]) == everywhere
+}

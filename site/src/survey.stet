@@ -15,6 +15,8 @@ pub type Refusal = too_short | no_land
 
 pub type Survey {
   pub readonly soil: u64,
+  // The border as it was drawn, with any loops that were drawn shut.
+  pub readonly line: Frozen<List<Point>>,
   // The river in each year so far. Those after `year` are there if the survey has been wound back.
   rivers: List<Frozen<River>>,
   pub readonly year: Year,
@@ -45,15 +47,27 @@ pub fn Survey.new(drawn: [Point], soil: u64) -> Survey {
       and is_cut(line, result.border(), result.river().lakes)
   }
 
-  line = stroke.line_from(drawn) else fail Refusal.too_short
-  var river = River.along(line, first_year) else panic("a stroke's line is unbroken")
+  Survey.along(stroke.line_from(drawn) else fail Refusal.too_short, soil)
+}
+
+// The line has to be unbroken, and to run from one edge of the map to another.
+pub fn Survey.along(line: List<Point>, soil: u64) -> Survey {
+  claim if succeeds {
+    result.year == first_year
+      and result.latest_year() == first_year
+      and result.soil == soil
+      and result.line.value == line
+      and is_cut(line, result.border(), result.river().lakes)
+  }
+
+  var river = River.along(line, first_year) else panic("the line is unbroken")
   river.cut_necks()
   if Bank.all.any(bank => banks.share_of_map(river.points, bank) < least_share) {
     fail Refusal.no_land
   }
 
   river.place_labels()
-  Survey { soil, rivers: [Frozen.of(river)], year: first_year }
+  Survey { soil, line: Frozen.of(line), rivers: [Frozen.of(river)], year: first_year }
 }
 
 pub fn Survey.river(self) -> Frozen<River> {
