@@ -36,8 +36,9 @@ main > header p { margin: 4px 0 0; color: var(--muted-foreground); line-height: 
 
 main > footer {
   grid-area: footer;
-  display: flex;
-  justify-content: space-between;
+  display: grid;
+  grid-template-columns: 1fr 1fr;
+  gap: 6px;
   padding: 10px 20px;
   border-top: var(--rule);
 }

@@ -46,6 +46,7 @@ view Page() {
       <findings.Lakes/>
     </div>
     <footer>
+      <button on.click={saving.save_map()}><Icon name={icons.save}/>"Save map"</button>
       <button aria-busy={saving.save_poster.running} on.click={saving.save_poster()}>
         <Icon name={icons.download}/>"Save poster"
       </button>

@@ -74,6 +74,13 @@ pub fn save(tab: BrowserTab) -> TestFile {
   tab.downloads()[before]
 }
 
+pub fn saved_map(tab: BrowserTab) -> TestFile {
+  before = tab.downloads().size
+  tab.click("Save map")
+  while tab.downloads().size == before { wait(200ms) }
+  tab.downloads()[before]
+}
+
 pub fn color_at(tab: BrowserTab, place: (F64, F64)) -> TestColor {
   (x, y) = pixel_of(tab, place)
   tab.color_at(css("#poster"), x, y)

@@ -1,0 +1,25 @@
+// A map's file is a heading, then its record, and then a checksum of both.
+import bytes
+import crc
+
+import ./record { Record }
+
+pub const heading = "Let the Line Meander, map 1\n"
+
+const checksum_size = 4
+
+// Why a file won't open.
+pub type Refusal = not_a_map | damaged | would_differ
+
+pub fn write(map: Record) -> List<u8> {
+  var file = concat([heading, bytes.encode(map)])
+  file.put_le32(crc.crc32(0, file))
+  file
+}
+
+pub fn read(file: [u8]) -> Record {
+  if not file.starts_with(heading) { fail Refusal.not_a_map }
+  end = file.size - checksum_size
+  if end < heading.size or file.le32(end) != crc.crc32(0, file[..end]) { fail Refusal.damaged }
+  bytes.try_decode<Record>(file[heading.size..end]) else fail Refusal.damaged
+}
