@@ -8,8 +8,7 @@ pub const heading = "Let the Line Meander, map 1\n"
 
 const checksum_size = 4
 
-// Why a file won't open.
-pub type Refusal = not_a_map | damaged | would_differ
+pub type Refusal = not_a_map | damaged
 
 pub fn write(map: Record) -> List<u8> {
   var file = concat([heading, bytes.encode(map)])

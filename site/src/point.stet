@@ -20,6 +20,8 @@ pub fn Point.is_within(self, meters: u16, other: Point) -> Bool {
   @squared_distance(other) <= Int(meters) * meters
 }
 
+pub fn Point.is_on_edge(self) -> Bool { @x == 0 or @x == map_width or @y == 0 or @y == map_height }
+
 pub fn Point.halfway_to(self, other: Point) -> Point {
   claim if are_joined(self, other) { are_joined(self, result) and are_joined(result, other) }
 

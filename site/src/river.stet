@@ -202,6 +202,16 @@ pub fn River.place_labels(edit self) {
   @labels = labeling.for_year(@labels, @points, @lakes)
 }
 
+// A river that has come from a worker has its own copies of last year's rock and lakes. Sharing
+// them again changes nothing, but takes far less memory, and makes years quick to compare.
+pub fn River.share_with(edit self, last: River) {
+  proved require @has_lakes_of(last)
+  claim self == old self
+
+  if @rock == last.rock { @rock = last.rock }
+  @lakes = last.lakes + @lakes[last.lakes.size..]
+}
+
 // A point stays where it is if its move would break a rule.
 fn River.drift(edit self, targets: [Point]) {
   require targets.size == @points.size

@@ -67,6 +67,18 @@ pub fn coiled_stroke(edit rng: random.Rng) -> List<Point> {
   })
 }
 
+// Rows of 32 small loops, 6 km apart, which are drawn to and fro.
+pub fn coils(rows: Int) -> List<Point> {
+  List.filled_by(rows * 1001, i => {
+    (row, step) = (i / 1001, i % 1001)
+    t = 0.2 * F64(if row % 2 == 0 { step } else { 1000 - step })
+    Vector {
+      x: 10_000.0 + 400.0 * t + 1200.0 * t.cos(),
+      y: 30_000.0 + 3000.0 * F64(2 * row + 1 - rows) + 1200.0 * t.sin(),
+    }.point()
+  })
+}
+
 // The one lake that's left by a square loop, whose far corner is at (x + side, y + side).
 pub fn lake_at(x: Int, y: Int, side: Int = 2000) -> Frozen<Lake> {
   // A small loop is shrunk from a larger one, so that it has enough reaches to be cut off.

@@ -177,3 +177,38 @@ fn Survey.change_rock(edit self, take river: River) {
   @rivers.truncate(@year - first_year)
   @rivers.push(Frozen.of(river))
 }
+
+// A year of a survey and some that follow it. It lets a survey that's being played in a worker be
+// copied to the page a few years at a time.
+pub type Excerpt { soil: u64, rivers: List<Frozen<River>> }
+  claim @rivers.size >= 1
+  claim every i in 1..@rivers.size { is_next(@rivers[i - 1], @rivers[i]) }
+
+spec fn is_next(last: River, river: River) -> Bool {
+  river.source == last.source
+    and river.mouth == last.mouth
+    and river.year <= last_year
+    and river.follows(last)
+    and river.is_settled()
+    and labeling.are_placed(river.labels, river.points, river.lakes)
+    and labeling.stay_put(last.labels, river.labels, river.points, river.lakes)
+}
+
+pub fn Survey.excerpt_from(self, year: Year) -> Excerpt {
+  require year <= @latest_year()
+
+  Excerpt { soil: @soil, rivers: @rivers[year - first_year..] }
+}
+
+// Adds the years that follow the latest one, and shows the last of them.
+pub fn Survey.extend(edit self, take excerpt: Excerpt) {
+  require excerpt.soil == @soil and excerpt.rivers[0] == @rivers[@rivers.size - 1]
+
+  for i in 1..excerpt.rivers.size {
+    var river = excerpt.rivers[i].value
+    river.share_with(@rivers[@rivers.size - 1])
+    @rivers.push(Frozen.of(river))
+  }
+
+  @year = @latest_year()
+}
