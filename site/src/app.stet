@@ -1,5 +1,6 @@
 import icons { Icon }
 import router
+import uploads
 import widgets/shortcuts
 import widgets/toasts
 import widgets/tooltips
@@ -10,6 +11,7 @@ import ./findings
 import ./help { Help }
 import ./look { Look }
 import ./map
+import ./opening
 import ./saving
 import ./session
 import ./timeline { Timeline }
@@ -26,34 +28,41 @@ view Page() {
   var keys = shortcuts.Listener()
   var shows_help = false
 
-  <main
+  <uploads.DropZone
     class="light"
+    on.files={opening.open_first(value)}
     on.keydown={
       action = @keys.press(event, commands.all) else return
       if action.repeats() or not event.repeat { commands.run(action) }
     }
   >
-    <header>
-      <h1>"Let the Line Meander"</h1>
-      <p>"Draw a border. It becomes a river, and a river won't stay put."</p>
-    </header>
-    <div class="desk"><map.Map/></div>
-    <div class="controls">
-      <Toolbox/>
-      <Timeline/>
-      <findings.Stranded/>
-      <Dressing/>
-      <findings.Lakes/>
-    </div>
-    <footer>
-      <button on.click={saving.save_map()}><Icon name={icons.save}/>"Save map"</button>
-      <button aria-busy={saving.save_poster.running} on.click={saving.save_poster()}>
-        <Icon name={icons.download}/>"Save poster"
-      </button>
-      <button class="ghost" on.click={@shows_help = true}>"How it works"</button>
-    </footer>
-    if @shows_help { <Help on.close={@shows_help = false}/> }
-    <toasts.ToastList/>
-    <tooltips.Tooltips/>
-  </main>
+    // What's pasted is for the names' fields, even if a picture of it comes too.
+    <main on.paste={event.stop_propagation()}>
+      <header>
+        <h1>"Let the Line Meander"</h1>
+        <p>"Draw a border. It becomes a river, and a river won't stay put."</p>
+      </header>
+      <div class="desk"><map.Map/></div>
+      <div class="controls">
+        <Toolbox/>
+        <Timeline/>
+        <findings.Stranded/>
+        <Dressing/>
+        <findings.Lakes/>
+      </div>
+      <footer>
+        <button on.click={saving.save_map()}><Icon name={icons.save}/>"Save map"</button>
+        <uploads.FileButton multiple={false} on.files={opening.open_first(value)}>
+          <Icon name={icons.folder_open}/>"Open map"
+        </uploads.FileButton>
+        <button aria-busy={saving.save_poster.running} on.click={saving.save_poster()}>
+          <Icon name={icons.download}/>"Save poster"
+        </button>
+        <button class="ghost" on.click={@shows_help = true}>"How it works"</button>
+      </footer>
+      if @shows_help { <Help on.close={@shows_help = false}/> }
+      <toasts.ToastList/>
+      <tooltips.Tooltips/>
+    </main>
+  </uploads.DropZone>
 }

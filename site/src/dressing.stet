@@ -3,6 +3,8 @@ import ./look { Look, longest_name }
 
 pub var look = Look {}
 
+pub fn set_look(chosen: Look) { @look = chosen }
+
 pub view Dressing() {
   <section class="dressing" aria-label="Poster">
     <div class="names">

@@ -5,7 +5,9 @@ import ./era { first_year }
 pub const longest_name = 24
 
 // What a name's field can hold. A file has to keep to this too, or its name might not fit the map.
-pub type Name = Text where it.utf16_size() <= longest_name and not it.has('\n') and not it.has('\r'), "That name is too long."
+pub type Name = Text
+  where it.utf16_size() <= longest_name and not it.has('\n') and not it.has('\r'),
+    "That name is too long."
 
 pub data Look {
   river: Name = "Serrin",

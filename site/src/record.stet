@@ -19,6 +19,7 @@ pub data Entry { rock_changes: List<u16>, fingerprint: u32 }
 // There's an entry for each recorded year, and `year` is the one that's shown.
 pub data Record { soil: u64, line: List<Point>, entries: List<Entry>, year: Year, look: Look }
   where year - first_year < entries.size <= last_year - first_year + 1
+
 pub Record is Bytes
 
 pub fn entry_for(survey: Survey, year: Year) -> Entry {

@@ -1,7 +1,9 @@
 // The survey that's on the page, and the clock that moves it on.
 import extra/undo { History }
 
+import ./dressing
 import ./era { first_year }
+import ./look { Look }
 import ./point { Point }
 import ./rock { Site }
 import ./sample
@@ -21,10 +23,15 @@ const opening_seed: u64 = 2
 // Where hundreds of labels are short of room, the years go by more slowly so that frames don't.
 const longest_frame = 100ms
 
+// A map, and how many had been opened before it.
+pub data Version { openings: Int, survey: Survey, look: Look }
+
 pub var survey = opening_survey()
+pub var openings = 0
+pub live version = Version { openings: @openings, survey: @survey, look: dressing.look }
 
 // A finished survey takes some megabytes, so only so many are kept.
-pub var history = History<Survey>.new(max_steps: 20)
+pub var history = History<Version>.new(max_steps: 20)
 pub var is_playing = not Window.matches_media("(prefers-reduced-motion: reduce)")
 pub var pace = Pace.steady
 
@@ -65,9 +72,15 @@ pub fn surprise() { start(sample.survey(new_seed())) }
 fn new_seed() -> u64 { Random.bytes(8).load_le64(0) }
 
 fn start(take fresh: Survey) {
-  @history.record(@survey)
+  @history.record(@version)
   @survey = fresh
   @is_playing = true
+}
+
+// Puts a map that was saved in this one's place, as a step of Undo.
+pub fn open(take saved: Survey, look: Look) {
+  @history.record(@version)
+  go_to(Version { openings: @openings + 1, survey: saved, look })
 }
 
 // Lays or clears rock, and returns whether that changed anything.
@@ -75,18 +88,28 @@ pub fn paint(sites: [Site], is_stone: Bool, is_new_step: Bool) -> Bool {
   var painted = @survey
   if is_stone { painted.lay_rock(sites) } else { painted.clear_rock(sites) }
   if painted.river().rock == @survey.river().rock { return false }
-  if is_new_step { @history.record(@survey) }
+  if is_new_step { @history.record(@version) }
   @survey = painted
   true
 }
 
-// The clock stops, so that it's plain what has come back.
 pub fn undo() {
-  if @history.undo(edit @survey) { @is_playing = false }
+  var step = @version
+  if @history.undo(edit step) { go_to(step) }
 }
 
 pub fn redo() {
-  if @history.redo(edit @survey) { @is_playing = false }
+  var step = @version
+  if @history.redo(edit step) { go_to(step) }
+}
+
+// The clock stops, so that it's plain what has come back. Only an opening changes the look, and so
+// only undoing one does.
+fn go_to(take step: Version) {
+  if step.openings != @openings { dressing.set_look(step.look) }
+  @openings = step.openings
+  @survey = step.survey
+  @is_playing = false
 }
 
 // A survey that has reached its end plays again from the treaty.

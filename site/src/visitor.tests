@@ -2,8 +2,8 @@
 import test_tabs { BrowserTab, TestColor, TestFile, css, open_blank_tab, wait }
 
 // The page doesn't start by itself for someone who has asked for less motion.
-pub fn open_paused() -> BrowserTab {
-  tab = open_blank_tab()
+pub fn open_paused(browser: Str = "tab") -> BrowserTab {
+  tab = open_blank_tab(browser: browser)
   tab.set_reduced_motion(true)
   tab.visit("/")
   tab.set_frame_rate(5)
@@ -80,6 +80,28 @@ pub fn saved_map(tab: BrowserTab) -> TestFile {
   while tab.downloads().size == before { wait(200ms) }
   tab.downloads()[before]
 }
+
+pub fn choose_file(tab: BrowserTab, contents: [u8]) {
+  tab.add_file("chosen.map", "", contents)
+  tab.type(css("input[type=file]"), "chosen.map")
+}
+
+pub fn open_file(tab: BrowserTab, contents: [u8]) {
+  choose_file(tab, contents)
+  wait(2s)
+}
+
+// The panel's count of the lakes, and each country's stranded land.
+pub fn figures(tab: BrowserTab) -> List<Text> { tab.texts(css(".lakes h2")) + tab.texts(css(".stranded dd")) }
+
+// The three names, and whether Old channels and Stranded land are ticked.
+pub fn dress(tab: BrowserTab) -> (List<Text>, Bool, Bool) {
+  names = ["River", "Left bank", "Right bank"].map(field => tab.value(field))
+  (names, tab.is_checked("Old channels"), tab.is_checked("Stranded land"))
+}
+
+// What the toasts say, without the buttons that dismiss them.
+pub fn messages(tab: BrowserTab) -> Text { tab.texts(css(".toast")).join(" ").replace(" ×", "") }
 
 pub fn color_at(tab: BrowserTab, place: (F64, F64)) -> TestColor {
   (x, y) = pixel_of(tab, place)

@@ -22,13 +22,18 @@ pub type Lettering { names: List<Text>, gazetteer: Gazetteer }
 pub fn Lettering.new() -> Lettering { Lettering { names: [], gazetteer: Gazetteer([], []) } }
 
 pub fn Lettering.draw(edit self, pen: Pen, survey: Survey, look: Look) {
+  for i, place in @places(pen, survey, look) { draw_name(pen, place, Bank.all[i]) }
+}
+
+// This takes a while for the years that it hasn't been asked about before. The pen only measures.
+pub fn Lettering.places(edit self, pen: Pen, survey: Survey, look: Look) -> List<Place> {
   names = Bank.all.map(bank => sheet.capitals(look.country(bank)))
   if names != @names {
     @gazetteer = Gazetteer(shapes_of(pen, names[0]), shapes_of(pen, names[1]))
     @names = names
   }
 
-  for i, place in @gazetteer.places(survey) { draw_name(pen, place, Bank.all[i]) }
+  @gazetteer.places(survey)
 }
 
 fn shapes_of(pen: Pen, name: Str) -> List<Shape> {

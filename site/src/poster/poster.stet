@@ -27,7 +27,11 @@ pub type Poster {
   lettering: Lettering,
 }
 
-pub fn Poster.new(canvas: HTMLCanvasElement, scale: F64) -> Poster {
+pub fn Poster.new(
+  canvas: HTMLCanvasElement,
+  scale: F64,
+  take lettering: Lettering = Lettering(),
+) -> Poster {
   Poster {
     scale,
     pen: sheet.pen_for(canvas, scale),
@@ -35,7 +39,7 @@ pub fn Poster.new(canvas: HTMLCanvasElement, scale: F64) -> Poster {
     traces: Layer.new(scale),
     channels: Layer.new(scale),
     rock: Layer.new(scale),
-    lettering: Lettering(),
+    lettering,
   }
 }
 
