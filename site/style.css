@@ -145,7 +145,32 @@ main > footer {
 .lakes button:hover { background: #8fd0ea }
 .lakes .later button { background: none; color: var(--muted-foreground) }
 
-.help h2 { font-size: 24px }
+.gallery { width: 760px; max-width: calc(100vw - 24px) }
+.gallery header { display: flex; align-items: baseline; gap: 12px }
+.gallery header button { margin-inline-start: auto }
+
+.gallery ul {
+  display: grid;
+  grid-template-columns: repeat(auto-fill, minmax(140px, 1fr));
+  gap: 20px 12px;
+  margin: 16px 0 0;
+  padding: 0;
+  list-style: none;
+}
+
+.gallery li { display: grid; grid-template: auto 1fr auto / 1fr 1fr; gap: 6px; margin: 0 }
+.gallery li p { grid-column: span 2; margin: 0; overflow-wrap: anywhere; color: inherit }
+.gallery li button { padding-inline: 6px }
+.gallery img { display: block; width: 100%; height: 100% }
+
+.gallery .picture {
+  grid-column: span 2;
+  aspect-ratio: var(--poster-shape);
+  border: var(--rule);
+  background: var(--paper);
+}
+
+.help h2, .gallery h2 { font-size: 24px }
 .help h2 + p { margin-top: 10px; color: inherit }
 
 /* On a phone the controls are below the poster, and so are the zoom buttons. */

@@ -1,6 +1,7 @@
 import icons { Icon }
 import router
 import uploads
+import widgets/dialog
 import widgets/shortcuts
 import widgets/toasts
 import widgets/tooltips
@@ -8,6 +9,7 @@ import widgets/tooltips
 import ./commands
 import ./dressing { Dressing }
 import ./findings
+import ./gallery { Gallery }
 import ./help { Help }
 import ./look { Look }
 import ./map
@@ -27,6 +29,7 @@ task guard_work {
 view Page() {
   var keys = shortcuts.Listener()
   var shows_help = false
+  var shows_gallery = false
 
   <uploads.DropZone
     class="light"
@@ -51,6 +54,8 @@ view Page() {
         <findings.Lakes/>
       </div>
       <footer>
+        <button on.click={gallery.keep()}><Icon name={icons.bookmark}/>"Keep"</button>
+        <button on.click={@shows_gallery = true}><Icon name={icons.library}/>"My maps"</button>
         <button on.click={saving.save_map()}><Icon name={icons.save}/>"Save map"</button>
         <uploads.FileButton multiple={false} on.files={opening.open_first(value)}>
           <Icon name={icons.folder_open}/>"Open map"
@@ -61,6 +66,8 @@ view Page() {
         <button class="ghost" on.click={@shows_help = true}>"How it works"</button>
       </footer>
       if @shows_help { <Help on.close={@shows_help = false}/> }
+      if @shows_gallery { <Gallery on.close={@shows_gallery = false}/> }
+      <dialog.ConfirmDialog/>
       <toasts.ToastList/>
       <tooltips.Tooltips/>
     </main>

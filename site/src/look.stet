@@ -17,7 +17,9 @@ pub data Look {
   shows_stranded: Bool = true,
 }
 
-pub fn Look.title(self) -> Text { "The Wanderings of the {name_or(@river, "River")}" }
+pub fn Look.river_name(self) -> Text { name_or(@river, "River") }
+
+pub fn Look.title(self) -> Text { "The Wanderings of the {@river_name()}" }
 
 pub fn Look.subtitle(self) -> Text {
   "Made the border of {@country(:left)} and {@country(:right)} by the treaty of {first_year}"

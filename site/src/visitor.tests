@@ -103,6 +103,23 @@ pub fn dress(tab: BrowserTab) -> (List<Text>, Bool, Bool) {
 // What the toasts say, without the buttons that dismiss them.
 pub fn messages(tab: BrowserTab) -> Text { tab.texts(css(".toast")).join(" ").replace(" ×", "") }
 
+// Presses Keep, and then dismisses and returns what the page says to that.
+pub fn keep_map(tab: BrowserTab) -> Text {
+  tab.click("Keep")
+  while messages(tab) == "" { wait(100ms) }
+  said = messages(tab)
+  tab.click(css(".toast button"))
+  said
+}
+
+// The river's name and the year of each map in My maps.
+pub fn listed(tab: BrowserTab) -> List<Text> {
+  tab.click("My maps")
+  titles = tab.texts(css(".gallery li p"))
+  tab.click("Close")
+  titles
+}
+
 pub fn color_at(tab: BrowserTab, place: (F64, F64)) -> TestColor {
   (x, y) = pixel_of(tab, place)
   tab.color_at(css("#poster"), x, y)
