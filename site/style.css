@@ -43,6 +43,8 @@ main > footer {
   border-top: var(--rule);
 }
 
+.unremembered { grid-column: span 2; margin: 0; color: #7d1d2c; font-size: 13px; line-height: 1.35 }
+
 /* The poster */
 
 .desk {
@@ -55,6 +57,7 @@ main > footer {
 }
 
 .easel, .sheet { width: min(100cqw, 100cqh * var(--poster-shape)) }
+.waiting #poster, .waiting .overlay { opacity: 0.08 }
 .easel { box-shadow: 0 6px 28px #0008 }
 .easel .zoomable-buttons { inset: auto 2px 6px auto; flex-direction: column; gap: 2px }
 .easel .zoomable-buttons button { width: 28px; height: 28px; min-height: 0; padding: 0 }

@@ -1,5 +1,4 @@
 import icons { Icon }
-import router
 import uploads
 import widgets/dialog
 import widgets/shortcuts
@@ -11,20 +10,12 @@ import ./dressing { Dressing }
 import ./findings
 import ./gallery { Gallery }
 import ./help { Help }
-import ./look { Look }
 import ./map
+import ./memory
 import ./opening
 import ./saving
-import ./session
 import ./timeline { Timeline }
 import ./toolbox { Toolbox }
-
-// The page keeps nothing, so leaving it loses whatever has been drawn, painted or named.
-task guard_work {
-  run while session.history.can_undo() or session.history.can_redo() or dressing.look != Look {}
-
-  await router.ask_before_leaving("Leave, and lose this map?")
-}
 
 view Page() {
   var keys = shortcuts.Listener()
@@ -45,7 +36,7 @@ view Page() {
         <h1>"Let the Line Meander"</h1>
         <p>"Draw a border. It becomes a river, and a river won't stay put."</p>
       </header>
-      <div class="desk"><map.Map/></div>
+      <div class="desk" class.waiting={opening.is_coming_back}><map.Map/></div>
       <div class="controls">
         <Toolbox/>
         <Timeline/>
@@ -54,6 +45,7 @@ view Page() {
         <findings.Lakes/>
       </div>
       <footer>
+        if memory.has_failed { <p class="unremembered">{memory.warning}</p> }
         <button on.click={gallery.keep()}><Icon name={icons.bookmark}/>"Keep"</button>
         <button on.click={@shows_gallery = true}><Icon name={icons.library}/>"My maps"</button>
         <button on.click={saving.save_map()}><Icon name={icons.save}/>"Save map"</button>

@@ -91,19 +91,3 @@ test "pressing things at random breaks nothing" {
   tab.run_random_steps(40)
   expect 1400 <= year(tab) <= 2000
 }
-
-test "the browser asks before a reload loses anything that's been made, and not otherwise" {
-  set_time_limit(120s)
-  made = each("nothing", "border", "rock", "undone rock", "name")
-  tab = open_paused()
-  tab.click(if made.ends_with("rock") { "Rock" } else { "Border" })
-  match made {
-    "nothing" => tab.type("Year", "1500")
-    "name" => tab.type("River", "Wend")
-    else => visitor.drag(tab, [(20.0, 5.0), (80.0, 15.0)])
-  }
-
-  if made == "undone rock" { tab.click("Undo") }
-  tab.reload()
-  expect tab.browser_messages().has("Leave site?") == (made != "nothing")
-}

@@ -91,6 +91,10 @@ test "a map that there's no room for isn't said to be kept, and the others still
   visitor.draw_border(tab, [(20.0, 15.0), (80.0, 15.0)])
   expect keep_map(tab).starts_with("This map couldn't be kept.")
   expect listed(tab) == ["Serrin 1660"] and saved_map(tab).name == "meander-1400.map"
+  wait(2s)
+  tab.reload()
+  expect tab.browser_messages() == ["Leave site?"]
+  tab.type("Year", "1500")
   open_kept(tab, "Serrin, 1660")
   expect year(tab) == 1660
 }

@@ -5,6 +5,7 @@ import widgets/toasts
 import ./hand
 import ./map
 import ./map_file { Refusal }
+import ./memory
 import ./poster/lettering { Lettering }
 import ./poster/sheet
 import ./record { Record }
@@ -13,16 +14,21 @@ import ./session
 
 const patience = 1s
 
+var is_recalling = false
+
+// Whether the map on the page is only standing in for the remembered one.
+pub live is_coming_back = bring_back.running and @is_recalling and not session.has_work
+
 pub fn open_first(files: [File]) {
   if files.first() is some(file) { open(file) }
 }
 
 // A file that's plainly no map doesn't stop one that's being opened.
-pub action open(file: File) {
+pub action open(file: File, is_remembered: Bool = false) {
   restart if running
 
-  saved = await read(file) catch refusal { return refuse(fault_in(refusal)) }
-  bring_back(saved)
+  saved = await read(file) catch refusal { return refuse(fault_in(refusal), is_remembered) }
+  bring_back(saved, is_remembered)
 }
 
 fn read(file: File) -> Record {
@@ -32,8 +38,10 @@ fn read(file: File) -> Record {
   map_file.read(await Files.read_bytes(file) else fail Refusal.damaged)
 }
 
-action bring_back(saved: Record) {
+action bring_back(saved: Record, is_remembered: Bool) {
   restart if running
+
+  @is_recalling = is_remembered
 
   // The names' places follow from every year, so they're worked out as the years come in.
   var lettering = Lettering()
@@ -41,12 +49,15 @@ action bring_back(saved: Record) {
   survey = await replay.bring_back(saved, so_far => {
     _ = lettering.places(pen, so_far, saved.look)
   }) catch failure {
-    return refuse(cause_of(failure))
+    return refuse(cause_of(failure), is_remembered)
   }
 
+  // Anything that was made while the remembered map was on its way is left for Undo to bring back.
+  is_first = @is_coming_back
   hand.abandon()
   map.hand_over(lettering)
-  session.open(survey, saved.look)
+  session.open(survey, saved.look, is_new_step: not is_first)
+  if is_first { memory.note_recalled() }
 }
 
 task offer_cancel {
@@ -59,8 +70,9 @@ task offer_cancel {
   }
 }
 
-fn refuse(reason: Str) {
-  toasts.show("That couldn't be opened. {reason}", kind: :error, duration: 10s)
+fn refuse(reason: Str, is_remembered: Bool) {
+  subject = if is_remembered { "Your last map" } else { "That" }
+  toasts.show("{subject} couldn't be opened. {reason}", kind: :error, duration: 10s)
 }
 
 table fault_in(refusal: Refusal) -> Str {

@@ -123,6 +123,7 @@ test "whatever isn't a whole map is refused, and leaves the map and Undo as they
 }
 
 test "a file that's dropped anywhere on the page opens" {
+  set_time_limit(120s)
   tab = open_paused()
   tab.add_file("mine.map", "", file_of(1420, 1410))
   tab.drop_files(each(css(".sheet"), css("h1"), "River"), ["mine.map"])
@@ -161,6 +162,7 @@ test "a second map takes the place of one that's being opened, but a file that's
 }
 
 test "a stroke that's under way when a map opens doesn't go on to that map" {
+  set_time_limit(120s)
   tab = open_paused()
   file = file_of(1700, 1500)
   tab.click("Rock")

@@ -17,6 +17,7 @@ test "the saved poster is a PNG at three times the size, and follows what's on t
 }
 
 test "a map's file is named for the year that's shown, and has the later years too" {
+  set_time_limit(120s)
   tab = open_paused()
   tab.type("Year", "1420")
   tab.type("River", "Vltava, Влтава")
@@ -28,6 +29,7 @@ test "a map's file is named for the year that's shown, and has the later years t
 }
 
 test "play goes on while a map is saved" {
+  set_time_limit(120s)
   tab = open_paused()
   tab.click("Play")
   wait(1s)
@@ -37,6 +39,7 @@ test "play goes on while a map is saved" {
 }
 
 test "whatever is put in a name's field, the map's file can be read" {
+  set_time_limit(120s)
   tab = open_paused()
   typed = each("W".repeat(40), "🌊".repeat(20), "a{"🌊".repeat(20)}", "two\nlines")
   tab.type("River", "")

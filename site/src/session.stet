@@ -35,12 +35,21 @@ pub var history = History<Version>.new(max_steps: 20)
 pub var is_playing = not Window.matches_media("(prefers-reduced-motion: reduce)")
 pub var pace = Pace.steady
 
+// Whether anything has been drawn, painted, named, unticked or opened in this tab, even if it was
+// then taken back.
+pub var has_work = false
+
 pub live scraps = stranded.scraps(@survey.border(), @survey.river().points)
 
 fn opening_survey() -> Survey {
   var opening = sample.survey(opening_seed)
   while opening.year < opening_year { opening.pass_spring() }
   opening
+}
+
+task notice_work {
+  await until @history.can_undo() or @openings > 0 or dressing.look != Look {}
+  @has_work = true
 }
 
 task pass_springs {
@@ -77,9 +86,9 @@ fn start(take fresh: Survey) {
   @is_playing = true
 }
 
-// Puts a map that was saved in this one's place, as a step of Undo.
-pub fn open(take saved: Survey, look: Look) {
-  @history.record(@version)
+// Puts a map that was saved in this one's place.
+pub fn open(take saved: Survey, look: Look, is_new_step: Bool) {
+  if is_new_step { @history.record(@version) }
   go_to(Version { openings: @openings + 1, survey: saved, look })
 }
 

@@ -103,12 +103,13 @@ pub fn dress(tab: BrowserTab) -> (List<Text>, Bool, Bool) {
 // What the toasts say, without the buttons that dismiss them.
 pub fn messages(tab: BrowserTab) -> Text { tab.texts(css(".toast")).join(" ").replace(" ×", "") }
 
-// Presses Keep, and then dismisses and returns what the page says to that.
+// Presses Keep, and then dismisses and returns its answer. A warning is about the remembered map.
 pub fn keep_map(tab: BrowserTab) -> Text {
+  answer = ".toast:not([data-kind=warning])"
   tab.click("Keep")
-  while messages(tab) == "" { wait(100ms) }
-  said = messages(tab)
-  tab.click(css(".toast button"))
+  while tab.count(css(answer)) == 0 { wait(100ms) }
+  said = tab.texts(css(answer))[0].replace(" ×", "")
+  tab.click(css("{answer} button"))
   said
 }
 

@@ -1,0 +1,101 @@
+// The one map that the browser remembers, which is the last that was changed in any tab.
+import router
+import storage
+import widgets/toasts
+
+import ./opening
+import ./saving { as_file }
+import ./session { Version }
+
+// The file that's stored here is named for the moment at which its map was changed.
+const key = "current"
+
+// A map that keeps changing is stored this often.
+const interval = 500ms
+
+pub const warning = "This browser can't remember your map. Its storage is full or switched off."
+
+data Snapshot { version: Version, file: List<u8> }
+
+// This tab's map, as it was when there was last no need to store it.
+var settled: Snapshot? = none
+var changed_at = Clock.now()
+
+// What the browser remembers, from whichever tab.
+var stored: List<u8>? = none
+pub var has_failed = false
+
+live is_behind = session.has_work and @settled?.version != session.version
+live other_tabs = storage.watch(key, on.outside_change: look_again())
+
+task recall {
+  match await Storage.get_file(key) {
+    :found(file) => opening.open(file, is_remembered: true)
+    :missing => {}
+    :failed(_) => @has_failed = true
+  }
+}
+
+// Coming back to a map doesn't change it, so it mustn't replace what another tab has stored since.
+pub fn note_recalled() {
+  @settled = snapshot()
+  look_again()
+}
+
+fn snapshot() -> Snapshot {
+  Snapshot { version: session.version, file: saving.map_bytes() }
+}
+
+task follow_changes {
+  run while session.has_work
+  restart on session.version
+
+  @changed_at = Clock.now()
+  catch_up()
+}
+
+action catch_up() {
+  skip if running
+
+  while @is_behind {
+    latest = snapshot()
+    @has_failed = not await store(latest.file, @changed_at)
+    if not @has_failed { @settled = latest }
+    look_again()
+    await sleep(interval)
+  }
+}
+
+// Leaves a map that was changed later in another tab. One from the future doesn't count, since the
+// clock must have been put back. Returns false if the browser refuses.
+fn store(file: [u8], changed: Moment) -> Bool {
+  if await Storage.get_file(key) is :found(other)
+      and Files.name(other).to_int() is some(other_changed)
+      and changed.ms() < other_changed <= Clock.now().ms() {
+    return true
+  }
+
+  await Storage.set_file(key, as_file("{changed.ms()}", file))
+}
+
+action look_again() {
+  restart if running
+
+  @stored = if await Storage.get_file(key) is :found(file) {
+    await Files.read_bytes(file)
+  } else {
+    none
+  }
+}
+
+task guard_work {
+  run while @is_behind or (session.has_work and @settled?.file != @stored)
+
+  await router.ask_before_leaving("Leave, and lose this map?")
+}
+
+task warn {
+  run while @has_failed
+
+  toasts.show(warning, kind: :warning, duration: 10s)
+}

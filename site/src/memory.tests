@@ -1,0 +1,216 @@
+import test_tabs { BrowserTab, css, open_tab, wait }
+
+import ./map_file
+import ./poster/outcrop { stone_gray }
+import ./visitor { draw_border, keep_map, listed, messages, open_paused, saved_map, year }
+
+with test_tabs
+
+const eastward = [(20.0, 15.0), (80.0, 15.0)]
+
+// Reloads, and returns whether the browser asked first.
+fn asks_to_reload(tab: BrowserTab) -> Bool {
+  before = tab.browser_messages().size
+  tab.reload()
+  tab.set_frame_rate(5)
+  wait(2s)
+  tab.browser_messages()[before..].has("Leave site?")
+}
+
+fn remembered_by(tab: BrowserTab) -> List<u8>? { tab.stored_file(key)?.body }
+
+test "the opening map isn't remembered for being played, slid, saved or kept" {
+  set_time_limit(120s)
+  tab = open_tab("/")
+  tab.set_frame_rate(5)
+  while year(tab) < 1700 { wait(1s) }
+  tab.type("Year", "1500")
+  _ = saved_map(tab)
+  _ = keep_map(tab)
+  wait(2s)
+  tab.reload()
+  expect year(tab) == 1660 and tab.is_visible("Pause") and messages(tab) == ""
+  expect tab.browser_messages() == [] and remembered_by(tab) is none
+}
+
+test "a dab of rock comes back after a reload, paused in the year that was shown" {
+  set_time_limit(120s)
+  tab = open_tab("/")
+  tab.set_frame_rate(5)
+  wait(1s)
+  tab.click("Pause")
+  painted_in = year(tab)
+  tab.click("Rock")
+  visitor.drag(tab, [(5.0, 55.0)])
+  tab.type("Year", "1500")
+  wait(2s)
+  expect not asks_to_reload(tab)
+  expect year(tab) == 1500 and tab.is_visible("Play") and tab.is_disabled("Undo")
+  for shown in [painted_in - 1, painted_in] {
+    tab.type("Year", "{shown}")
+    is_rock = [5.0, 5.25, 5.5].any(x => visitor.shows(tab, (x, 55.25), stone_gray))
+    expect is_rock == (shown == painted_in)
+  }
+}
+
+test "whatever has been made is remembered, and the browser asks first just if it couldn't be" {
+  set_time_limit(120s)
+  made = each(
+    "nothing",
+    "border",
+    "rock",
+    "undone rock",
+    "name",
+    "old name",
+    "untick",
+    "surprise",
+    "file",
+  )
+  is_full = each(false, true)
+  tab = open_paused()
+  tab.set_storage_full(is_full)
+  tab.type("Year", "1410")
+  tab.click(if made.ends_with("rock") { "Rock" } else { "Border" })
+  match made {
+    "nothing" => {}
+    "name" | "old name" => tab.type("River", "Wend")
+    "untick" => tab.click("Stranded land")
+    "surprise" => for letter in ["s", "p"] { tab.press(letter) }
+    "file" => visitor.open_file(tab, saved_map(tab).body)
+    "border" => draw_border(tab, eastward)
+    else => visitor.drag(tab, [(20.0, 5.0), (80.0, 15.0)])
+  }
+
+  if made == "undone rock" { tab.click("Undo") }
+  if made == "old name" { tab.type("River", "Serrin") }
+  wait(2s)
+  file = saved_map(tab).body
+  is_lost = is_full and made != "nothing"
+  expect tab.has_text(css("main > footer"), warning) == is_lost
+    and (messages(tab) == warning) == is_lost
+  expect asks_to_reload(tab) == is_lost
+  if is_full or made == "nothing" {
+    expect year(tab) == 1660
+  } else {
+    expect saved_map(tab).body == file
+  }
+}
+
+test "a map that's playing is never two seconds ahead of the remembered one" {
+  set_time_limit(120s)
+  tab = open_paused()
+  visitor.drag(tab, eastward)
+  wait(1s)
+  for _ in 0..8 {
+    shown = year(tab)
+    wait(1s)
+    expect map_file.read(remembered_by(tab) else []).year >= shown
+  }
+}
+
+test "a change that isn't remembered yet makes the browser ask" {
+  set_time_limit(120s)
+  tab = open_paused()
+  tab.click("Old channels")
+  tab.click("Stranded land")
+  expect asks_to_reload(tab)
+}
+
+test "the last map to be changed in any tab is remembered, and replaces none that's open" {
+  set_time_limit(240s)
+  a = open_paused()
+  draw_border(a, eastward)
+  _ = keep_map(a)
+  wait(2s)
+  drawn = saved_map(a).body
+  b = open_paused()
+  wait(2s)
+  expect saved_map(b).body == drawn
+  for letter in ["s", "p"] { b.press(letter) }
+  _ = keep_map(b)
+  wait(2s)
+  surprise = saved_map(b).body
+  expect saved_map(a).body == drawn and surprise != drawn
+  expect listed(a).size == 2 and listed(b).size == 2
+  expect not asks_to_reload(b) and asks_to_reload(a)
+  c = open_paused()
+  wait(2s)
+  expect saved_map(c).body == surprise
+}
+
+test "of two tabs that change at almost the same time, the later is remembered" {
+  set_time_limit(120s)
+  (a, b) = (open_paused(), open_paused())
+  order = each("aab", "abba", "babab").bytes.map(letter => if letter == 'a' { a } else { b })
+  for i, tab in order {
+    tab.type("River", "{i}")
+    wait(50ms)
+  }
+
+  wait(2s)
+  last = order[order.size - 1]
+  expect remembered_by(a) == saved_map(last).body
+  expect not asks_to_reload(last) and asks_to_reload(if last == a { b } else { a })
+}
+
+// It takes a little over a second to open.
+fn finished_in_storage() -> BrowserTab {
+  tab = open_paused()
+  tab.click("Old channels")
+  visitor.play_until(tab, 2000)
+  wait(2s)
+  tab
+}
+
+test "coming back doesn't replace what another tab has changed meanwhile" {
+  set_time_limit(240s)
+  a = finished_in_storage()
+  b = open_paused()
+  wait(200ms)
+  a.type("Year", "1500")
+  wait(3s)
+  expect year(b) == 2000 and remembered_by(a) == saved_map(a).body
+  expect asks_to_reload(b) and year(b) == 1500
+}
+
+test "coming back can be canceled, and loses nothing that's made meanwhile" {
+  set_time_limit(240s)
+  tab = finished_in_storage()
+  file = remembered_by(tab)
+  tab.reload()
+  wait(1050ms)
+  expect tab.count(css(".waiting")) == 1
+  is_canceled = each(true, false)
+  if is_canceled { tab.click("Cancel") } else { tab.type("River", "Wend") }
+  expect tab.count(css(".waiting")) == 0
+  wait(2s)
+  expect remembered_by(tab) == file and year(tab) == if is_canceled { 1660 } else { 2000 }
+  if not is_canceled {
+    tab.click("Undo")
+    expect year(tab) == 1660 and tab.value("River") == "Wend"
+  }
+}
+
+test "a remembered map that can't be read gives the opening map and a message" {
+  set_time_limit(120s)
+  tab = open_paused()
+  tab.store_file(key, saved_map(tab).body[..500])
+  expect not asks_to_reload(tab) and year(tab) == 1660 and tab.is_disabled("Undo")
+  expect messages(tab).starts_with("Your last map couldn't be opened.")
+  tab.type("River", "Wend")
+  wait(2s)
+  expect remembered_by(tab) == saved_map(tab).body
+}
+
+test "once there's room again, the map is remembered and the warning goes" {
+  set_time_limit(120s)
+  tab = open_paused()
+  tab.set_storage_full(true)
+  tab.type("River", "Wend")
+  wait(2s)
+  expect tab.has_text(css("main > footer"), warning)
+  tab.set_storage_full(false)
+  wait(2s)
+  expect not tab.has_text(css("main > footer"), warning)
+  expect not asks_to_reload(tab) and tab.value("River") == "Wend"
+}
