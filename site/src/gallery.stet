@@ -1,5 +1,6 @@
 // Keep and My maps, which are the controls of the shelf.
 import browser
+import codec
 import storage
 import widgets/dialog
 import widgets/toasts
@@ -15,20 +16,24 @@ type Listing = loading | listed(List<Item>) | refused
 
 var listing = Listing.loading
 
-// The map and its picture are taken at once, since play goes on.
 pub fn keep() {
+  put_on_shelf(Parcel { map: saving.map_bytes(), picture: picture_of_poster() })
+}
+
+// A blob would wait until the page was idle, which may be seconds while it plays.
+fn picture_of_poster() -> List<u8>? {
   canvas = document.create_element("canvas")
   pen = sheet.pen_for(canvas, picture_scale)
   pen.image_smoothing_quality = :high
   poster: HTMLCanvasElement = document.element("canvas#poster")
   pen.draw_image(poster, 0, 0, sheet.width, sheet.height)
-  put_on_shelf(saving.map_bytes(), canvas)
+  address = canvas.to_data_url("image/jpeg") catch _ { return none }
+  codec.from_base64(try (try address.as_text()).cut(',').1)
 }
 
-action put_on_shelf(map: List<u8>, canvas: HTMLCanvasElement) {
+action put_on_shelf(parcel: Parcel) {
   queue if running
 
-  parcel = Parcel { map, picture: await saving.encoded(canvas, "image/jpeg") }
   await shelf.keep(parcel, outcome => toasts.show(report(outcome), kind: tone(outcome)))
   list()
 }

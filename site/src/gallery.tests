@@ -123,6 +123,17 @@ test "each map on the shelf has a picture, and the list fits a phone" {
   expect tab.bounding_boxes(css(".gallery img")).count(picture => picture.width > 100.0) == 3
 }
 
+test "Keep takes the year that's shown as it's pressed, and play goes on" {
+  set_time_limit(120s)
+  tab = open_paused()
+  tab.click("Play")
+  wait(1s)
+  pressed_in = year(tab)
+  expect keep_map(tab) == kept
+  wait(1s)
+  expect listed(tab) == ["Serrin {pressed_in}"] and year(tab) > pressed_in
+}
+
 test "a map can be kept, opened and removed by keyboard" {
   set_time_limit(120s)
   tab = open_paused()

@@ -63,11 +63,14 @@ action bring_back(saved: Record, is_remembered: Bool) {
 task offer_cancel {
   run while open.running or bring_back.running
 
-  await sleep(patience)
-  if await toasts.show_with_button("Opening the map…", "Cancel", duration: 0s) {
-    open.stop()
-    bring_back.stop()
+  // The offer comes back if it's dismissed, since there's no other way to cancel.
+  loop {
+    await sleep(patience)
+    if await toasts.show_with_button("Opening the map…", "Cancel", duration: 0s) { break }
   }
+
+  open.stop()
+  bring_back.stop()
 }
 
 fn refuse(reason: Str, is_remembered: Bool) {

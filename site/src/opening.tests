@@ -142,7 +142,10 @@ test "after a second the page says that it's opening a map, and Cancel leaves th
   wait(150ms)
   expect messages(tab).starts_with("Opening the map…") and year(tab) == 1500
   is_canceled = each(true, false)
-  if is_canceled { tab.click("Cancel") }
+  if is_canceled {
+    for key in ["F8", "enter"] { tab.press(key) }
+  }
+
   wait(2s)
   expect messages(tab) == "" and tab.is_disabled("Undo") == is_canceled
   expect (year(tab), tab.value("River"))

@@ -33,15 +33,15 @@ pub action save_poster() {
   canvas = document.create_element("canvas")
   var poster = Poster(canvas, print_scale)
   poster.draw(session.survey, session.scraps, dressing.look)
-  if await encoded(canvas, "image/png") is some(bytes) {
-    Files.download(Files.from_bytes(name, "image/png", bytes))
-  } else {
+  await download(canvas, name) catch _ {
     toasts.show("This browser couldn't make the picture.", kind: :error)
   }
 }
 
-// It's none if the browser can't make the picture.
-pub fn encoded(canvas: HTMLCanvasElement, content_type: Str) -> List<u8>? {
-  picture = try await canvas.blob(content_type)
-  (await picture.array_buffer() catch _ { return none }).list()
+type NoPicture {}
+
+fn download(canvas: HTMLCanvasElement, name: Str) {
+  picture = await canvas.blob("image/png") else fail NoPicture {}
+  bytes = (await picture.array_buffer()).list()
+  Files.download(Files.from_bytes(name, "image/png", bytes))
 }
