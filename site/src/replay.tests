@@ -1,11 +1,16 @@
+import codec
+import crc
 import random
 
 import ./banks { Bank }
+import ./gazetteer { Gazetteer }
 import ./look { Look }
 import ./map_file
+import ./placing { Shape }
 import ./point { Point }
 import ./record { Recorder }
 import ./sample
+import ./setting { Setting }
 import ./shapes { anywhere, coils, line_through, shaky_stroke, sites_around }
 import ./stranded
 
@@ -123,4 +128,91 @@ test "so is one that's missing or broken, or that leaves a country no land" {
     (0, 100), (100_000, 100),
   ]))
   expect opened(map) fails Failure.would_differ
+}
+
+test "with any one byte changed and the checksum mended, a file is refused or opens as it says" {
+  set_time_limit(120s)
+  var survey = played(Survey(line_through([(20_000, 2000), (20_000, 58_000)]), 7), 1403)
+  survey.lay_rock(sites_around(Point { x: 21_000, y: 30_000 }, 1500))
+  file = map_file.write(record_of(played(survey, 1407)))
+  var count = 0
+  for at in 0..file.size - 4 {
+    for flip in [u8(1), 32, 128] {
+      var forged = copy file[..file.size - 4]
+      forged[at] ^= flip
+      forged.put_le32(crc.crc32(0, forged))
+      map = map_file.read(forged) catch _ { continue }
+      back = await opened(map) catch _ { continue }
+      expect Record { ..record_of(back), look: map.look } == map
+      count += 1
+    }
+  }
+
+  // Those are mostly changes to a name, a checkbox or the year that's shown.
+  expect 20 < count < 100
+}
+
+// No hand draws this, since it may stand still, turn on the spot or run along the frame.
+fn forged_line(edit rng: random.Rng) -> List<Point> {
+  var line: List<Point> = [Point { x: 0, y: rng.below(3) * 30_000 }]
+  while line[line.size - 1].x < 100_000 {
+    (across, down) = (rng.below(5) * 300 - 300, rng.below(5) * 300 - 600)
+    for _ in 0..[1, 1, 3, 40][rng.below(4)] {
+      Point { x, y } = line[line.size - 1]
+      line.push(Point {
+        x: (x + min(across, 600)).clamp(0, 100_000),
+        y: (y + down).clamp(0, 60_000),
+      })
+    }
+  }
+
+  line
+}
+
+test "a forged border that opens can be played, measured and named" {
+  set_time_limit(120s)
+  var count = 0
+  for seed in 0..40 {
+    var rng = random.new(seed)
+    forged = Survey.along(forged_line(edit rng), u64(seed)) catch _ { continue }
+    survey = played(await saved_and_opened(forged), 1410)
+    expect stranded.scraps(survey.border(), survey.river().points).all(scrap => scrap.area < 6000.0)
+    shapes = [Shape { setting: Setting { lines: ["A"] }, width: 8, height: 4 }]
+    var names = Gazetteer(shapes, shapes)
+    expect names.places(survey).size == 2
+    count += 1
+  }
+
+  expect count > 20
+}
+
+// This was saved by the first page that could, and has two lakes and some rock.
+const old_file = """
+  TGV0IHRoZSBMaW5lIE1lYW5kZXIsIG1hcCAxCoX8AWgxebBj46vtuHICi634sgAZMHUZwgEZMHUZhAMZMHUZRgUZMHUZCAcZ
+  MHUZyggZMHUZjAoZMHUZTgwZMHUZEA4ZMHUZ0g8ZMHUZlBEZMHUZVhMZMHUZGBUZMHUZ2hYZMHUZnBgZMHUZXhoZMHUZIBwZ
+  MHUZ4h0ZMHUZpB8ZMXUZZiEZMnUZKCMZOHUZ6iQZSXUZqSYZdHUZXygZ1nUZ1CkZvnYZFCkZV3cZwCgZrnUZcCkZFXQZpioZ
+  1HIZNSwZCXIZ6y0ZrnEZqi8ZxnEZVDEZUXIZxTIZTnMZyDMZuXQZIzQZaXYZAzMZWncZkjIZvXUZOzMZInQZbzQZ3nIZ/TUZ
+  EHIZsjcZsXEZcTkZxnEZHTsZSnIZljwZOnMZvz0ZinQZgz4ZHHYZnj4Z2ncZhT4Zm3kZgD4ZXXsZgD4ZH30ZgD4Z4X4ZgD4Z
+  o4AZgD4ZZYIZgD4ZJ4QZgD4Z6YUZgD4Zq4cZgD4ZbYkZgD4ZL4sZgD4Z8YwZgD4Zs44ZgD4ZdZAZgD4ZN5IZgD4Z+ZMZgD4Z
+  u5UZgD4ZfZcZgD4ZP5kZgD4ZAZsZgD4Zw5wZgD4ZhZ4ZgD4ZR6AZgD4ZCaIZgD4Zy6MZgD4ZjaUZgD4ZT6cZgD4ZEakZgD4Z
+  06oZgD4ZlawZgD4ZV64ZgD4ZGbAZgD4Z27EZgD4ZnbMZgD4ZX7UZgD4ZIbcZgD4Z47gZgD4ZpboZgD4ZZ7wZgD4ZKb4ZgD4Z
+  678ZgD4ZrcEZgD4Zb8MZgD4ZMcUZgD4Z88YZgD4ZtcgZgD4Zd8oZgD4ZOcwZgD4Z+80ZgD4Zvc8ZgD4Zf9EZgD4ZQdMZgD4Z
+  A9UZgD4ZxdYZgD4Zh9gZgD4ZSdoZgD4ZC9wZgD4Zzd0ZgD4Zj98ZgD4ZUeEZgD4ZE+MZgD4Z1eQZgD4Zl+YZgD4ZWegZgD4Z
+  G+oZgD4ZYOoDhdUa/jvQV6JrcZFHT3N0bWVyZQBIVmFsZG9yaWEBTNCS0LvRgtCw0LLQsBmqBbg9AvLC9/5AG0qZW/dAG7iy
+  n+tAG7Q040hAG2fI1dxAG64lfpBAG50SeEhAG7oHd3RAGx23dUxAGwkicFBAGz6XbtZAG7h7kJVAG1qeEvxAG9+NPVtAG/iT
+  YXBAGzWZmytAG7cqxhpAG3+G1EJAGx8IHaFAG/wQbVRAG0fvipjpDnFEckQ6RT1FA0YGRsxG0EaUR5hHXUhhSCdJKEkbPCqa
+  G0Ab3nvtNUAbvwR1mUAbVc3o7kAbDbSCQkAbcWHWm0AbGFJ0BkAbuzuAakAbNd0HxkAb4UIk20AbXtrDeUAbLPCFbUAb+2jz
+  tEAbtFzqrUAbrl89y0AbA0fIFEAb3u9AV0Ab/f1PWEAbiUqb2UAbVTAXsUAblct+5EAbekJLz0Abs7EhX0AbgCj75EAbAyYI
+  y0Ab5Zhd1kAbdkVW90Abi8eTtEAbii9fEkAbxD8IX0AbAovJeEAboogGWEAbt1uRZkAbbOPHaUAbV29It0Ab2fQQNUAb52xn
+  O0AbJJmoNEAbNEvZXEAb4AZBRkAbcGkUrXkXMV4=
+  """
+
+// If this fails, a change to the river or the labels has made everyone's saved maps unreadable.
+test "a file from an earlier page still opens" {
+  file = codec.from_base64(old_file.replace("\n", "")) else panic("it's base64")
+  map = map_file.read(file)
+  back = await opened(map)
+  expect (back.year, back.latest_year(), back.river().lakes.size) == (1450, 1460, 2)
+  expect [1419, 1420].map(year => back.river_in(year).rock.sites().size) == [0, 20]
+  expect map.look == Look { river: "Влтава", shows_stranded: false }
 }
