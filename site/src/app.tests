@@ -70,6 +70,17 @@ test "the whole poster fits a phone and a short laptop screen" {
   expect sheet.width > 340.0 and not tab.overflows_horizontally(css("html"))
 }
 
+test "the buttons that keep a map leave Play in view on a laptop, and fit a phone" {
+  set_time_limit(120s)
+  tab = open_paused()
+  (play, controls) = (tab.bounding_box("Play"), tab.bounding_box(css(".controls")))
+  expect play.y >= controls.y and play.y + play.height <= controls.y + controls.height
+  expect tab.bounding_boxes(css("main > footer button")).all(box => box.y + box.height <= 800.0)
+  tab.resize(320, 640)
+  buttons = tab.bounding_boxes(css("main > footer button"))
+  expect buttons.size == 6 and buttons.all(box => box.x >= 0.0 and box.x + box.width <= 320.0)
+}
+
 test "once the slider is let go, the poster is just as it was when that year first came" {
   tab = open_paused()
   places = List.filled_by(40, i => (20.0 + F64(i) * 0.3, 41.0))

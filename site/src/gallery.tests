@@ -62,7 +62,8 @@ test "the shelf holds twelve, newest first, and takes another once one is remove
   expect listed(tab) == ["River 1412"] + twelve.filter(title => title != "Serrin 1405")
 }
 
-test "tabs that keep a map at the same moment don't overfill the shelf" {
+// A test lets each tab's storage finish before the next step, so this doesn't try the lock.
+test "of several tabs that keep a map, just one gets the shelf's last place" {
   set_time_limit(480s)
   tabs = [open_paused(), open_paused(), open_paused()]
   keep_years(tabs[0], 11)

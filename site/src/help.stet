@@ -3,6 +3,7 @@ import widgets/dialog
 import widgets/shortcuts
 
 import ./commands
+import ./shelf
 
 pub view Help(on.close) {
   <dialog.Dialog class="help" aria-label="How it works" on.close={on.close()}>
@@ -17,8 +18,17 @@ pub view Help(on.close) {
       "rest of its country is hatched."
     </p>
     <p>
-      "Slide back to any year and paint some rock, and the river's history starts over from there. "
-      "Nothing is kept when you leave, so save the posters that you like."
+      "Slide back to any year and paint some rock, and the river's history starts over from there."
+    </p>
+    <p>
+      "Once you've made or opened a map, this browser remembers it, and it's here when you come "
+      "back. It remembers just one, the last that was changed in any tab. Keep puts a copy on a "
+      "shelf of {shelf.capacity}, under My maps. Both are lost if the browser's data is cleared."
+    </p>
+    <p>
+      "Save map makes a file to keep or to send to a friend. Open map takes one, and so does "
+      "dropping it on the page. It comes back with all its years, and Undo returns to the map that "
+      "you had. One with hundreds of lakes takes a while, and F8 then goes to Cancel."
     </p>
     <shortcuts.Sheet commands={commands.all}/>
     <footer><button class="primary" on.click={on.close()}>"Close"</button></footer>
