@@ -174,6 +174,8 @@ main > footer {
 }
 
 .help h2, .gallery h2 { font-size: 24px }
+.help { width: 640px; max-width: calc(100vw - 24px) }
+.help h2 { outline: none }
 .help h2 + p { margin-top: 10px; color: inherit }
 
 /* On a phone the controls are below the poster, and so are the zoom buttons. */

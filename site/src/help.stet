@@ -7,7 +7,8 @@ import ./shelf
 
 pub view Help(on.close) {
   <dialog.Dialog class="help" aria-label="How it works" on.close={on.close()}>
-    <h2>"How it works"</h2>
+    // Otherwise Close would take the focus, and a small screen would scroll down to it.
+    <h2 tabindex="-1" autofocus>"How it works"</h2>
     <p>
       "Each spring the current wears at the outside of every bend, a little way past its tip, so "
       "bends swell and creep downstream. When a loop's neck gets narrower than the channel, the "
