@@ -14,8 +14,13 @@ import ./map
 import ./memory
 import ./opening
 import ./saving
+import ./shelf
 import ./timeline { Timeline }
 import ./toolbox { Toolbox }
+
+// A map leaves the shelf only by its Remove button, and nothing else writes to storage.
+claim never uses shelf.remove except [gallery.remove]
+claim never uses Storage.set_file except [shelf.keep, shelf.remove, memory.store]
 
 view Page() {
   var keys = shortcuts.Listener()

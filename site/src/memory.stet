@@ -6,6 +6,7 @@ import widgets/toasts
 import ./opening
 import ./saving { as_file }
 import ./session { Version }
+import ./shelf
 
 // The file that's stored here is named for the moment at which its map was changed.
 const key = "current"
@@ -69,6 +70,8 @@ action catch_up() {
 // Leaves a map that was changed later in another tab. One from the future doesn't count, since the
 // clock must have been put back. Returns false if the browser refuses.
 fn store(file: [u8], changed: Moment) -> Bool {
+  claim before Storage.set_file(place, _) { not place.starts_with(shelf.prefix) }
+
   if await Storage.get_file(key) is :found(other)
       and Files.name(other).to_int() is some(other_changed)
       and changed.ms() < other_changed <= Clock.now().ms() {

@@ -49,10 +49,25 @@ fn number_of(place: Str) -> Int {
 // has no locks.
 pub fn keep(parcel: Parcel, tell: fn(Outcome)) {
   if not navigator.supports("locks") { return tell(await add(parcel)) }
-  _ = await navigator.locks.request(prefix, _ => tell(await add(parcel))) catch _ { tell(:no_storage) }
+  _ = await navigator.locks.request(prefix, _ => tell(await add(parcel))) catch _ {
+    tell(:no_storage)
+  }
 }
 
 fn add(parcel: Parcel) -> Outcome {
+  claim if result == :kept { Storage.set_file returned true }
+
+  // It removes nothing, and it writes under a new id, so it replaces nothing.
+  claim before Storage.set_file(place, file) {
+    file is not none and any page.uuid() returned id { place.ends_with(id) }
+  }
+
+  claim before Storage.set_file(_, _) {
+    any items() returned some(listed) {
+      listed.size < 12 and every item in listed { item.kept?.map != parcel.map }
+    }
+  }
+
   there = await items() else return :no_storage
   if there.any(item => item.kept?.map == parcel.map) { return :already_there }
   if there.size >= capacity { return :full }

@@ -92,7 +92,9 @@ pub fn open_file(tab: BrowserTab, contents: [u8]) {
 }
 
 // The panel's count of the lakes, and each country's stranded land.
-pub fn figures(tab: BrowserTab) -> List<Text> { tab.texts(css(".lakes h2")) + tab.texts(css(".stranded dd")) }
+pub fn figures(tab: BrowserTab) -> List<Text> {
+  tab.texts(css(".lakes h2")) + tab.texts(css(".stranded dd"))
+}
 
 // The three names, and whether Old channels and Stranded land are ticked.
 pub fn dress(tab: BrowserTab) -> (List<Text>, Bool, Bool) {
