@@ -10,8 +10,10 @@ import ./era { Year, first_year, last_year }
 import ./look { Look }
 import ./point { Point }
 import ./river { River }
-import ./rock { Rock }
+import ./rock { Rock, Site }
 import ./survey { Survey }
+
+part proofs/record
 
 // One year. `rock_changes` says how its rock differs from the year before's.
 pub data Entry { rock_changes: List<u16>, fingerprint: u32 }
@@ -24,6 +26,10 @@ pub Record is Bytes
 
 pub fn entry_for(survey: Survey, year: Year) -> Entry {
   require year <= survey.latest_year()
+  claim result.tells(
+    survey.recorded().get(year - first_year - 1),
+    survey.recorded()[year - first_year],
+  )
 
   entry_after(year_before(survey, year), survey.river_in(year))
 }
@@ -33,13 +39,10 @@ fn year_before(survey: Survey, year: Year) -> Frozen<River>? {
 }
 
 fn entry_after(last: Frozen<River>?, river: River) -> Entry {
-  earlier_rock = last?.rock else Frozen.of(Rock())
+  claim result.tells(last, river)
+
   Entry {
-    rock_changes: if river.rock == earlier_rock {
-      []
-    } else {
-      river.rock.changes_from(earlier_rock)
-    },
+    rock_changes: river.rock.changes_from(last?.rock else Frozen.of(Rock())),
     fingerprint: fingerprint(river, last?.lakes.size else 0),
   }
 }
@@ -66,12 +69,20 @@ data Note { last: Frozen<River>?, river: Frozen<River>, entry: Entry }
 // A map is written down again and again as it plays. This keeps its entries from one time to the
 // next, so that only the years that have changed take any time.
 pub type Recorder { notes: List<Note> = [] }
+  claim every note in @notes { note.entry.tells(note.last, note.river) }
 
 pub fn Recorder.new() -> Recorder { Recorder {} }
 
 pub fn Recorder.record(edit self, survey: Survey, look: Look) -> Record {
+  claim result.is_of(survey) and result.look == look
+
   var notes = List<Note>()
   for year in first_year..=survey.latest_year() {
+    invariant notes.size == year - first_year
+    invariant every i, done in notes {
+      done.river == survey.recorded()[i] and done.last == survey.recorded().get(i - 1)
+    }
+
     (last, river) = (year_before(survey, year), survey.river_in(year))
     entry = if @notes.get(year - first_year) is some(note)
         and note.last == last

@@ -74,13 +74,35 @@ pub fn Rock.set(edit self, site: Site, is_stone: Bool) {
 
 // Where each run of sites that differ from the other rock's begins and ends, in reading order.
 pub fn Rock.changes_from(self, other: Rock) -> List<u16> {
+  claim every site: Site { site.is_in_runs(result) == (@has(site) != other.has(site)) }
+
   var edges = List<u16>()
+  if self == other { return edges }
   for i in 0..@stones.size {
+    invariant every edge in edges { edge < i }
+    invariant every k in 0..i {
+      (edges.count(edge => edge <= k) % 2 == 1) == (@stones[k] != other.stones[k])
+    }
+
     is_in_run = edges.size % 2 == 1
     if (@stones[i] != other.stones[i]) != is_in_run { edges.push(u16(i)) }
   }
 
   edges
+}
+
+pub spec fn Site.is_in_runs(self, edges: [u16]) -> Bool {
+  edges.count(edge => edge <= @index()) % 2 == 1
+}
+
+pub proof fn sites_decide(one: Rock, other: Rock) {
+  require every site: Site { one.has(site) == other.has(site) }
+  claim one == other
+
+  prove every i in 0..columns * rows { one.stones[i] == other.stones[i] } by {
+    spec site = Site { column: i % columns, row: i / columns }
+    prove site.index() == i and one.has(site) == other.has(site)
+  }
 }
 
 // The sites in the runs that `changes_from` gave.

@@ -8,6 +8,8 @@ import ./river { River, is_cut }
 import ./rock { Site }
 import ./stroke
 
+part proofs/survey
+
 // Each country has to get at least this much of the map.
 const least_share = 0.03
 
@@ -36,6 +38,9 @@ pub type Survey {
   claim every i in 1..@rivers.size {
     labeling.stay_put(@rivers[i - 1].labels, @rivers[i].labels, @rivers[i].points, @rivers[i].lakes)
   }
+  // Apart from its rock, every year is decided by the line, the soil and the years before it.
+  claim first_river(@line) is some(first) and are_alike(@rivers[0], first)
+  claim every i in 1..@rivers.size { are_alike(@rivers[i], next_river(@rivers[i - 1], @soil)) }
 
 // Makes a stroke into a border. Any loop that's been drawn shut is cut off in the treaty's own
 // year.
@@ -60,14 +65,26 @@ pub fn Survey.along(line: List<Point>, soil: u64) -> Survey {
       and is_cut(line, result.border(), result.river().lakes)
   }
 
+  river = first_river(line) else fail Refusal.no_land
+  Survey { soil, line: Frozen.of(line), rivers: [Frozen.of(river)], year: first_year }
+}
+
+// It's none if a country would have too little land.
+fn first_river(line: [Point]) -> River? {
   var river = River.along(line, first_year) else panic("the line is unbroken")
   river.cut_necks()
-  if Bank.all.any(bank => banks.share_of_map(river.points, bank) < least_share) {
-    fail Refusal.no_land
-  }
-
+  if Bank.all.any(bank => banks.share_of_map(river.points, bank) < least_share) { return none }
   river.place_labels()
-  Survey { soil, line: Frozen.of(line), rivers: [Frozen.of(river)], year: first_year }
+  river
+}
+
+fn next_river(last: River, soil: u64) -> River {
+  proved require labeling.are_for(last.labels, last.lakes)
+
+  var river = last
+  river.pass_spring(flow.next_points(river, soil))
+  river.place_labels()
+  river
 }
 
 pub fn Survey.river(self) -> Frozen<River> {
@@ -85,6 +102,9 @@ pub fn Survey.river_in(self, year: Year) -> Frozen<River> {
 
 // The river in each year, from the treaty's to this one.
 pub spec fn Survey.history(self) -> [Frozen<River>] { @rivers[..@year - first_year + 1] }
+
+// The river in each recorded year, including any after this one.
+pub spec fn Survey.recorded(self) -> [Frozen<River>] { @rivers }
 
 // The river at the treaty and at regular steps since, not counting this year's.
 pub fn Survey.past_rivers(self, step: Int) -> List<Frozen<River>> {
@@ -115,13 +135,7 @@ pub fn Survey.pass_spring(edit self) {
   claim if @year > old @latest_year() { @river().rock == old @river().rock }
 
   if @is_finished() { return }
-  if @year == @latest_year() {
-    var river = @river().value
-    river.pass_spring(flow.next_points(river, @soil))
-    river.place_labels()
-    @rivers.push(Frozen.of(river))
-  }
-
+  if @year == @latest_year() { @rivers.push(Frozen.of(next_river(@river(), @soil))) }
   @year += 1
 }
 
@@ -182,7 +196,10 @@ fn Survey.change_rock(edit self, take river: River) {
 // copied to the page a few years at a time.
 pub type Excerpt { soil: u64, rivers: List<Frozen<River>> }
   claim @rivers.size >= 1
-  claim every i in 1..@rivers.size { is_next(@rivers[i - 1], @rivers[i]) }
+  claim every river in @rivers { labeling.are_placed(river.labels, river.points, river.lakes) }
+  claim every i in 1..@rivers.size {
+    is_next(@rivers[i - 1], @rivers[i]) and are_alike(@rivers[i], next_river(@rivers[i - 1], @soil))
+  }
 
 spec fn is_next(last: River, river: River) -> Bool {
   river.source == last.source
@@ -190,7 +207,6 @@ spec fn is_next(last: River, river: River) -> Bool {
     and river.year <= last_year
     and river.follows(last)
     and river.is_settled()
-    and labeling.are_placed(river.labels, river.points, river.lakes)
     and labeling.stay_put(last.labels, river.labels, river.points, river.lakes)
 }
 
@@ -203,6 +219,8 @@ pub fn Survey.excerpt_from(self, year: Year) -> Excerpt {
 // Adds the years that follow the latest one, and shows the last of them.
 pub fn Survey.extend(edit self, take excerpt: Excerpt) {
   require excerpt.soil == @soil and excerpt.rivers[0] == @rivers[@rivers.size - 1]
+  claim @soil == old @soil and @line == old @line
+  claim @rivers.size >= old @rivers.size and @rivers[..old @rivers.size] == old @rivers
 
   for i in 1..excerpt.rivers.size {
     var river = excerpt.rivers[i].value
