@@ -37,6 +37,8 @@ proof fn same_until(map: Record, one: Survey, other: Survey, last: Int) {
   claim every i in 0..=last { one.recorded()[i].rock == other.recorded()[i].rock }
 
   if last > 0 { same_until(map, one, other, last - 1) }
+
+  // Both make the same changes to the same rock.
   prove map.entries[last].tells(one.recorded().get(last - 1), one.recorded()[last])
   prove map.entries[last].tells(other.recorded().get(last - 1), other.recorded()[last])
   rock.sites_decide(one.recorded()[last].rock, other.recorded()[last].rock)
