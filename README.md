@@ -49,6 +49,30 @@ second, the page says so and offers Cancel. Whatever isn't a whole map, or would
 exactly, is refused with a message and changes nothing. If storage is full or switched off, the page
 says so, and files still work.
 
+While the remembered map is on its way, the opening map stands in for it, faded. Cancel leaves you
+that, and the browser goes on remembering the other until you change something. If you make anything
+before the remembered map arrives, it arrives as a step of Undo. Coming back to a map counts as
+having opened one, but not as changing it. Playing and sliding do change a map, so **the browser may
+ask before you leave one that's playing,** or that changed in the last second.
+
+The limits:
+
+- **A file holds what was done to the river, and opening plays its years again.** A finished map is
+  usually 5 to 15 KB, and opens in 1 to 3 seconds. One with 300 lakes took 9 seconds, and one with 460
+  took 28, in a file of 33 KB. The page answers meanwhile, apart from up to half a second at the end.
+- So **a later page whose river or labels behave differently would refuse today's files,** by a
+  fingerprint of each year. A test keeps one such file, to give warning. The same checks catch
+  damage, but not forgery: a forged file may open, as a map that keeps every rule.
+- The poster's letters come from the device's fonts. With other fonts they look different, and the
+  countries' names may stand elsewhere.
+- The shelf and the remembered map are lost if the browser clears the site's data, as it does after
+  private browsing, and may when it's short of room. A file is safer.
+- A name holds 24 characters, of which an emoji counts as two or more.
+- If several files are dropped, the first is opened. A map that's opened while another is on its way
+  takes that one's place.
+- On a page that's served over plain http, tabs can't take turns, so two that press Keep in the same
+  instant could both get the shelf's last place.
+
 ## The lakes' labels
 
 Each lake has one label, 3.2 by 1.5 km, which gives its year. In every year these rules hold:
@@ -163,6 +187,18 @@ frame is checked each time that one is made.
   no label or leader has just moved onto it.
 - Each country's place is made from that country's own shapes.
 
+**Proved of keeping a map:**
+
+- **Whatever a file holds, a map that opens keeps all those rules** of the river and the labels. No
+  river is read from a file, and an opened map is a survey like any other.
+- **A map that opens is exactly the one that was saved,** with the same soil and year, and the same
+  river, rock, lakes and labels in every recorded year. That's because a file fits just one survey,
+  which is proved, and every opening checks that the survey it has made fits the file. The next
+  spring depends on nothing else. That a good file isn't refused is only tested.
+- **Only Remove takes a map off the shelf.** Keep writes under a new random id, and remembering a
+  map writes elsewhere. Keep adds a map only if the shelf that it has just read has fewer than 12
+  and none that's the same, and counts it as kept only if the browser says that it's stored.
+
 The proofs stop at the values that are handed to the drawing, and say nothing of a call that panics
 or never ends. Those on the names don't say that the chart leaves open all the land that it could.
 
@@ -181,13 +217,18 @@ or never ends. Those on the names don't say that the chart leaves open all the l
 - That the drawing keeps to its sizes. The drawing and the chart take them from one place, and a
   test holds each pixel of a saved poster against the chart. The rock's outline is tried against the
   river for all 65,536 patterns of nearby stones.
+- That every map the page makes can be opened, with its names and checkboxes, and has the same
+  poster. Refusing a damaged file, and Cancel. Reading the shelf, its order, and that Remove asks
+  first. All of remembering a map, across tabs and with storage full, and asking before leaving.
 - The controls, Undo and the rest of the drawing. Page tests read the panel's figures and the
   canvas's colors. They also decode the saved poster, and read each lake's year and the countries'
   names from it, by shapes that they learn from its heading. They look at what's under the names,
   and compare them with the page. They know only A to Z and the figures, so the words of the
   subtitle and the key, and names in other scripts, were checked by eye.
 
-How smoothly it plays was only measured by hand.
+How smoothly it plays and how quickly a map opens were only measured by hand. Storage that's
+switched off, tabs that press Keep in the same instant, and what the shelf's pictures show were only
+tried by hand.
 
 The drawing takes two liberties. A lake's ends silt up over its first years, and the outline of rock
 is smoothed.
@@ -203,9 +244,12 @@ It's all in site/src.
 | The labels | labels, patch, room, labeling |
 | The names | setting, land, heartland, placing, gazetteer |
 | The drawing | ink, poster/ |
+| A map's file | record, map_file, replay |
 | Lemmas for the proofs | proofs/ |
-| The state | session, hand, commands, look, saving |
-| The views | app, map, overlay, toolbox, timeline, findings, dressing, help |
+| The state | session, hand, commands, look, saving, opening, shelf, memory |
+| The views | app, map, overlay, toolbox, timeline, findings, dressing, gallery, help |
 
-The page uses Stet's look, icons, dialog, toasts, tooltips, shortcuts, undo and zoomable. It leaves
-out extra/data_table, since the lakes are one row of years and the stranded land is two figures.
+The page uses Stet's look, icons, dialog, toasts, tooltips, shortcuts, undo, uploads and zoomable.
+It leaves out extra/data_table, since the lakes are one row of years, the stranded land is two
+figures, and the shelf is twelve pictures. It uses Storage's files in place of `storage.records`,
+which shows a change before it's stored, when Keep has to know that it was.
