@@ -16,13 +16,20 @@ It's written in Stet, whose pages are experimental. It has only been tried in Ch
 - **Border.** Drag across the map, or press Surprise me. The line is carried on to the map's edges,
   and flows the way that it was drawn. A loop that's drawn shut is a lake from the start, unless it's
   so tiny that it's smoothed away with the hand's tremor.
+- **The rock stays when you draw a border.** It's the rock of the year that's shown as the stroke
+  ends, and on the new map it's ordinary rock, there from 1400. The soil, the years, the channels and
+  the lakes start afresh. Surprise me starts on bare land.
+- **A border that's drawn through rock cuts a gorge,** since the river never enters rock. The stones
+  in its way are left out, just as if they'd been painted across it, and the rest hold that stretch's
+  place. That goes for where the line is carried on to the edges, too. Those stones don't return with
+  a later border, but Undo brings them back.
 - **Rock** and **Eraser.** Rock in the river's way turns it. Rock that's painted across it lands on
   both banks and holds that stretch's place. It doesn't stop a cutoff from bypassing the stretch,
   which then ends up in a lake.
 - **The slider** goes back to any year, and so does a lake's button. Changing the rock in the past
   starts history over from there.
-- **Undo** takes back a border, a stroke of rock or the opening of a map, and returns to the year in
-  which that was done. It keeps the last 20 steps.
+- **Undo** takes back a border with its rock, a stroke of rock or the opening of a map, and returns
+  to the year in which that was done. It keeps the last 20 steps.
 - **Look** pans and zooms. Name the river and the countries, and **Save poster** downloads a PNG.
 
 Drawing, painting and erasing need a pointer.
