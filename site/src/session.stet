@@ -74,7 +74,7 @@ task pass_springs {
 }
 
 // Fails with a `survey.Refusal` if the stroke won't do, and then leaves the map as it was.
-pub fn draw_border(stroke: [Point]) { start(Survey(stroke, new_seed())) }
+pub fn draw_border(stroke: [Point]) { start(@survey.with_new_border(stroke, new_seed())) }
 
 pub fn surprise() { start(sample.survey(new_seed())) }
 

@@ -55,6 +55,39 @@ pub fn Survey.new(drawn: [Point], soil: u64) -> Survey {
   Survey.along(stroke.line_from(drawn) else fail Refusal.too_short, soil)
 }
 
+// A fresh survey on this year's rock. The river never enters rock, so a border that's drawn through
+// some leaves out the stones in its way.
+pub fn Survey.with_new_border(self, drawn: [Point], soil: u64) -> Survey {
+  // The rock has no say in whether a stroke will do, or in where the border goes.
+  claim succeeds == (stroke.line_from(drawn) is some(line) and first_river(line) is not none)
+  claim if succeeds {
+    result.year == first_year
+      and result.latest_year() == first_year
+      and result.soil == soil
+      and stroke.line_from(drawn) == result.line.value
+  }
+
+  // It never puts rock where there was none.
+  claim if succeeds {
+    every site: Site {
+      if result.river().rock.has(site) { @river().rock.has(site) }
+    }
+  }
+
+  // No stone is lost unless it's within 965 m of the new river's midstream.
+  claim if succeeds {
+    every site: Site {
+      if @river().rock.has(site) and not result.river().rock.has(site) {
+        any point in result.border() { site.middle().squared_distance(point) < 965 * 965 }
+      }
+    }
+  }
+
+  var fresh = Survey(drawn, soil)
+  fresh.lay_rock(@river().rock.sites())
+  fresh
+}
+
 // The line has to be unbroken, and to run from one edge of the map to another.
 pub fn Survey.along(line: List<Point>, soil: u64) -> Survey {
   claim if succeeds {

@@ -78,6 +78,47 @@ test "rock that's laid in the past replaces the future, but a brush that changes
   expect survey.river().rock.has(brush[0]) and not survey.river_in(1409).rock.has(brush[0])
 }
 
+test "rock that stays for a new border makes the same map as if it had been painted in 1400" {
+  var earlier = straight_until(1430)
+  earlier.wind_to(1410)
+  dab = sites_around(Point { x: 50_000, y: 19_000 }, 3000)
+  earlier.lay_rock(dab)
+  drawn = line_through([(2000, 15_000), (98_000, 15_000)])
+  var painted = Survey(drawn, 8)
+  painted.lay_rock(dab)
+  expect earlier.with_new_border(drawn, 8) == painted
+  expect painted.river().rock.sites() == dab
+}
+
+test "rock stays under a loop that's drawn shut, since that's a lake and not the river" {
+  var earlier = straight_until(1400)
+  dab = sites_around(Point { x: 50_000, y: 10_000 }, 3000)
+  earlier.lay_rock(dab)
+  drawn = line_through([
+    (2000, 30_000), (60_000, 30_000), (60_000, 10_000), (40_000, 10_000), (40_000, 58_000),
+  ])
+  river = earlier.with_new_border(drawn, 8).river()
+  expect river.lakes.size == 1 and river.rock.sites() == dab
+}
+
+test "a river that's drawn between two bands of rock stays between them" {
+  set_time_limit(120s)
+  var earlier = survey_of([(3000, 55_000), (97_000, 55_000)])
+  for y in [25_500.0, 34_500.0] {
+    earlier.lay_rock(rock.sites_along(Vector { x: 30_000.0, y }, Vector { x: 70_000.0, y }, 3000))
+  }
+
+  drawn = line_through([(3000, 30_000), (97_000, 30_000)])
+  var survey = earlier.with_new_border(drawn, u64(each(0..8)))
+  while not survey.is_finished() {
+    survey.pass_spring()
+    stretch = survey.river().points.filter(point => 45_000 <= point.x <= 55_000)
+    expect stretch.size > 10 and stretch.all(point => (point.y - 30_000).abs() <= 1000)
+  }
+
+  expect survey.river().rock == earlier.river().rock
+}
+
 // The checks below are written from the brief, and share no geometry with the river's own rules.
 
 fn side_of(a: Point, b: Point, point: Point) -> Int {
@@ -137,6 +178,30 @@ test "through six centuries of scribbles and rock, the river keeps its rules" {
     expect (lost - new_lakes.sum(lake => length_of(lake.points))).abs() < 4000.0
     expect not crosses_itself(after.points)
     if survey.year % 10 == 0 { expect not touches_rock(after) }
+  }
+}
+
+test "a border that's drawn through rock misses it, and takes only the stones in its way" (
+  seed: u64,
+) {
+  set_time_limit(120s)
+  var rng = random.new(seed)
+  var earlier = straight_until(1402)
+  for _ in 0..rng.below(4) {
+    earlier.lay_rock(sites_around(anywhere(edit rng), u16(1500 + rng.below(60_000))))
+  }
+
+  drawn = shaky_stroke(edit rng)
+  bare = Survey(drawn, seed) catch _ {
+    expect earlier.with_new_border(drawn, seed) fails Refusal
+    return
+  }
+
+  (before, after) = (earlier.river(), earlier.with_new_border(drawn, seed).river())
+  expect after.points == bare.border() and not touches_rock(after)
+  expect after.rock.sites().all(site => before.rock.has(site))
+  for lost in before.rock.sites().filter(site => not after.rock.has(site)) {
+    expect after.points.any(point => (Vector.at(point) - Vector.at(lost.middle())).length() < 965.0)
   }
 }
 
