@@ -288,6 +288,24 @@ test "a year's places don't depend on how it was reached" (steps: Steps) {
   }
 }
 
+test "the names keep off rock that stays for a new border, even one along the same line" {
+  var survey = Survey(line_through(borders[1]), 1)
+  for _ in 0..each(0, 20) { survey.pass_spring() }
+  var gazetteer = gazetteer_of("VALDORIA", "OSTMERE")
+  for place in gazetteer.places(survey) {
+    survey.lay_rock(sites_around(middle_of(place.plot), 3000))
+  }
+
+  _ = gazetteer.places(survey)
+  survey = survey.with_new_border(line_through(borders[each(1, 2)]), 2)
+  places = gazetteer.places(survey)
+  var fresh = gazetteer_of("VALDORIA", "OSTMERE")
+  expect places == fresh.places(survey)
+  for i, bank in Bank.all {
+    expect places[i].is_open() and gap_to_anything(places[i].plot, survey, bank) >= 0.0
+  }
+}
+
 test "a name that has stepped aside for rock isn't moved again by rock that misses it" {
   var survey = sample.survey(2)
   for _ in 0..each(0, 20) { survey.pass_spring() }

@@ -194,3 +194,53 @@ test "a stroke that's refused or dropped changes nothing, and Surprise me starts
   tab.click("Undo")
   expect year(tab) == 1660
 }
+
+test "a map with rock that stayed is the same from its file, from the shelf and after a reload" {
+  set_time_limit(900s)
+  (home, dabs) = with_dabs()
+  draw_along(home, 30.0)
+  play_until(home, 2000)
+  file = saved_map(home).body
+  expect visitor.keep_map(home) == "Kept in My maps."
+  expected = posters(home)
+  wait(2s)
+
+  away = open_paused(browser: "friend")
+  visitor.open_file(away, file)
+  home.reload()
+  wait(2s)
+  expect saved_map(home).body == file and posters(home) == expected
+  for button in ["Surprise me", "My maps", "Open Serrin, 2000"] { home.click(button) }
+  wait(2s)
+  for tab in [away, home] {
+    expect saved_map(tab).body == file and changes(tab) == from_1400(dabs)
+    expect posters(tab) == expected
+  }
+}
+
+fn posters(tab: BrowserTab) -> List<List<u8>> {
+  var pictures = List<List<u8>>()
+  for shown in ["1400", "2000"] {
+    tab.type("Year", shown)
+    pictures.push(visitor.save(tab).body)
+  }
+
+  pictures
+}
+
+// This was saved when a border still wiped the rock. It's the opening map, dabbed at (64, 37) in
+// 1660, erased in 1800 and played to 2000.
+const old_file = embed "erased_dab.map"
+
+test "a map from an earlier page opens as it was, and its rock stays for a new border" {
+  set_time_limit(240s)
+  tab = open_paused()
+  visitor.open_file(tab, old_file)
+  expect figures(tab)[..2] == ["14 lakes", "274 km² in 4 scraps"]
+  expect saved_map(tab).body == old_file
+  [dab, erased] = changes(tab) else panic("the rock changed in two years")
+  expect dab.year == 1660 and erased == Change { year: 1800, sites: dab.sites }
+  tab.type("Year", "1700")
+  draw_along(tab, 15.0)
+  expect changes(tab) == from_1400(dab.sites) and shows_rock(tab, (64.0, 37.0))
+}

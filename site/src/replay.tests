@@ -100,6 +100,16 @@ test "any map that a hand makes comes back exactly" (seed: u64) {
   expect await saved_and_opened(survey) == survey
 }
 
+test "a map whose border was drawn through solid rock comes back, with its gorge" {
+  set_time_limit(120s)
+  var earlier = played(sample.survey(2), 1410)
+  earlier.lay_rock(sites_around(Point { x: 50_000, y: 30_000 }, 60_000))
+  drawn = each(line_through([(3000, 30_000), (97_000, 30_000)]), coils(1))
+  survey = played(earlier.with_new_border(drawn, 1), 1420)
+  expect 20_000 < survey.river_in(1400).rock.sites().size < earlier.river().rock.sites().size
+  expect await saved_and_opened(survey) == survey
+}
+
 test "a record that wouldn't come back as it was saved is refused" {
   var map = record_of(played(sample.survey(2), 1412))
   at = each(0, 1, 5, 6, 12)
