@@ -9,7 +9,7 @@ import ./survey { Refusal }
 import ./vector { Vector }
 
 pub table Tool | label: Str | hint: Str {
-  border       | "Border"   | "Drag across the map. The river will flow the way that you draw."
+  border       | "Border"   | "Drag across the map. The river will flow the way that you draw, and the rock stays."
   rock         | "Rock"     | "Paint rock in the river's way, or across it to hold that stretch still."
   eraser       | "Eraser"   | "Rub out rock, and let the river loose again."
   look         | "Look"     | "Drag to move about. Scroll, pinch or double-click to zoom."

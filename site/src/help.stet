@@ -19,7 +19,9 @@ pub view Help(on.close) {
       "rest of its country is hatched."
     </p>
     <p>
-      "Slide back to any year and paint some rock, and the river's history starts over from there."
+      "Slide back to any year and paint some rock, and the river's history starts over from there. "
+      "When you draw a new border, the rock stays as it is in the year that's shown. A border "
+      "that's drawn through rock cuts a gorge. Surprise me starts on bare land."
     </p>
     <p>
       "Once you've made or opened a map, this browser remembers it, and it's here when you come "

@@ -195,6 +195,13 @@ test "a stroke that's refused or dropped changes nothing, and Surprise me starts
   expect year(tab) == 1660
 }
 
+test "the Border tool's hint and How it works say that the rock stays" {
+  tab = open_paused()
+  expect tab.has_text(css("[aria-label=Tools] .hint"), "the rock stays")
+  tab.click("How it works")
+  expect tab.has_text(css("dialog"), "When you draw a new border, the rock stays")
+}
+
 test "a map with rock that stayed is the same from its file, from the shelf and after a reload" {
   set_time_limit(900s)
   (home, dabs) = with_dabs()
