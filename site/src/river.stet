@@ -136,6 +136,7 @@ pub fn River.along(points: [Point], year: Int) -> River? {
       and river.year == year
       and river.lakes.is_empty()
       and river.labels.is_empty()
+      and river.rock.is_bare()
   }
 
   if points.size < 2 { return none }

@@ -41,6 +41,10 @@ pub fn Rock.new() -> Rock {
 
 pub fn Rock.has(self, site: Site) -> Bool { @stones[site.index()] }
 
+pub spec fn Rock.is_bare(self) -> Bool {
+  every site: Site { not @has(site) }
+}
+
 // The sites that have a stone.
 pub fn Rock.sites(self) -> List<Site> {
   claim every site: Site { result.has(site) == @has(site) }

@@ -50,6 +50,7 @@ pub fn Survey.new(drawn: [Point], soil: u64) -> Survey {
       and result.latest_year() == first_year
       and stroke.line_from(drawn) is some(line)
       and is_cut(line, result.border(), result.river().lakes)
+      and result.river().rock.is_bare()
   }
 
   Survey.along(stroke.line_from(drawn) else fail Refusal.too_short, soil)
@@ -64,7 +65,8 @@ pub fn Survey.with_new_border(self, drawn: [Point], soil: u64) -> Survey {
     result.year == first_year
       and result.latest_year() == first_year
       and result.soil == soil
-      and stroke.line_from(drawn) == result.line.value
+      and stroke.line_from(drawn) is some(line)
+      and is_cut(line, result.border(), result.river().lakes)
   }
 
   // It never puts rock where there was none.
@@ -96,6 +98,7 @@ pub fn Survey.along(line: List<Point>, soil: u64) -> Survey {
       and result.soil == soil
       and result.line.value == line
       and is_cut(line, result.border(), result.river().lakes)
+      and result.river().rock.is_bare()
   }
 
   river = first_river(line) else fail Refusal.no_land
