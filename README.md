@@ -17,12 +17,12 @@ It's written in Stet, whose pages are experimental. It has only been tried in Ch
   and flows the way that it was drawn. A loop that's drawn shut is a lake from the start, unless it's
   so tiny that it's smoothed away with the hand's tremor.
 - **The rock stays when you draw a border.** It's the rock of the year that's shown as the stroke
-  ends, and on the new map it's ordinary rock, there from 1400. The soil, the years, the channels and
-  the lakes start afresh. Surprise me starts on bare land.
+  ends, and on the new map it's ordinary rock, there from 1400. The soil, the years, the channels
+  and the lakes start afresh. Surprise me starts on bare land.
 - **A border that's drawn through rock cuts a gorge,** since the river never enters rock. The stones
-  in its way are left out, just as if they'd been painted across it, and the rest hold that stretch's
-  place. That goes for where the line is carried on to the edges, too. Those stones don't return with
-  a later border, but Undo brings them back.
+  in its way are left out, just as if they'd been painted across it. That goes for where the line is
+  carried on to the edges, too. Those stones don't return with a later border, but Undo brings them
+  back.
 - **Rock** and **Eraser.** Rock in the river's way turns it. Rock that's painted across it lands on
   both banks and holds that stretch's place. It doesn't stop a cutoff from bypassing the stretch,
   which then ends up in a lake.
@@ -32,7 +32,8 @@ It's written in Stet, whose pages are experimental. It has only been tried in Ch
   to the year in which that was done. It keeps the last 20 steps.
 - **Look** pans and zooms. Name the river and the countries, and **Save poster** downloads a PNG.
 
-Drawing, painting and erasing need a pointer.
+Drawing, painting and erasing need a pointer. On a map that's all rock, a straight border holds the
+page up for 0.2 seconds, and one that zigzags over the whole map for nearly 2.
 
 ## Keeping a map
 
@@ -68,7 +69,7 @@ The limits:
   usually 5 to 15 KB, and opens in 1 to 3 seconds. One with 300 lakes took 9 seconds, and one with 460
   took 28, in a file of 33 KB. The page answers meanwhile, apart from up to half a second at the end.
 - So **a later page whose river or labels behave differently would refuse today's files,** by a
-  fingerprint of each year. A test keeps one such file, to give warning. The same checks catch
+  fingerprint of each year. Tests keep two such files, to give warning. The same checks catch
   damage, but not forgery: a forged file may open, as a map that keeps every rule.
 - The poster's letters come from the device's fonts. With other fonts they look different, and the
   countries' names may stand elsewhere.
@@ -166,6 +167,9 @@ its neck, unless the river crosses itself there.** Its lake may then be tiny.
 - **Painting and erasing change only that year's rock.** Its river and lakes stay as they were, and
   so do the earlier years. Stones land on just the brushed sites that are clear of the river. The
   later years are forgotten, but only if the rock did change.
+- **A new border never puts rock where there was none.** In 1400 it has the stones of the year that
+  was shown, and lacks only those whose middles are within 965 m of the new river's midstream. Rock
+  never gets a stroke refused.
 
 **Proved of the labels,** in every year of a survey:
 
@@ -214,6 +218,8 @@ or never ends. Those on the names don't say that the chart leaves open all the l
 - That the river moves at all: bends grow outward and creep downstream, and rock on both banks holds
   a stretch still.
 - Turning a stroke into a border that follows it, however quickly it's drawn, and a brush into sites.
+- That the page takes the rock as the stroke ends, that Undo brings back the earlier map with each
+  year's rock, and that Surprise me takes none. That two files from earlier pages still open.
 - Working out a label's first choice, and which of a lake's points are its lasting water. That a
   label prefers its own lake to a leader, and a near place to a far one. That its leader ends clear
   of the river, and that a label which has room never pushes out another.
