@@ -142,13 +142,14 @@ The limits:
 ## The rules
 
 The river is a list of points in whole meters, on a map of 100 by 60 km, and its channel is 900 m
-wide. flow.stet proposes where each point should go, and only river.stet can move one.
+wide. flow.stet proposes where each point should go, and only river.stet can move one. Rock is made
+of round stones on a grid of 500 m. A survey is one border's river in all its recorded years.
 
 The stretch from one point to the next is a reach, and is usually 300 to 640 m long. Neighbors on
 the river are always close together, so **a loop of under 10 reaches isn't cut off, however narrow
 its neck, unless the river crosses itself there.** Its lake may then be tiny.
 
-**Proved of the river,** in every year of a survey, for any proposal and any painting:
+**Proved of the river,** in every year, whatever the flow proposes and whatever is painted:
 
 - **It's one unbroken line between its two ends.** Each point is less than a channel's width from
   the next, and the ends are the same in every year.
@@ -161,22 +162,25 @@ its neck, unless the river crosses itself there.** Its lake may then be tiny.
   points a neck may be a little narrower. In a shorter loop the banks may overlap, and a point may
   lie exactly on a reach, where a crossing isn't ruled out.
 - **Every cutoff makes exactly one lake,** which is that very loop, and has that year. There's no
-  lake without a cutoff. That goes for the loops that are drawn shut, too.
+  lake without a cutoff. That goes for loops that are drawn shut, too, once the stroke has been
+  smoothed. A loop that's drawn on a larger one may be cut off with it, as one lake.
 - **Each year goes on from the year before,** by one spring, and keeps all its lakes as they were.
   Playing and sliding change no year that's been recorded.
-- **Painting and erasing change only that year's rock.** Its river and lakes stay as they were, and
-  so do the earlier years. Stones land on just the brushed sites that are clear of the river. The
-  later years are forgotten, but only if the rock did change.
+- **Painting and erasing change the rock from that year on.** That year's river and lakes stay as
+  they were, and so do the earlier years. Stones land just where they're brushed and clear of the
+  river, and no spring moves one. If the rock did change, the later years are forgotten, along with
+  any rock that was painted in them.
 - **A new border never puts rock where there was none.** In 1400 it has the stones of the year that
   was shown, and lacks only those whose middles are within 965 m of the new river's midstream. Rock
   never gets a stroke refused.
 
-**Proved of the labels,** in every year of a survey:
+**Proved of the labels,** in every year:
 
 - **Each lake has exactly one label,** which has its year and is anchored on it.
-- **No label covers the channel, overlaps another or helps to hide over half of a lake,** unless no
-  place within six labels' distance would do, with the others where they are. Then it's on its lake.
-  That goes for every place, to the meter, and for the whole channel between the river's points.
+- **No label covers the channel, overlaps another or helps to hide over half of a lake's lasting
+  water,** unless no place within six labels' distance would do, with the others where they are.
+  Then it's on its lake. That goes for every place, to the meter, and for the whole channel between
+  the river's points.
 - **A label is where it was the year before,** unless it would break a rule there, among the others
   as they now stand. Painting, erasing and sliding move none.
 
@@ -186,17 +190,18 @@ frame is checked each time that one is made.
 
 **Proved of the names:**
 
-- **When a name is placed, no room is missed.** Given a chart of what covers each square, and the
-  shapes that the name may take, it goes on open land if any shape fits there. Failing that it keeps
-  off the water if it can, and failing that inside its own country. It's always inside the frame,
-  and it keeps last year's place and size if that's still open land.
+- **When a name is placed, no room is missed.** It's given a chart of what covers each square of
+  the map, and its shapes, which are the sizes and wrappings that it may take. It goes on open land
+  if any shape fits there. Failing that it keeps off the water if it can, and failing that it stays
+  inside its own country. It's always inside the frame, and it keeps last year's place and size if
+  that's still open land.
 - **A name that's written without a patch is clear,** in every year and however that was reached.
   Its box misses the border, the river, the old channels, the lakes, their labels and leaders, and
-  the rock, at the sizes in ink.stet and labels.stet. That includes the many years that skip the
-  search.
-- **It stays put** in a year with no cutoff, if the river, rock and the other name aren't on it, and
-  no label or leader has just moved onto it.
-- Each country's place is made from that country's own shapes.
+  the rock, at the sizes in ink.stet and labels.stet.
+- **A name without a patch stays put** in a year with no cutoff, if the river, rock and the other
+  name aren't on it, and no label or leader has just moved onto it. When a name on a patch moves is
+  only tested.
+- Each name takes one of the shapes that were given for its own country.
 
 **Proved of keeping a map:**
 
@@ -205,10 +210,14 @@ frame is checked each time that one is made.
 - **A map that opens is exactly the one that was saved,** with the same soil and year, and the same
   river, rock, lakes and labels in every recorded year. That's because a file fits just one survey,
   which is proved, and every opening checks that the survey it has made fits the file. The next
-  spring depends on nothing else. That a good file isn't refused is only tested.
-- **Only Remove takes a map off the shelf.** Keep writes under a new random id, and remembering a
-  map writes elsewhere. Keep adds a map only if the shelf that it has just read has fewer than 12
-  and none that's the same, and counts it as kept only if the browser says that it's stored.
+  spring depends on nothing else. The proof covers an undamaged file from this version of the page.
+  Any other relies on the file's checksum and fingerprints, which are only tested. That a good file
+  isn't refused is only tested too.
+- **Nothing on the page but Remove takes a map off the shelf.** Keep writes under a new random id,
+  and remembering a map writes elsewhere. Keep adds a map only if the shelf that it has just read
+  has fewer than 12 and none that's the same, and counts it as kept only if the browser says that
+  it's stored. That Keep stores the map that's shown, and that Remove takes just the one that was
+  chosen, are only tested.
 
 The proofs stop at the values that are handed to the drawing, and say nothing of a call that panics
 or never ends. Those on the names don't say that the chart leaves open all the land that it could.
@@ -217,7 +226,8 @@ or never ends. Those on the names don't say that the chart leaves open all the l
 
 - That the river moves at all: bends grow outward and creep downstream, and rock on both banks holds
   a stretch still.
-- Turning a stroke into a border that follows it, however quickly it's drawn, and a brush into sites.
+- Turning a stroke into a border that follows it, however quickly it's drawn. Working out which
+  ground a brush covers.
 - That the page takes the rock as the stroke ends, that Undo brings back the earlier map with each
   year's rock, and that Surprise me takes none. That two files from earlier pages still open.
 - Working out a label's first choice, and which of a lake's points are its lasting water. That a
