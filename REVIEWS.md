@@ -56,3 +56,65 @@ README.md allows each of these, but each could hurt someone. The worst is first.
    (64, 35.5) on the opening map in 1660, and in 1716 that stretch is cut off as a lake.
 6. **A name that has shrunk stays small, however much land is freed.** After step 3 above, OSTMERE is
    tiny and on its side by the frame, in a country that's nearly all open land.
+
+## 2027-01-09, a second look, at 66c1ec1
+
+The places and the browser are as above. I looked where that review didn't, and found one more bug.
+
+These all behaved:
+
+- Storage that's full, switched off or cleared while the page is open. Restarting the browser. Going
+  Back to a tab, or waking a frozen one, after another tab has changed the remembered map.
+- Opening a map while the connection is down, and again when it's back. Dropping a folder or a
+  picture, and dropping a map on an open dialog.
+- Keys in a dialog, an input method that overruns a name's 24 characters, control characters in a
+  name, scribbles of 900 points, and countries that are 2 to 4 km wide.
+- 750 random steps of drawing, painting, naming, opening and Undo. At 385 points the canvas on the
+  screen matched one that was drawn afresh. For 246 strokes of rock or the eraser, Undo and Redo
+  gave back the same file and the same canvas.
+- Below the page, 157 random borders that were played to 2000 as rock was painted and erased. I
+  checked that labels miss the river and leave the lakes in view, and that names take open land,
+  stay put and don't depend on how a year was reached.
+
+### Bug: after the browser's graphics restart, the poster is blank and then wrong
+
+**Input.** A browser takes away a page's canvases and gives back empty ones when its graphics
+restart, as they may after a driver's reset or when memory is short. To bring that about:
+
+1. Start Chromium with its canvases on the GPU. Headless, I used `--enable-gpu --ignore-gpu-blocklist
+   --enable-gpu-rasterization --use-angle=swiftshader --enable-unsafe-swiftshader`.
+2. On the opening map, paused in 1660, paint rock from (10, 10) to (40, 10).
+3. Send DevTools' command `Browser.crashGpuProcess`, and wait ten seconds. The page goes on running.
+4. Press Keep. Dab rock at (50, 50), and press Keep again.
+
+**The right answer.** The poster comes back as it was, or at the latest with the dab. SPEC.md says
+that the river never enters rock and that each era's channel remains. README.md says that a year
+looks the same however you got to it, and that the saved poster matches the page.
+
+**What it did.** The poster vanished, with no message. From the dab onward it was drawn wrong:
+
+- **The river ran through the rock,** near (35, 11). The dab showed some 230 pixels from the
+  pointer, across the frame.
+- The old channels and the countries' colors were gone, and the poster's east side and key were cut
+  off. On a screen of double density it shrank into the top left third of its place instead.
+- The first Keep stored a black picture, and the second a wrong one. Both said "Kept in My maps".
+
+Play, Undo and Surprise me didn't mend it, but Zoom in did. The map itself was unharmed, and Save map
+and Save poster gave the same files as before.
+
+### For the owner to decide
+
+The worst is first.
+
+1. **A bad connection can cost the remembered map.** Reload, with the request for
+   assets/worker-jobs-….js failing. For ten seconds a message says to check the connection and try
+   again, and then the opening map is left with no sign of trouble. Untick Old channels once the
+   connection is back, and the remembered map is gone for good, though a reload would have opened
+   it. This is another way to the loss in the last review's first two items, and needs no haste.
+2. **A name's patch can cut the river in two on the poster,** where SPEC.md asks for one unbroken
+   line. Name the right bank "Kingdom of Ostmere", draw through (48, 58), (48, 4), (52, 4) and
+   (52, 58), and play to 2000. The patch hid the channel's whole width in at least three of seven
+   tries. README.md allows a name on water.
+3. **Undo can hold over a gigabyte.** A map that was painted for 30 seconds as it played takes 73 MB
+   once it's opened, and a plain one takes 16. After I opened that file 20 times, the tab held
+   1.5 GB. Nothing failed here, and I didn't try a phone.
