@@ -9,11 +9,11 @@ with test_tabs
 const eastward = [(20.0, 15.0), (80.0, 15.0)]
 
 // Reloads, and returns whether the browser asked first.
-fn asks_to_reload(tab: BrowserTab) -> Bool {
+fn asks_to_reload(tab: BrowserTab, then_wait: Duration = 2s) -> Bool {
   before = tab.browser_messages().size
   tab.reload()
   tab.set_frame_rate(5)
-  wait(2s)
+  wait(then_wait)
   tab.browser_messages()[before..].has("Leave site?")
 }
 
@@ -213,4 +213,56 @@ test "once there's room again, the map is remembered and the warning goes" {
   wait(2s)
   expect not tab.has_text(css("main > footer"), warning)
   expect not asks_to_reload(tab) and tab.value("River") == "Wend"
+}
+
+const carved = embed "carved.map"
+const narrow = embed "narrow.map"
+
+// Remembers the carved map with its river named Precious, and reloads. It's then on its way.
+fn await_precious(tab: BrowserTab) {
+  visitor.open_file(tab, carved)
+  tab.type("River", "Precious")
+  wait(2s)
+  expect not asks_to_reload(tab, then_wait: 200ms) and tab.count(css(".waiting")) == 1
+}
+
+test "a map that's opened before the remembered one arrives ends up on top of it" {
+  set_time_limit(240s)
+  is_from_shelf = each(false, true)
+  tab = open_paused()
+  if is_from_shelf {
+    visitor.open_file(tab, narrow)
+    _ = keep_map(tab)
+  }
+
+  await_precious(tab)
+  if is_from_shelf {
+    for button in ["My maps", "Open Serrin, 2000"] { tab.click(button) }
+  } else {
+    visitor.choose_file(tab, narrow)
+  }
+
+  wait(4s)
+  expect saved_map(tab).body == narrow and remembered_by(tab) == narrow
+  tab.click("Undo")
+  expect tab.value("River") == "Precious" and year(tab) == 2000 and tab.is_disabled("Undo")
+  tab.click("Redo")
+  expect saved_map(tab).body == narrow
+}
+
+test "leaving before the remembered map arrives asks first, and loses it only after Cancel" {
+  set_time_limit(240s)
+  is_canceled = each(false, true)
+  tab = open_paused()
+  await_precious(tab)
+  if is_canceled {
+    wait(850ms)
+    tab.click("Cancel")
+  }
+
+  tab.click("Old channels")
+  wait(if is_canceled { 2s } else { 700ms })
+  expect asks_to_reload(tab) == not is_canceled
+  expect (tab.value("River"), year(tab), tab.is_checked("Old channels"))
+    == if is_canceled { ("Serrin", 1660, false) } else { ("Precious", 2000, true) }
 }
