@@ -1,6 +1,10 @@
+import random
 import test_tabs { BrowserTab, css, open_tab, wait }
 
+import ./look { Look, Name }
 import ./map_file
+import ./record { Recorder }
+import ./sample
 import ./poster/outcrop { stone_gray }
 import ./visitor { draw_border, keep_map, listed, messages, open_paused, saved_map, year }
 
@@ -265,4 +269,67 @@ test "leaving before the remembered map arrives asks first, and loses it only af
   expect asks_to_reload(tab) == not is_canceled
   expect (tab.value("River"), year(tab), tab.is_checked("Old channels"))
     == if is_canceled { ("Serrin", 1660, false) } else { ("Precious", 2000, true) }
+}
+
+type Deed = untick | name | draw | paint | surprise | open_map | open_junk | undo | slide | reload
+
+// Returns whether that made something.
+fn carry_out(tab: BrowserTab, deed: Deed, other_map: [u8]) -> Bool {
+  match deed {
+    :untick => tab.click("Stranded land")
+    :name => tab.type("Left bank", "Wu")
+    :draw | :paint => {
+      tab.click(if deed == :draw { "Border" } else { "Rock" })
+      visitor.drag(tab, eastward)
+    }
+    :surprise => tab.press_in("Keep", "s")
+    :open_map => visitor.choose_file(tab, other_map)
+    :open_junk => visitor.choose_file(tab, "junk")
+    :undo => tab.press_in("Keep", "control+z")
+    :slide => tab.type("Year", "1500")
+    :reload => _ = asks_to_reload(tab, then_wait: 0s)
+  }
+
+  deed is :untick | :name | :draw | :paint | :surprise
+}
+
+fn finished_map(river: Name) -> List<u8> {
+  var survey = sample.survey(2), recorder = Recorder()
+  while not survey.is_finished() { survey.pass_spring() }
+  map_file.write(recorder.record(survey, Look { river }))
+}
+
+// Each deed comes first once, and two more are drawn. All are done before the map can arrive.
+test "whatever is done while the remembered map is on its way, it stays, arrives and can be reached" {
+  set_time_limit(240s)
+  first = each(0..Deed.all.size)
+  var rng = random.new(u64(first))
+  deeds = [first, rng.below(Deed.all.size), rng.below(Deed.all.size)].map(i => Deed.all[i])
+  tab = open_paused()
+  tab.type("Year", "1410")
+  (precious, other) = (finished_map("Precious"), saved_map(tab).body)
+  tab.store_file(key, precious)
+  _ = asks_to_reload(tab, then_wait: 0s)
+  var has_made = false, is_opening = false
+  for deed in deeds {
+    asked = tab.browser_messages().size
+    has_made = carry_out(tab, deed, other) or has_made
+    is_opening = is_opening or deed == :open_map
+    if deed == :reload {
+      expect (tab.browser_messages().size > asked) == has_made
+      (has_made, is_opening) = (false, false)
+    }
+
+    wait(300ms)
+    expect remembered_by(tab) == precious
+  }
+
+  wait(3s)
+  expect remembered_by(tab) == if is_opening { other } else { precious }
+  if is_opening {
+    expect saved_map(tab).body == other
+    tab.click("Undo")
+  }
+
+  expect saved_map(tab).body == precious and tab.is_enabled("Undo") == has_made
 }
