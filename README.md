@@ -57,11 +57,22 @@ second, the page says so and offers Cancel. Whatever isn't a whole map, or would
 exactly, is refused with a message and changes nothing. If storage is full or switched off, the page
 says so, and files still work.
 
-While the remembered map is on its way, the opening map stands in for it, faded. Cancel leaves you
-that, and the browser goes on remembering the other until you change something. If you make anything
-before the remembered map arrives, it arrives as a step of Undo. Coming back to a map counts as
-having opened one, but not as changing it. Playing and sliding do change a map, so **the browser may
-ask before you leave one that's playing,** or that changed in the last second.
+**Until the remembered map has arrived in a tab, nothing that's done there replaces it,** unless you
+press Cancel or the map itself is unreadable. Meanwhile the browser asks before you leave, if you've
+made anything.
+
+- While it's on its way, the opening map stands in for it, faded. If you make anything, the
+  remembered map arrives as a step of Undo. A map that you open waits its turn, so you end up on that
+  one, and Undo returns to the remembered one.
+- If the connection keeps it from loading, the page goes on saying so, and offers Try again and
+  Cancel. Other maps can be made and opened meanwhile, but aren't remembered. If storage can't be
+  read, the page says so, and looks again every two seconds.
+- Cancel leaves you the map that's shown, and also drops one that's waiting its turn. If you've made
+  anything, that's then remembered. Otherwise the browser keeps the other until you change something.
+
+Coming back to a map counts as having opened one, but not as changing it. Playing and sliding do
+change a map, so **the browser may ask before you leave one that's playing,** or that changed in the
+last second.
 
 The limits:
 
@@ -77,7 +88,9 @@ The limits:
   private browsing, and may when it's short of room. A file is safer.
 - A name holds 24 characters, of which an emoji counts as two or more.
 - If several files are dropped, the first is opened. A map that's opened while another is on its way
-  takes that one's place.
+  takes that one's place, unless that's the remembered map.
+- A tab waits only for the map that was remembered when it loaded. After that the last change in any
+  tab wins, so it can replace a map that was made later in another tab, and shown only there.
 - On a page that's served over plain http, tabs can't take turns, so two that press Keep in the same
   instant could both get the shelf's last place.
 

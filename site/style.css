@@ -32,7 +32,7 @@ h1, h2 { margin: 0; font-family: var(--font-heading); font-weight: 400; line-hei
 h1 { font-size: 28px; font-style: italic; letter-spacing: 0 }
 
 main > header { grid-area: header; padding: 16px 20px 12px }
-main > header p { margin: 4px 0 0; color: var(--muted-foreground); line-height: 1.35 }
+main > header > p { margin: 4px 0 0; color: var(--muted-foreground); line-height: 1.35 }
 
 main > footer {
   grid-area: footer;
@@ -43,7 +43,9 @@ main > footer {
   border-top: var(--rule);
 }
 
-.unremembered { grid-column: span 2; margin: 0; color: #7d1d2c; font-size: 13px; line-height: 1.35 }
+.holdup { display: grid; gap: 8px; margin-top: 10px }
+.unremembered { grid-column: span 2 }
+.holdup p, .unremembered { margin: 0; color: #7d1d2c; font-size: 13px; line-height: 1.35 }
 
 /* The poster */
 

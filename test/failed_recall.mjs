@@ -14,7 +14,7 @@ const faults = {
   },
   "the stored file can't be read": () => {
     const { arrayBuffer } = Blob.prototype
-    Blob.prototype.arrayBuffer = function () {
+    File.prototype.arrayBuffer = function () {
       if (!window.isBroken) return arrayBuffer.call(this)
       return Promise.reject(new DOMException("The disk is busy.", "NotReadableError"))
     }

@@ -40,8 +40,9 @@ view Page() {
       <header>
         <h1>"Let the Line Meander"</h1>
         <p>"Draw a border. It becomes a river, and a river won't stay put."</p>
+        <memory.Holdup/>
       </header>
-      <div class="desk" class.waiting={opening.is_coming_back}><map.Map/></div>
+      <div class="desk" class.waiting={memory.is_coming_back}><map.Map/></div>
       <div class="controls">
         <Toolbox/>
         <Timeline/>

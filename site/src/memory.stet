@@ -3,6 +3,7 @@ import router
 import storage
 import widgets/toasts
 
+import ./map_file
 import ./opening
 import ./saving { as_file }
 import ./session { Version }
@@ -15,6 +16,12 @@ const key = "current"
 const interval = 500ms
 
 pub const warning = "This browser can't remember your map. Its storage is full or switched off."
+
+// What this tab knows of the map that was remembered before it. That becomes replaceable once it
+// has arrived, or is missing or unreadable, or Cancel has been pressed.
+type Standing = unknown | awaited | replaceable
+
+var standing = Standing.unknown
 
 data Snapshot { version: Version, file: List<u8> }
 
@@ -29,18 +36,53 @@ pub var has_failed = false
 live is_behind = session.has_work and @settled?.version != session.version
 live other_tabs = storage.watch(key, on.outside_change: look_again())
 
-task recall {
-  match await Storage.get_file(key) {
-    :found(file) => opening.open(file, is_remembered: true)
-    :missing => {}
-    :failed(_) => @has_failed = true
+// Whether the map on the page is only standing in for the remembered one.
+pub live is_coming_back = @standing == :awaited and recall.running and not session.has_work
+live is_held_up = @standing == :awaited and not recall.running
+
+task begin { recall() }
+
+// Storage that couldn't be read may hold a map all the same.
+task keep_looking {
+  run while @standing == :unknown and @has_failed
+
+  loop {
+    await sleep(2s)
+    recall()
   }
 }
 
-// Coming back to a map doesn't change it, so it mustn't replace what another tab has stored since.
-pub fn note_recalled() {
+// If this ends in any way that says nothing against the map itself, the map is still awaited.
+pub action recall() {
+  skip if running
+
+  answer = await Storage.get_file(key)
+  @has_failed = answer is :failed(_)
+  if answer is :missing { @standing = :replaceable }
+  :found(file) = answer else return
+  @standing = :awaited
+  contents = await Files.read_bytes(file) else return
+  saved = map_file.read(contents) catch refusal { return write_off(opening.fault_in(refusal)) }
+  await opening.bring_back(saved, is_remembered: true) catch failure {
+    if failure == :would_differ { write_off(opening.cause_of(failure)) }
+    return
+  }
+
+  // Coming back to a map doesn't change it, so it mustn't replace what another tab has stored
+  // since.
   @settled = snapshot()
+  @standing = :replaceable
   look_again()
+}
+
+fn write_off(reason: Str) {
+  @standing = :replaceable
+  toasts.show("Your last map couldn't be opened. {reason}", kind: :error, duration: 10s)
+}
+
+pub fn cancel_recall() {
+  recall.stop()
+  @standing = :replaceable
 }
 
 fn snapshot() -> Snapshot {
@@ -58,6 +100,7 @@ task follow_changes {
 action catch_up() {
   skip if running
 
+  await until @standing == :replaceable
   while @is_behind {
     latest = snapshot()
     @has_failed = not await store(latest.file, @changed_at)
@@ -101,4 +144,19 @@ task warn {
   run while @has_failed
 
   toasts.show(warning, kind: :warning, duration: 10s)
+}
+
+pub view Holdup() {
+  if @is_held_up {
+    <div class="holdup" role="alert">
+      <p>
+        "Your last map couldn't be opened. Check your connection, and try again. The browser will "
+        "remember no other map unless you cancel."
+      </p>
+      <div class="row">
+        <button class="primary" on.click={recall()}>"Try again"</button>
+        <button on.click={cancel_recall()}>"Cancel"</button>
+      </div>
+    </div>
+  }
 }

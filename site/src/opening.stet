@@ -14,21 +14,16 @@ import ./session
 
 const patience = 1s
 
-var is_recalling = false
-
-// Whether the map on the page is only standing in for the remembered one.
-pub live is_coming_back = bring_back.running and @is_recalling and not session.has_work
-
 pub fn open_first(files: [File]) {
   if files.first() is some(file) { open(file) }
 }
 
 // A file that's plainly no map doesn't stop one that's being opened.
-pub action open(file: File, is_remembered: Bool = false) {
+pub action open(file: File) {
   restart if running
 
-  saved = await read(file) catch refusal { return refuse(fault_in(refusal), is_remembered) }
-  bring_back(saved, is_remembered)
+  saved = await read(file) catch refusal { return refuse(fault_in(refusal)) }
+  open_in_turn(saved)
 }
 
 fn read(file: File) -> Record {
@@ -38,30 +33,31 @@ fn read(file: File) -> Record {
   map_file.read(await Files.read_bytes(file) else fail Refusal.damaged)
 }
 
-action bring_back(saved: Record, is_remembered: Bool) {
+// The remembered map goes first, so that Undo returns to it.
+action open_in_turn(saved: Record) {
   restart if running
 
-  @is_recalling = is_remembered
+  await until not memory.recall.running
+  await bring_back(saved) catch failure { refuse(cause_of(failure)) }
+}
 
+// Plays a map's years again, and puts it on the page.
+pub fn bring_back(saved: Record, is_remembered: Bool = false) {
   // The names' places follow from every year, so they're worked out as the years come in.
   var lettering = Lettering()
   pen = sheet.pen_for(document.create_element("canvas"), 1.0)
-  survey = await replay.bring_back(saved, so_far => {
-    _ = lettering.places(pen, so_far, saved.look)
-  }) catch failure {
-    return refuse(cause_of(failure), is_remembered)
-  }
+  survey =
+    await replay.bring_back(saved, so_far => { _ = lettering.places(pen, so_far, saved.look) })
 
-  // Anything that was made while the remembered map was on its way is left for Undo to bring back.
-  is_first = @is_coming_back
   hand.abandon()
   map.hand_over(lettering)
-  session.open(survey, saved.look, is_new_step: not is_first)
-  if is_first { memory.note_recalled() }
+
+  // Anything that was made while the remembered map was on its way is left for Undo to bring back.
+  session.open(survey, saved.look, is_new_step: session.has_work or not is_remembered)
 }
 
 task offer_cancel {
-  run while open.running or bring_back.running
+  run while open.running or open_in_turn.running or memory.recall.running
 
   // The offer comes back if it's dismissed, since there's no other way to cancel.
   loop {
@@ -70,20 +66,20 @@ task offer_cancel {
   }
 
   open.stop()
-  bring_back.stop()
+  open_in_turn.stop()
+  if memory.recall.running { memory.cancel_recall() }
 }
 
-fn refuse(reason: Str, is_remembered: Bool) {
-  subject = if is_remembered { "Your last map" } else { "That" }
-  toasts.show("{subject} couldn't be opened. {reason}", kind: :error, duration: 10s)
+fn refuse(reason: Str) {
+  toasts.show("That couldn't be opened. {reason}", kind: :error, duration: 10s)
 }
 
-table fault_in(refusal: Refusal) -> Str {
+pub table fault_in(refusal: Refusal) -> Str {
   :not_a_map => "It isn't a map's file."
   :damaged   => "The map is damaged, or part of it is missing."
 }
 
-table cause_of(failure: Failure) -> Str {
+pub table cause_of(failure: Failure) -> Str {
   :would_differ => "The map wouldn't come back exactly as it was saved."
   :no_worker    => "Part of this page didn't load. Check your connection, and try again."
 }
