@@ -2,6 +2,7 @@
 import test_tabs { BrowserTab, css, wait }
 
 import ./map_file
+import ./point { Point }
 import ./poster/outcrop { stone_gray }
 import ./poster/sheet
 import ./rock { Site }
@@ -250,4 +251,20 @@ test "a map from an earlier page opens as it was, and its rock stays for a new b
   tab.type("Year", "1700")
   draw_along(tab, 15.0)
   expect changes(tab) == from_1400(dab.sites) and shows_rock(tab, (64.0, 37.0))
+}
+
+test "a slip at the end of a stroke leaves a far range whole, and the dotted line says so" {
+  set_time_limit(120s)
+  tab = open_paused()
+  use_tool(tab, "Rock", [(96.0, 3.0), (96.0, 22.0)])
+  range = changes(tab)[0].sites
+  tab.click("Border")
+  visitor.press_and_move(tab, [(3.0, 30.0), (97.0, 30.0), (95.5, 30.0)])
+  dotted = tab.attribute(css(".planned"), "points") else ""
+  tab.pointer_up()
+  tab.click("Pause")
+  line = map_file.read(saved_map(tab).body).line
+  expect line[line.size - 1].is_within(1000, Point { x: 100_000, y: 30_000 })
+  expect dotted == line.map(sheet.place_of).map(place => "{place.x},{place.y}").join(" ")
+  expect year(tab) == 1400 and figures(tab)[0] == "0 lakes" and changes(tab) == from_1400(range)
 }

@@ -54,3 +54,14 @@ test "a line takes in all that was drawn inland, however few points there are" (
   // Smoothing takes up to a kilometer off the tip of a hairpin.
   for point in passed { expect line.any(other => other.is_within(1500, point)) }
 }
+
+test "a slip back at either end doesn't send the border to another edge" {
+  expect ends_of([(3000, 30_000), (97_000, 30_000), (95_500, 30_000)])[1] == (100_000, 30_000)
+  expect ends_of([(4500, 30_000), (3000, 30_000), (97_000, 30_000)])[0] == (0, 30_000)
+  expect ends_of([(40_000, 3000), (40_000, 57_000), (40_000, 55_500)])[1] == (40_000, 60_000)
+}
+
+test "a turn that's meant is followed" {
+  expect ends_of([(3000, 30_000), (70_000, 30_000), (70_000, 10_000)])[1] == (70_000, 0)
+  expect ends_of([(20_000, 12_000), (80_000, 12_000)]) == [(0, 12_000), (100_000, 12_000)]
+}
