@@ -1,3 +1,7 @@
+import crc
+import math { pi }
+import random
+
 import ./point { are_joined }
 import ./shapes { line_through }
 
@@ -64,4 +68,68 @@ test "a slip back at either end doesn't send the border to another edge" {
 test "a turn that's meant is followed" {
   expect ends_of([(3000, 30_000), (70_000, 30_000), (70_000, 10_000)])[1] == (70_000, 0)
   expect ends_of([(20_000, 12_000), (80_000, 12_000)]) == [(0, 12_000), (100_000, 12_000)]
+}
+
+fn toward(angle: F64) -> Vector { Vector { x: angle.cos(), y: angle.sin() } }
+
+// A stroke of 15 to 90 km that bends gently, and may run off the map.
+fn sweep(edit rng: random.Rng) -> List<Vector> {
+  var at = Vector.at(shapes.anywhere(edit rng))
+  var angle = (30_000.0 - at.y).atan2(50_000.0 - at.x) + rng.float() - 0.5
+  (step, bend) = (100.0 + 2900.0 * rng.float(), (rng.float() - 0.5) / 10_000.0)
+  List.filled_by(((15_000.0 + 75_000.0 * rng.float()) / step).to_int_clamped(), _ => {
+    angle += bend * step
+    at += toward(angle) * step
+    at
+  })
+}
+
+// Goes on for so many meters, after a turn to either side of between `least` degrees and 180.
+fn with_tail(stroke: [Vector], meters: F64, least: F64, edit rng: random.Rng) -> List<Vector> {
+  [.., before, last] = stroke else panic("a sweep has many points")
+  turn = (least + (360.0 - 2.0 * least) * rng.float()) * pi / 180.0
+  stroke + [last + toward((last.y - before.y).atan2(last.x - before.x) + turn) * meters]
+}
+
+fn line_for(stroke: [Vector]) -> List<Point>? { line_from(stroke.map(Vector.point)) }
+
+fn is_on_map(place: Vector) -> Bool { (Vector.at(place.point()) - place).length() < 1.0 }
+
+test "doubling back by up to 2 km, any way and at either end, leaves the border as it was" (
+  seed: u64,
+) {
+  var rng = random.new(seed)
+  for _ in 0..20 {
+    meant = sweep(edit rng).filter(is_on_map)
+    line = line_for(meant) else continue
+    (start, end) =
+      (100.0 + 1900.0 * rng.float(), [2000.0, 100.0 + 1900.0 * rng.float()][rng.below(2)])
+    late = with_tail(meant, end, 95.0, edit rng)
+    early = with_tail(meant.reversed(), start, 95.0, edit rng).reversed()
+    for slipped in [late, early, early[..1] + late] {
+      if slipped.all(is_on_map) { expect line_for(slipped) == line }
+    }
+  }
+}
+
+// The checksum was taken before slips were left out.
+test "a stroke that doesn't double back, or does so by over 2 km, gives the border that it always has" {
+  var rng = random.new(1), written = List<u8>()
+  for _ in 0..300 {
+    meant = sweep(edit rng)
+    [.., before, last] = meant else panic("a sweep has many points")
+    swerve = (last.y - before.y).atan2(last.x - before.x) + 2.8 * (rng.float() - 0.5)
+    for stroke in [
+      meant,
+      meant + [last + toward(swerve) * 2000.0 * rng.float()],
+      with_tail(meant, 2100.0 + 3000.0 * rng.float(), 90.0, edit rng),
+    ] {
+      if stroke != meant and not stroke.all(is_on_map) { continue }
+      for drawn in [stroke, stroke.reversed()] {
+        for point in line_for(drawn) else [] { written.put_le32(u32(point.x * 7 + point.y)) }
+      }
+    }
+  }
+
+  expect (written.size, crc.crc32(0, written)) == (910_512, 1589893365)
 }
