@@ -16,6 +16,10 @@ It's written in Stet, whose pages are experimental. It has only been tried in Ch
 - **Border.** Drag across the map, or press Surprise me. The line is carried on to the map's edges,
   and flows the way that it was drawn. A loop that's drawn shut is a lake from the start, unless it's
   so tiny that it's smoothed away with the hand's tremor.
+- **If an end of the stroke doubles back by up to 2 km, that slip is left out,** so it doesn't change
+  which edge that end goes to. To double back is to finish behind the furthest point reached, in the
+  way that the stroke was heading over the kilometer before that point. A right angle, a longer turn
+  or a curl that's over a kilometer wide is followed.
 - **The rock stays when you draw a border.** It's the rock of the year that's shown as the stroke
   ends, and on the new map it's ordinary rock, there from 1400. The soil, the years, the channels
   and the lakes start afresh. Surprise me starts on bare land.
@@ -31,6 +35,9 @@ It's written in Stet, whose pages are experimental. It has only been tried in Ch
 - **Undo** takes back a border with its rock, a stroke of rock or the opening of a map, and returns
   to the year in which that was done. It keeps the last 20 steps.
 - **Look** pans and zooms. Name the river and the countries, and **Save poster** downloads a PNG.
+
+A stroke that leaves the map and comes back is joined by a straight line. Twenty heavily painted maps
+in Undo can hold over a gigabyte.
 
 Drawing, painting and erasing need a pointer. On a map that's all rock, a straight border holds the
 page up for 0.2 seconds, and one that zigzags over the whole map for nearly 2.
@@ -122,6 +129,7 @@ The limits:
 - **If no place within six labels' distance keeps the rules, the label is written on its lake**
   regardless, until there is one. That distance is 19.2 km across and 9 km up or down, from the
   lake's tip. A label that's in its way then moves, or is written on its own lake too.
+- A lake may lie wholly under the river, and keeps its label.
 - Labels move one at a time, and none is shuffled along to make room for another.
 - Where hundreds of lakes are crowded together, the years go by more slowly than the pace says, so
   that the page keeps answering.
@@ -239,8 +247,8 @@ or never ends. Those on the names don't say that the chart leaves open all the l
 
 - That the river moves at all: bends grow outward and creep downstream, and rock on both banks holds
   a stretch still.
-- Turning a stroke into a border that follows it, however quickly it's drawn. Working out which
-  ground a brush covers.
+- Turning a stroke into a border that follows it, however quickly it's drawn, and leaving out a
+  slip. Working out which ground a brush covers.
 - That the page takes the rock as the stroke ends, that Undo brings back the earlier map with each
   year's rock, and that Surprise me takes none. That two files from earlier pages still open.
 - Working out a label's first choice, and which of a lake's points are its lasting water. That a

@@ -11,9 +11,17 @@ const margin = 1500
 // A stroke that's shorter than this was probably a slip of the hand.
 const shortest = 6000.0
 
+// An end that doubles back by no more than this has slipped. It's 2 km, to the poster's nearest
+// pixel.
+const longest_slip = 2050.0
+
+// A slip turns against the way that this much of the stroke was going. A wider curl is meant.
+const approach = 1000.0
+
 // It's none if the stroke is too short.
 pub fn line_from(stroke: [Point]) -> List<Point>? {
-  drawn = respaced(filled_in(stroke.map(Vector.at)).filter(place => is_inland(place.point())))
+  meant = without_slip(without_slip(filled_in(stroke.map(Vector.at))).reversed()).reversed()
+  drawn = respaced(meant.filter(place => is_inland(place.point())))
   if F64(drawn.size) * spacing < shortest { return none }
   (source, mouth) = ends_for(drawn)
   var line = respaced([source] + drawn + [mouth])
@@ -26,6 +34,29 @@ pub fn filled_in(stroke: [Vector]) -> List<Vector> {
   var points: List<Vector> = [stroke.first() else return []]
   for i in 1..stroke.size { points.extend(respaced(stroke[i - 1..i + 1])[1..]) }
   points
+}
+
+// Ends a stroke where it turned back, if it did so close to its end.
+fn without_slip(stroke: [Vector]) -> List<Vector> {
+  for i in last_beyond(stroke, longest_slip) + 1..stroke.size {
+    if turns_back_at(stroke, i) { return stroke[..i + 1] }
+  }
+
+  stroke
+}
+
+// Whether this is as far as a stroke gets in the way that it was going, and it ends further back.
+fn turns_back_at(stroke: [Vector], i: Int) -> Bool {
+  start = last_beyond(stroke[..i + 1], approach)
+  if start < 0 { return false }
+  heading = stroke[i] - stroke[start]
+  heading.dot(stroke[stroke.size - 1] - stroke[i]) < 0.0
+    and stroke[start..].all(place => heading.dot(place - stroke[i]) <= 0.0)
+}
+
+// The last point that's more than so many meters from a stroke's end, or -1.
+fn last_beyond(stroke: [Vector], meters: F64) -> Int {
+  stroke.find_last_where(place => (place - stroke[stroke.size - 1]).length() > meters) else -1
 }
 
 fn is_inland(point: Point) -> Bool {

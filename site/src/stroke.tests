@@ -42,12 +42,15 @@ test "a quick stroke from one edge to the other isn't too short" {
   expect line_from(flick) is not none
 }
 
-test "a line takes in all that was drawn inland, however few points there are" (
+test "a line takes in all that was drawn inland but a slip, however few points there are" (
   a: Point,
   b: Point,
   c: Point,
 ) {
-  passed = line_through([a, b, c].map(point => (point.x, point.y)))
+  doubles_back = (Vector.at(a) - Vector.at(b)).dot(Vector.at(c) - Vector.at(b)) > 0.0
+  meant =
+    [a, b, c].map(corner => if doubles_back and corner.is_within(2050, b) { b } else { corner })
+  passed = line_through(meant.map(point => (point.x, point.y)))
     .filter(point => { 2000 <= point.x <= 98_000 and 2000 <= point.y <= 58_000 })
 
   line = line_from([a, b, c]) else {
@@ -132,4 +135,22 @@ test "a stroke that doesn't double back, or does so by over 2 km, gives the bord
   }
 
   expect (written.size, crc.crc32(0, written)) == (910_512, 1589893365)
+}
+
+// A real hand gives a point at every pixel or so, shakes, and rounds off its turn.
+test "a shaky slip with a rounded turn leaves the ends on their edges" (seed: u64) {
+  var rng = random.new(seed)
+  for _ in 0..20 {
+    y = 5000.0 + 50_000.0 * rng.float()
+    var stroke =
+      List.filled_by(750 + rng.below(50), i => { Vector { x: 3000.0 + 117.0 * F64(i), y } })
+    (turn, steps) = ((0.7 + 0.3 * rng.float()) * pi * [-1.0, 1.0][rng.below(2)], 1 + rng.below(6))
+    for i in 1..=steps + 3 + rng.below(7) {
+      stroke.push(stroke[stroke.size - 1] + toward(turn * F64(min(i, steps)) / F64(steps)) * 117.0)
+    }
+
+    shaken = stroke.map(place => place + toward(2.0 * pi * rng.float()) * 80.0 * rng.float())
+    line = line_for(shaken) else panic("the stroke is long enough")
+    expect line[0].x == 0 and line[line.size - 1].x == 100_000
+  }
 }
