@@ -45,3 +45,15 @@ test "a country's name is written on its own bank" {
   expect visitor.colors_along(tab, lines[0], 3) != before[0]
   expect visitor.colors_along(tab, lines[1], 3) == before[1]
 }
+
+test "a wide name is shortened in the panel, and leaves the stranded figures in view" {
+  tab = open_paused()
+  tab.resize(1440, 900)
+  tab.type("Left bank", "W".repeat(24))
+  expect tab.texts(css(".stranded dd")) == ["298 km² in 7 scraps", "236 km² in 6 scraps"]
+  expect not tab.overflows_horizontally(css(".controls, .stranded dd"))
+  panel = tab.bounding_box(css(".controls"))
+  for figure in tab.bounding_boxes(css(".stranded dd")) {
+    expect figure.x + figure.width <= panel.x + panel.width and figure.height < 30.0
+  }
+}

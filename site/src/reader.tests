@@ -124,8 +124,12 @@ fn squares_in(bounds: Bounds) -> List<(Int, Int)> {
 fn page_has_ink(tab: BrowserTab, named: Print, letters: [List<(Int, Int)>]) -> Bool {
   letters.all(letter => {
     (x, y) = letter[letter.size / 2]
-    place = ((F64(x) + 0.5) / F64(pixels_a_km), (F64(y) + 0.5) / F64(pixels_a_km))
-    seen = visitor.color_at(tab, place)
-    Color { r: F64(seen.r), g: F64(seen.g), b: F64(seen.b) }.distance_to(named.at(x, y)) <= 6.0
+    page_matches(tab, named, x, y)
   })
+}
+
+pub fn page_matches(tab: BrowserTab, picture: Print, x: Int, y: Int) -> Bool {
+  place = ((F64(x) + 0.5) / F64(pixels_a_km), (F64(y) + 0.5) / F64(pixels_a_km))
+  seen = visitor.color_at(tab, place)
+  Color { r: F64(seen.r), g: F64(seen.g), b: F64(seen.b) }.distance_to(picture.at(x, y)) <= 6.0
 }
