@@ -57,3 +57,18 @@ test "a wide name is shortened in the panel, and leaves the stranded figures in 
     expect figure.x + figure.width <= panel.x + panel.width and figure.height < 30.0
   }
 }
+
+test "no name, however wide, makes anything that shows it scroll sideways" {
+  set_time_limit(120s)
+  (width, height) = each((1440, 900), (360, 740))
+  tab = open_paused()
+  tab.resize(width, height)
+  name = each("W", "⸻").repeat(24)
+  for field in ["River", "Left bank", "Right bank"] { tab.type(field, name) }
+  expect not tab.overflows_horizontally(css("html, .controls, .controls section, .stranded dd"))
+  _ = visitor.keep_map(tab)
+  tab.click("My maps")
+  expect not tab.overflows_horizontally(css("dialog"))
+  tab.click("Remove {name}, 1660")
+  expect not tab.overflows_horizontally(css("dialog"))
+}

@@ -2,10 +2,13 @@
 import test_tabs { BrowserTab, wait }
 
 import ./banks { Bank }
+import ./look { Look }
 import ./map_file
 import ./poster/sheet
 import ./print { Color, Print, pixels_a_km }
 import ./reader { read_names }
+import ./record { Recorder }
+import ./shapes { line_through }
 import ./survey { Survey }
 import ./vector { Vector }
 import ./visitor { open_paused }
@@ -73,4 +76,19 @@ test "in a narrow country the river shows from end to end, and the name across i
   expect expect_unbroken(tab)
   name = read_names(tab)[1]
   expect name.letters == "KINGDOMOFOSTMERE" and name.is_on_page
+}
+
+// The river soon wanders over all of the first, and no name fits in the second.
+const inlet = [(2000, 28_000), (90_000, 28_000), (90_000, 31_000), (2000, 31_000)]
+const slanting_inlet = [(2000, 57_500), (81_500, 6300), (80_000, 4000), (2000, 54_000)]
+
+test "no name cuts the river, whatever its letters, its side and the way that the river runs" {
+  set_time_limit(240s)
+  var survey = Survey(line_through(each(inlet, slanting_inlet)), 1), recorder = Recorder()
+  while survey.year < 1600 { survey.pass_spring() }
+  name = each("█".repeat(24), "W".repeat(24), "WWWWWWWWWWWWWWWW🟥🟥🟥🟥")
+  look = Look { left_bank: name, right_bank: name }
+  tab = open_paused()
+  visitor.open_file(tab, map_file.write(recorder.record(survey, look)))
+  expect expect_unbroken(tab)
 }
