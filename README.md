@@ -153,6 +153,9 @@ The limits:
   to water, and goes back to open land when a cutoff or the eraser frees some. A name that's on
   water also looks for drier ground every 25 years, so it may stay on water for that long. A name
   doesn't move just because a label has left some land free.
+- **A patch never hides the river,** though it may hide part of a lake, or a label. The river runs on
+  over it, and letters that cross the river are pale there, and pass under its dark banks.
+- In the panel, a name that's too wide for its stranded figures is shortened.
 - Room is measured in squares of 250 m, with a small gap round the letters, so a name can miss a
   clearing that's only a few hundred meters larger than itself. A lake's silted ends count as lake,
   and old channels and hatching count even while they're switched off.

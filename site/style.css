@@ -104,10 +104,10 @@ main > footer {
 .timeline .primary { min-width: 104px }
 .timeline input { width: 100% }
 
-.stranded dl { display: grid; gap: 2px; margin: 0 }
+.stranded dl { display: grid; grid-template-columns: minmax(0, 1fr); gap: 2px; margin: 0 }
 .stranded dl div { display: flex; align-items: center; gap: 8px }
 .stranded dt { flex: 1; overflow: hidden; text-overflow: ellipsis; white-space: nowrap; color: inherit }
-.stranded dd { margin: 0; font-variant-numeric: tabular-nums }
+.stranded dd { flex: none; margin: 0; font-variant-numeric: tabular-nums }
 
 .stranded dl div::before {
   content: "";
@@ -175,6 +175,7 @@ main > footer {
   background: var(--paper);
 }
 
+.confirm { overflow-wrap: anywhere }
 .help h2, .gallery h2 { font-size: 24px }
 .help { width: 640px; max-width: calc(100vw - 24px) }
 .help h2 { outline: none }

@@ -59,7 +59,9 @@ fn read_name(
   bank: Bank,
   alphabet: [Specimen],
 ) -> Reading {
-  inked = named.differences(bare).filter(((x, y)) => ink_share(named.at(x, y), bank) > 0.25)
+  changed = named.differences(bare)
+  on_land = changed.filter(((x, y)) => ink_share(named.at(x, y), bank) > 0.25)
+  inked = on_land + on_river(named, bare, changed, on_land)
   letters = glyphs.pieces_of(inked)
   bounds = glyphs.bounds_of(letters.flat_map(letter => letter))
   Reading {
@@ -70,6 +72,30 @@ fn read_name(
     most_room: most_room(bare, bank),
     is_on_page: page_has_ink(tab, named, letters),
   }
+}
+
+// Where a name crosses the river its letters are pale, and an eye carries them on over the banks.
+fn on_river(
+  named: Print,
+  bare: Print,
+  changed: [(Int, Int)],
+  on_land: [(Int, Int)],
+) -> List<(Int, Int)> {
+  dark = Set.of(on_land)
+  var found = Set<(Int, Int)>()
+  for (x, y) in changed {
+    if bare.at(x, y).distance_to(Color.of(sheet.river_water)) > 6.0 or named.at(x, y).r < 100.0 {
+      continue
+    }
+
+    found.add((x, y))
+    for i in 0..9 {
+      way = List.filled_by(6, step => (x + (i % 3 - 1) * step, y + (i / 3 - 1) * step))
+      for pixel in way[..way.find_where(pixel => dark.has(pixel)) else 0] { found.add(pixel) }
+    }
+  }
+
+  found.keys()
 }
 
 // How much of a country's ink has been mixed into its land to make a color, or -1 if that won't do.

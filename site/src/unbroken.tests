@@ -66,6 +66,8 @@ fn expect_unbroken(tab: BrowserTab) -> Bool {
     expect reader.page_matches(tab, named, x, y)
   }
 
+  tab.resize(1280, 800)
+  wait(1s)
   not touched.is_empty()
 }
 
@@ -84,9 +86,14 @@ const slanting_inlet = [(2000, 57_500), (81_500, 6300), (80_000, 4000), (2000, 5
 
 test "no name cuts the river, whatever its letters, its side and the way that the river runs" {
   set_time_limit(240s)
-  var survey = Survey(line_through(each(inlet, slanting_inlet)), 1), recorder = Recorder()
+  (border, name) = each(
+    (inlet, "█".repeat(24)),
+    (inlet, "WWWWWWWWWWWWWWWW🟥🟥🟥🟥"),
+    (slanting_inlet, "█".repeat(24)),
+    (slanting_inlet, "W".repeat(24)),
+  )
+  var survey = Survey(line_through(border), 1), recorder = Recorder()
   while survey.year < 1600 { survey.pass_spring() }
-  name = each("█".repeat(24), "W".repeat(24), "WWWWWWWWWWWWWWWW🟥🟥🟥🟥")
   look = Look { left_bank: name, right_bank: name }
   tab = open_paused()
   visitor.open_file(tab, map_file.write(recorder.record(survey, look)))

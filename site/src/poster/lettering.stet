@@ -1,4 +1,4 @@
-// The countries' names, which are written over everything else on the map.
+// The countries' names, which are written over everything else on the map but the river's banks.
 import browser
 import math { pi }
 
@@ -7,9 +7,12 @@ import ../gazetteer { Gazetteer }
 import ../land
 import ../look { Look }
 import ../placing { Place, Shape }
+import ../point { Point }
 import ../setting { Setting }
 import ../survey { Survey }
+import ../vector { Vector }
 import ./sheet { Pen, Style }
+import ./water
 
 const square = F64(land.square) / sheet.meters_a_pixel
 
@@ -22,7 +25,9 @@ pub type Lettering { names: List<Text>, gazetteer: Gazetteer }
 pub fn Lettering.new() -> Lettering { Lettering { names: [], gazetteer: Gazetteer([], []) } }
 
 pub fn Lettering.draw(edit self, pen: Pen, survey: Survey, look: Look) {
-  for i, place in @places(pen, survey, look) { draw_name(pen, place, Bank.all[i]) }
+  for i, place in @places(pen, survey, look) {
+    draw_name(pen, place, Bank.all[i], survey.river().points)
+  }
 }
 
 // This takes a while for the years that it hasn't been asked about before. The pen only measures.
@@ -61,21 +66,44 @@ fn style_of(way: Setting) -> Style {
   Style { font: "{way.size}px", spacing: F64(way.spacing * way.size) / 100.0 }
 }
 
-fn draw_name(pen: Pen, place: Place, bank: Bank) {
-  (way, plot) = (place.shape.setting, place.plot)
-  (width, height) = (F64(place.shape.width) * square, F64(place.shape.height) * square)
-  pen.save()
-  pen.translate(F64(plot.left) * square + width / 2.0, F64(plot.top) * square + height / 2.0)
-
+fn draw_name(pen: Pen, place: Place, bank: Bank, river: [Point]) {
   // A name that has no open land brings a patch of its own.
   if not place.is_open() {
-    pen.begin_path()
-    pen.round_rect(-width / 2.0, -height / 2.0, width, height, border_gap * F64(way.size))
+    outline(pen, place, 0.0)
     sheet.fill(pen, sheet.land_color(bank))
   }
 
+  write(pen, place, "{sheet.country_ink(bank)}c0")
+  if place.cover.is_no_worse_than(:marked) { return }
+
+  // The river runs on over the patch, and the letters that are on its water are pale. The clip is a
+  // little larger than the patch, or that would leave a seam.
+  pen.save()
+  outline(pen, place, 1.5)
+  pen.clip()
+  water.draw_river(pen, river)
+  water.clip_between_banks(pen, river)
+  write(pen, place, water.label_paper)
+  pen.restore()
+}
+
+// Starts a new path round a name, so many pixels outside its plot.
+fn outline(pen: Pen, place: Place, gap: F64) {
+  corner = Vector { x: F64(place.plot.left), y: F64(place.plot.top) } * square - gap
+  size = Vector { x: F64(place.shape.width), y: F64(place.shape.height) } * square + 2.0 * gap
+  pen.begin_path()
+  pen.round_rect(corner.x, corner.y, size.x, size.y, border_gap * F64(place.shape.setting.size))
+}
+
+fn write(pen: Pen, place: Place, color: Str) {
+  (way, plot) = (place.shape.setting, place.plot)
+  pen.save()
+  pen.translate(
+    F64(plot.left + plot.right) * square / 2.0,
+    F64(plot.top + plot.bottom) * square / 2.0,
+  )
   if way.is_turned { pen.rotate(-pi / 2.0) }
-  style = Style { ..style_of(way), color: "{sheet.country_ink(bank)}c0" }
+  style = Style { ..style_of(way), color }
   inks = inks_of(pen, way)
   var top = -height_of(inks, way) / 2.0
   for i, ink in inks {

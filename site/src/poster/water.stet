@@ -1,6 +1,6 @@
 // The river and its lakes.
 import browser
-import math { pi }
+import math { pi, tau }
 
 import ../ink
 import ../labels { Label }
@@ -12,6 +12,9 @@ import ./sheet { Pen }
 pub const lake_water = "#8fd0ea"
 pub const label_paper = "#f4fbfd"
 
+// The rest of the channel is its two dark banks.
+const water_width = sheet.channel_width - 2.0
+
 // The arrows are this many points in from the river's ends.
 const arrow_inset = 6
 
@@ -20,9 +23,25 @@ const year_style = sheet.Style { font: "italic bold 11px", color: sheet.deep_wat
 pub fn draw_river(pen: Pen, points: [Point]) {
   sheet.follow(pen, points)
   sheet.stroke(pen, sheet.deep_water, sheet.channel_width)
-  sheet.stroke(pen, sheet.river_water, sheet.channel_width - 2.0)
+  sheet.stroke(pen, sheet.river_water, water_width)
   draw_arrow(pen, points[..min(points.size, arrow_inset)])
   draw_arrow(pen, points[..max(points.size - arrow_inset, 0)])
+}
+
+// A stroke can't be a clip, so this one is made of a disc for each point and a box for each reach.
+// They all go clockwise, so that they add up where they overlap.
+pub fn clip_between_banks(pen: Pen, points: [Point]) {
+  pen.begin_path()
+  for i in 1..points.size {
+    (from, to) = (sheet.place_of(points[i - 1]), sheet.place_of(points[i]))
+    side = (to - from).unit().left() * (water_width / 2.0)
+    pen.move_to(from.x - side.x, from.y - side.y)
+    for corner in [from + side, to + side, to - side] { pen.line_to(corner.x, corner.y) }
+    pen.move_to(to.x, to.y)
+    pen.arc(to.x, to.y, water_width / 2.0, 0, tau)
+  }
+
+  pen.clip()
 }
 
 // An arrowhead at the end of a stretch, to show which way it flows.
