@@ -1,6 +1,7 @@
 // Drives the built site in Chromium. It's for what a page test can't have: real time, a real worker
 // and real graphics. The site is in SITE.
 import { spawn } from "node:child_process"
+import { EventEmitter, once } from "node:events"
 import { existsSync, mkdtempSync, readFileSync, rmSync } from "node:fs"
 import { createServer } from "node:http"
 import { tmpdir } from "node:os"
@@ -41,6 +42,7 @@ class Browser {
   servesWorker = true
   #calls = new Map()
   #lastCall = 0
+  #events = new EventEmitter()
 
   constructor(folder, flags) {
     this.folder = folder
@@ -69,7 +71,8 @@ class Browser {
     response.end(readFileSync(file))
   }
 
-  #hear({ id, method, sessionId, result, error }) {
+  #hear({ id, method, params, sessionId, result, error }) {
+    if (method) this.#events.emit(method, params)
     if (method === "Page.javascriptDialogOpening") {
       this.send("Page.handleJavaScriptDialog", { accept: true }, sessionId)
     }
@@ -99,6 +102,21 @@ class Browser {
     })
     await tab.load()
     return tab
+  }
+
+  // The most milliseconds that a page worked without a break while these steps were taken. It goes by
+  // the processor's time, so a busy machine makes little difference.
+  async longestStall(steps) {
+    const events = []
+    this.#events.on("Tracing.dataCollected", ({ value }) => events.push(value))
+    await this.send("Tracing.start", { traceConfig: { includedCategories: ["toplevel", "__metadata"] } })
+    await steps()
+    await Promise.all([once(this.#events, "Tracing.tracingComplete"), this.send("Tracing.end")])
+    this.#events.removeAllListeners("Tracing.dataCollected")
+    const pages = events.flat().filter(event => event.args?.name === "CrRendererMain").map(event => event.tid)
+    const tasks = events.flat().filter(event => pages.includes(event.tid) && event.tdur)
+    if (tasks.length === 0) throw new Error("no page's work was traced")
+    return Math.round(tasks.reduce((most, task) => Math.max(most, task.tdur), 0) / 1000)
   }
 
   // Waits for a download, and takes it away so that its name is free again.
@@ -168,6 +186,30 @@ class Tab {
       expression: `document.querySelector("input[type=file]")`,
     })
     await this.send("DOM.setFileInputFiles", { objectId: result.objectId, files: [resolve(path)] })
+  }
+
+  // The canvas as a PNG.
+  async poster() {
+    const address = await this.run(() => document.querySelector("#poster").toDataURL())
+    return Buffer.from(address.split(",")[1], "base64")
+  }
+
+  // How many pixels of two pictures plainly differ, once they're brought to this width.
+  differences(one, other, width) {
+    return this.run(async (pictures, width) => {
+      const [a, b] = await Promise.all(pictures.map(async base64 => {
+        const blob = new Blob([Uint8Array.from(atob(base64), letter => letter.charCodeAt(0))])
+        const picture = await createImageBitmap(blob, { resizeWidth: width, resizeQuality: "high" })
+        const pen = new OffscreenCanvas(width, width).getContext("2d", { willReadFrequently: true })
+        pen.drawImage(picture, 0, 0, width, Math.round(width * 820 / 1080))
+        return pen.getImageData(0, 0, width, width).data
+      }))
+      let count = 0
+      for (let i = 0; i < a.length; i += 4) {
+        if ([0, 1, 2, 3].some(part => Math.abs(a[i + part] - b[i + part]) > 48)) count += 1
+      }
+      return count
+    }, [one.toString("base64"), other.toString("base64")], width)
   }
 
   // Places are in kilometers from the map's top left corner.
