@@ -8,6 +8,7 @@ import widgets/toasts
 import ./opening
 import ./poster/sheet
 import ./saving { as_file }
+import ./session { Version }
 import ./shelf { Item, Outcome, Parcel, capacity }
 
 const picture_scale = 0.4
@@ -16,24 +17,22 @@ type Listing = loading | listed(List<Item>) | refused
 
 var listing = Listing.loading
 
-pub fn keep() {
-  put_on_shelf(Parcel { map: saving.map_bytes(), picture: picture_of_poster() })
-}
+pub fn keep() { put_on_shelf(saving.map_bytes(), session.version) }
 
 // A blob would wait until the page was idle, which may be seconds while it plays.
-fn picture_of_poster() -> List<u8>? {
+fn small_picture_of(poster: HTMLCanvasElement) -> List<u8>? {
   canvas = document.create_element("canvas")
   pen = sheet.pen_for(canvas, picture_scale)
   pen.image_smoothing_quality = :high
-  poster: HTMLCanvasElement = document.element("canvas#poster")
   pen.draw_image(poster, 0, 0, sheet.width, sheet.height)
   address = canvas.to_data_url("image/jpeg") catch _ { return none }
   codec.from_base64(try (try address.as_text()).cut(',').1)
 }
 
-action put_on_shelf(parcel: Parcel) {
+action put_on_shelf(map: List<u8>, version: Version) {
   queue if running
 
+  parcel = Parcel { map, picture: small_picture_of(await saving.picture_of(version, 1.0)) }
   await shelf.keep(parcel, outcome => toasts.show(report(outcome), kind: tone(outcome)))
   list()
 }

@@ -98,12 +98,23 @@ pub fn Gazetteer.places(edit self, survey: Survey) -> List<Place> {
   claim @has_followed(survey, survey.history().size)
   claim result == @entries[survey.year - first_year].places
 
+  _ = @catch_up(survey, () => true)
+  @entries[survey.year - first_year].places
+}
+
+// Works through the years while there's time, and returns whether it got to the one that's shown.
+// The next call goes on from there.
+pub fn Gazetteer.catch_up(edit self, survey: Survey, has_time: fn() -> Bool) -> Bool {
+  claim @shapes == old @shapes
+  claim if result { @has_followed(survey, survey.history().size) }
+
   for year in first_year..survey.year + 1 {
-    river = survey.river_in(year)
-    if @entries.get(year - first_year)?.river != river { @enter_year(survey, year) }
+    if @entries.get(year - first_year)?.river == survey.river_in(year) { continue }
+    if not has_time() { return false }
+    @enter_year(survey, year)
   }
 
-  @entries[survey.year - first_year].places
+  true
 }
 
 // Works out a year's places, and forgets those of any later years.

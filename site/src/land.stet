@@ -155,7 +155,7 @@ fn corners_of(points: [Point], other: Point) -> (Point, Point) {
   (first, last)
 }
 
-fn Plot.is_near_line(self, line: [Point], reach: u16) -> Bool {
+pub fn Plot.is_near_line(self, line: [Point], reach: u16) -> Bool {
   claim result == not @misses_line(line, reach)
 
   for i in 1..line.size {

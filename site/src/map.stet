@@ -4,8 +4,8 @@ import extra/zoomable { Zoom, Zoomable }
 
 import ./dressing
 import ./hand
+import ./naming
 import ./overlay { Overlay }
-import ./poster/lettering { Lettering }
 import ./poster/poster { Poster }
 import ./poster/sheet
 import ./session
@@ -21,7 +21,6 @@ var poster: Poster? = none
 // An opened map may have just the same years as the last one, which would be slow to tell in every
 // frame. So it gets a poster of its own.
 var poster_openings = 0
-var next_lettering: Lettering? = none
 
 // A new scale means drawing everything again, so it follows the zoom in steps.
 live scale = (@shown_width / sheet.width * @zoom.scale.ceil()).clamp(0.5, largest_scale)
@@ -31,21 +30,24 @@ fn watch_width(canvas: HTMLCanvasElement) {
     .observe(canvas)
 }
 
-// Saves the next poster from working out where the names have stood.
-pub fn hand_over(take lettering: Lettering) { @next_lettering = lettering }
-
 task paint {
-  restart on session.version, timeline.is_held, @scale
+  restart on session.version, naming.shown, timeline.is_held, @scale
 
   await next_draw()
   canvas = document.element("canvas#poster")
   if @poster?.scale != @scale or @poster_openings != session.openings {
-    @poster = Poster(canvas, @scale, lettering: @next_lettering.take() else Lettering())
+    @poster = Poster(canvas, @scale)
     @poster_openings = session.openings
   }
 
   if edit @poster is some(poster) {
-    poster.draw(session.survey, session.scraps, dressing.look, is_draft: timeline.is_held)
+    poster.draw(
+      session.survey,
+      session.scraps,
+      dressing.look,
+      naming.shown,
+      is_draft: timeline.is_held,
+    )
   }
 }
 

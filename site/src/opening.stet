@@ -1,13 +1,11 @@
 // Opens a map's file, while the page goes on answering.
-import browser
 import widgets/toasts
 
 import ./hand
-import ./map
 import ./map_file { Refusal }
 import ./memory
+import ./naming
 import ./poster/lettering { Lettering }
-import ./poster/sheet
 import ./record { Record }
 import ./replay { Failure }
 import ./session
@@ -45,15 +43,15 @@ action open_in_turn(saved: Record) {
 pub fn bring_back(saved: Record, is_remembered: Bool = false) {
   // The names' places follow from every year, so they're worked out as the years come in.
   var lettering = Lettering()
-  pen = sheet.pen_for(document.create_element("canvas"), 1.0)
-  survey =
-    await replay.bring_back(saved, so_far => { _ = lettering.places(pen, so_far, saved.look) })
+  survey = await replay.bring_back(saved, so_far => {
+    _ = lettering.places(so_far, saved.look, () => true)
+  })
 
   hand.abandon()
-  map.hand_over(lettering)
 
   // Anything that was made while the remembered map was on its way is left for Undo to bring back.
   session.open(survey, saved.look, is_new_step: session.has_work or not is_remembered)
+  naming.take_over(lettering)
 }
 
 task offer_cancel {

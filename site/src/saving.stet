@@ -4,9 +4,11 @@ import widgets/toasts
 
 import ./dressing
 import ./map_file
+import ./naming
 import ./poster/poster { Poster }
 import ./record { Recorder }
-import ./session
+import ./session { Version }
+import ./stranded
 
 // This is enough for a print about 40 cm wide.
 const print_scale = 3.0
@@ -30,12 +32,19 @@ pub action save_poster() {
   skip if running
 
   name = "meander-{session.survey.year}.png"
-  canvas = document.create_element("canvas")
-  var poster = Poster(canvas, print_scale)
-  poster.draw(session.survey, session.scraps, dressing.look)
+  canvas = await picture_of(session.version, print_scale)
   await download(canvas, name) catch _ {
     toasts.show("This browser couldn't make the picture.", kind: :error)
   }
+}
+
+// Draws a poster afresh, since the one on the page may still be catching up.
+pub fn picture_of(version: Version, scale: F64) -> HTMLCanvasElement {
+  (survey, names) = (version.survey, await naming.places_for(version))
+  canvas = document.create_element("canvas")
+  var poster = Poster(canvas, scale)
+  poster.draw(survey, stranded.scraps(survey.border(), survey.river().points), version.look, names)
+  canvas
 }
 
 type NoPicture {}

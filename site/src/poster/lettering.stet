@@ -4,6 +4,7 @@ import math { pi }
 
 import ../banks { Bank }
 import ../gazetteer { Gazetteer }
+import ../ink { channel_reach }
 import ../land
 import ../look { Look }
 import ../placing { Place, Shape }
@@ -24,21 +25,26 @@ pub type Lettering { names: List<Text>, gazetteer: Gazetteer }
 
 pub fn Lettering.new() -> Lettering { Lettering { names: [], gazetteer: Gazetteer([], []) } }
 
-pub fn Lettering.draw(edit self, pen: Pen, survey: Survey, look: Look) {
-  for i, place in @places(pen, survey, look) {
-    draw_name(pen, place, Bank.all[i], survey.river().points)
-  }
-}
-
-// This takes a while for the years that it hasn't been asked about before. The pen only measures.
-pub fn Lettering.places(edit self, pen: Pen, survey: Survey, look: Look) -> List<Place> {
+// The years that it hasn't been asked about before may take seconds. It's none if time runs out,
+// and the next call goes on from there.
+pub fn Lettering.places(
+  edit self,
+  survey: Survey,
+  look: Look,
+  has_time: fn() -> Bool,
+) -> List<Place>? {
   names = Bank.all.map(bank => sheet.capitals(look.country(bank)))
   if names != @names {
+    pen = sheet.pen_for(document.create_element("canvas"), 1.0)
     @gazetteer = Gazetteer(shapes_of(pen, names[0]), shapes_of(pen, names[1]))
     @names = names
   }
 
-  @gazetteer.places(survey)
+  if @gazetteer.catch_up(survey, has_time) { @gazetteer.places(survey) } else { none }
+}
+
+pub fn draw(pen: Pen, places: [Place], river: [Point]) {
+  for i, place in places { draw_name(pen, place, Bank.all[i], river) }
 }
 
 fn shapes_of(pen: Pen, name: Str) -> List<Shape> {
@@ -74,7 +80,7 @@ fn draw_name(pen: Pen, place: Place, bank: Bank, river: [Point]) {
   }
 
   write(pen, place, "{sheet.country_ink(bank)}c0")
-  if place.cover.is_no_worse_than(:marked) { return }
+  if not place.plot.is_near_line(river, channel_reach) { return }
 
   // The river runs on over the patch, and the letters that are on its water are pale. The clip is a
   // little larger than the patch, or that would leave a seam.

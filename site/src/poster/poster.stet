@@ -4,13 +4,14 @@ import browser
 import ../banks { Bank }
 import ../era { era_length, years_a_trace }
 import ../look { Look }
+import ../placing { Place }
 import ../river { River }
 import ../rock { Rock }
 import ../stranded { Scrap }
 import ../survey { Survey }
 import ./ground
 import ./layer { Layer }
-import ./lettering { Lettering }
+import ./lettering
 import ./margin
 import ./outcrop
 import ./sheet { Pen }
@@ -24,14 +25,9 @@ pub type Poster {
   traces: Layer<Frozen<River>>,
   channels: Layer<Frozen<River>>,
   rock: Layer<Frozen<Rock>>,
-  lettering: Lettering,
 }
 
-pub fn Poster.new(
-  canvas: HTMLCanvasElement,
-  scale: F64,
-  take lettering: Lettering = Lettering(),
-) -> Poster {
+pub fn Poster.new(canvas: HTMLCanvasElement, scale: F64) -> Poster {
   Poster {
     scale,
     pen: sheet.pen_for(canvas, scale),
@@ -39,12 +35,18 @@ pub fn Poster.new(
     traces: Layer.new(scale),
     channels: Layer.new(scale),
     rock: Layer.new(scale),
-    lettering,
   }
 }
 
 // A draft leaves out the pale traces if they would all have to be drawn again, which is slow.
-pub fn Poster.draw(edit self, survey: Survey, scraps: [Scrap], look: Look, is_draft: Bool = false) {
+pub fn Poster.draw(
+  edit self,
+  survey: Survey,
+  scraps: [Scrap],
+  look: Look,
+  names: [Place],
+  is_draft: Bool = false,
+) {
   pen = @pen
   pen.fill_style = sheet.paper
   pen.fill_rect(0, 0, sheet.width, sheet.height)
@@ -54,7 +56,7 @@ pub fn Poster.draw(edit self, survey: Survey, scraps: [Scrap], look: Look, is_dr
   if look.shows_stranded { sheet.on_map(pen, () => draw_stranded(pen, survey)) }
   @rock.show(pen, [survey.river().rock], (on, rock) => outcrop.draw(on, rock))
   sheet.on_map(pen, () => draw_present(pen, survey))
-  sheet.on_map(pen, () => @lettering.draw(pen, survey, look))
+  sheet.on_map(pen, () => lettering.draw(pen, names, survey.river().points))
   margin.draw(pen, survey.river(), scraps, look)
 }
 
