@@ -146,6 +146,10 @@ label that has moved onto it, as it does to a new one.
 A name's place follows from the history up to the year that's shown. So a year looks the same
 however you got to it, and the saved poster matches the page.
 
+On a map whose rock changed in most years, working that out takes a few seconds after a new name, or
+after Undo. The page answers meanwhile, and shows the names as they last were along that border, or
+none. Save poster and Keep wait for the names as they were typed.
+
 The limits:
 
 - **If a country has no open land that's large enough, its name is written on top** of whatever is
@@ -293,7 +297,7 @@ It's all in site/src.
 | The drawing | ink, poster/ |
 | A map's file | record, map_file, replay |
 | Lemmas for the proofs | proofs/ |
-| The state | session, hand, commands, look, saving, opening, shelf, memory |
+| The state | session, hand, commands, look, naming, turn, saving, opening, shelf, memory |
 | The views | app, map, overlay, toolbox, timeline, findings, dressing, gallery, help |
 
 The page uses Stet's look, icons, dialog, toasts, tooltips, shortcuts, undo, uploads and zoomable.

@@ -10,6 +10,7 @@ import ./poster/poster { Poster }
 import ./poster/sheet
 import ./session
 import ./timeline
+import ./turn
 
 // The canvas has as many pixels as the screen gives it, up to this many times the poster's size.
 const largest_scale = 3.0
@@ -34,21 +35,23 @@ task paint {
   restart on session.version, naming.shown, timeline.is_held, @scale
 
   await next_draw()
-  canvas = document.element("canvas#poster")
   if @poster?.scale != @scale or @poster_openings != session.openings {
-    @poster = Poster(canvas, @scale)
+    @poster = Poster(document.element("canvas#poster"), @scale)
     @poster_openings = session.openings
   }
 
-  if edit @poster is some(poster) {
-    poster.draw(
-      session.survey,
-      session.scraps,
-      dressing.look,
-      naming.shown,
-      is_draft: timeline.is_held,
-    )
-  }
+  while not draw() { await turn.give_way() }
+}
+
+fn draw() -> Bool {
+  edit current = @poster else panic("it has just been made")
+  current.draw(
+    session.survey,
+    session.scraps,
+    dressing.look,
+    naming.shown,
+    is_draft: timeline.is_held,
+  )
 }
 
 pub view Map() {

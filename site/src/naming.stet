@@ -4,8 +4,7 @@ import ./placing { Place }
 import ./point { Point }
 import ./poster/lettering { Lettering }
 import ./session { Version }
-
-const longest_turn = 50ms
+import ./turn { Turn, give_way }
 
 // The work so far on the page's map.
 var shared = Lettering()
@@ -40,7 +39,7 @@ task follow_changes {
 action catch_up() {
   skip if running
 
-  while take_turn() is none { await sleep(1ms) }
+  while take_turn() is none { await give_way() }
 }
 
 fn take_turn() -> List<Place>? {
@@ -59,11 +58,11 @@ pub fn places_for(version: Version) -> List<Place> {
     found = if is_shown { take_turn() } else { work_on(edit own, version) }
     if found is some(places) { return places }
     if is_shown { own = copy @shared }
-    await sleep(1ms)
+    await give_way()
   }
 }
 
 fn work_on(edit lettering: Lettering, version: Version) -> List<Place>? {
-  began = Clock.monotonic()
-  lettering.places(version.survey, version.look, () => Clock.monotonic() - began < longest_turn)
+  now = Turn()
+  lettering.places(version.survey, version.look, () => now.has_time())
 }

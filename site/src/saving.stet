@@ -9,6 +9,7 @@ import ./poster/poster { Poster }
 import ./record { Recorder }
 import ./session { Version }
 import ./stranded
+import ./turn
 
 // This is enough for a print about 40 cm wide.
 const print_scale = 3.0
@@ -43,7 +44,8 @@ pub fn picture_of(version: Version, scale: F64) -> HTMLCanvasElement {
   (survey, names) = (version.survey, await naming.places_for(version))
   canvas = document.create_element("canvas")
   var poster = Poster(canvas, scale)
-  poster.draw(survey, stranded.scraps(survey.border(), survey.river().points), version.look, names)
+  scraps = stranded.scraps(survey.border(), survey.river().points)
+  while not poster.draw(survey, scraps, version.look, names) { await turn.give_way() }
   canvas
 }
 

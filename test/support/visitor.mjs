@@ -3,6 +3,7 @@
 import { spawn } from "node:child_process"
 import { EventEmitter, once } from "node:events"
 import { existsSync, mkdtempSync, readFileSync, rmSync } from "node:fs"
+import { rm } from "node:fs/promises"
 import { createServer } from "node:http"
 import { tmpdir } from "node:os"
 import { extname, join, resolve } from "node:path"
@@ -33,7 +34,9 @@ export async function inBrowser(flags, visit) {
     browser.process.kill()
     await browser.ended
     browser.server.close().closeAllConnections()
-    rmSync(folder, { recursive: true, force: true, maxRetries: 10 })
+
+    // Chromium's helpers go on writing for a moment.
+    await until("the profile is removed", () => rm(folder, { recursive: true }).then(() => true, () => false))
   }
 }
 

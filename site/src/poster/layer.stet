@@ -1,7 +1,10 @@
 // A see-through sheet that keeps what's been drawn on it, so that a frame needn't draw it again.
 import browser
 
+import ../turn { Turn }
 import ./sheet { Pen }
+
+const items_at_once = 15
 
 pub type Layer<T> { canvas: HTMLCanvasElement, pen: Pen, drawn: List<T> = [] }
 
@@ -15,15 +18,31 @@ pub fn Layer.can_go_on_to<T: Equal>(self, items: [T]) -> Bool {
   @drawn.size <= items.size and @drawn == items[..@drawn.size]
 }
 
-// Lays the items over the poster. If they go on from last time's, only the new ones are drawn.
-pub fn Layer.show<T: Copy + Equal + Owned>(edit self, poster: Pen, items: [T], draw: fn(Pen, T)) {
+// Draws the items while there's time, and returns whether it has them all. If they go on from last
+// time's, only the new ones are drawn.
+pub fn Layer.catch_up<T: Copy + Equal + Owned>(
+  edit self,
+  items: [T],
+  now: Turn,
+  draw: fn(Pen, T),
+) -> Bool {
   if not @can_go_on_to(items) {
     @pen.clear_rect(0, 0, sheet.width, sheet.height)
     @drawn.clear()
   }
 
-  fresh = items[@drawn.size..]
-  for item in fresh { sheet.on_map(@pen, () => draw(@pen, item)) }
-  @drawn.extend(fresh)
-  if not items.is_empty() { poster.draw_image(@canvas, 0, 0, sheet.width, sheet.height) }
+  for batch in items[@drawn.size..].chunks(items_at_once) {
+    if not now.has_time() { return false }
+    for item in batch { sheet.on_map(@pen, () => draw(@pen, item)) }
+    @drawn.extend(batch)
+
+    // A browser puts off the work until a canvas is used, so this uses it, out of sight.
+    @pen.draw_image(@canvas, -10, -10, 1, 1)
+  }
+
+  true
+}
+
+pub fn Layer.show<T>(self, poster: Pen) {
+  if not @drawn.is_empty() { poster.draw_image(@canvas, 0, 0, sheet.width, sheet.height) }
 }

@@ -9,6 +9,7 @@ import ../river { River }
 import ../rock { Rock }
 import ../stranded { Scrap }
 import ../survey { Survey }
+import ../turn { Turn }
 import ./ground
 import ./layer { Layer }
 import ./lettering
@@ -20,7 +21,9 @@ import ./water
 
 pub type Poster {
   pub readonly scale: F64,
-  pen: Pen,
+  canvas: HTMLCanvasElement,
+  // Making the pen wipes the canvas, so that waits until there's a picture to put there.
+  pen: Pen? = none,
   countries: Layer<ground.Countries>,
   traces: Layer<Frozen<River>>,
   channels: Layer<Frozen<River>>,
@@ -30,7 +33,7 @@ pub type Poster {
 pub fn Poster.new(canvas: HTMLCanvasElement, scale: F64) -> Poster {
   Poster {
     scale,
-    pen: sheet.pen_for(canvas, scale),
+    canvas,
     countries: Layer.new(scale),
     traces: Layer.new(scale),
     channels: Layer.new(scale),
@@ -38,6 +41,9 @@ pub fn Poster.new(canvas: HTMLCanvasElement, scale: F64) -> Poster {
   }
 }
 
+// Takes one turn. If that's not enough it returns false, leaves the canvas as it was, and goes on
+// from there in the next.
+//
 // A draft leaves out the pale traces if they would all have to be drawn again, which is slow.
 pub fn Poster.draw(
   edit self,
@@ -46,27 +52,32 @@ pub fn Poster.draw(
   look: Look,
   names: [Place],
   is_draft: Bool = false,
-) {
-  pen = @pen
+) -> Bool {
+  now = Turn()
+  countries = ground.Countries { border: survey.border(), soil: survey.soil }
+  (traces, channels) = (survey.past_rivers(years_a_trace), survey.past_rivers(era_length))
+  shows_traces = look.shows_channels and (not is_draft or @traces.can_go_on_to(traces))
+  is_ready = @countries.catch_up([countries], now, (on, these) => ground.draw_countries(on, these))
+    and (not shows_traces
+      or @traces.catch_up(traces, now, (on, past) => ground.draw_trace(on, past)))
+    and (not look.shows_channels
+      or @channels.catch_up(channels, now, (on, past) => ground.draw_channel(on, past)))
+    and @rock.catch_up([survey.river().rock], now, (on, rock) => outcrop.draw(on, rock))
+  if not is_ready { return false }
+
+  pen = @pen else sheet.pen_for(@canvas, @scale)
+  @pen = pen
   pen.fill_style = sheet.paper
   pen.fill_rect(0, 0, sheet.width, sheet.height)
-  countries = ground.Countries { border: survey.border(), soil: survey.soil }
-  @countries.show(pen, [countries], (on, these) => ground.draw_countries(on, these))
-  if look.shows_channels { @draw_past(survey, is_draft) }
+  @countries.show(pen)
+  if shows_traces { @traces.show(pen) }
+  if look.shows_channels { @channels.show(pen) }
   if look.shows_stranded { sheet.on_map(pen, () => draw_stranded(pen, survey)) }
-  @rock.show(pen, [survey.river().rock], (on, rock) => outcrop.draw(on, rock))
+  @rock.show(pen)
   sheet.on_map(pen, () => draw_present(pen, survey))
   sheet.on_map(pen, () => lettering.draw(pen, names, survey.river().points))
   margin.draw(pen, survey.river(), scraps, look)
-}
-
-fn Poster.draw_past(edit self, survey: Survey, is_draft: Bool) {
-  traces = survey.past_rivers(years_a_trace)
-  if not is_draft or @traces.can_go_on_to(traces) {
-    @traces.show(@pen, traces, (on, past) => ground.draw_trace(on, past))
-  }
-
-  @channels.show(@pen, survey.past_rivers(era_length), (on, past) => ground.draw_channel(on, past))
+  true
 }
 
 fn draw_stranded(pen: Pen, survey: Survey) {
