@@ -21,6 +21,43 @@ spec fn has_room(land: Land, shapes: [Shape], worst: Cover) -> Bool {
   }
 }
 
+// The small shapes come last. Once one has no room, there's no need to try any that would cover it.
+fn fits_on_open_land(land: Land, shapes: [Shape], near: Point) -> Bool {
+  claim result == has_room(land, shapes, :brink)
+
+  for i in reverse 0..shapes.size {
+    shape = shapes[i]
+    if shapes[i + 1..].first_where(
+      tried => tried.width <= shape.width and tried.height <= shape.height
+    ) is some(smaller) {
+      prove every plot: Plot {
+        if plot.has_size(shape.width, shape.height) { not land.allows(plot, :brink) }
+      } by {
+        holds_smaller(land, plot, smaller)
+      }
+    } else if land.room_for(shape.width, shape.height, :brink, near) is not none {
+      return true
+    }
+  }
+
+  false
+}
+
+proof fn holds_smaller(land: Land, plot: Plot, shape: Shape) {
+  require every other: Plot {
+    not (other.has_size(shape.width, shape.height) and land.allows(other, :brink))
+  }
+
+  claim if plot.right - plot.left >= shape.width and plot.bottom - plot.top >= shape.height {
+    not land.allows(plot, :brink)
+  }
+
+  if plot.right - plot.left >= shape.width and plot.bottom - plot.top >= shape.height {
+    spec corner = Plot { ..plot, right: plot.left + shape.width, bottom: plot.top + shape.height }
+    prove not land.allows(corner, :brink)
+  }
+}
+
 // A name goes on the best ground that it fits on. It's none only if no shape fits inside the frame.
 pub fn choose(land: Land, shapes: [Shape], near: Point, previous: Place?) -> Place? {
   claim if result is some(place) { place.cover == land.worst_in(place.plot) }
@@ -43,9 +80,7 @@ pub fn choose(land: Land, shapes: [Shape], near: Point, previous: Place?) -> Pla
   if kept is some(place) and place.is_open() { return place }
 
   // Asking this first saves searching each grade of open land in vain, as rock is being painted.
-  has_open_room = shapes.reversed().any(shape => {
-    land.room_for(shape.width, shape.height, :brink, near) is not none
-  })
+  has_open_room = fits_on_open_land(land, shapes, near)
 
   for rank, worst in Cover.all {
     invariant every better: Cover {
