@@ -39,6 +39,10 @@ It's written in Stet, whose pages are experimental. It has only been tried in Ch
 A stroke that leaves the map and comes back is joined by a straight line. Twenty heavily painted maps
 in Undo can hold over a gigabyte.
 
+If the browser's graphics restart, the poster comes back by itself, within a second of the browser
+giving back its canvas. Keep and Save poster draw their own pictures, and refuse if that happens
+while they're at it.
+
 Drawing, painting and erasing need a pointer. On a map that's all rock, a straight border holds the
 page up for 0.2 seconds, and one that zigzags over the whole map for nearly 2.
 

@@ -32,8 +32,17 @@ fn small_picture_of(poster: HTMLCanvasElement) -> List<u8>? {
 action put_on_shelf(map: List<u8>, version: Version) {
   queue if running
 
-  parcel = Parcel { map, picture: small_picture_of(await saving.picture_of(version, 1.0)) }
-  await shelf.keep(parcel, outcome => toasts.show(report(outcome), kind: tone(outcome)))
+  picture = await saving.picture_of(version, 1.0, canvas => small_picture_of(canvas)) catch _ {
+    return toasts.show(
+      "This map couldn't be kept. The browser lost its picture, so try again.",
+      kind: :error,
+    )
+  }
+
+  await shelf.keep(
+    Parcel { map, picture },
+    outcome => toasts.show(report(outcome), kind: tone(outcome)),
+  )
   list()
 }
 

@@ -18,6 +18,7 @@ const largest_scale = 3.0
 var shown_width = sheet.width
 var zoom = Zoom.new()
 var poster: Poster? = none
+var wipes = 0
 
 // An opened map may have just the same years as the last one, which would be slow to tell in every
 // frame. So it gets a poster of its own.
@@ -31,11 +32,22 @@ fn watch_width(canvas: HTMLCanvasElement) {
     .observe(canvas)
 }
 
+// Each of the poster's canvases may be lost and given back at its own time, so this just keeps
+// looking.
+task watch_for_wipes {
+  loop {
+    await sleep(500ms)
+    if is_wiped() { @wipes += 1 }
+  }
+}
+
+fn is_wiped() -> Bool { @poster?.is_wiped() == true }
+
 task paint {
-  restart on session.version, naming.shown, timeline.is_held, @scale
+  restart on session.version, naming.shown, timeline.is_held, @scale, @wipes
 
   await next_draw()
-  if @poster?.scale != @scale or @poster_openings != session.openings {
+  if @poster?.scale != @scale or @poster_openings != session.openings or is_wiped() {
     @poster = Poster(document.element("canvas#poster"), @scale)
     @poster_openings = session.openings
   }

@@ -33,26 +33,33 @@ pub action save_poster() {
   skip if running
 
   name = "meander-{session.survey.year}.png"
-  canvas = await picture_of(session.version, print_scale)
-  await download(canvas, name) catch _ {
-    toasts.show("This browser couldn't make the picture.", kind: :error)
+  png = await picture_of(session.version, print_scale, canvas => await as_png(canvas)) catch _ {
+    return toasts.show("This browser couldn't make the picture.", kind: :error)
   }
+
+  Files.download(Files.from_bytes(name, "image/png", png))
 }
 
-// Draws a poster afresh, since the one on the page may still be catching up.
-pub fn picture_of(version: Version, scale: F64) -> HTMLCanvasElement {
+type NoPicture {}
+
+fn as_png(canvas: HTMLCanvasElement) -> List<u8> {
+  picture = await canvas.blob("image/png") else fail NoPicture {}
+  (await picture.array_buffer()).list()
+}
+
+// Draws a poster afresh, since the one on the page may still be catching up, and encodes it. It
+// fails if the browser's graphics restart meanwhile.
+pub fn picture_of<T: Owned, E>(
+  version: Version,
+  scale: F64,
+  encode: fn(HTMLCanvasElement) -> T fails E,
+) -> T {
   (survey, names) = (version.survey, await naming.places_for(version))
   canvas = document.create_element("canvas")
   var poster = Poster(canvas, scale)
   scraps = stranded.scraps(survey.border(), survey.river().points)
   while not poster.draw(survey, scraps, version.look, names) { await turn.give_way() }
-  canvas
-}
-
-type NoPicture {}
-
-fn download(canvas: HTMLCanvasElement, name: Str) {
-  picture = await canvas.blob("image/png") else fail NoPicture {}
-  bytes = (await picture.array_buffer()).list()
-  Files.download(Files.from_bytes(name, "image/png", bytes))
+  encoded = await encode(canvas)
+  if not poster.has_lasted() { fail NoPicture {} }
+  encoded
 }

@@ -14,6 +14,14 @@ pub fn Layer.new<T>(scale: F64) -> Layer<T> {
   Layer { canvas, pen: sheet.pen_for(canvas, scale) }
 }
 
+pub fn Layer.is_wiped<T>(self) -> Bool { sheet.is_wiped(@pen) }
+
+// This is slow, since it waits for the graphics.
+pub fn Layer.has_empty_middle<T>(self) -> Bool {
+  pixel = @pen.get_image_data(@canvas.width / 2, @canvas.height / 2, 1, 1) catch _ { return false }
+  pixel.data.list()[3] == 0
+}
+
 pub fn Layer.can_go_on_to<T: Equal>(self, items: [T]) -> Bool {
   @drawn.size <= items.size and @drawn == items[..@drawn.size]
 }

@@ -41,6 +41,19 @@ pub fn Poster.new(canvas: HTMLCanvasElement, scale: F64) -> Poster {
   }
 }
 
+// Whether the browser has said that its graphics restarted. Such a poster can't be drawn on again.
+pub fn Poster.is_wiped(self) -> Bool {
+  (@pen is some(pen) and sheet.is_wiped(pen))
+    or @countries.is_wiped()
+    or @traces.is_wiped()
+    or @channels.is_wiped()
+    or @rock.is_wiped()
+}
+
+// A browser takes a while to say so. The countries fill the map and are drawn first, so any restart
+// since then has emptied their layer.
+pub fn Poster.has_lasted(self) -> Bool { not @is_wiped() and not @countries.has_empty_middle() }
+
 // Takes one turn. If that's not enough it returns false, leaves the canvas as it was, and goes on
 // from there in the next.
 //

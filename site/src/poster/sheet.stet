@@ -47,6 +47,12 @@ pub fn pen_for(canvas: HTMLCanvasElement, scale: F64) -> Pen {
   pen
 }
 
+// When a browser's graphics restart it takes each canvas away, and gives it back empty, with a pen
+// that has none of the settings above.
+pub fn is_wiped(pen: Pen) -> Bool {
+  pen.line_cap != :round or (pen.is_context_lost() catch _ { false })
+}
+
 pub fn pixels(meters: Int) -> F64 { F64(meters) / meters_a_pixel }
 
 // Where a point is drawn, from the map's corner.

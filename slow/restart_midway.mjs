@@ -1,9 +1,11 @@
 #!/usr/bin/env node
 // Whatever the page is doing as the browser's graphics restart, the poster comes back by itself, and
-// a picture is either right or refused.
+// a picture is either right or refused. Run it after `stet build`:
+//
+//     SITE=site/tmp/site slow/restart_midway.mjs
 import assert from "node:assert/strict"
-import * as graphics from "./support/graphics.mjs"
-import { sleep, until } from "./support/visitor.mjs"
+import * as graphics from "../test/support/graphics.mjs"
+import { sleep, until } from "../test/support/visitor.mjs"
 
 await graphics.withGraphics(async browser => {
   const tab = await browser.openTab({ width: 900, height: 500, density: 2 })
