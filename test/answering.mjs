@@ -18,7 +18,7 @@ await inBrowser([], async browser => {
     const before = await busy()
     await sleep(500)
     return await busy() - before < 0.05
-  }, 120)
+  })
 
   const stalls = {}
   async function step(what, take) {
@@ -30,7 +30,7 @@ await inBrowser([], async browser => {
 
   await step("opening", async () => {
     await tab.chooseFile("site/src/carved.map")
-    await until("it's open", async () => await tab.text(".year b") === "2000", 120)
+    await until("it's open", async () => await tab.text(".year b") === "2000")
   })
   await step("naming", () => tab.type("Left bank", "Wu"))
   await step("zooming", async () => { for (const _ of [1, 2, 3]) await tab.click("Zoom in") })

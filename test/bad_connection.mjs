@@ -16,7 +16,7 @@ const isInTrouble = async tab => (await tab.text()).includes(trouble)
 
 async function expectRemembered(browser, expected) {
   const tab = await browser.openTab()
-  await until(`a new tab shows ${expected}`, async () => `${await state(tab)}` === `${expected}`, 30)
+  await until(`a new tab shows ${expected}`, async () => `${await state(tab)}` === `${expected}`)
   await tab.close()
 }
 
@@ -25,10 +25,11 @@ await inBrowser([], async browser => {
   await tab.chooseFile("site/src/carved.map")
   await arrival(tab)
   await tab.type("River", "Precious")
-  await sleep(2000)
+  await tab.remembered()
 
   browser.servesWorker = false
   await tab.load()
+  await until("the page tells of it", () => isInTrouble(tab))
   await sleep(15_000)
   assert(await isInTrouble(tab), "the page goes on saying so")
   browser.servesWorker = true

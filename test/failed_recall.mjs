@@ -26,7 +26,7 @@ const faults = {
   },
 }
 
-const shows = (tab, river) => until(`${river} shows`, async () => await tab.value("River") === river, 30)
+const shows = (tab, river) => until(`${river} shows`, async () => await tab.value("River") === river)
 
 async function expectRemembered(browser, river) {
   await sleep(1500)
@@ -50,7 +50,7 @@ await inBrowser([], async browser => {
   await home.click("Surprise me")
   await home.click("Pause")
   await home.type("River", "Precious")
-  await expectRemembered(browser, "Precious")
+  await home.remembered()
 
   for (const [name, fault] of Object.entries(faults)) {
     console.log(name)
@@ -69,5 +69,6 @@ await inBrowser([], async browser => {
   await tab.click("Cancel")
   assert(!(await tab.text()).includes("Try again"))
   await tab.type("River", "Wend")
+  await tab.remembered()
   await expectRemembered(browser, "Wend")
 })

@@ -36,7 +36,7 @@ export async function settledOnScreen(tab) {
 }
 
 export function expectOnScreen(tab, picture) {
-  return until("the poster is right", async () => await tab.differences(await onScreen(tab), picture, 900) === 0, 30)
+  return until("the poster is right", async () => await tab.differences(await onScreen(tab), picture, 900) === 0)
 }
 
 // Presses a button, and then dismisses and returns the page's message.

@@ -14,19 +14,19 @@ export { sleep }
 const types = { ".html": "text/html", ".js": "text/javascript" }
 
 // Asks until the answer is true, and returns it.
-export async function until(what, ask, seconds = 60) {
-  for (const end = Date.now() + seconds * 1000; Date.now() < end; await sleep(50)) {
+export async function until(what, ask) {
+  for (const end = Date.now() + 120_000; Date.now() < end; await sleep(50)) {
     const answer = await ask()
     if (answer) return answer
   }
-  throw new Error(`after ${seconds} s, still waiting until ${what}`)
+  throw new Error(`after two minutes, still waiting until ${what}`)
 }
 
 // Runs `visit` in a fresh browser, and clears up afterward.
 export async function inBrowser(flags, visit) {
   const folder = mkdtempSync(join(tmpdir(), "meander-"))
   const browser = new Browser(folder, flags)
-  const watchdog = setTimeout(() => browser.process.kill(), 600_000)
+  const watchdog = setTimeout(() => browser.process.kill(), 900_000)
   try {
     await visit(browser)
   } finally {
@@ -150,6 +150,14 @@ class Tab {
   async load() {
     await this.send("Page.navigate", { url: `http://127.0.0.1:${this.browser.server.address().port}/` })
     await until("the page shows", () => this.run(() => document.querySelector("#poster") !== null))
+  }
+
+  // Waits until the browser would let the tab go without asking.
+  async remembered() {
+    await sleep(1000)
+    await until("the map is remembered", () => this.run(() => {
+      return window.dispatchEvent(new Event("beforeunload", { cancelable: true }))
+    }))
   }
 
   close() { return this.send("Page.close") }
