@@ -7,15 +7,18 @@ that are stranded on the wrong side of the border.
 
 It's written in Stet, whose pages are experimental. It has only been tried in Chromium.
 
-    stet run --watch    # serves it at http://127.0.0.1:8080
-    stet test           # needs Node 22.15 or later, and Chromium
+    stet run --watch     # serves it at http://127.0.0.1:8080
+    stet test --scripts  # needs Node 22.15 or later, and Chromium
     stet prove
+
+The scripts in test/ and slow/ drive the built site in Chromium. Those in slow/ are run by hand, as
+their first lines say.
 
 ## Using it
 
 - **Border.** Drag across the map, or press Surprise me. The line is carried on to the map's edges,
   and flows the way that it was drawn. A loop that's drawn shut is a lake from the start, unless it's
-  so tiny that it's smoothed away with the hand's tremor.
+  so tiny that it's smoothed away with the hand's tremor, or left out as a slip.
 - **If an end of the stroke doubles back by up to 2 km, that slip is left out,** so it doesn't change
   which edge that end goes to. To double back is to finish behind the furthest point reached, in the
   way that the stroke was heading over the kilometer before that point. A right angle, a longer turn
@@ -252,7 +255,8 @@ frame is checked each time that one is made.
   chosen, are only tested.
 
 The proofs stop at the values that are handed to the drawing, and say nothing of a call that panics
-or never ends. Those on the names don't say that the chart leaves open all the land that it could.
+or never ends. Those on the names are about the places once they've caught up, and not the ones that
+stand in meanwhile. They don't say that the chart leaves open all the land that it could.
 
 **Only tested:**
 
@@ -269,12 +273,17 @@ or never ends. Those on the names don't say that the chart leaves open all the l
 - That a name is on its own side, and misses the hatching and the other name.
   That it has open land when there's room, and stays put through a cutoff that's far away. Measuring
   the letters, choosing the shapes, and that a year's places don't depend on how it was reached.
+- That no name breaks the river, and that a name across it can be read. That the page catches up
+  with the names, and a saved poster has them as typed.
+- That naming, zooming, saving and Undo don't stall the page for half a second on a carved map. That
+  the poster comes back after the graphics restart, and Keep's picture is then right or refused.
 - That the drawing keeps to its sizes. The drawing and the chart take them from one place, and a
   test holds each pixel of a saved poster against the chart. The rock's outline is tried against the
   river for all 65,536 patterns of nearby stones.
 - That every map the page makes can be opened, with its names and checkboxes, and has the same
   poster. Refusing a damaged file, and Cancel. Reading the shelf, its order, and that Remove asks
   first. All of remembering a map, across tabs and with storage full, and asking before leaving.
+  That it isn't replaced before it arrives, whatever is done or fails meanwhile.
 - The controls, Undo and the rest of the drawing. Page tests read the panel's figures and the
   canvas's colors. They also decode the saved poster, and read each lake's year and the countries'
   names from it, by shapes that they learn from its heading. They look at what's under the names,
@@ -282,8 +291,8 @@ or never ends. Those on the names don't say that the chart leaves open all the l
   subtitle and the key, and names in other scripts, were checked by eye.
 
 How smoothly it plays and how quickly a map opens were only measured by hand. Storage that's
-switched off, tabs that press Keep in the same instant, and what the shelf's pictures show were only
-tried by hand.
+switched off, tabs that press Keep in the same instant, and that the shelf's pictures look like the
+poster were only tried by hand.
 
 The drawing takes two liberties. A lake's ends silt up over its first years, and the outline of rock
 is smoothed.
@@ -307,4 +316,5 @@ It's all in site/src.
 The page uses Stet's look, icons, dialog, toasts, tooltips, shortcuts, undo, uploads and zoomable.
 It leaves out extra/data_table, since the lakes are one row of years, the stranded land is two
 figures, and the shelf is twelve pictures. It uses Storage's files in place of `storage.records`,
-which shows a change before it's stored, when Keep has to know that it was.
+which shows a change before it's stored, when Keep has to know that it was. The offer of Try again and
+Cancel isn't a toast, since a toast has one button and can be dismissed.
