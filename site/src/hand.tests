@@ -1,6 +1,9 @@
 import test_tabs { BrowserTab, css, wait }
 
+import ./map_file
+import ./point { Point }
 import ./poster/outcrop { stone_gray }
+import ./poster/water { lake_water }
 import ./vector { Vector }
 import ./visitor { draw_border, open_paused, shows, year }
 
@@ -17,6 +20,20 @@ test "a stroke becomes a river from edge to edge, with a country on each side, a
   expect shows(tab, (5.0, 25.0), sheet.land_color(:right))
   wait(1s)
   expect year(tab) > 1400
+}
+
+test "a stroke that leaves the map at the top and comes back runs straight along the frame" {
+  tab = open_paused()
+  draw_border(tab, [
+    (3.0, 30.0), (30.0, 30.0), (30.0, -5.0), (70.0, -5.0), (70.0, 30.0), (97.0, 30.0),
+  ])
+  expect year(tab) == 1400 and tab.texts(css(".lakes h2")) == ["0 lakes"]
+  line = map_file.read(visitor.saved_map(tab).body).line
+  expect line[0] == Point { x: 0, y: 30_000 }
+  expect line[line.size - 1] == Point { x: 100_000, y: 30_000 }
+  along_top = line.filter(point => 35_000 <= point.x <= 65_000).map(point => point.y)
+  expect along_top.size > 50 and along_top.all(y => 1500 <= y <= 2000)
+  expect shows(tab, (50.0, 1.92), sheet.river_water)
 }
 
 test "a stroke that won't do gets advice, and leaves the map alone" {
@@ -77,6 +94,24 @@ test "rock across the river lands on its banks, and holds that stretch for centu
   expect not [15.0, 20.0, 25.0, 30.0].all(x => shows(tab, (x, 15.22), sheet.river_water))
 }
 
+test "a cutoff may bypass a stretch that rock holds, which then ends up in a lake" {
+  set_time_limit(120s)
+  tab = open_paused()
+  tab.click("Rock")
+  visitor.drag(tab, [(64.0, 35.5)])
+  expect is_rock(tab, 64.0, 33.5) and is_rock(tab, 64.0, 37.0)
+  visitor.play_until(tab, 1730)
+  expect tab.texts(css(".lakes li:not(.later)")) == ["1636", "1651", "1653", "1654", "1716"]
+
+  // This is between the two rocks, and just clear of the lake's label.
+  held = (65.6, 34.7)
+  expect shows(tab, held, lake_water)
+  tab.type("Year", "1715")
+  expect shows(tab, held, sheet.river_water)
+  tab.type("Year", "1716")
+  expect shows(tab, held, lake_water)
+}
+
 test "the eraser takes out as much as its brush covers, and each stroke is one step to undo" {
   tab = open_paused()
   tab.press("r")
@@ -92,6 +127,41 @@ test "the eraser takes out as much as its brush covers, and each stroke is one s
   expect is_rock(tab, 20.0, 5.0)
   tab.click("Undo")
   expect not is_rock(tab, 12.0, 5.0) and not is_rock(tab, 28.0, 5.0) and tab.is_disabled("Undo")
+}
+
+test "Undo takes back the last twenty dabs, and no more" {
+  set_time_limit(120s)
+  tab = open_paused()
+  tab.click("Rock")
+  visitor.drag(tab, [(4.0, 57.0)])
+  one_dab = visitor.saved_map(tab).body
+  for x in 8..=84 by 4 { visitor.drag(tab, [(F64(x), 57.0)]) }
+  expect is_rock(tab, 8.0, 57.0) and is_rock(tab, 84.0, 57.0)
+  for _ in 0..20 {
+    expect tab.is_enabled("Undo")
+    tab.click("Undo")
+  }
+
+  expect tab.is_disabled("Undo") and visitor.saved_map(tab).body == one_dab
+  expect is_rock(tab, 4.0, 57.0) and not is_rock(tab, 8.0, 57.0)
+}
+
+test "a dab in the past drops the rock of later years, and Undo brings that back" {
+  set_time_limit(120s)
+  tab = open_paused()
+  visitor.play_until(tab, 1700)
+  tab.click("Rock")
+  visitor.drag(tab, [(10.0, 8.0), (30.0, 8.0)])
+  tab.type("Year", "1690")
+  visitor.drag(tab, [(95.0, 56.0)])
+  tab.type("Year", "1700")
+  expect year(tab) == 1690
+  visitor.play_until(tab, 1720)
+  expect is_rock(tab, 95.0, 56.0) and not is_rock(tab, 12.0, 8.0)
+  tab.click("Undo")
+  expect year(tab) == 1690
+  tab.type("Year", "1700")
+  expect year(tab) == 1700 and is_rock(tab, 12.0, 8.0) and not is_rock(tab, 95.0, 56.0)
 }
 
 test "Undo or a change of tool ends a stroke, so the rest of the drag does nothing" {

@@ -271,6 +271,19 @@ test "leaving before the remembered map arrives asks first, and loses it only af
     == if is_canceled { ("Serrin", 1660, false) } else { ("Precious", 2000, true) }
 }
 
+test "Cancel drops the remembered map and one that's waiting its turn, and the browser keeps the first" {
+  set_time_limit(240s)
+  tab = open_paused()
+  await_precious(tab)
+  visitor.choose_file(tab, narrow)
+  wait(850ms)
+  tab.click("Cancel")
+  wait(4s)
+  expect (tab.value("River"), year(tab)) == ("Serrin", 1660) and tab.is_disabled("Undo")
+  expect not asks_to_reload(tab)
+  expect (tab.value("River"), year(tab)) == ("Precious", 2000)
+}
+
 type Deed = untick | name | draw | paint | surprise | open_map | open_junk | undo | slide | reload
 
 // Returns whether that made something.

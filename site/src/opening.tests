@@ -176,3 +176,31 @@ test "a stroke that's under way when a map opens doesn't go on to that map" {
   tab.pointer_up()
   expect saved_map(tab).body == file
 }
+
+const carved = embed "carved.map"
+const narrow = embed "narrow.map"
+
+test "of two dropped files the first opens, and opening it again undoes its names and checkboxes" {
+  set_time_limit(240s)
+  tab = open_paused()
+  tab.add_file("narrow.map", "", narrow)
+  tab.add_file("carved.map", "", carved)
+  tab.drop_files(css(".sheet"), ["narrow.map", "carved.map"])
+  wait(4s)
+  expect year(tab) == 2000 and figures(tab)[0] == "2 lakes" and saved_map(tab).body == narrow
+  as_saved = visitor.save(tab).body
+  tab.type("Right bank", "Brenn")
+  tab.click("Old channels")
+  as_changed = visitor.save(tab).body
+  expect as_changed != as_saved
+
+  open_file(tab, narrow)
+  expect tab.value("Right bank") == "Kingdom of Ostmere" and tab.is_checked("Old channels")
+  expect visitor.save(tab).body == as_saved
+  tab.click("Undo")
+  expect tab.value("Right bank") == "Brenn" and not tab.is_checked("Old channels")
+  expect visitor.save(tab).body == as_changed
+  tab.click("Undo")
+  expect year(tab) == 1660 and figures(tab)[0] == "4 lakes" and tab.is_disabled("Undo")
+  expect dress(tab) == (["Serrin", "Valdoria", "Ostmere"], true, true)
+}

@@ -180,6 +180,7 @@ class Tab {
   click(label) { return this.#use(label, "click") }
   value(label) { return this.#use(label, "value") }
   isChecked(label) { return this.#use(label, "checked") }
+  isDisabled(label) { return this.#use(label, "disabled") }
 
   // Replaces what's in a field. Like a person, it doesn't wait for the page between letters.
   async type(label, text, pause = 0) {
@@ -225,14 +226,27 @@ class Tab {
 
   // Places are in kilometers from the map's top left corner.
   async drag(places, pause = 0) {
+    await this.pressAndMove(places, { pause })
+    await this.letGo(places.at(-1))
+  }
+
+  async pressAndMove(places, { pause = 0, button = "left" } = {}) {
+    const mouse = await this.#mouse(button)
+    await mouse("mousePressed", places[0])
+    for (const place of places.slice(1)) await Promise.all([mouse("mouseMoved", place), sleep(pause)])
+  }
+
+  async letGo(place, { button = "left" } = {}) {
+    const mouse = await this.#mouse(button)
+    await mouse("mouseReleased", place)
+  }
+
+  async #mouse(button) {
     const box = await this.run(() => document.querySelector(".sheet").getBoundingClientRect().toJSON())
-    const mouse = (type, [x, y]) => this.send("Input.dispatchMouseEvent", {
-      type, button: "left", buttons: 1, clickCount: 1,
+    return (type, [x, y]) => this.send("Input.dispatchMouseEvent", {
+      type, button, buttons: { left: 1, right: 2 }[button], clickCount: 1,
       x: box.x + (40 + 10 * x) * box.width / 1080,
       y: box.y + (96 + 10 * y) * box.width / 1080,
     })
-    await mouse("mousePressed", places[0])
-    for (const place of places.slice(1)) await Promise.all([mouse("mouseMoved", place), sleep(pause)])
-    await mouse("mouseReleased", places.at(-1))
   }
 }
