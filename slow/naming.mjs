@@ -15,7 +15,7 @@ const rows = (ys, moves) => ys.flatMap((y, row) => Array.from({ length: moves + 
 const every = (step, from, to) => Array.from({ length: (to - from) / step + 1 }, (_, i) => from + i * step)
 
 const maps = {
-  carved: tab => tab.chooseFile("site/src/carved.map"),
+  carved: tab => tab.chooseFile("test/maps/carved.map"),
   async shaded(tab) {
     await tab.drag([[3, 30], [97, 30]])
     await tab.click("Rock")

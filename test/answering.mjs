@@ -29,7 +29,7 @@ await inBrowser([], async browser => {
   }
 
   await step("opening", async () => {
-    await tab.chooseFile("site/src/carved.map")
+    await tab.chooseFile("test/maps/carved.map")
     await until("it's open", async () => await tab.text(".year b") === "2000")
   })
   await step("naming", () => tab.type("Left bank", "Wu"))

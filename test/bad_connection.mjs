@@ -22,7 +22,7 @@ async function expectRemembered(browser, expected) {
 
 await inBrowser([], async browser => {
   const tab = await browser.openTab()
-  await tab.chooseFile("site/src/carved.map")
+  await tab.chooseFile("test/maps/carved.map")
   await arrival(tab)
   await tab.type("River", "Precious")
   await tab.remembered()

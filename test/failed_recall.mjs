@@ -63,7 +63,7 @@ await inBrowser([], async browser => {
   }
 
   const tab = await troubledTab(browser, faults["the worker can't be loaded"])
-  await tab.chooseFile("site/src/narrow.map")
+  await tab.chooseFile("test/maps/narrow.map")
   await until("the other map opens", async () => await tab.text(".year b") === "2000")
   await expectRemembered(browser, "Precious")
   await tab.click("Cancel")

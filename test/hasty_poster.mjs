@@ -10,7 +10,7 @@ async function savedPoster(meanwhile) {
   let poster
   await inBrowser([], async browser => {
     const tab = await browser.openTab()
-    await tab.chooseFile("site/src/carved.map")
+    await tab.chooseFile("test/maps/carved.map")
     await until("it's open", async () => await tab.text(".year b") === "2000")
     await tab.type("Left bank", "Arden")
     await tab.click("Save poster")

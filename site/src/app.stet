@@ -5,18 +5,18 @@ import widgets/shortcuts
 import widgets/toasts
 import widgets/tooltips
 
-import ./commands
-import ./dressing { Dressing }
-import ./findings
-import ./gallery { Gallery }
-import ./help { Help }
-import ./map
+import ./files/opening
+import ./files/saving
 import ./memory
-import ./opening
-import ./saving
-import ./shelf
-import ./timeline { Timeline }
-import ./toolbox { Toolbox }
+import ./shelf/gallery { Gallery }
+import ./shelf/shelf
+import ./state/commands
+import ./views/dressing { Dressing }
+import ./views/findings
+import ./views/help { Help }
+import ./views/map
+import ./views/timeline { Timeline }
+import ./views/toolbox { Toolbox }
 
 // A map leaves the shelf only by its Remove button, and nothing else writes to storage.
 claim never uses shelf.remove except [gallery.remove]

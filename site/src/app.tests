@@ -1,6 +1,6 @@
 import test_tabs { css, open_tab, wait }
 
-import ./visitor { open_paused, year }
+import ./testing/visitor { open_paused, year }
 
 with test_tabs
 

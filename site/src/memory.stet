@@ -3,11 +3,11 @@ import router
 import storage
 import widgets/toasts
 
-import ./map_file
-import ./opening
-import ./saving { as_file }
-import ./session { Version }
-import ./shelf
+import ./files/map_file
+import ./files/opening
+import ./files/saving { as_file }
+import ./shelf/shelf
+import ./state/session { Version }
 
 // The file that's stored here is named for the moment at which its map was changed.
 const key = "current"

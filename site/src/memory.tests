@@ -1,12 +1,13 @@
 import random
 import test_tabs { BrowserTab, css, open_tab, wait }
 
-import ./look { Look, Name }
-import ./map_file
-import ./record { Recorder }
-import ./sample
+import ./files/map_file
+import ./files/record { Recorder }
+import ./poster/look { Look, Name }
 import ./poster/outcrop { stone_gray }
-import ./visitor { draw_border, keep_map, listed, messages, open_paused, saved_map, year }
+import ./river/sample
+import ./testing/maps { carved, narrow }
+import ./testing/visitor { draw_border, keep_map, listed, messages, open_paused, saved_map, year }
 
 with test_tabs
 
@@ -218,9 +219,6 @@ test "once there's room again, the map is remembered and the warning goes" {
   expect not tab.has_text(css("main > footer"), warning)
   expect not asks_to_reload(tab) and tab.value("River") == "Wend"
 }
-
-const carved = embed "carved.map"
-const narrow = embed "narrow.map"
 
 // Remembers the carved map with its river named Precious, and reloads. It's then on its way.
 fn await_precious(tab: BrowserTab) {

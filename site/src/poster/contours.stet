@@ -2,7 +2,7 @@
 import browser
 import extra/perlin
 
-import ../vector { Vector }
+import ../geometry/vector { Vector }
 import ./sheet { Pen }
 
 const step = 8

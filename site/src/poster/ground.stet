@@ -1,10 +1,10 @@
 // The two countries, and the marks that the river has left on them.
 import browser
 
-import ../banks { Bank }
-import ../era { Era, era_of }
-import ../point { Point }
-import ../river { River }
+import ../geometry/banks { Bank }
+import ../geometry/point { Point }
+import ../river/era { Era, era_of }
+import ../river/river { River }
 import ./contours
 import ./sheet { Pen }
 

@@ -2,16 +2,16 @@
 import browser
 import math { pi }
 
-import ../banks { Bank }
-import ../gazetteer { Gazetteer }
-import ../ink { channel_reach }
-import ../land
-import ../look { Look }
-import ../placing { Place, Shape }
-import ../point { Point }
-import ../setting { Setting }
-import ../survey { Survey }
-import ../vector { Vector }
+import ../geometry/banks { Bank }
+import ../geometry/point { Point }
+import ../geometry/vector { Vector }
+import ../names/gazetteer { Gazetteer }
+import ../names/land
+import ../names/placing { Place, Shape }
+import ../names/setting { Setting }
+import ../river/survey { Survey }
+import ./ink { channel_reach }
+import ./look { Look }
 import ./sheet { Pen, Style }
 import ./water
 

@@ -1,12 +1,12 @@
 // All that's printed round the map: the title, the frame and the key.
 import browser
 
-import ../banks { Bank }
-import ../era { era_length, eras, first_year }
-import ../look { Look }
-import ../river { River }
-import ../stranded { Scrap }
+import ../geometry/banks { Bank }
+import ../river/era { era_length, eras, first_year }
+import ../river/river { River }
+import ../river/stranded { Scrap }
 import ./ground
+import ./look { Look }
 import ./outcrop
 import ./sheet { Pen, Style, map_left, map_top }
 import ./treaty

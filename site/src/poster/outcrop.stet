@@ -1,9 +1,9 @@
 // Rock, drawn as a gray mass. Its outline is found one square of the stones' grid at a time.
 import browser
 
-import ../ink
-import ../rock { Rock, Site, columns, rows, stone_spacing }
-import ../vector { Vector }
+import ../geometry/vector { Vector }
+import ../river/rock { Rock, Site, columns, rows, stone_spacing }
+import ./ink
 import ./sheet { Pen }
 
 pub const stone_gray = "#a7a39b"

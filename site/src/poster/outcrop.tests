@@ -1,5 +1,5 @@
-import ../point { Point, are_joined, channel_width }
-import ../rock { stone_radius }
+import ../geometry/point { Point, are_joined, channel_width }
+import ../river/rock { stone_radius }
 
 // A square's patch of rock depends on sixteen sites: its own corners, and the ring round them.
 // A pattern has a bit for each of those that has a stone.

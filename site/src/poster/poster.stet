@@ -1,18 +1,18 @@
 // Puts the poster together, from the bottom layer to the top.
 import browser
 
-import ../banks { Bank }
-import ../era { era_length, years_a_trace }
-import ../look { Look }
-import ../placing { Place }
-import ../river { River }
-import ../rock { Rock }
-import ../stranded { Scrap }
-import ../survey { Survey }
+import ../geometry/banks { Bank }
+import ../names/placing { Place }
+import ../river/era { era_length, years_a_trace }
+import ../river/river { River }
+import ../river/rock { Rock }
+import ../river/stranded { Scrap }
+import ../river/survey { Survey }
 import ../turn { Turn }
 import ./ground
 import ./layer { Layer }
 import ./lettering
+import ./look { Look }
 import ./margin
 import ./outcrop
 import ./sheet { Pen }

@@ -2,9 +2,9 @@
 // the poster at its plain size.
 import browser
 
-import ../banks { Bank }
-import ../point { Point }
-import ../vector { Vector }
+import ../geometry/banks { Bank }
+import ../geometry/point { Point }
+import ../geometry/vector { Vector }
 
 pub type Pen = CanvasRenderingContext2D
 

@@ -1,9 +1,9 @@
 // The original border, and the land that's stranded on the wrong side of it.
 import browser
 
-import ../banks { Bank }
-import ../ink
-import ../point { Point }
+import ../geometry/banks { Bank }
+import ../geometry/point { Point }
+import ./ink
 import ./sheet { Pen }
 
 const hatch_spacing = 6

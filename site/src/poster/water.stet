@@ -2,11 +2,11 @@
 import browser
 import math { pi, tau }
 
-import ../ink
-import ../labels { Label }
-import ../point { Point }
-import ../river { Lake }
-import ../vector { Vector }
+import ../geometry/point { Point }
+import ../geometry/vector { Vector }
+import ../labels/labels { Label }
+import ../river/river { Lake }
+import ./ink
 import ./sheet { Pen }
 
 pub const lake_water = "#8fd0ea"

@@ -1,0 +1,57 @@
+import ../testing/shapes { line_through, river_through, sites_around }
+
+const eastward = [(0, 30_000), (100_000, 30_000)]
+
+// The square that a place is in, given its meters from the map's top left corner.
+fn cover_at(land: Land, x: Int, y: Int) -> Cover { land.at(x / square, y / square) }
+
+test "a country ends at the border, whichever way that runs" {
+  north = Land(line_through(eastward), :left)
+  expect [1400, 29_700, 29_800, 59_900].map(y => cover_at(north, 98_400, y))
+    == [:cramped, :open, :abroad, :abroad]
+  west = Land(line_through([(30_000, 0), (30_000, 60_000)]), :right)
+  expect [1400, 29_700, 29_800, 99_900].map(x => cover_at(west, x, 1600))
+    == [:cramped, :open, :abroad, :abroad]
+}
+
+test "the river, its hatching, old channels and rock each cover their own ground" {
+  var land = Land(line_through(eastward), :left)
+  land.add_old_channel(line_through([(0, 10_000), (100_000, 10_000)]))
+  var river = river_through([(0, 20_000), (100_000, 20_000)])
+  river.lay_rock(sites_around(Point { x: 50_000, y: 3000 }, 1000))
+  land.add_present(river)
+  expected: List<(Int, Cover)> = [
+    (1400, :cramped), (1600, :marked), (4400, :marked), (4600, :open),
+    (9400, :open), (9600, :marked), (10_400, :marked), (10_600, :open),
+    (17_600, :cramped), (18_600, :pinched), (19_400, :brink), (19_600, :water), (20_400, :water),
+    (20_600, :marked),
+    (29_700, :marked), (40_000, :abroad),
+  ]
+  for (y, cover) in expected { expect cover_at(land, 50_000, y) == cover }
+}
+
+test "a lake and its label count as water, and the land inside the lake doesn't" {
+  var river = river_through([
+    (0, 30_000), (60_000, 30_000), (60_000, 10_000), (40_000, 10_000), (40_000, 60_000),
+  ])
+  river.cut_necks()
+  river.place_labels()
+  var land = Land(river.points, :left)
+  land.add_present(river)
+  expect cover_at(land, 50_000, 9500) == :water and cover_at(land, 50_000, 20_000) == :open
+  label = river.labels[0].middle
+  expect cover_at(land, label.x + 1500, label.y - 700) == :water
+  expect cover_at(land, label.x + 2000, label.y - 700) == :open
+}
+
+test "the nearest room is found, even if it's an exact fit in a corner" {
+  var land = Land(line_through(eastward), :left)
+  middle = Point { x: 50_000, y: 10_000 }
+  expect land.room_for(40, 4, :open, middle) == Plot { left: 180, top: 38, right: 220, bottom: 42 }
+  land.cover(Plot { left: 0, top: 0, right: 360, bottom: 240 }, :marked)
+  land.cover(Plot { left: 360, top: 4, right: 400, bottom: 240 }, :water)
+  expect land.room_for(40, 4, :cramped, middle) == Plot { left: 360, top: 0, right: 400, bottom: 4 }
+  expect land.room_for(41, 4, :cramped, middle) is none
+    and land.room_for(40, 5, :cramped, middle) is none
+  expect land.room_for(41, 4, :marked, middle)?.left == 179
+}

@@ -1,0 +1,92 @@
+// The canvas that shows the poster.
+import browser
+import extra/zoomable { Zoom, Zoomable }
+
+import ../poster/poster { Poster }
+import ../poster/sheet
+import ../state/hand
+import ../state/naming
+import ../state/session
+import ../turn
+import ./dressing
+import ./overlay { Overlay }
+import ./timeline
+
+// The canvas has as many pixels as the screen gives it, up to this many times the poster's size.
+const largest_scale = 3.0
+
+var shown_width = sheet.width
+var zoom = Zoom.new()
+var poster: Poster? = none
+var wipes = 0
+
+// An opened map may have just the same years as the last one, which would be slow to tell in every
+// frame. So it gets a poster of its own.
+var poster_openings = 0
+
+// A new scale means drawing everything again, so it follows the zoom in steps.
+live scale = (@shown_width / sheet.width * @zoom.scale.ceil()).clamp(0.5, largest_scale)
+
+fn watch_width(canvas: HTMLCanvasElement) {
+  ResizeObserver(_ => @shown_width = F64(canvas.client_width) * window.device_pixel_ratio)
+    .observe(canvas)
+}
+
+// Each of the poster's canvases may be lost and given back at its own time, so this just keeps
+// looking.
+task watch_for_wipes {
+  loop {
+    await sleep(500ms)
+    if is_wiped() { @wipes += 1 }
+  }
+}
+
+fn is_wiped() -> Bool { @poster?.is_wiped() == true }
+
+task paint {
+  restart on session.version, naming.shown, timeline.is_held, @scale, @wipes
+
+  await next_draw()
+  if @poster?.scale != @scale or @poster_openings != session.openings or is_wiped() {
+    @poster = Poster(document.element("canvas#poster"), @scale)
+    @poster_openings = session.openings
+  }
+
+  while not draw() { await turn.give_way() }
+}
+
+fn draw() -> Bool {
+  edit current = @poster else panic("it has just been made")
+  current.draw(
+    session.survey,
+    session.scraps,
+    dressing.look,
+    naming.shown,
+    is_draft: timeline.is_held,
+  )
+}
+
+pub view Map() {
+  <Zoomable class="easel" label="Poster" zoom={edit @zoom} most={4.0} wheel_zooms>
+    <Sheet/>
+  </Zoomable>
+}
+
+view Sheet() {
+  <div
+    class="sheet tool-{hand.tool.name}"
+    on.pointerdown={hand.press(event)}
+    on.pointermove={hand.move(event)}
+    on.pointerup={hand.lift(event)}
+    on.pointerleave={hand.leave()}
+    on.pointercancel={hand.abandon()}
+  >
+    <canvas
+      id="poster"
+      role="img"
+      aria-label="{dressing.look.title()}, as surveyed in {session.survey.year}. {dressing.look.subtitle()}"
+      on.mount={watch_width(element)}
+    ></canvas>
+    <Overlay/>
+  </div>
+}
