@@ -4,8 +4,8 @@ import widgets/toasts
 import ../memory
 import ../poster/lettering { Lettering }
 import ../state/hand
-import ../state/naming
 import ../state/session
+import ../state/shown_names
 import ./map_file { Refusal }
 import ./record { Record }
 import ./replay { Failure }
@@ -51,7 +51,7 @@ pub fn bring_back(saved: Record, is_remembered: Bool = false) {
 
   // Anything that was made while the remembered map was on its way is left for Undo to bring back.
   session.open(survey, saved.look, is_new_step: session.has_work or not is_remembered)
-  naming.take_over(lettering)
+  shown_names.take_over(lettering)
 }
 
 task offer_cancel {

@@ -3,9 +3,9 @@ import random
 
 import ../geometry/banks { Bank }
 import ../geometry/point { Point }
-import ../names/gazetteer { Gazetteer }
-import ../names/placing { Shape }
-import ../names/setting { Setting }
+import ../names/one_year { Shape }
+import ../names/typesetting { Setting }
+import ../names/year_by_year { Gazetteer }
 import ../poster/look { Look }
 import ../river/sample
 import ../river/stranded

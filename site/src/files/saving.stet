@@ -4,8 +4,8 @@ import widgets/toasts
 
 import ../poster/poster { Poster }
 import ../river/stranded
-import ../state/naming
 import ../state/session { Version }
+import ../state/shown_names
 import ../turn
 import ../views/dressing
 import ./map_file
@@ -54,7 +54,7 @@ pub fn picture_of<T: Owned, E>(
   scale: F64,
   encode: fn(HTMLCanvasElement) -> T fails E,
 ) -> T {
-  (survey, names) = (version.survey, await naming.places_for(version))
+  (survey, names) = (version.survey, await shown_names.places_for(version))
   canvas = document.create_element("canvas")
   var poster = Poster(canvas, scale)
   scraps = stranded.scraps(survey.border(), survey.river().points)

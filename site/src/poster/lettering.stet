@@ -5,10 +5,10 @@ import math { pi }
 import ../geometry/banks { Bank }
 import ../geometry/point { Point }
 import ../geometry/vector { Vector }
-import ../names/gazetteer { Gazetteer }
 import ../names/land
-import ../names/placing { Place, Shape }
-import ../names/setting { Setting }
+import ../names/one_year { Place, Shape }
+import ../names/typesetting { Setting }
+import ../names/year_by_year { Gazetteer }
 import ../river/survey { Survey }
 import ./ink { channel_reach }
 import ./look { Look }
@@ -48,7 +48,7 @@ pub fn draw(pen: Pen, places: [Place], river: [Point]) {
 }
 
 fn shapes_of(pen: Pen, name: Str) -> List<Shape> {
-  setting.all_for(name).map(way => {
+  typesetting.all_for(name).map(way => {
     inks = inks_of(pen, way)
     gaps = 2.0 * border_gap * F64(way.size)
     along = squares_for((inks.map(ink => ink.left + ink.right).max() else 0.0) + gaps)

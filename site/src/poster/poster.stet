@@ -2,7 +2,7 @@
 import browser
 
 import ../geometry/banks { Bank }
-import ../names/placing { Place }
+import ../names/one_year { Place }
 import ../river/era { era_length, years_a_trace }
 import ../river/river { River }
 import ../river/rock { Rock }

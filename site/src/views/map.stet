@@ -5,8 +5,8 @@ import extra/zoomable { Zoom, Zoomable }
 import ../poster/poster { Poster }
 import ../poster/sheet
 import ../state/hand
-import ../state/naming
 import ../state/session
+import ../state/shown_names
 import ../turn
 import ./dressing
 import ./overlay { Overlay }
@@ -44,7 +44,7 @@ task watch_for_wipes {
 fn is_wiped() -> Bool { @poster?.is_wiped() == true }
 
 task paint {
-  restart on session.version, naming.shown, timeline.is_held, @scale, @wipes
+  restart on session.version, shown_names.on_page, timeline.is_held, @scale, @wipes
 
   await next_draw()
   if @poster?.scale != @scale or @poster_openings != session.openings or is_wiped() {
@@ -61,7 +61,7 @@ fn draw() -> Bool {
     session.survey,
     session.scraps,
     dressing.look,
-    naming.shown,
+    shown_names.on_page,
     is_draft: timeline.is_held,
   )
 }

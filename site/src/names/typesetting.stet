@@ -1,4 +1,4 @@
-// The ways in which a country's name may be lettered.
+// The sizes and wrappings in which a country's name may be set. This knows nothing of the map.
 import unicode
 
 // In pixels of the poster at its plain size.

@@ -1,7 +1,7 @@
-// Chooses where a name goes on one year's map.
+// Chooses where one name goes on one year's chart. year_by_year.stet says when it has to choose.
 import ../geometry/point { Point }
 import ./land { Cover, Land, Plot }
-import ./setting { Setting }
+import ./typesetting { Setting }
 
 // A setting, and how many of the land's squares it takes up.
 pub data Shape { setting: Setting, width: Int, height: Int } where width > 0 and height > 0

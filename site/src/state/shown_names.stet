@@ -1,7 +1,7 @@
-// Works out where the countries' names stand, in turns so that the page goes on answering. On a map
-// whose rock changed in every year, that takes seconds.
+// Keeps the places of the countries' names up to date with the map that's on the page. It works in
+// turns, since on a map whose rock changed in every year that takes seconds.
 import ../geometry/point { Point }
-import ../names/placing { Place }
+import ../names/one_year { Place }
 import ../poster/lettering { Lettering }
 import ../turn { Turn, give_way }
 import ./session { Version }
@@ -18,7 +18,7 @@ data Answer { line: Frozen<List<Point>>, places: List<Place> }
 var latest: Answer? = none
 
 // The names to show. While they're catching up, the last ones along this border stand in.
-pub live shown: List<Place> = if @latest is some(last) and last.line == session.survey.line {
+pub live on_page: List<Place> = if @latest is some(last) and last.line == session.survey.line {
   last.places
 } else {
   []

@@ -1,5 +1,5 @@
 // What the gazetteer's proofs keep track of from one year to the next.
-part of gazetteer
+part of year_by_year
 
 // Whether each country has its own shapes, and a chart of this history's border and old channels.
 spec fn are_ready(countries: [Country], history: [Frozen<River>], shapes: [List<Shape>]) -> Bool {

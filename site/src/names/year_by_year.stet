@@ -1,4 +1,4 @@
-// Where the two countries' names stand in each year.
+// A gazetteer says where the two countries' names stand in each year of a survey.
 //
 // A name stays where it was the year before for as long as it can, so its place depends on the
 // whole history up to then. This works through the years in order, and keeps its answers for as
@@ -11,10 +11,10 @@ import ../river/river { River }
 import ../river/survey { Survey }
 import ./heartland { Heartland }
 import ./land { Cover, Land, Plot }
-import ./placing { Place, Shape }
-import ./setting { smallest_size }
+import ./one_year { Place, Shape }
+import ./typesetting { smallest_size }
 
-part proofs/names
+part proofs/year_by_year
 
 // A name that could be smaller takes no more than this share of the heartland's width.
 const widest_share = 0.95
@@ -305,7 +305,7 @@ fn Country.place_name(
   for other in others { present.cover(other.plot, :other_name) }
   heart = heart_of(survey.border(), @bank, river)
   place =
-    placing.choose(present, @shapes, heart.middle, previous) else panic("a name fits in the frame")
+    one_year.choose(present, @shapes, heart.middle, previous) else panic("a name fits in the frame")
   prove every cover: Cover {
     if not cover.is_no_worse_than(place.cover) { present.is_free_of(place.plot, cover) }
   }

@@ -6,11 +6,11 @@ import ../river/rock
 import ../river/sample
 import ../testing/shapes { coiled_stroke, is_on_bank, line_through, sites_around }
 import ./land { Cover, Plot }
-import ./setting
+import ./typesetting
 
 // These stand in for a typeface, with letters that are 0.7 of the size each way.
 fn shapes_of(name: Str) -> List<Shape> {
-  setting.all_for(name).map(way => {
+  typesetting.all_for(name).map(way => {
     longest = way.lines.map(line => line.char_count()).max() else 0
     along = squares_for(F64(longest * way.size * (70 + way.spacing)) / 100.0)
     across = squares_for(F64(way.lines.size * way.size) * 1.1)
@@ -156,7 +156,7 @@ test "year by year, a name is clear of everything if it can be, and moves only w
 // The kind of ground that a search would find for a name, on a chart that has the old channels.
 fn best_ground(take chart: Land, survey: Survey, shapes: [Shape], last: Place) -> Cover {
   chart.add_present(survey.river())
-  place = placing.choose(chart, shapes, survey.border()[0], last) else panic("it fits the frame")
+  place = one_year.choose(chart, shapes, survey.border()[0], last) else panic("it fits the frame")
   if place.is_open() { :open } else { place.cover }
 }
 
@@ -213,7 +213,7 @@ test "on the opening map, no name touches a label in any year" {
 }
 
 fn bulky(width: Int, height: Int) -> Shape {
-  Shape { setting: setting.Setting { lines: ["W"] }, width, height }
+  Shape { setting: typesetting.Setting { lines: ["W"] }, width, height }
 }
 
 test "a name gives way to a label that moves onto it, and not to one that moves elsewhere" {
