@@ -24,6 +24,14 @@ const faults = {
       constructor(address, options) { super(window.isBroken ? "/missing.js" : address, options) }
     }
   },
+  "the worker breaks down midway": () => {
+    const { postMessage } = Worker.prototype
+    let calls = 0
+    Worker.prototype.postMessage = function (...parts) {
+      if (window.isBroken && ++calls > 2) throw new DOMException("Out of memory.", "DataCloneError")
+      postMessage.apply(this, parts)
+    }
+  },
 }
 
 const shows = (tab, river) => until(`${river} shows`, async () => await tab.value("River") === river)
@@ -48,6 +56,7 @@ async function troubledTab(browser, fault) {
 await inBrowser([], async browser => {
   const home = await browser.openTab()
   await home.click("Surprise me")
+  await until("the worker would have years to play", async () => Number(await home.text(".year b")) > 1410)
   await home.click("Pause")
   await home.type("River", "Precious")
   await home.remembered()

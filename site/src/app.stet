@@ -7,7 +7,8 @@ import widgets/tooltips
 
 import ./files/opening
 import ./files/saving
-import ./memory
+import ./memory/notices
+import ./memory/slot
 import ./shelf/gallery { Gallery }
 import ./shelf/shelf
 import ./state/commands
@@ -18,9 +19,13 @@ import ./views/map
 import ./views/timeline { Timeline }
 import ./views/toolbox { Toolbox }
 
+// These two have only tasks, which start with the page.
+import ./memory/leaving
+import ./memory/storing
+
 // A map leaves the shelf only by its Remove button, and nothing else writes to storage.
 claim never uses shelf.remove except [gallery.remove]
-claim never uses Storage.set_file except [shelf.keep, shelf.remove, memory.store]
+claim never uses Storage.set_file except [shelf.keep, shelf.remove, slot.write]
 
 view Page() {
   var keys = shortcuts.Listener()
@@ -40,9 +45,9 @@ view Page() {
       <header>
         <h1>"Let the Line Meander"</h1>
         <p>"Draw a border. It becomes a river, and a river won't stay put."</p>
-        <memory.Holdup/>
+        <notices.Holdup/>
       </header>
-      <div class="desk" class.waiting={memory.is_coming_back}><map.Map/></div>
+      <div class="desk" class.waiting={notices.is_standing_in}><map.Map/></div>
       <div class="controls">
         <Toolbox/>
         <Timeline/>
@@ -51,7 +56,7 @@ view Page() {
         <findings.Lakes/>
       </div>
       <footer>
-        if memory.has_failed { <p class="unremembered">{memory.warning}</p> }
+        <notices.Warning/>
         <button on.click={gallery.keep()}><Icon name={icons.bookmark}/>"Keep"</button>
         <button on.click={@shows_gallery = true}><Icon name={icons.library}/>"My maps"</button>
         <button on.click={saving.save_map()}><Icon name={icons.save}/>"Save map"</button>

@@ -1,14 +1,10 @@
-// Opens a map's file, while the page goes on answering.
+// Opens a file that's chosen, dropped or taken from the shelf, and offers Cancel if a map is slow.
 import widgets/toasts
 
-import ../memory
-import ../poster/lettering { Lettering }
-import ../state/hand
-import ../state/session
-import ../state/shown_names
+import ../memory/recall
+import ./loading { cause_of, fault_in }
 import ./map_file { Refusal }
 import ./record { Record }
-import ./replay { Failure }
 
 const patience = 1s
 
@@ -35,27 +31,13 @@ fn read(file: File) -> Record {
 action open_in_turn(saved: Record) {
   restart if running
 
-  await until not memory.recall.running
-  await bring_back(saved) catch failure { refuse(cause_of(failure)) }
-}
-
-// Plays a map's years again, and puts it on the page.
-pub fn bring_back(saved: Record, is_remembered: Bool = false) {
-  // The names' places follow from every year, so they're worked out as the years come in.
-  var lettering = Lettering()
-  survey = await replay.bring_back(saved, so_far => {
-    _ = lettering.places(so_far, saved.look, () => true)
-  })
-
-  hand.abandon()
-
-  // Anything that was made while the remembered map was on its way is left for Undo to bring back.
-  session.open(survey, saved.look, is_new_step: session.has_work or not is_remembered)
-  shown_names.take_over(lettering)
+  await until not recall.is_under_way
+  map = await loading.load(saved) catch failure { return refuse(cause_of(failure)) }
+  loading.show(map, is_new_step: true)
 }
 
 task offer_cancel {
-  run while open.running or open_in_turn.running or memory.recall.running
+  run while open.running or open_in_turn.running or recall.is_under_way
 
   // The offer comes back if it's dismissed, since there's no other way to cancel.
   loop {
@@ -65,19 +47,9 @@ task offer_cancel {
 
   open.stop()
   open_in_turn.stop()
-  if memory.recall.running { memory.cancel_recall() }
+  if recall.is_under_way { recall.cancel() }
 }
 
 fn refuse(reason: Str) {
   toasts.show("That couldn't be opened. {reason}", kind: :error, duration: 10s)
-}
-
-pub table fault_in(refusal: Refusal) -> Str {
-  :not_a_map => "It isn't a map's file."
-  :damaged   => "The map is damaged, or part of it is missing."
-}
-
-pub table cause_of(failure: Failure) -> Str {
-  :would_differ => "The map wouldn't come back exactly as it was saved."
-  :no_worker    => "Part of this page didn't load. Check your connection, and try again."
 }

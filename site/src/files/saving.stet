@@ -16,13 +16,16 @@ const print_scale = 3.0
 
 var recorder = Recorder()
 
-// The file of the map that's on the page.
-pub fn map_bytes() -> List<u8> {
-  map_file.write(@recorder.record(session.survey, dressing.look))
+// The map that was on the page at some moment, and its file.
+pub data Snapshot { version: Version, file: List<u8> }
+
+pub fn snapshot() -> Snapshot {
+  file = map_file.write(@recorder.record(session.survey, dressing.look))
+  Snapshot { version: session.version, file }
 }
 
 pub fn save_map() {
-  Files.download(as_file("meander-{session.survey.year}.map", map_bytes()))
+  Files.download(as_file("meander-{session.survey.year}.map", snapshot().file))
 }
 
 pub fn as_file(name: Str, bytes: [u8]) -> File {

@@ -6,9 +6,8 @@ import widgets/dialog
 import widgets/toasts
 
 import ../files/opening
-import ../files/saving { as_file }
+import ../files/saving { Snapshot, as_file }
 import ../poster/sheet
-import ../state/session { Version }
 import ./shelf { Item, Outcome, Parcel, capacity }
 
 const picture_scale = 0.4
@@ -17,7 +16,7 @@ type Listing = loading | listed(List<Item>) | refused
 
 var listing = Listing.loading
 
-pub fn keep() { put_on_shelf(saving.map_bytes(), session.version) }
+pub fn keep() { put_on_shelf(saving.snapshot()) }
 
 // A blob would wait until the page was idle, which may be seconds while it plays.
 fn small_picture_of(poster: HTMLCanvasElement) -> List<u8>? {
@@ -29,10 +28,10 @@ fn small_picture_of(poster: HTMLCanvasElement) -> List<u8>? {
   codec.from_base64(try (try address.as_text()).cut(',').1)
 }
 
-action put_on_shelf(map: List<u8>, version: Version) {
+action put_on_shelf(map: Snapshot) {
   queue if running
 
-  picture = await saving.picture_of(version, 1.0, canvas => small_picture_of(canvas)) catch _ {
+  picture = await saving.picture_of(map.version, 1.0, canvas => small_picture_of(canvas)) catch _ {
     return toasts.show(
       "This map couldn't be kept. The browser lost its picture, so try again.",
       kind: :error,
@@ -40,7 +39,7 @@ action put_on_shelf(map: List<u8>, version: Version) {
   }
 
   await shelf.keep(
-    Parcel { map, picture },
+    Parcel { map: map.file, picture },
     outcome => toasts.show(report(outcome), kind: tone(outcome)),
   )
   list()

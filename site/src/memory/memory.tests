@@ -1,15 +1,20 @@
 import random
 import test_tabs { BrowserTab, css, open_tab, wait }
 
-import ./files/map_file
-import ./files/record { Recorder }
-import ./poster/look { Look, Name }
-import ./poster/outcrop { stone_gray }
-import ./river/sample
-import ./testing/maps { carved, narrow }
-import ./testing/visitor { draw_border, keep_map, listed, messages, open_paused, saved_map, year }
+import ../files/map_file
+import ../files/record { Recorder }
+import ../poster/look { Look, Name }
+import ../poster/outcrop { stone_gray }
+import ../river/sample
+import ../testing/maps { carved, narrow }
+import ../testing/visitor { draw_border, keep_map, listed, messages, open_paused, saved_map, year }
 
 with test_tabs
+
+// Every page so far has stored its map under this key.
+const key = "current"
+
+const warning = "This browser can't remember your map. Its storage is full or switched off."
 
 const eastward = [(20.0, 15.0), (80.0, 15.0)]
 
