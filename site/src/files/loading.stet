@@ -1,32 +1,33 @@
 // Gets a saved map on to the page, whether it's one that's opened or the one that's remembered.
-import ../poster/lettering { Lettering }
 import ../poster/look { Look }
 import ../river/survey { Survey }
 import ../state/hand
 import ../state/session
-import ../state/shown_names
+import ../state/shown_names { Placer }
+import ../turn { Turn }
 import ./map_file { Refusal }
 import ./record { Record }
 import ./replay { Failure }
 
-pub type Loaded { survey: Survey, look: Look, lettering: Lettering }
+pub type Loaded { survey: Survey, look: Look, placer: Placer }
 
 // Plays a map's years again, while the page goes on answering.
 pub fn load(saved: Record) -> Loaded {
-  // The names' places follow from every year, so they're worked out as the years come in.
-  var lettering = Lettering()
+  // The names' places follow from every year, so they're worked out as the years come in, a few
+  // at a time.
+  var placer = Placer()
   survey = await replay.bring_back(saved, so_far => {
-    _ = lettering.places(so_far, saved.look, () => true)
+    _ = placer.catch_up(so_far, saved.look, Turn.endless())
   })
 
-  Loaded { survey, look: saved.look, lettering }
+  Loaded { survey, look: saved.look, placer }
 }
 
 pub fn show(take map: Loaded, is_new_step: Bool) {
-  Loaded { survey, look, lettering } = take map
+  Loaded { survey, look, placer } = take map
   hand.abandon()
   session.open(survey, look, is_new_step)
-  shown_names.take_over(lettering)
+  shown_names.take_over(placer)
 }
 
 pub table fault_in(refusal: Refusal) -> Str {

@@ -11,6 +11,7 @@ import ../river/sample
 import ../river/stranded
 import ../testing/maps
 import ../testing/shapes { anywhere, coils, line_through, shaky_stroke, sites_around }
+import ../turn { Turn }
 import ./map_file
 import ./record { Recorder }
 
@@ -189,7 +190,7 @@ test "a forged border that opens can be played, measured and named" {
     expect stranded.scraps(survey.border(), survey.river().points).all(scrap => scrap.area < 6000.0)
     shapes = [Shape { setting: Setting { lines: ["A"] }, width: 8, height: 4 }]
     var names = Gazetteer(shapes, shapes)
-    expect names.places(survey).size == 2
+    expect names.catch_up(survey, Turn.endless()) and names.places(survey).size == 2
     count += 1
   }
 

@@ -6,7 +6,7 @@ import ../poster/poster { Poster }
 import ../river/stranded
 import ../state/session { Version }
 import ../state/shown_names
-import ../turn
+import ../turn { take_turns }
 import ../views/dressing
 import ./map_file
 import ./record { Recorder }
@@ -61,7 +61,7 @@ pub fn picture_of<T: Owned, E>(
   canvas = document.create_element("canvas")
   var poster = Poster(canvas, scale)
   scraps = stranded.scraps(survey.border(), survey.river().points)
-  while not poster.draw(survey, scraps, version.look, names) { await turn.give_way() }
+  await take_turns(turn => poster.catch_up(survey, scraps, version.look, names, turn))
   encoded = await encode(canvas)
   if not poster.has_lasted() { fail NoPicture {} }
   encoded

@@ -14,10 +14,10 @@ task follow_changes {
   restart on session.version
 
   @changed_at = Clock.now()
-  catch_up()
+  keep_up()
 }
 
-action catch_up() {
+action keep_up() {
   skip if running
 
   await until recall.standing == :replaceable

@@ -9,6 +9,7 @@ import ../poster/ink { border_reach, channel_reach }
 import ../river/era { Year, first_year, years_a_trace }
 import ../river/river { River }
 import ../river/survey { Survey }
+import ../turn { Turn }
 import ./heartland { Heartland }
 import ./land { Cover, Land, Plot }
 import ./one_year { Place, Shape }
@@ -90,31 +91,30 @@ pub fn Gazetteer.new(left_bank: [Shape], right_bank: [Shape]) -> Gazetteer {
   Gazetteer { shapes: [left_bank, right_bank] }
 }
 
-// The left bank's place and then the right's, in the year that the survey shows.
-pub fn Gazetteer.places(edit self, survey: Survey) -> List<Place> {
-  claim @shapes == old @shapes and are_right(result, survey.history(), @shapes)
-
-  // The answer for each year is its entry, so the type's claims are about this history.
-  claim @has_followed(survey, survey.history().size)
-  claim result == @entries[survey.year - first_year].places
-
-  _ = @catch_up(survey, () => true)
-  @entries[survey.year - first_year].places
-}
-
-// Works through the years while there's time, and returns whether it got to the one that's shown.
-// The next call goes on from there.
-pub fn Gazetteer.catch_up(edit self, survey: Survey, has_time: fn() -> Bool) -> Bool {
+// Works through the years, up to the one that the survey shows.
+pub fn Gazetteer.catch_up(edit self, survey: Survey, turn: Turn) -> Bool {
   claim @shapes == old @shapes
   claim if result { @has_followed(survey, survey.history().size) }
+  claim if turn.is_endless() { result }
 
   for year in first_year..survey.year + 1 {
     if @entries.get(year - first_year)?.river == survey.river_in(year) { continue }
-    if not has_time() { return false }
+    if not turn.has_time() { return false }
     @enter_year(survey, year)
   }
 
   true
+}
+
+// The left bank's place and then the right's, in the year that it has caught up with.
+pub fn Gazetteer.places(self, survey: Survey) -> List<Place> {
+  proved require @has_followed(survey, survey.history().size)
+  claim are_right(result, survey.history(), @shapes)
+
+  // The answer for each year is its entry, so the type's claims are about this history.
+  claim result == @entries[survey.year - first_year].places
+
+  @entries[survey.year - first_year].places
 }
 
 // Works out a year's places, and forgets those of any later years.

@@ -25,6 +25,11 @@ fn gazetteer_of(left_bank: Str, right_bank: Str) -> Gazetteer {
   Gazetteer(shapes_of(left_bank), shapes_of(right_bank))
 }
 
+fn Gazetteer.places_on(edit self, survey: Survey) -> List<Place> {
+  if not @catch_up(survey, Turn.endless()) { panic("the turn is endless") }
+  @places(survey)
+}
+
 fn anywhere(edit rng: random.Rng) -> Point { Point { x: rng.below(100_000), y: rng.below(60_000) } }
 
 fn rock_over(edit survey: Survey, bank: Bank) {
@@ -120,7 +125,7 @@ test "year by year, a name is clear of everything if it can be, and moves only w
   var survey = Survey(line_through(borders[seed]), u64(seed))
   names = ["GRAND DUCHY OF VALDORIA", "OSTMERE"]
   var gazetteer = gazetteer_of(names[0], names[1])
-  var before = gazetteer.places(survey)
+  var before = gazetteer.places_on(survey)
   while not survey.is_finished() {
     survey.pass_spring()
     if rng.below(40) == 0 {
@@ -128,7 +133,7 @@ test "year by year, a name is clear of everything if it can be, and moves only w
     }
 
     if rng.below(40) == 0 { survey.clear_rock(sites_around(anywhere(edit rng), 20_000)) }
-    places = gazetteer.places(survey)
+    places = gazetteer.places_on(survey)
     expect not places[0].plot.overlaps(places[1].plot)
     for i, place in places {
       bank = Bank.all[i]
@@ -168,12 +173,12 @@ test "in a narrow country, a name is on the ground that a search in every year w
   )
   var survey = Survey(line_through(corners), u64(soil))
   var gazetteer = gazetteer_of("VALDORIA", "DONAUDAMPFSCHIFFSUFER")
-  var chart = Land(survey.border(), :right), last = gazetteer.places(survey)[1]
+  var chart = Land(survey.border(), :right), last = gazetteer.places_on(survey)[1]
   var grounds = Set<Cover>(), years_late = 0
   while not survey.is_finished() {
     if survey.year % 5 == 0 { chart.add_old_channel(survey.river().points) }
     survey.pass_spring()
-    place = gazetteer.places(survey)[1]
+    place = gazetteer.places_on(survey)[1]
     ground: Cover = if place.is_open() { :open } else { place.cover }
     is_best =
       ground == :open or ground == best_ground(chart, survey, gazetteer.countries[1].shapes, last)
@@ -194,7 +199,7 @@ test "a name that the river hems in doesn't creep along in front of it" {
   var plots = Set<Plot>()
   while survey.year < 1720 {
     survey.pass_spring()
-    if survey.year > 1620 { plots.add(gazetteer.places(survey)[1].plot) }
+    if survey.year > 1620 { plots.add(gazetteer.places_on(survey)[1].plot) }
   }
 
   expect plots.size <= 3
@@ -206,7 +211,7 @@ test "on the opening map, no name touches a label in any year" {
   var gazetteer = gazetteer_of("VALDORIA", "OSTMERE")
   while not survey.is_finished() {
     survey.pass_spring()
-    for place in gazetteer.places(survey) {
+    for place in gazetteer.places_on(survey) {
       expect gap_to_labels(place.plot, survey.river().labels) >= 0.0
     }
   }
@@ -222,11 +227,11 @@ test "a name gives way to a label that moves onto it, and not to one that moves 
   var rng = random.new(u64(seed))
   var survey = Survey(coiled_stroke(edit rng), u64(seed))
   var gazetteer = Gazetteer([shape], [shape])
-  var before = gazetteer.places(survey)[1], has_given_way = false
+  var before = gazetteer.places_on(survey)[1], has_given_way = false
   while not has_given_way {
     expect not survey.is_finished()
     survey.pass_spring()
-    (place, river) = (gazetteer.places(survey)[1], survey.river())
+    (place, river) = (gazetteer.places_on(survey)[1], survey.river())
     expect place.is_open() and gap_to_labels(place.plot, river.labels) >= 0.0
     if place.plot != before.plot {
       expect gap_to_anything(before.plot, survey, :right) < 1000.0
@@ -268,7 +273,7 @@ test "a year's places don't depend on how it was reached" (steps: Steps) {
   set_time_limit(180s)
   var survey = Survey(line_through(borders[1]), 1), undone = survey
   var gazetteer = gazetteer_of("VALDORIA", "OSTMERE")
-  var places = gazetteer.places(survey)
+  var places = gazetteer.places_on(survey)
   for step in steps {
     if step is :paint_on(_) | :paint_at(_) | :erase | :new_border(_) { undone = survey }
     match step {
@@ -282,9 +287,9 @@ test "a year's places don't depend on how it was reached" (steps: Steps) {
         survey = Survey(line_through(borders[if is_same_line { 1 } else { 2 }]), 2)
     }
 
-    places = gazetteer.places(survey)
+    places = gazetteer.places_on(survey)
     var fresh = gazetteer_of("VALDORIA", "OSTMERE")
-    expect places == fresh.places(survey)
+    expect places == fresh.places_on(survey)
   }
 }
 
@@ -292,15 +297,15 @@ test "the names keep off rock that stays for a new border, even one along the sa
   var survey = Survey(line_through(borders[1]), 1)
   for _ in 0..each(0, 20) { survey.pass_spring() }
   var gazetteer = gazetteer_of("VALDORIA", "OSTMERE")
-  for place in gazetteer.places(survey) {
+  for place in gazetteer.places_on(survey) {
     survey.lay_rock(sites_around(middle_of(place.plot), 3000))
   }
 
-  _ = gazetteer.places(survey)
+  _ = gazetteer.places_on(survey)
   survey = survey.with_new_border(line_through(borders[each(1, 2)]), 2)
-  places = gazetteer.places(survey)
+  places = gazetteer.places_on(survey)
   var fresh = gazetteer_of("VALDORIA", "OSTMERE")
-  expect places == fresh.places(survey)
+  expect places == fresh.places_on(survey)
   for i, bank in Bank.all {
     expect places[i].is_open() and gap_to_anything(places[i].plot, survey, bank) >= 0.0
   }
@@ -310,12 +315,12 @@ test "a name that has stepped aside for rock isn't moved again by rock that miss
   var survey = sample.survey(2)
   for _ in 0..each(0, 20) { survey.pass_spring() }
   var gazetteer = gazetteer_of("VALDORIA", "OSTMERE")
-  first = gazetteer.places(survey)
+  first = gazetteer.places_on(survey)
   survey.lay_rock(sites_around(middle_of(first[1].plot), 3000))
-  moved = gazetteer.places(survey)
+  moved = gazetteer.places_on(survey)
   expect moved[0] == first[0] and moved[1].plot != first[1].plot
   survey.lay_rock(sites_around(Point { x: 80_000, y: 55_000 }, 3000))
-  expect gazetteer.places(survey) == moved
+  expect gazetteer.places_on(survey) == moved
 }
 
 test "as a country is painted over bit by bit, its name is where a fresh start would put it" {
@@ -325,10 +330,10 @@ test "as a country is painted over bit by bit, its name is where a fresh start w
   for i in 0..33 {
     survey.lay_rock(sites_around(Point { x: i % 11 * 10_000, y: 55_000 - i / 11 * 15_000 }, 10_000))
     var fresh = gazetteer_of("VALDORIA", "OSTMERE")
-    expect gazetteer.places(survey) == fresh.places(survey)
+    expect gazetteer.places_on(survey) == fresh.places_on(survey)
   }
 
-  expect not gazetteer.places(survey)[1].is_open()
+  expect not gazetteer.places_on(survey)[1].is_open()
 }
 
 test "rock that's painted far from a name with no room leaves it where a fresh start would" {
@@ -338,11 +343,11 @@ test "rock that's painted far from a name with no room leaves it where a fresh s
   var years_on_top = 0
   for i in 0..30 {
     for _ in 0..15 { survey.pass_spring() }
-    if not gazetteer.places(survey)[1].is_open() { years_on_top += 1 }
+    if not gazetteer.places_on(survey)[1].is_open() { years_on_top += 1 }
     for x in [20_000, 80_000] {
       survey.lay_rock(sites_around(Point { x: x + i * 500, y: 55_000 }, 1500))
       var fresh = Gazetteer(shapes_of("VALDORIA"), [bulky(40, 24)])
-      expect gazetteer.places(survey) == fresh.places(survey)
+      expect gazetteer.places_on(survey) == fresh.places_on(survey)
     }
   }
 
@@ -352,24 +357,25 @@ test "rock that's painted far from a name with no room leaves it where a fresh s
 test "a name that's on top of rock goes back to open land as soon as some is cleared" {
   var survey = sample.survey(2)
   var gazetteer = gazetteer_of("VALDORIA", "OSTMERE")
-  first = gazetteer.places(survey)[1]
+  first = gazetteer.places_on(survey)[1]
   survey.pass_spring()
   rock_over(edit survey, :right)
-  expect gazetteer.places(survey)[1] == Place { ..first, cover: :marked }
+  expect gazetteer.places_on(survey)[1] == Place { ..first, cover: :marked }
   survey.pass_spring()
   clearing = Point { x: 10_000, y: 55_000 }
   survey.clear_rock(sites_around(clearing, 3500))
-  place = gazetteer.places(survey)[1]
+  place = gazetteer.places_on(survey)[1]
   expect place.is_open() and gap_to_anything(place.plot, survey, :right) >= 0.0
   expect gap_between(place.plot, clearing) < 3500.0
 }
 
 test "a name turns to fit a narrow country, and breaks a word only if nothing else will do" {
   var gazetteer = gazetteer_of("W".repeat(24), "W".repeat(24))
-  turned = gazetteer.places(Survey(line_through([(3500, 2000), (3500, 58_000)]), 1))[1]
+  turned = gazetteer.places_on(Survey(line_through([(3500, 2000), (3500, 58_000)]), 1))[1]
   expect turned.is_open() and turned.shape.setting.is_turned
-  broken =
-    gazetteer.places(Survey(line_through([(2000, 14_000), (14_000, 14_000), (14_000, 2000)]), 1))[0]
+  broken = gazetteer.places_on(
+    Survey(line_through([(2000, 14_000), (14_000, 14_000), (14_000, 2000)]), 1)
+  )[0]
   expect broken.is_open() and broken.shape.setting.breaks_words
 }
 
@@ -380,6 +386,6 @@ test "a name that's too large for its country crosses the border, and keeps off 
   (left_bank, right_bank) =
     each(([huge][..], usual[..]), (usual[..], [huge][..]), ([huge][..], [huge][..]))
   var gazetteer = Gazetteer(left_bank, right_bank)
-  places = gazetteer.places(survey)
+  places = gazetteer.places_on(survey)
   expect places.any(place => place.cover == :abroad) and not places[0].plot.overlaps(places[1].plot)
 }

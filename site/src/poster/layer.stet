@@ -26,12 +26,11 @@ pub fn Layer.can_go_on_to<T: Equal>(self, items: [T]) -> Bool {
   @drawn.size <= items.size and @drawn == items[..@drawn.size]
 }
 
-// Draws the items while there's time, and returns whether it has them all. If they go on from last
-// time's, only the new ones are drawn.
+// Draws the items. If they go on from last time's, only the new ones are drawn.
 pub fn Layer.catch_up<T: Copy + Equal + Owned>(
   edit self,
   items: [T],
-  now: Turn,
+  turn: Turn,
   draw: fn(Pen, T),
 ) -> Bool {
   if not @can_go_on_to(items) {
@@ -40,7 +39,7 @@ pub fn Layer.catch_up<T: Copy + Equal + Owned>(
   }
 
   for batch in items[@drawn.size..].chunks(items_at_once) {
-    if not now.has_time() { return false }
+    if not turn.has_time() { return false }
     for item in batch { sheet.on_map(@pen, () => draw(@pen, item)) }
     @drawn.extend(batch)
 

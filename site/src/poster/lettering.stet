@@ -1,4 +1,4 @@
-// The countries' names, which are written over everything else on the map but the river's banks.
+// Measures and draws the countries' names, which go over all else on the map but the river's banks.
 import browser
 import math { pi }
 
@@ -8,10 +8,7 @@ import ../geometry/vector { Vector }
 import ../names/land
 import ../names/one_year { Place, Shape }
 import ../names/typesetting { Setting }
-import ../names/year_by_year { Gazetteer }
-import ../river/survey { Survey }
 import ./ink { channel_reach }
-import ./look { Look }
 import ./sheet { Pen, Style }
 import ./water
 
@@ -21,30 +18,14 @@ const square = F64(land.square) / sheet.meters_a_pixel
 const border_gap = 0.18
 const line_gap = 0.4
 
-pub type Lettering { names: List<Text>, gazetteer: Gazetteer }
-
-pub fn Lettering.new() -> Lettering { Lettering { names: [], gazetteer: Gazetteer([], []) } }
-
-// The years that it hasn't been asked about before may take seconds. It's none if time runs out,
-// and the next call goes on from there.
-pub fn Lettering.places(
-  edit self,
-  survey: Survey,
-  look: Look,
-  has_time: fn() -> Bool,
-) -> List<Place>? {
-  names = Bank.all.map(bank => sheet.capitals(look.country(bank)))
-  if names != @names {
-    pen = sheet.pen_for(document.create_element("canvas"), 1.0)
-    @gazetteer = Gazetteer(shapes_of(pen, names[0]), shapes_of(pen, names[1]))
-    @names = names
-  }
-
-  if @gazetteer.catch_up(survey, has_time) { @gazetteer.places(survey) } else { none }
-}
-
 pub fn draw(pen: Pen, places: [Place], river: [Point]) {
   for i, place in places { draw_name(pen, place, Bank.all[i], river) }
+}
+
+// The room that each name would take, in each way that it may be set.
+pub fn shapes_for(names: [Text]) -> List<List<Shape>> {
+  pen = sheet.pen_for(document.create_element("canvas"), 1.0)
+  names.map(name => shapes_of(pen, name))
 }
 
 fn shapes_of(pen: Pen, name: Str) -> List<Shape> {

@@ -54,28 +54,27 @@ pub fn Poster.is_wiped(self) -> Bool {
 // since then has emptied their layer.
 pub fn Poster.has_lasted(self) -> Bool { not @is_wiped() and not @countries.has_empty_middle() }
 
-// Takes one turn. If that's not enough it returns false, leaves the canvas as it was, and goes on
-// from there in the next.
+// Draws the poster. The canvas stays as it was until the turn in which that's done.
 //
 // A draft leaves out the pale traces if they would all have to be drawn again, which is slow.
-pub fn Poster.draw(
+pub fn Poster.catch_up(
   edit self,
   survey: Survey,
   scraps: [Scrap],
   look: Look,
   names: [Place],
+  turn: Turn,
   is_draft: Bool = false,
 ) -> Bool {
-  now = Turn()
   countries = ground.Countries { border: survey.border(), soil: survey.soil }
   (traces, channels) = (survey.past_rivers(years_a_trace), survey.past_rivers(era_length))
   shows_traces = look.shows_channels and (not is_draft or @traces.can_go_on_to(traces))
-  is_ready = @countries.catch_up([countries], now, (on, these) => ground.draw_countries(on, these))
+  is_ready = @countries.catch_up([countries], turn, (on, these) => ground.draw_countries(on, these))
     and (not shows_traces
-      or @traces.catch_up(traces, now, (on, past) => ground.draw_trace(on, past)))
+      or @traces.catch_up(traces, turn, (on, past) => ground.draw_trace(on, past)))
     and (not look.shows_channels
-      or @channels.catch_up(channels, now, (on, past) => ground.draw_channel(on, past)))
-    and @rock.catch_up([survey.river().rock], now, (on, rock) => outcrop.draw(on, rock))
+      or @channels.catch_up(channels, turn, (on, past) => ground.draw_channel(on, past)))
+    and @rock.catch_up([survey.river().rock], turn, (on, rock) => outcrop.draw(on, rock))
   if not is_ready { return false }
 
   pen = @pen else sheet.pen_for(@canvas, @scale)

@@ -1,13 +1,36 @@
 // Keeps the places of the countries' names up to date with the map that's on the page. It works in
 // turns, since on a map whose rock changed in every year that takes seconds.
+import ../geometry/banks { Bank }
 import ../geometry/point { Point }
 import ../names/one_year { Place }
-import ../poster/lettering { Lettering }
-import ../turn { Turn, give_way }
+import ../names/year_by_year { Gazetteer }
+import ../poster/lettering
+import ../poster/look { Look }
+import ../poster/sheet
+import ../river/survey { Survey }
+import ../turn { Turn, take_turns }
 import ./session { Version }
 
+// The work so far on some names. `places` is its answer, as of the last time that it caught up.
+pub type Placer { names: List<Text> = [], gazetteer: Gazetteer, places: List<Place> = [] }
+
+pub fn Placer.new() -> Placer { Placer { gazetteer: Gazetteer([], []) } }
+
+pub fn Placer.catch_up(edit self, survey: Survey, look: Look, turn: Turn) -> Bool {
+  names = Bank.all.map(bank => sheet.capitals(look.country(bank)))
+  if names != @names {
+    shapes = lettering.shapes_for(names)
+    @gazetteer = Gazetteer(shapes[0], shapes[1])
+    @names = names
+  }
+
+  if not @gazetteer.catch_up(survey, turn) { return false }
+  @places = @gazetteer.places(survey)
+  true
+}
+
 // The work so far on the page's map.
-var shared = Lettering()
+var shared = Placer()
 
 // An opened map may have just the same years as the last one, which would be slow to tell in every
 // frame. So it starts afresh.
@@ -25,44 +48,40 @@ pub live on_page: List<Place> = if @latest is some(last) and last.line == sessio
 }
 
 // Takes the work that was done on a map as it was opened.
-pub fn take_over(take lettering: Lettering) {
-  @shared = lettering
+pub fn take_over(take placer: Placer) {
+  @shared = placer
   @openings = session.openings
 }
 
 task follow_changes {
   restart on session.version
 
-  catch_up()
+  keep_up()
 }
 
-action catch_up() {
+action keep_up() {
   skip if running
 
-  while take_turn() is none { await give_way() }
+  await take_turns(turn => catch_up(turn))
 }
 
-fn take_turn() -> List<Place>? {
-  if @openings != session.openings { take_over(Lettering()) }
-  places = try work_on(edit @shared, session.version)
-  @latest = Answer { line: session.survey.line, places }
-  places
+fn catch_up(turn: Turn) -> Bool {
+  if @openings != session.openings { take_over(Placer()) }
+  if not @shared.catch_up(session.survey, session.version.look, turn) { return false }
+  @latest = Answer { line: session.survey.line, places: @shared.places }
+  true
 }
 
 // Waits for a map's places. The work is shared with the page for as long as that shows the same
 // map.
 pub fn places_for(version: Version) -> List<Place> {
-  var own = Lettering()
-  loop {
-    is_shown = version == session.version
-    found = if is_shown { take_turn() } else { work_on(edit own, version) }
-    if found is some(places) { return places }
-    if is_shown { own = copy @shared }
-    await give_way()
-  }
-}
+  var own = Placer()
+  await take_turns(turn => {
+    if version != session.version { return own.catch_up(version.survey, version.look, turn) }
+    is_done = catch_up(turn)
+    own = copy @shared
+    is_done
+  })
 
-fn work_on(edit lettering: Lettering, version: Version) -> List<Place>? {
-  now = Turn()
-  lettering.places(version.survey, version.look, () => now.has_time())
+  own.places
 }

@@ -7,7 +7,7 @@ import ../poster/sheet
 import ../state/hand
 import ../state/session
 import ../state/shown_names
-import ../turn
+import ../turn { Turn, take_turns }
 import ./dressing
 import ./overlay { Overlay }
 import ./timeline
@@ -52,16 +52,17 @@ task paint {
     @poster_openings = session.openings
   }
 
-  while not draw() { await turn.give_way() }
+  await take_turns(turn => catch_up(turn))
 }
 
-fn draw() -> Bool {
+fn catch_up(turn: Turn) -> Bool {
   edit current = @poster else panic("it has just been made")
-  current.draw(
+  current.catch_up(
     session.survey,
     session.scraps,
     dressing.look,
     shown_names.on_page,
+    turn,
     is_draft: timeline.is_held,
   )
 }
