@@ -100,6 +100,9 @@ test "opening is one step of Undo, and the only kind that brings back names and 
   tab.type("Right bank", "Brenn")
   tab.click("Undo")
   expect tab.value("Right bank") == "Brenn" and tab.count(css(".lakes .later")) == 2
+  tab.type("Right bank", "Wu")
+  tab.click("Redo")
+  expect tab.value("Right bank") == "Wu" and tab.count(css(".lakes .later")) == 0
 }
 
 test "whatever isn't a whole map is refused, and leaves the map and Undo as they were" {

@@ -23,15 +23,21 @@ const opening_seed: u64 = 2
 // Where hundreds of labels are short of room, the years go by more slowly so that frames don't.
 const longest_frame = 100ms
 
-// A map, and how many had been opened before it.
+// A map, and how many had been opened before it. The count makes an opened map quick to tell from
+// the last one, as cache.stet explains.
 pub data Version { openings: Int, survey: Survey, look: Look }
 
 pub var survey = opening_survey()
 pub var openings = 0
 pub live version = Version { openings: @openings, survey: @survey, look: dressing.look }
 
+// What Undo and Redo go to, and whether that step began with the opening of a map.
+data Step { version: Version, is_opening: Bool }
+
+var is_opening = false
+
 // A finished survey takes some megabytes, so only so many are kept.
-pub var history = History<Version>.new(max_steps: 20)
+pub var history = History<Step>.new(max_steps: 20)
 pub var is_playing = not Window.matches_media("(prefers-reduced-motion: reduce)")
 pub var pace = Pace.steady
 
@@ -48,7 +54,7 @@ fn opening_survey() -> Survey {
 }
 
 task notice_work {
-  await until @history.can_undo() or @openings > 0 or dressing.look != Look {}
+  await until @history.can_undo() or dressing.look != Look {}
   @has_work = true
 }
 
@@ -81,15 +87,17 @@ pub fn surprise() { start(sample.survey(new_seed())) }
 fn new_seed() -> u64 { Random.bytes(8).load_le64(0) }
 
 fn start(take fresh: Survey) {
-  @history.record(@version)
+  begin_step()
   @survey = fresh
   @is_playing = true
 }
 
 // Puts a map that was saved in this one's place.
 pub fn open(take saved: Survey, look: Look, is_new_step: Bool) {
-  if is_new_step { @history.record(@version) }
-  go_to(Version { openings: @openings + 1, survey: saved, look })
+  if is_new_step { begin_step() }
+  opened = Version { openings: @openings + 1, survey: saved, look }
+  go_to(Step { version: opened, is_opening: true }, with_look: true)
+  @has_work = true
 }
 
 // Lays or clears rock, and returns whether that changed anything.
@@ -97,27 +105,35 @@ pub fn paint(sites: [Site], is_stone: Bool, is_new_step: Bool) -> Bool {
   var painted = @survey
   if is_stone { painted.lay_rock(sites) } else { painted.clear_rock(sites) }
   if painted.river().rock == @survey.river().rock { return false }
-  if is_new_step { @history.record(@version) }
+  if is_new_step { begin_step() }
   @survey = painted
   true
 }
 
+fn this_step() -> Step { Step { version: @version, is_opening: @is_opening } }
+
+fn begin_step() {
+  @history.record(this_step())
+  @is_opening = false
+}
+
+// Only an opening changes the look, and so only undoing or redoing one does.
 pub fn undo() {
-  var step = @version
-  if @history.undo(edit step) { go_to(step) }
+  var earlier = this_step()
+  if @history.undo(edit earlier) { go_to(earlier, with_look: @is_opening) }
 }
 
 pub fn redo() {
-  var step = @version
-  if @history.redo(edit step) { go_to(step) }
+  var later = this_step()
+  if @history.redo(edit later) { go_to(later, with_look: later.is_opening) }
 }
 
-// The clock stops, so that it's plain what has come back. Only an opening changes the look, and so
-// only undoing one does.
-fn go_to(take step: Version) {
-  if step.openings != @openings { dressing.set_look(step.look) }
-  @openings = step.openings
-  @survey = step.survey
+// The clock stops, so that it's plain what has come back.
+fn go_to(take step: Step, with_look: Bool) {
+  if with_look { dressing.set_look(step.version.look) }
+  @is_opening = step.is_opening
+  @openings = step.version.openings
+  @survey = step.version.survey
   @is_playing = false
 }
 

@@ -9,6 +9,7 @@ import ../poster/look { Look }
 import ../poster/sheet
 import ../river/survey { Survey }
 import ../turn { Turn, take_turns }
+import ./cache { Cache }
 import ./session { Version }
 
 // The work so far on some names. `places` is its answer, as of the last time that it caught up.
@@ -30,11 +31,7 @@ pub fn Placer.catch_up(edit self, survey: Survey, look: Look, turn: Turn) -> Boo
 }
 
 // The work so far on the page's map.
-var shared = Placer()
-
-// An opened map may have just the same years as the last one, which would be slow to tell in every
-// frame. So it starts afresh.
-var openings = 0
+var shared = Cache<Placer>.new()
 
 data Answer { line: Frozen<List<Point>>, places: List<Place> }
 
@@ -48,10 +45,7 @@ pub live on_page: List<Place> = if @latest is some(last) and last.line == sessio
 }
 
 // Takes the work that was done on a map as it was opened.
-pub fn take_over(take placer: Placer) {
-  @shared = placer
-  @openings = session.openings
-}
+pub fn take_over(take placer: Placer) { @shared.set(placer) }
 
 task follow_changes {
   restart on session.version
@@ -66,9 +60,10 @@ action keep_up() {
 }
 
 fn catch_up(turn: Turn) -> Bool {
-  if @openings != session.openings { take_over(Placer()) }
-  if not @shared.catch_up(session.survey, session.version.look, turn) { return false }
-  @latest = Answer { line: session.survey.line, places: @shared.places }
+  if @shared.get() is none { @shared.set(Placer()) }
+  edit placer = @shared.get() else panic("it has just been made")
+  if not placer.catch_up(session.survey, session.version.look, turn) { return false }
+  @latest = Answer { line: session.survey.line, places: placer.places }
   true
 }
 
@@ -79,7 +74,7 @@ pub fn places_for(version: Version) -> List<Place> {
   await take_turns(turn => {
     if version != session.version { return own.catch_up(version.survey, version.look, turn) }
     is_done = catch_up(turn)
-    own = copy @shared
+    own = copy @shared.get() else panic("it has just had a turn")
     is_done
   })
 

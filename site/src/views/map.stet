@@ -4,6 +4,7 @@ import extra/zoomable { Zoom, Zoomable }
 
 import ../poster/poster { Poster }
 import ../poster/sheet
+import ../state/cache { Cache }
 import ../state/hand
 import ../state/session
 import ../state/shown_names
@@ -17,12 +18,8 @@ const largest_scale = 3.0
 
 var shown_width = sheet.width
 var zoom = Zoom.new()
-var poster: Poster? = none
+var poster = Cache<Poster>.new()
 var wipes = 0
-
-// An opened map may have just the same years as the last one, which would be slow to tell in every
-// frame. So it gets a poster of its own.
-var poster_openings = 0
 
 // A new scale means drawing everything again, so it follows the zoom in steps.
 live scale = (@shown_width / sheet.width * @zoom.scale.ceil()).clamp(0.5, largest_scale)
@@ -41,22 +38,21 @@ task watch_for_wipes {
   }
 }
 
-fn is_wiped() -> Bool { @poster?.is_wiped() == true }
+fn is_wiped() -> Bool { @poster.get()?.is_wiped() == true }
 
 task paint {
   restart on session.version, shown_names.on_page, timeline.is_held, @scale, @wipes
 
   await next_draw()
-  if @poster?.scale != @scale or @poster_openings != session.openings or is_wiped() {
-    @poster = Poster(document.element("canvas#poster"), @scale)
-    @poster_openings = session.openings
+  if @poster.get()?.scale != @scale or is_wiped() {
+    @poster.set(Poster(document.element("canvas#poster"), @scale))
   }
 
   await take_turns(turn => catch_up(turn))
 }
 
 fn catch_up(turn: Turn) -> Bool {
-  edit current = @poster else panic("it has just been made")
+  edit current = @poster.get() else panic("it has just been made")
   current.catch_up(
     session.survey,
     session.scraps,
