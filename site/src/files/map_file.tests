@@ -1,22 +1,24 @@
 import ../geometry/point { Point }
 import ../poster/look { Look }
 import ../river/sample
+import ../river/survey { Survey }
+import ../testing/maps { file_of, played, record_of }
 import ../testing/shapes { sites_around }
-import ./record { Recorder }
 
-fn small_map(look: Look = Look {}) -> Record {
-  var survey = sample.survey(u64.max_value()), recorder = Recorder()
+// It has the largest soil, and some rock.
+fn small_survey() -> Survey {
+  var survey = sample.survey(u64.max_value())
   survey.lay_rock(sites_around(Point { x: 5000, y: 55_000 }, 1500))
-  while survey.year < 1410 { survey.pass_spring() }
-  recorder.record(survey, look)
+  played(survey, 1410)
 }
 
 test "a file reads back as it was written" (look: Look) {
-  expect read(write(small_map(look: look))) == small_map(look: look)
+  map = record_of(small_survey(), look: look)
+  expect read(write(map)) == map
 }
 
 test "a file with any one byte changed, or cut short anywhere, or with more after it, is refused" {
-  file = write(small_map())
+  file = file_of(small_survey())
   for at in 0..file.size {
     refusal = if at < heading.size { Refusal.not_a_map } else { Refusal.damaged }
     for flip in [u8(1), 128, 255] {
@@ -44,7 +46,7 @@ fn forged(file: [u8], from: [u8], to: [u8]) -> List<u8> {
 }
 
 test "a name that its field couldn't hold is refused, even with the right checksum" {
-  file = write(small_map(look: Look { river: "Ж".repeat(24) }))
+  file = file_of(small_survey(), look: Look { river: "Ж".repeat(24) })
   expect read(forged(file, "Ж", "é")).look.river == "é".repeat(24)
   expect read(forged(file, "Ж", "ab")) fails Refusal.damaged
   expect read(forged(file, "Ostmere", "Ost\nere")) fails Refusal.damaged

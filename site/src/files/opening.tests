@@ -1,12 +1,12 @@
 import test_tabs { BrowserTab, css, wait }
 
 import ../poster/look { Look }
-import ../river/sample
-import ../testing/maps { carved, narrow }
+import ../river/era { Year }
+import ../river/survey { Survey }
+import ../testing/maps { carved, file_of, narrow, opening_map_in, record_of }
 import ../testing/visitor {
   choose_file, dress, figures, messages, open_file, open_paused, saved_map, year,
 }
-import ./record { Recorder }
 
 with test_tabs
 
@@ -14,14 +14,15 @@ const vltava = Look { river: "Vltava, Влтава", shows_channels: false }
 const eastward = [(20.0, 15.0), (80.0, 15.0)]
 
 // The opening map, played until one year and slid back to another.
-fn record_of(until: Int, shown: Int) -> Record {
-  var survey = sample.survey(2), recorder = Recorder()
-  while survey.year < until { survey.pass_spring() }
+fn slid_back(until: Year, shown: Year) -> Survey {
+  var survey = opening_map_in(until)
   survey.wind_to(shown)
-  recorder.record(survey, vltava)
+  survey
 }
 
-fn file_of(until: Int, shown: Int) -> List<u8> { map_file.write(record_of(until, shown)) }
+fn vltava_file(until: Year, shown: Year) -> List<u8> {
+  file_of(slid_back(until, shown), look: vltava)
+}
 
 test "a saved map opens in a fresh browser, paused in its year and with the same posters" {
   set_time_limit(240s)
@@ -84,7 +85,7 @@ test "opening is one step of Undo, and the only kind that brings back names and 
   set_time_limit(120s)
   tab = with_arden()
   drawn = saved_map(tab).body
-  open_file(tab, file_of(2000, 1900))
+  open_file(tab, vltava_file(2000, 1900))
   expect year(tab) == 1900 and tab.value("Left bank") == "Valdoria"
   tab.click("Undo")
   expect year(tab) == 1400 and dress(tab) == (["Serrin", "Arden", "Ostmere"], true, true)
@@ -108,9 +109,9 @@ test "opening is one step of Undo, and the only kind that brings back names and 
 test "whatever isn't a whole map is refused, and leaves the map and Undo as they were" {
   set_time_limit(240s)
   tab = with_arden()
-  file = file_of(2000, 1900)
+  file = vltava_file(2000, 1900)
   open_file(tab, file)
-  var forged = record_of(2000, 1500)
+  var forged = record_of(slid_back(2000, 1500), look: vltava)
   forged.entries[300].fingerprint ^= 1
   for (contents, reason) in [
     (List<u8>(), "It isn't a map's file."),
@@ -131,7 +132,7 @@ test "whatever isn't a whole map is refused, and leaves the map and Undo as they
 test "a file that's dropped anywhere on the page opens" {
   set_time_limit(120s)
   tab = open_paused()
-  tab.add_file("mine.map", "", file_of(1420, 1410))
+  tab.add_file("mine.map", "", vltava_file(1420, 1410))
   tab.drop_files(each(css(".sheet"), css("h1"), "River"), ["mine.map"])
   wait(1s)
   expect year(tab) == 1410 and tab.is_enabled("Undo")
@@ -141,7 +142,7 @@ test "a file that's dropped anywhere on the page opens" {
 test "after a second the page says that it's opening a map, and Cancel leaves things as they were" {
   set_time_limit(120s)
   tab = open_paused()
-  choose_file(tab, file_of(2000, 1900))
+  choose_file(tab, vltava_file(2000, 1900))
   wait(900ms)
   expect messages(tab) == ""
   tab.type("Year", "1500")
@@ -162,9 +163,9 @@ test "a second map takes the place of one that's being opened, but a file that's
   set_time_limit(120s)
   tab = open_paused()
   is_map = each(true, false)
-  choose_file(tab, file_of(2000, 1900))
+  choose_file(tab, vltava_file(2000, 1900))
   wait(200ms)
-  open_file(tab, if is_map { file_of(1420, 1410) } else { [] })
+  open_file(tab, if is_map { vltava_file(1420, 1410) } else { [] })
   expect year(tab) == if is_map { 1410 } else { 1900 }
   tab.click("Undo")
   expect year(tab) == 1660 and tab.is_disabled("Undo")
@@ -173,7 +174,7 @@ test "a second map takes the place of one that's being opened, but a file that's
 test "a stroke that's under way when a map opens doesn't go on to that map" {
   set_time_limit(120s)
   tab = open_paused()
-  file = file_of(1700, 1500)
+  file = vltava_file(1700, 1500)
   tab.click("Rock")
   choose_file(tab, file)
   visitor.press_and_move(tab, [(10.0, 5.0)])

@@ -1,10 +1,6 @@
 import ../river/sample
+import ../testing/maps { record_of }
 import ../testing/shapes { sites_around }
-
-fn afresh(survey: Survey) -> Record {
-  var recorder = Recorder()
-  recorder.record(survey, Look {})
-}
 
 test "a record has every recorded year, and the rock in just those in which it changed" {
   var survey = sample.survey(2)
@@ -16,7 +12,7 @@ test "a record has every recorded year, and the rock in just those in which it c
   }
 
   survey.wind_to(1410)
-  record = afresh(survey)
+  record = record_of(survey)
   expect record.year == 1410 and record.entries.size == 21
   for i, entry in record.entries {
     expect rock.changed_sites(entry.rock_changes)
@@ -41,6 +37,6 @@ test "a recorder that has seen other maps and years writes what a new one would"
       :surprise(seed) => survey = sample.survey(seed)
     }
 
-    expect recorder.record(survey, Look {}) == afresh(survey)
+    expect recorder.record(survey, Look {}) == record_of(survey)
   }
 }

@@ -9,41 +9,28 @@ import ../names/year_by_year { Gazetteer }
 import ../poster/look { Look }
 import ../river/sample
 import ../river/stranded
-import ../testing/maps
+import ../testing/maps { file_of, first_page, opening_map_in, played, record_of }
 import ../testing/shapes { anywhere, coils, line_through, shaky_stroke, sites_around }
 import ../turn { Turn }
 import ./map_file
-import ./record { Recorder }
 
 with worker.Workers = worker.OnThisThread {}
-
-fn record_of(survey: Survey) -> Record {
-  var recorder = Recorder()
-  recorder.record(survey, Look {})
-}
 
 fn opened(map: Record) -> Survey {
   await bring_back(map, _ => {})
 }
 
-fn saved_and_opened(survey: Survey) -> Survey {
-  await opened(map_file.read(map_file.write(record_of(survey))))
-}
-
-fn played(take survey: Survey, until: Int) -> Survey {
-  while survey.year < until { survey.pass_spring() }
-  survey
-}
+fn saved_and_opened(survey: Survey) -> Survey { await opened(map_file.read(file_of(survey))) }
 
 test "a map comes back with its later years, and is shown in its own" {
-  var survey = played(sample.survey(2), 2000)
+  var survey = opening_map_in(2000)
   survey.wind_to(1900)
   expect await saved_and_opened(survey) == survey
-  expect map_file.write(record_of(survey)).size < 10_000
+  expect file_of(survey).size < 10_000
 }
 
 test "rock that was painted and erased comes back in its years, and has the same future" {
-  var survey = played(sample.survey(2), 1660)
+  var survey = opening_map_in(1660)
   survey.lay_rock(sites_around(Point { x: 64_000, y: 37_000 }, 3000))
   dab = survey.river().rock.sites()
   survey = played(survey, 1800)
@@ -72,7 +59,7 @@ test "a map whose rock changed in every year comes back, from a file of under 20
   }
 
   expect await saved_and_opened(survey) == survey
-  expect map_file.write(record_of(survey)).size < 200_000
+  expect file_of(survey).size < 200_000
 }
 
 test "a coil comes back with the lakes that were drawn shut, and all their labels" {
@@ -81,7 +68,7 @@ test "a coil comes back with the lakes that were drawn shut, and all their label
   survey = played(Survey(coils(rows), 1), until)
   expect survey.river_in(1400).lakes.size == lakes
   expect await saved_and_opened(survey) == survey
-  expect map_file.write(record_of(survey)).size < 200_000
+  expect file_of(survey).size < 200_000
 }
 
 test "any map that a hand makes comes back exactly" (seed: u64) {
@@ -103,7 +90,7 @@ test "any map that a hand makes comes back exactly" (seed: u64) {
 
 test "a map whose border was drawn through solid rock comes back, with its gorge" {
   set_time_limit(120s)
-  var earlier = played(sample.survey(2), 1410)
+  var earlier = opening_map_in(1410)
   earlier.lay_rock(sites_around(Point { x: 50_000, y: 30_000 }, 60_000))
   drawn = each(line_through([(3000, 30_000), (97_000, 30_000)]), coils(1))
   survey = played(earlier.with_new_border(drawn, 1), 1420)
@@ -112,7 +99,7 @@ test "a map whose border was drawn through solid rock comes back, with its gorge
 }
 
 test "a record that wouldn't come back as it was saved is refused" {
-  var map = record_of(played(sample.survey(2), 1412))
+  var map = record_of(opening_map_in(1412))
   at = each(0, 1, 5, 6, 12)
   match each("soil", "line", "fingerprint", "stone in the river", "runs out of order") {
     "soil" => map.soil += 1
@@ -145,7 +132,7 @@ test "with any one byte changed and the checksum mended, a file is refused or op
   set_time_limit(120s)
   var survey = played(Survey(line_through([(20_000, 2000), (20_000, 58_000)]), 7), 1403)
   survey.lay_rock(sites_around(Point { x: 21_000, y: 30_000 }, 1500))
-  file = map_file.write(record_of(played(survey, 1407)))
+  file = file_of(played(survey, 1407))
   var count = 0
   for at in 0..file.size - 4 {
     for flip in [u8(1), 32, 128] {
@@ -199,7 +186,7 @@ test "a forged border that opens can be played, measured and named" {
 
 // If this fails, a change to the river or the labels has made everyone's saved maps unreadable.
 test "a file from an earlier page still opens" {
-  map = map_file.read(maps.first_page)
+  map = map_file.read(first_page)
   back = await opened(map)
   expect (back.year, back.latest_year(), back.river().lakes.size) == (1450, 1460, 2)
   expect [1419, 1420].map(year => back.river_in(year).rock.sites().size) == [0, 20]

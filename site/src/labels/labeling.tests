@@ -4,6 +4,7 @@ import ../geometry/vector { Vector }
 import ../river/river { River }
 import ../river/sample
 import ../river/survey { Survey }
+import ../testing/maps { opening_map_in, played }
 import ../testing/shapes { coiled_stroke, lake_at, line_through, shaky_stroke, sites_around }
 import ../testing/sight { gap_to_bank, hidden_of, is_hidden }
 
@@ -19,8 +20,7 @@ test "on the opening map, no label touches the channel in any year" {
 fn middles_in(river: River) -> List<Point> { river.labels.map(label => label.middle) }
 
 test "a small lake that forms under an older lake's label can be seen" {
-  var survey = sample.survey(198)
-  while not survey.is_finished() { survey.pass_spring() }
+  survey = played(sample.survey(198), 2000)
   lake = survey.river().lakes.first_where(lake => lake.year == 1900) else panic("it's on this map")
   expect lake.points.has(Point { x: 8053, y: 27_058 }) and sight.lasting(lake).size == 17
   river = survey.river()
@@ -46,8 +46,7 @@ fn places_in(survey: Survey, year: Int) -> List<(Int, Int)> {
 }
 
 test "on the opening map, labels start where they always have, and those far from the river stay" {
-  var survey = sample.survey(2)
-  while not survey.is_finished() { survey.pass_spring() }
+  survey = opening_map_in(2000)
   expect places_in(survey, 1660) == [(874, 458), (276, 502), (884, 213), (415, 94)]
   for year in 1660..=2000 {
     expect survey.river_in(year).labels[..2] == survey.river_in(1660).labels[..2]
@@ -58,11 +57,10 @@ test "on the opening map, labels start where they always have, and those far fro
 }
 
 test "sliding back, and painting rock there, move no label" {
-  var survey = sample.survey(2)
   year = each(1900, 1950)
-  while survey.year < year { survey.pass_spring() }
+  var survey = opening_map_in(year)
   first_played = survey.river().labels
-  while not survey.is_finished() { survey.pass_spring() }
+  survey = played(survey, 2000)
 
   // The last move on this map is between those two years.
   expect (survey.river().labels[..first_played.size] == first_played) == (year == 1950)

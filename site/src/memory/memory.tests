@@ -2,11 +2,9 @@ import random
 import test_tabs { BrowserTab, css, open_tab, wait }
 
 import ../files/map_file
-import ../files/record { Recorder }
-import ../poster/look { Look, Name }
+import ../poster/look { Look }
 import ../poster/outcrop { stone_gray }
-import ../river/sample
-import ../testing/maps { carved, narrow }
+import ../testing/maps { carved, file_of, narrow, opening_map_in }
 import ../testing/visitor { draw_border, keep_map, listed, messages, open_paused, saved_map, year }
 
 with test_tabs
@@ -309,12 +307,6 @@ fn carry_out(tab: BrowserTab, deed: Deed, other_map: [u8]) -> Bool {
   deed is :untick | :name | :draw | :paint | :surprise
 }
 
-fn finished_map(river: Name) -> List<u8> {
-  var survey = sample.survey(2), recorder = Recorder()
-  while not survey.is_finished() { survey.pass_spring() }
-  map_file.write(recorder.record(survey, Look { river }))
-}
-
 // Each deed comes first once, and two more are drawn. All are done before the map can arrive.
 test "whatever is done while the remembered map is on its way, it stays, arrives and can be reached" {
   set_time_limit(240s)
@@ -323,7 +315,8 @@ test "whatever is done while the remembered map is on its way, it stays, arrives
   deeds = [first, rng.below(Deed.all.size), rng.below(Deed.all.size)].map(i => Deed.all[i])
   tab = open_paused()
   tab.type("Year", "1410")
-  (precious, other) = (finished_map("Precious"), saved_map(tab).body)
+  precious = file_of(opening_map_in(2000), look: Look { river: "Precious" })
+  other = saved_map(tab).body
   tab.store_file(key, precious)
   _ = asks_to_reload(tab, then_wait: 0s)
   var has_made = false, is_opening = false

@@ -2,13 +2,12 @@
 import test_tabs { BrowserTab, wait }
 
 import ../files/map_file
-import ../files/record { Recorder }
 import ../geometry/banks { Bank }
 import ../geometry/vector { Vector }
 import ../poster/look { Look }
 import ../poster/sheet
 import ../river/survey { Survey }
-import ../testing/maps { narrow }
+import ../testing/maps { file_of, narrow, played }
 import ../testing/print { Color, Print, pixels_a_km }
 import ../testing/reader { read_names }
 import ../testing/shapes { line_through }
@@ -20,8 +19,7 @@ with test_tabs
 fn sections_of(tab: BrowserTab) -> List<List<(Int, Int)>> {
   map = map_file.read(visitor.saved_map(tab).body)
   expect map.entries.all(entry => entry.rock_changes.is_empty())
-  var survey = Survey.along(map.line, map.soil)
-  while survey.year < map.year { survey.pass_spring() }
+  survey = played(Survey.along(map.line, map.soil), map.year)
   line = survey.river().points.map(Vector.at)
   var sections = List<List<(Int, Int)>>()
   for i in 2..line.size - 1 {
@@ -91,10 +89,9 @@ test "no name cuts the river, whatever its letters, its side and the way that th
     (slanting_inlet, "█".repeat(24)),
     (slanting_inlet, "W".repeat(24)),
   )
-  var survey = Survey(line_through(border), 1), recorder = Recorder()
-  while survey.year < 1600 { survey.pass_spring() }
+  survey = played(Survey(line_through(border), 1), 1600)
   look = Look { left_bank: name, right_bank: name }
   tab = open_paused()
-  visitor.open_file(tab, map_file.write(recorder.record(survey, look)))
+  visitor.open_file(tab, file_of(survey, look: look))
   expect expect_unbroken(tab)
 }

@@ -4,6 +4,7 @@ import ../geometry/vector { Vector }
 import ../labels/labels { Label }
 import ../river/rock
 import ../river/sample
+import ../testing/maps { opening_map_in }
 import ../testing/shapes { coiled_stroke, is_on_bank, line_through, sites_around }
 import ./land { Cover, Plot }
 import ./typesetting
@@ -245,8 +246,7 @@ test "a name gives way to a label that moves onto it, and not to one that moves 
 
 test "a name on a patch looks for another place if a label moves onto it, and only then" {
   // In this year the label of 1767 moves, and there's no cutoff.
-  var survey = sample.survey(2)
-  while survey.year < 1767 { survey.pass_spring() }
+  var survey = opening_map_in(1767)
   first = survey.river().labels[8]
   while survey.river().labels[8] == first { survey.pass_spring() }
   (before, after) = (survey.river_in(survey.year - 1), survey.river())

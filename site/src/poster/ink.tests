@@ -5,8 +5,8 @@ import ../geometry/banks { Bank }
 import ../geometry/vector { Vector }
 import ../names/land { Cover, Land, Plot, square }
 import ../river/rock
-import ../river/sample
 import ../river/survey { Survey }
+import ../testing/maps { opening_map_in }
 import ../testing/print { Print, pixels_a_km }
 import ../testing/visitor { open_paused }
 
@@ -61,8 +61,7 @@ test "all that's drawn is on the chart, and the river, the lakes and their label
   tab.type("Year", "1400")
   treaty = Print.saved_from(tab)
   visitor.play_until(tab, 1900)
-  var survey = sample.survey(2)
-  while survey.year < 1900 { survey.pass_spring() }
+  var survey = opening_map_in(1900)
   if shows_all {
     tab.click("Rock")
     visitor.drag(tab, [(10.1, 5.1), (80.1, 55.1)])
@@ -81,9 +80,7 @@ test "rock that's painted over the river is drawn along it, with a gap beside th
   visitor.hide_names(tab)
   bare = Print.saved_from(tab)
   tab.click("Rock")
-  var survey = sample.survey(2)
-  while survey.year < 1660 { survey.pass_spring() }
-  points = survey.river().points[100..200]
+  points = opening_map_in(1660).river().points[100..200]
   visitor.drag(
     tab,
     points.chunks(5).list().map(part => (F64(part[0].x) / 1000.0, F64(part[0].y) / 1000.0)),

@@ -1,3 +1,4 @@
+import ../testing/maps { played }
 import ../testing/shapes { line_through }
 import ./sample
 
@@ -46,8 +47,7 @@ test "a tally adds up one country's scraps" {
 }
 
 test "what the two countries have stranded differs by just what one bank has grown" {
-  var survey = sample.survey(u64(each(1, 2, 3)))
-  while survey.year < 1800 { survey.pass_spring() }
+  survey = played(sample.survey(u64(each(1, 2, 3))), 1800)
   river = survey.river().points
   all = scraps(survey.border(), river)
   growth =

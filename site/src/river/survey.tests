@@ -1,15 +1,12 @@
 import random
 
 import ../geometry/vector { Vector }
+import ../testing/maps { played }
 import ../testing/shapes { anywhere, coiled_stroke, line_through, shaky_stroke, sites_around }
 
 fn survey_of(corners: [(Int, Int)]) -> Survey { Survey(line_through(corners), 7) }
 
-fn straight_until(year: Int) -> Survey {
-  var survey = survey_of([(2000, 30_000), (98_000, 30_000)])
-  while survey.year < year { survey.pass_spring() }
-  survey
-}
+fn straight() -> Survey { survey_of([(2000, 30_000), (98_000, 30_000)]) }
 
 test "a stroke that's too short, or that leaves a country no land, is refused" {
   expect survey_of([(9000, 9000), (11_000, 9000)]) fails Refusal.too_short
@@ -50,14 +47,14 @@ test "the border follows the whole of any open curve, whichever way it faces" (s
 }
 
 test "the survey stops at its last year, with the border where it was" {
-  var survey = straight_until(2000)
+  var survey = played(straight(), 2000)
   survey.pass_spring()
   expect survey.year == 2000 and survey.is_finished()
   expect survey.border().all(point => point.y == 30_000)
 }
 
 test "winding back and playing on gives the same river" {
-  var survey = straight_until(1430)
+  var survey = played(straight(), 1430)
   latest = survey.river()
   survey.wind_to(1410)
   expect survey.river().year == 1410 and survey.latest_year() == 1430
@@ -68,7 +65,7 @@ test "winding back and playing on gives the same river" {
 }
 
 test "rock that's laid in the past replaces the future, but a brush that changes nothing doesn't" {
-  var survey = straight_until(1430)
+  var survey = played(straight(), 1430)
   survey.wind_to(1410)
   brush = sites_around(Point { x: 50_000, y: 10_000 }, 2000)
   survey.clear_rock(brush)
@@ -79,7 +76,7 @@ test "rock that's laid in the past replaces the future, but a brush that changes
 }
 
 test "rock that stays for a new border makes the same map as if it had been painted in 1400" {
-  var earlier = straight_until(1430)
+  var earlier = played(straight(), 1430)
   earlier.wind_to(1410)
   dab = sites_around(Point { x: 50_000, y: 19_000 }, 3000)
   earlier.lay_rock(dab)
@@ -91,7 +88,7 @@ test "rock that stays for a new border makes the same map as if it had been pain
 }
 
 test "rock stays under a loop that's drawn shut, since that's a lake and not the river" {
-  var earlier = straight_until(1400)
+  var earlier = straight()
   dab = sites_around(Point { x: 50_000, y: 10_000 }, 3000)
   earlier.lay_rock(dab)
   drawn = line_through([
@@ -186,7 +183,7 @@ test "a border that's drawn through rock misses it, and takes only the stones in
 ) {
   set_time_limit(120s)
   var rng = random.new(seed)
-  var earlier = straight_until(1402)
+  var earlier = played(straight(), 1402)
   for _ in 0..rng.below(4) {
     earlier.lay_rock(sites_around(anywhere(edit rng), u16(1500 + rng.below(60_000))))
   }

@@ -1,4 +1,28 @@
 // Whole maps for the other tests to use.
+import ../files/map_file
+import ../files/record { Record, Recorder }
+import ../poster/look { Look }
+import ../river/era { Year }
+import ../river/sample
+import ../river/survey { Survey }
+
+pub fn played(take survey: Survey, until: Year) -> Survey {
+  while survey.year < until { survey.pass_spring() }
+  survey
+}
+
+// The map that the page opens with, worked out apart from the page.
+pub fn opening_map_in(year: Year) -> Survey { played(sample.survey(2), year) }
+
+// It's written down by a recorder that has seen nothing before.
+pub fn record_of(survey: Survey, look: Look = Look {}) -> Record {
+  var recorder = Recorder()
+  recorder.record(survey, look)
+}
+
+pub fn file_of(survey: Survey, look: Look = Look {}) -> List<u8> {
+  map_file.write(record_of(survey, look: look))
+}
 
 // The first page that could save a map saved this one. It has two lakes and some rock.
 pub const first_page = embed "../../../test/maps/first_page.map"

@@ -8,23 +8,16 @@ import ../poster/water
 import ../river/era { eras }
 import ../river/sample
 import ../river/stranded
-import ../river/survey { Survey }
 import ../testing/glyphs { Bounds }
+import ../testing/maps { opening_map_in }
 import ../testing/print { Color, Print, pixels_a_km }
 import ../testing/sight
 import ../testing/visitor { open_paused, shows, year }
 
 with test_tabs
 
-// The river that the page opens with, worked out apart from the page.
-fn opening_river_in(wanted: Int) -> Survey {
-  var survey = sample.survey(2)
-  while survey.year < wanted { survey.pass_spring() }
-  survey
-}
-
 test "each lake is counted, listed by its year and drawn with a label" {
-  river = opening_river_in(1660).river()
+  river = opening_map_in(1660).river()
   lakes = river.lakes
   tab = open_paused()
   expect lakes.size == 4 and tab.texts(css(".lakes h2")) == ["4 lakes"]
@@ -41,7 +34,7 @@ test "each lake is counted, listed by its year and drawn with a label" {
 }
 
 test "a lake's button goes to the very spring of its cutoff" {
-  first = opening_river_in(1660).river().lakes[0].year
+  first = opening_map_in(1660).river().lakes[0].year
   tab = open_paused()
   tab.click("Go to the cutoff of {first}")
   expect year(tab) == first and tab.texts(css(".lakes h2")) == ["1 lake"]
@@ -51,7 +44,7 @@ test "a lake's button goes to the very spring of its cutoff" {
 }
 
 test "each country's stranded land is given by its own name, for the year that's shown" {
-  survey = opening_river_in(1600)
+  survey = opening_map_in(1600)
   scraps = stranded.scraps(survey.border(), survey.river().points)
   tab = open_paused()
   tab.type("Year", "1600")
@@ -71,7 +64,7 @@ fn hatching_at(tab: BrowserTab, x: F64, y: F64) -> Bank? {
 }
 
 test "land between the border and the river is hatched for its owner, and other land isn't" {
-  survey = opening_river_in(1660)
+  survey = opening_map_in(1660)
   tab = open_paused()
   tab.click("Old channels")
 
@@ -100,7 +93,7 @@ fn only_crossing(line: [Point], x: Int) -> F64? {
 test "an era's channel stays on the map in its own color, until old channels are hidden" {
   tab = open_paused()
   tab.type("Year", "1540")
-  survey = opening_river_in(1540)
+  survey = opening_map_in(1540)
   tab.click("Stranded land")
 
   // The 1500 channel's furthest point from the river of 1540 has nothing on top of it.
@@ -119,7 +112,7 @@ test "an era's channel stays on the map in its own color, until old channels are
 }
 
 test "a lake's label has writing on it, which doesn't change as the years go by" {
-  middle = opening_river_in(1660).river().labels[0].middle
+  middle = opening_map_in(1660).river().labels[0].middle
   places =
     List.filled_by(20, i => (F64(middle.x - 1000 + i * 100) / 1000.0, F64(middle.y) / 1000.0))
   tab = open_paused()
@@ -162,7 +155,7 @@ test "the finished river shows from end to end, on the page and on the saved pos
   poster = Print.saved_from(tab)
 
   // This leaves out the arrows at its two ends. Only a leader, which is darker, may cross it.
-  river = opening_river_in(2000).river()
+  river = opening_map_in(2000).river()
   for point in river.points[8..river.points.size - 8] {
     seen = poster.at(point.x * pixels_a_km / 1000, point.y * pixels_a_km / 1000)
     expect seen.r <= Color.of(sheet.river_water).r and seen.b > 90.0
@@ -190,7 +183,7 @@ fn colors_of(tab: BrowserTab, placed: [Label]) -> List<TestColor> {
 
 test "labels are where they were after sliding back, and after rock is painted and undone" {
   set_time_limit(180s)
-  survey = opening_river_in(2000)
+  survey = opening_map_in(2000)
   placed = survey.river_in(1950).labels + survey.river().labels
   tab = open_paused()
   visitor.play_until(tab, 1950)
@@ -221,7 +214,7 @@ test "the border stays dashed where it was drawn, with pale ground where the riv
 }
 
 test "the poster's key gives each country its own figure" {
-  var survey = opening_river_in(1400)
+  var survey = opening_map_in(1400)
   var has_scraps = [false, false]
   while has_scraps[0] == has_scraps[1] {
     survey.pass_spring()
