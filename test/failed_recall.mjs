@@ -1,7 +1,7 @@
 #!/usr/bin/env node
 // Whichever step of bringing back the remembered map fails, nothing but Cancel gives that map up.
 import assert from "node:assert/strict"
-import { inBrowser, sleep, until } from "./support/visitor.mjs"
+import { inBrowser, until } from "./support/visitor.mjs"
 
 // Each of these runs in the page before it starts, and breaks one step while `isBroken` is set.
 const faults = {
@@ -34,15 +34,6 @@ const faults = {
   },
 }
 
-const shows = (tab, river) => until(`${river} shows`, async () => await tab.value("River") === river)
-
-async function expectRemembered(browser, river) {
-  await sleep(1500)
-  const tab = await browser.openTab()
-  await shows(tab, river)
-  await tab.close()
-}
-
 // Gives a tab that couldn't bring back the remembered map, and now could.
 async function troubledTab(browser, fault) {
   const tab = await browser.openTab()
@@ -65,19 +56,19 @@ await inBrowser([], async browser => {
     console.log(name)
     const tab = await troubledTab(browser, fault)
     await tab.type("River", "W")
-    await expectRemembered(browser, "Precious")
+    await browser.expectRemembered({ river: "Precious" })
     if ((await tab.text()).includes("Try again")) await tab.click("Try again")
-    await shows(tab, "Precious")
+    await tab.shows({ river: "Precious" })
     await tab.close()
   }
 
   const tab = await troubledTab(browser, faults["the worker can't be loaded"])
   await tab.chooseFile("test/maps/narrow.map")
   await until("the other map opens", async () => await tab.text(".year b") === "2000")
-  await expectRemembered(browser, "Precious")
+  await browser.expectRemembered({ river: "Precious" })
   await tab.click("Cancel")
   assert(!(await tab.text()).includes("Try again"))
   await tab.type("River", "Wend")
   await tab.remembered()
-  await expectRemembered(browser, "Wend")
+  await browser.expectRemembered({ river: "Wend" })
 })

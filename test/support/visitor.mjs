@@ -107,6 +107,14 @@ class Browser {
     return tab
   }
 
+  // A new tab has to come back to this map, once the others have had their two seconds to store one.
+  async expectRemembered(expected) {
+    await sleep(2000)
+    const tab = await this.openTab()
+    await tab.shows(expected)
+    await tab.close()
+  }
+
   // The most milliseconds that a page worked without a break while these steps were taken. It goes by
   // the processor's time, so a busy machine makes little difference.
   async longestStall(steps) {
@@ -164,6 +172,23 @@ class Tab {
 
   text(selector = "body") {
     return this.run(selector => document.querySelector(selector)?.innerText ?? "", selector)
+  }
+
+  // Enough to tell one map from another.
+  async state() {
+    return {
+      river: await this.value("River"),
+      year: await this.text(".year b"),
+      showsChannels: await this.isChecked("Old channels"),
+    }
+  }
+
+  // Waits until the state has these parts.
+  shows(expected) {
+    return until(`the tab shows ${JSON.stringify(expected)}`, async () => {
+      const state = await this.state()
+      return Object.entries(expected).every(([part, value]) => state[part] === value)
+    })
   }
 
   // The control that has this label.

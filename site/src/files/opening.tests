@@ -5,13 +5,12 @@ import ../river/era { Year }
 import ../river/survey { Survey }
 import ../testing/maps { carved, file_of, narrow, opening_map_in, record_of }
 import ../testing/visitor {
-  choose_file, dress, figures, messages, open_file, open_paused, saved_map, year,
+  choose_file, dress, eastward, figures, messages, open_file, open_paused, saved_map, year,
 }
 
 with test_tabs
 
 const vltava = Look { river: "Vltava, Влтава", shows_channels: false }
-const eastward = [(20.0, 15.0), (80.0, 15.0)]
 
 // The opening map, played until one year and slid back to another.
 fn slid_back(until: Year, shown: Year) -> Survey {
@@ -42,10 +41,10 @@ test "a saved map opens in a fresh browser, paused in its year and with the same
   expect figures(away) == ["12 lakes", "396 km² in 4 scraps", "502 km² in 4 scraps"]
   expect away.texts(css(".lakes .later")) == ["1909", "1995"]
   expect saved_map(away).body == file.body
-  expect visitor.save(away).body == visitor.save(home).body
+  expect visitor.saved_poster(away).body == visitor.saved_poster(home).body
   for tab in [home, away] { tab.type("Year", "2000") }
   expect figures(away) == ["14 lakes", "273 km² in 4 scraps", "519 km² in 3 scraps"]
-  expect visitor.save(away).body == visitor.save(home).body
+  expect visitor.saved_poster(away).body == visitor.saved_poster(home).body
 }
 
 test "rock that was painted as the years went by on Fast is in the opened map, which plays on" {
@@ -115,7 +114,7 @@ test "whatever isn't a whole map is refused, and leaves the map and Undo as they
   forged.entries[300].fingerprint ^= 1
   for (contents, reason) in [
     (List<u8>(), "It isn't a map's file."),
-    (visitor.save(tab).body, "It isn't a map's file."),
+    (visitor.saved_poster(tab).body, "It isn't a map's file."),
     (copy file[..file.size / 2], "The map is damaged, or part of it is missing."),
     (map_file.write(forged), "The map wouldn't come back exactly as it was saved."),
   ] {
@@ -192,18 +191,18 @@ test "of two dropped files the first opens, and opening it again undoes its name
   tab.drop_files(css(".sheet"), ["narrow.map", "carved.map"])
   wait(4s)
   expect year(tab) == 2000 and figures(tab)[0] == "2 lakes" and saved_map(tab).body == narrow
-  as_saved = visitor.save(tab).body
+  as_saved = visitor.saved_poster(tab).body
   tab.type("Right bank", "Brenn")
   tab.click("Old channels")
-  as_changed = visitor.save(tab).body
+  as_changed = visitor.saved_poster(tab).body
   expect as_changed != as_saved
 
   open_file(tab, narrow)
   expect tab.value("Right bank") == "Kingdom of Ostmere" and tab.is_checked("Old channels")
-  expect visitor.save(tab).body == as_saved
+  expect visitor.saved_poster(tab).body == as_saved
   tab.click("Undo")
   expect tab.value("Right bank") == "Brenn" and not tab.is_checked("Old channels")
-  expect visitor.save(tab).body == as_changed
+  expect visitor.saved_poster(tab).body == as_changed
   tab.click("Undo")
   expect year(tab) == 1660 and figures(tab)[0] == "4 lakes" and tab.is_disabled("Undo")
   expect dress(tab) == (["Serrin", "Valdoria", "Ostmere"], true, true)

@@ -1,7 +1,7 @@
 import test_tabs { wait }
 
 import ../poster/look
-import ../testing/visitor { open_paused, save, saved_map, year }
+import ../testing/visitor { open_paused, saved_map, saved_poster, year }
 
 with test_tabs
 
@@ -9,11 +9,11 @@ test "the saved poster is a PNG at three times the size, and follows what's on t
   set_time_limit(120s)
   tab = open_paused()
   tab.type("Year", "1420")
-  file = save(tab)
+  file = saved_poster(tab)
   expect file.name == "meander-1420.png" and file.body[1..].starts_with("PNG")
   expect (file.body.be32(16), file.body.be32(20)) == (some(3240), some(2460))
   tab.click("Old channels")
-  expect save(tab).body != file.body
+  expect saved_poster(tab).body != file.body
 }
 
 test "a map's file is named for the year that's shown, and has the later years too" {

@@ -3,9 +3,10 @@ import test_tabs { BrowserTab, css, open_tab, wait }
 
 import ../files/map_file
 import ../poster/look { Look }
-import ../poster/outcrop { stone_gray }
 import ../testing/maps { carved, file_of, narrow, opening_map_in }
-import ../testing/visitor { draw_border, keep_map, listed, messages, open_paused, saved_map, year }
+import ../testing/visitor {
+  draw_border, eastward, keep_map, listed, messages, open_paused, saved_map, year,
+}
 
 with test_tabs
 
@@ -13,8 +14,6 @@ with test_tabs
 const key = "current"
 
 const warning = "This browser can't remember your map. Its storage is full or switched off."
-
-const eastward = [(20.0, 15.0), (80.0, 15.0)]
 
 // Reloads, and returns whether the browser asked first.
 fn asks_to_reload(tab: BrowserTab, then_wait: Duration = 2s) -> Bool {
@@ -56,8 +55,7 @@ test "a dab of rock comes back after a reload, paused in the year that was shown
   expect year(tab) == 1500 and tab.is_visible("Play") and tab.is_disabled("Undo")
   for shown in [painted_in - 1, painted_in] {
     tab.type("Year", "{shown}")
-    is_rock = [5.0, 5.25, 5.5].any(x => visitor.shows(tab, (x, 55.25), stone_gray))
-    expect is_rock == (shown == painted_in)
+    expect visitor.shows_rock(tab, (5.0, 55.0)) == (shown == painted_in)
   }
 }
 

@@ -1,12 +1,12 @@
 import ../testing/shapes { line_through, river_through, sites_around }
 
-const eastward = [(0, 30_000), (100_000, 30_000)]
+const midline = [(0, 30_000), (100_000, 30_000)]
 
 // The square that a place is in, given its meters from the map's top left corner.
 fn cover_at(land: Land, x: Int, y: Int) -> Cover { land.at(x / square, y / square) }
 
 test "a country ends at the border, whichever way that runs" {
-  north = Land(line_through(eastward), :left)
+  north = Land(line_through(midline), :left)
   expect [1400, 29_700, 29_800, 59_900].map(y => cover_at(north, 98_400, y))
     == [:cramped, :open, :abroad, :abroad]
   west = Land(line_through([(30_000, 0), (30_000, 60_000)]), :right)
@@ -15,7 +15,7 @@ test "a country ends at the border, whichever way that runs" {
 }
 
 test "the river, its hatching, old channels and rock each cover their own ground" {
-  var land = Land(line_through(eastward), :left)
+  var land = Land(line_through(midline), :left)
   land.add_old_channel(line_through([(0, 10_000), (100_000, 10_000)]))
   var river = river_through([(0, 20_000), (100_000, 20_000)])
   river.lay_rock(sites_around(Point { x: 50_000, y: 3000 }, 1000))
@@ -45,7 +45,7 @@ test "a lake and its label count as water, and the land inside the lake doesn't"
 }
 
 test "the nearest room is found, even if it's an exact fit in a corner" {
-  var land = Land(line_through(eastward), :left)
+  var land = Land(line_through(midline), :left)
   middle = Point { x: 50_000, y: 10_000 }
   expect land.room_for(40, 4, :open, middle) == Plot { left: 180, top: 38, right: 220, bottom: 42 }
   land.cover(Plot { left: 0, top: 0, right: 360, bottom: 240 }, :marked)

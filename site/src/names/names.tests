@@ -137,7 +137,8 @@ const some_names: List<Text> = [
   "WWWWWWWWWWWWWWWWWWWWWWWW",
 ]
 
-fn anywhere(edit rng: random.Rng) -> (F64, F64) {
+// A place for the pointer, in kilometers, that's 3 km or more inside the frame.
+fn inland(edit rng: random.Rng) -> (F64, F64) {
   (3.0 + 94.0 * rng.float(), 3.0 + 54.0 * rng.float())
 }
 
@@ -149,7 +150,7 @@ fn border_of(stroke: [(F64, F64)]) -> List<Point>? {
 // The page refuses a stroke that leaves a country no land, so such a one is drawn again.
 fn scribble(edit rng: random.Rng, corners: Int) -> List<(F64, F64)> {
   loop {
-    stroke = List.filled_by(corners, _ => anywhere(edit rng))
+    stroke = List.filled_by(corners, _ => inland(edit rng))
     if border_of(stroke) is not none { return stroke }
   }
 }
@@ -166,7 +167,7 @@ test "any name is whole, on its own side, and on open land if there's room, on a
   visitor.draw_border(tab, stroke)
   play_until(tab, 1401 + rng.below(600))
   tab.click("Rock")
-  for _ in 0..rng.below(4) { visitor.drag(tab, [anywhere(edit rng), anywhere(edit rng)]) }
+  for _ in 0..rng.below(4) { visitor.drag(tab, [inland(edit rng), inland(edit rng)]) }
 
   border = border_of(stroke) else panic("the page took the stroke")
   for i, name in read_names(tab) {

@@ -5,7 +5,7 @@ import ../labels/labels { Label }
 import ../river/rock
 import ../river/sample
 import ../testing/maps { opening_map_in }
-import ../testing/shapes { coiled_stroke, is_on_bank, line_through, sites_around }
+import ../testing/shapes { anywhere, coiled_stroke, is_on_bank, line_through, sites_around }
 import ./land { Cover, Plot }
 import ./typesetting
 
@@ -30,8 +30,6 @@ fn Gazetteer.places_on(edit self, survey: Survey) -> List<Place> {
   if not @catch_up(survey, Turn.endless()) { panic("the turn is endless") }
   @places(survey)
 }
-
-fn anywhere(edit rng: random.Rng) -> Point { Point { x: rng.below(100_000), y: rng.below(60_000) } }
 
 fn rock_over(edit survey: Survey, bank: Bank) {
   everywhere =

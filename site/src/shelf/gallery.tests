@@ -89,7 +89,7 @@ test "a map that there's no room for isn't said to be kept, and the others still
   tab = open_paused()
   expect keep_map(tab) == kept
   tab.set_storage_full(true)
-  visitor.draw_border(tab, [(20.0, 15.0), (80.0, 15.0)])
+  visitor.draw_border(tab, visitor.eastward)
   expect keep_map(tab).starts_with("This map couldn't be kept.")
   expect listed(tab) == ["Serrin 1660"] and saved_map(tab).name == "meander-1400.map"
   wait(2s)

@@ -3,13 +3,10 @@ import test_tabs { BrowserTab, css, wait }
 import ../files/map_file
 import ../geometry/point { Point }
 import ../geometry/vector { Vector }
-import ../poster/outcrop { stone_gray }
 import ../poster/water { lake_water }
-import ../testing/visitor { draw_border, open_paused, shows, year }
+import ../testing/visitor { draw_border, eastward, open_paused, shows, shows_rock, year }
 
 with test_tabs
-
-const eastward = [(20.0, 15.0), (80.0, 15.0)]
 
 test "a stroke becomes a river from edge to edge, with a country on each side, and starts to run" {
   tab = open_paused()
@@ -78,17 +75,14 @@ test "Undo brings back the map that a new border replaced, and Redo the new one"
   expect year(tab) == 1400 and shows(tab, (0.5, 15.22), sheet.river_water)
 }
 
-// Rock is speckled with cracks, so this looks at a few places close together.
-fn is_rock(tab: BrowserTab, x: F64, y: F64) -> Bool {
-  [0.0, 0.25, 0.5].any(offset => shows(tab, (x + offset, y + 0.25), stone_gray))
-}
-
 test "rock across the river lands on its banks, and holds that stretch for centuries" {
   tab = open_paused()
   draw_border(tab, eastward)
   tab.click("Rock")
   visitor.drag(tab, [(40.0, 15.0), (60.0, 15.0)])
-  expect is_rock(tab, 50.0, 13.0) and is_rock(tab, 50.0, 17.0) and not is_rock(tab, 50.0, 19.0)
+  expect shows_rock(tab, (50.0, 13.0))
+    and shows_rock(tab, (50.0, 17.0))
+    and not shows_rock(tab, (50.0, 19.0))
   visitor.play_until(tab, 1600)
   for x in [42.0, 46.0, 50.0, 54.0, 58.0] { expect shows(tab, (x, 15.22), sheet.river_water) }
   expect not [15.0, 20.0, 25.0, 30.0].all(x => shows(tab, (x, 15.22), sheet.river_water))
@@ -99,7 +93,7 @@ test "a cutoff may bypass a stretch that rock holds, which then ends up in a lak
   tab = open_paused()
   tab.click("Rock")
   visitor.drag(tab, [(64.0, 35.5)])
-  expect is_rock(tab, 64.0, 33.5) and is_rock(tab, 64.0, 37.0)
+  expect shows_rock(tab, (64.0, 33.5)) and shows_rock(tab, (64.0, 37.0))
   visitor.play_until(tab, 1730)
   expect tab.texts(css(".lakes li:not(.later)")) == ["1636", "1651", "1653", "1654", "1716"]
 
@@ -119,14 +113,16 @@ test "the eraser takes out as much as its brush covers, and each stroke is one s
   tab.press("e")
   tab.type("Brush", "1500")
   visitor.drag(tab, [(20.0, 5.0)])
-  expect not is_rock(tab, 20.0, 5.0) and is_rock(tab, 22.5, 5.0)
+  expect not shows_rock(tab, (20.0, 5.0)) and shows_rock(tab, (22.5, 5.0))
 
   // There's nothing to erase here, so it isn't a step.
   visitor.drag(tab, [(70.0, 5.0)])
   tab.click("Undo")
-  expect is_rock(tab, 20.0, 5.0)
+  expect shows_rock(tab, (20.0, 5.0))
   tab.click("Undo")
-  expect not is_rock(tab, 12.0, 5.0) and not is_rock(tab, 28.0, 5.0) and tab.is_disabled("Undo")
+  expect not shows_rock(tab, (12.0, 5.0))
+    and not shows_rock(tab, (28.0, 5.0))
+    and tab.is_disabled("Undo")
 }
 
 test "Undo takes back the last twenty dabs, and no more" {
@@ -136,14 +132,14 @@ test "Undo takes back the last twenty dabs, and no more" {
   visitor.drag(tab, [(4.0, 57.0)])
   one_dab = visitor.saved_map(tab).body
   for x in 8..=84 by 4 { visitor.drag(tab, [(F64(x), 57.0)]) }
-  expect is_rock(tab, 8.0, 57.0) and is_rock(tab, 84.0, 57.0)
+  expect shows_rock(tab, (8.0, 57.0)) and shows_rock(tab, (84.0, 57.0))
   for _ in 0..20 {
     expect tab.is_enabled("Undo")
     tab.click("Undo")
   }
 
   expect tab.is_disabled("Undo") and visitor.saved_map(tab).body == one_dab
-  expect is_rock(tab, 4.0, 57.0) and not is_rock(tab, 8.0, 57.0)
+  expect shows_rock(tab, (4.0, 57.0)) and not shows_rock(tab, (8.0, 57.0))
 }
 
 test "a dab in the past drops the rock of later years, and Undo brings that back" {
@@ -157,11 +153,11 @@ test "a dab in the past drops the rock of later years, and Undo brings that back
   tab.type("Year", "1700")
   expect year(tab) == 1690
   visitor.play_until(tab, 1720)
-  expect is_rock(tab, 95.0, 56.0) and not is_rock(tab, 12.0, 8.0)
+  expect shows_rock(tab, (95.0, 56.0)) and not shows_rock(tab, (12.0, 8.0))
   tab.click("Undo")
   expect year(tab) == 1690
   tab.type("Year", "1700")
-  expect year(tab) == 1700 and is_rock(tab, 12.0, 8.0) and not is_rock(tab, 95.0, 56.0)
+  expect year(tab) == 1700 and shows_rock(tab, (12.0, 8.0)) and not shows_rock(tab, (95.0, 56.0))
 }
 
 test "Undo or a change of tool ends a stroke, so the rest of the drag does nothing" {
@@ -172,8 +168,8 @@ test "Undo or a change of tool ends a stroke, so the rest of the drag does nothi
   tab.press(key)
   visitor.point_at(tab, (80.0, 5.0))
   tab.pointer_up()
-  expect is_rock(tab, 15.0, 5.0) == (key == "b")
-  expect not is_rock(tab, 50.0, 5.0) and year(tab) == 1660
+  expect shows_rock(tab, (15.0, 5.0)) == (key == "b")
+  expect not shows_rock(tab, (50.0, 5.0)) and year(tab) == 1660
 }
 
 test "Look moves about a zoomed poster, and leaves the map alone" {
@@ -195,7 +191,7 @@ test "rock lands under the brush on a zoomed poster, which stays still" {
   tab.click("Rock")
   visitor.drag(tab, [(40.0, 41.0), (45.0, 41.0), (60.0, 41.0)])
   expect tab.bounding_box(css(".sheet")) == before
-  expect is_rock(tab, 59.0, 41.0) and not is_rock(tab, 64.0, 41.0)
+  expect shows_rock(tab, (59.0, 41.0)) and not shows_rock(tab, (64.0, 41.0))
 }
 
 test "a click on the poster's key lays no rock, and forgets no years" {
@@ -204,7 +200,7 @@ test "a click on the poster's key lays no rock, and forgets no years" {
   tab.click("Rock")
   visitor.drag(tab, [(30.0, 69.0)])
   tab.type("Year", "1660")
-  expect year(tab) == 1660 and not is_rock(tab, 30.0, 59.0)
+  expect year(tab) == 1660 and not shows_rock(tab, (30.0, 59.0))
 }
 
 test "a brush that leaves the map on any side changes just the ground that it passes over" {
@@ -221,8 +217,8 @@ test "a brush that leaves the map on any side changes just the ground that it pa
   corners = path.map(((x, y)) => { Vector { x, y } })
   for (x, y) in just_inside_frame() {
     gaps = [1, 2, 3].map(i => { Vector { x, y }.distance_to_line(corners[i - 1], corners[i]) })
-    if gaps.any(gap => gap < 2.2) { expect is_rock(tab, x, y) }
-    if gaps.all(gap => gap > 4.0) { expect not is_rock(tab, x, y) }
+    if gaps.any(gap => gap < 2.2) { expect shows_rock(tab, (x, y)) }
+    if gaps.all(gap => gap > 4.0) { expect not shows_rock(tab, (x, y)) }
   }
 }
 

@@ -3,11 +3,12 @@ import test_tabs { BrowserTab, css, wait }
 
 import ../files/map_file
 import ../geometry/point { Point }
-import ../poster/outcrop { stone_gray }
 import ../poster/sheet
 import ../river/rock { Site }
 import ../testing/maps { erased_dab }
-import ../testing/visitor { drag, dress, figures, open_paused, play_until, saved_map, shows, year }
+import ../testing/visitor {
+  drag, dress, figures, open_paused, play_until, saved_map, shows, shows_rock, year,
+}
 
 with test_tabs
 
@@ -29,11 +30,6 @@ fn changes(tab: BrowserTab) -> List<Change> {
 }
 
 fn from_1400(sites: [Site]) -> List<Change> { [Change { year: 1400, sites }] }
-
-// Rock is speckled with cracks, so this looks at a few places close together.
-fn shows_rock(tab: BrowserTab, place: (F64, F64)) -> Bool {
-  [0.0, 0.25, 0.5].any(offset => shows(tab, (place.0 + offset, place.1 + 0.25), stone_gray))
-}
 
 // Whether the poster has rock in the west, and in the east.
 fn dabs_shown(tab: BrowserTab) -> (Bool, Bool) { (shows_rock(tab, west), shows_rock(tab, east)) }
@@ -231,7 +227,7 @@ fn posters(tab: BrowserTab) -> List<List<u8>> {
   var pictures = List<List<u8>>()
   for shown in ["1400", "2000"] {
     tab.type("Year", shown)
-    pictures.push(visitor.save(tab).body)
+    pictures.push(visitor.saved_poster(tab).body)
   }
 
   pictures

@@ -29,7 +29,7 @@ pub fn Color.distance_to(self, other: Color) -> F64 {
 pub type Print { rows: List<u8> }
 
 pub fn Print.saved_from(tab: BrowserTab) -> Print {
-  png = visitor.save(tab).body
+  png = visitor.saved_poster(tab).body
   var packed = List<u8>(), at = 8
   while png.be32(at) is some(size) {
     if png[at + 4..].starts_with("IDAT") { packed.extend(png[at + 8..at + 8 + size]) }

@@ -1,6 +1,11 @@
 // What the page tests share: the things that a visitor does and sees.
 import test_tabs { BrowserTab, TestColor, TestFile, css, open_blank_tab, wait }
 
+import ../poster/outcrop { stone_gray }
+
+// A stroke across the north of the map.
+pub const eastward = [(20.0, 15.0), (80.0, 15.0)]
+
 // The page doesn't start by itself for someone who has asked for less motion.
 pub fn open_paused(browser: Str = "tab") -> BrowserTab {
   tab = open_blank_tab(browser: browser)
@@ -65,18 +70,15 @@ pub fn hide_names(tab: BrowserTab) {
   for field in ["Left bank", "Right bank"] { tab.type(field, "\u{200e}") }
 }
 
-pub fn save(tab: BrowserTab) -> TestFile {
-  before = tab.downloads().size
-  tab.click("Save poster")
+pub fn saved_poster(tab: BrowserTab) -> TestFile { download(tab, "Save poster") }
 
-  // The browser encodes the picture in real time, which the test's clock can't hurry.
-  while tab.downloads().size == before { wait(200ms) }
-  tab.downloads()[before]
-}
+pub fn saved_map(tab: BrowserTab) -> TestFile { download(tab, "Save map") }
 
-pub fn saved_map(tab: BrowserTab) -> TestFile {
+fn download(tab: BrowserTab, button: Str) -> TestFile {
   before = tab.downloads().size
-  tab.click("Save map")
+  tab.click(button)
+
+  // The browser encodes a picture in real time, which the test's clock can't hurry.
   while tab.downloads().size == before { wait(200ms) }
   tab.downloads()[before]
 }
@@ -134,6 +136,11 @@ pub fn shows(tab: BrowserTab, place: (F64, F64), color: Str) -> Bool {
   [(seen.r, 1), (seen.g, 3), (seen.b, 5)].all(((level, at)) => {
     (level - (color[at..at + 2].parse_digits(16) else panic("a color is #rrggbb"))).abs() <= 6
   })
+}
+
+// Rock is speckled with cracks, so this looks at a few places close together.
+pub fn shows_rock(tab: BrowserTab, place: (F64, F64)) -> Bool {
+  [0.0, 0.25, 0.5].any(offset => shows(tab, (place.0 + offset, place.1 + 0.25), stone_gray))
 }
 
 // The colors along a line that runs east from a place, at every 100 meters for so many kilometers.

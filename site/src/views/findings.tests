@@ -202,7 +202,7 @@ test "labels are where they were after sliding back, and after rock is painted a
 test "the border stays dashed where it was drawn, with pale ground where the river has passed" {
   set_time_limit(120s)
   tab = open_paused()
-  visitor.draw_border(tab, [(20.0, 15.0), (80.0, 15.0)])
+  visitor.draw_border(tab, visitor.eastward)
   visitor.play_until(tab, 1560)
   tab.click("Stranded land")
   expect visitor.colors_along(tab, (40.0, 15.0), 8).count(color => color.r + color.b < 160) > 15
