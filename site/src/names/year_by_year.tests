@@ -70,13 +70,25 @@ fn gap_to_labels(plot: Plot, placed: [Label]) -> F64 {
   var gap = 1e9
   for label in placed {
     gap = min(gap, gap_to_line(plot, line_between(label.anchor, label.middle)) - 40.0)
-    for across in -1000..=1000 by 250 {
-      place = Point { x: label.middle.x + across, y: label.middle.y }
-      gap = min(gap, gap_between(plot, place) - 740.0)
-    }
+    gap = min(gap, gap_to_box(plot, label.middle))
   }
 
   gap
+}
+
+// A label is a box of 3,200 by 1,500 meters. The gap is negative if the two overlap.
+fn gap_to_box(plot: Plot, middle: Point) -> F64 {
+  across = max(plot.left * 250 - middle.x, middle.x - plot.right * 250) - 1600
+  down = max(plot.top * 250 - middle.y, middle.y - plot.bottom * 250) - 750
+  if across < 0 or down < 0 { return F64(max(across, down)) }
+  F64(across * across + down * down).sqrt()
+}
+
+test "the gap to a label's box is measured from its sides and its corners" {
+  plot = Plot { left: 0, top: 0, right: 4, bottom: 4 }
+  middles = [(2600, 500), (2599, 500), (500, 1760), (2590, 1740), (2900, 2150)]
+  expect middles.map(((x, y)) => gap_to_box(plot, Point { x, y }))
+    == [0.0, -1.0, 10.0, -10.0, 500.0]
 }
 
 fn line_between(a: Point, b: Point) -> List<Point> { line_through([(a.x, a.y), (b.x, b.y)]) }
