@@ -6,7 +6,7 @@ import ./labels {
   Label, furthest_ring, height, helps_to_hide, inside_frame, is_under, is_under_any, keeps_rules,
   width,
 }
-import ./patch { Patch }
+import ./rectangle { Rectangle }
 import ./room { Wish, nearest, suits }
 
 part proofs/labeling
@@ -238,11 +238,11 @@ fn find_place(lake: Lake, line: [Point], lakes: [Frozen<Lake>], others: [Label])
 }
 
 // The middles that are inside the frame, and within six labels of a lake's tip.
-fn reach_of(lake: Lake) -> Patch {
+fn reach_of(lake: Lake) -> Rectangle {
   Point { x, y } = lake.points[lake.points.size / 2]
   first = inside_frame(x - furthest_ring * width, y - furthest_ring * height)
   last = inside_frame(x + furthest_ring * width, y + furthest_ring * height)
-  Patch { left: first.x, top: first.y, right: last.x, bottom: last.y }
+  Rectangle { left: first.x, top: first.y, right: last.x, bottom: last.y }
 }
 
 // Its year can still be read, if some part of the lake is clear of the other labels.
@@ -256,7 +256,7 @@ fn on_lake(lake: Lake, anchor: Point) -> Label {
 }
 
 fn led_from(middle: Point, lake: Lake, anchors: [Point]) -> Label {
-  anchor = anchors.min_by(anchor => room.distance(Patch.at(middle), [anchor]))
+  anchor = anchors.min_by(anchor => room.distance(Rectangle.at(middle), [anchor]))
     else panic("a lake has some water")
   Label { year: lake.year, anchor, middle }
 }
@@ -283,7 +283,7 @@ fn anchors_on(lake: Lake, line: [Point], others: [Label]) -> List<Point> {
 
 fn is_in_channel(point: Point, line: [Point]) -> Bool {
   for i in 1..line.size {
-    if Patch.at(point).is_near(line[i - 1], line[i], channel_reach) { return true }
+    if Rectangle.at(point).is_near(line[i - 1], line[i], channel_reach) { return true }
   }
 
   false

@@ -112,7 +112,7 @@ fn has_place(
   spare: Int,
 ) -> Bool {
   tip = lake.points[lake.points.size / 2]
-  reach = Patch {
+  reach = Rectangle {
     left: max(tip.x - 19_200, 1600),
     top: max(tip.y - 9000, 750),
     right: min(tip.x + 19_200, 98_400),

@@ -2,7 +2,7 @@
 import ../geometry/point { Point, map_height, map_width }
 import ../poster/ink { lake_reach }
 import ../river/river { Lake }
-import ./patch { Patch }
+import ./rectangle { Rectangle }
 
 // A label's size on the map, in meters.
 pub const width = 3200
@@ -37,8 +37,8 @@ pub spec fn are_apart(a: Point, b: Point) -> Bool {
   (a.x - b.x).abs() >= 3200 or (a.y - b.y).abs() >= 1500
 }
 
-pub spec fn ground_of(middle: Point) -> Patch {
-  Patch {
+pub spec fn ground_of(middle: Point) -> Rectangle {
+  Rectangle {
     left: middle.x - 1600,
     top: middle.y - 750,
     right: middle.x + 1600,

@@ -6,7 +6,7 @@ import ./labels {
   Label, are_apart, ground_of, height, helps_to_hide, is_under, is_under_any, keeps_rules, misses,
   width,
 }
-import ./patch { Patch }
+import ./rectangle { Rectangle }
 
 part proofs/room
 
@@ -25,7 +25,7 @@ pub data Wish {
 // Points that no other label is on, and how many of them this one may hide.
 data Water { in_view: List<Point>, spare: Size }
 
-// All that a label could run into, if its middle is in some patch.
+// All that a label could run into, if its middle is in some rectangle.
 type Room { wish: Wish, reaches: List<(Point, Point)>, others: List<Point>, waters: List<Water> }
   claim every reach in @reaches { are_joined(reach.0, reach.1) }
 
@@ -41,12 +41,12 @@ pub fn suits(
   claim if result { keeps_rules(middle, line, lakes, others, wish.from_bank) }
   claim if wish.is_plain() and keeps_rules(middle, line, lakes, others, wish.from_bank) { result }
 
-  not Room(Patch.at(middle), line, lakes, others, wish).bars(Patch.at(middle))
+  not Room(Rectangle.at(middle), line, lakes, others, wish).bars(Rectangle.at(middle))
 }
 
 // One of the middles that suits, and is about as near to one of the targets as any.
 pub fn nearest(
-  middles: Patch,
+  middles: Rectangle,
   targets: [Point],
   line: [Point],
   lakes: [Frozen<Lake>],
@@ -72,7 +72,7 @@ pub fn nearest(
 pub spec fn Wish.is_plain(self) -> Bool { @from_lakes == 0 and not @shows_anchors }
 
 fn Room.new(
-  middles: Patch,
+  middles: Rectangle,
   line: [Point],
   lakes: [Frozen<Lake>],
   others: [Label],
@@ -104,7 +104,7 @@ fn Room.new(
   }
 }
 
-fn reaches_near(middles: Patch, line: [Point], wish: Wish) -> List<(Point, Point)> {
+fn reaches_near(middles: Rectangle, line: [Point], wish: Wish) -> List<(Point, Point)> {
   claim every reach in result {
     any i in 1..line.size { reach == (line[i - 1], line[i]) }
   }
@@ -124,7 +124,7 @@ fn reaches_near(middles: Patch, line: [Point], wish: Wish) -> List<(Point, Point
   reaches
 }
 
-fn may_reach(ground: Patch, a: Point, b: Point, wish: Wish) -> Bool {
+fn may_reach(ground: Rectangle, a: Point, b: Point, wish: Wish) -> Bool {
   claim every middle: Point {
     if not result
         and ground.left <= middle.x - 1600
@@ -138,7 +138,12 @@ fn may_reach(ground: Patch, a: Point, b: Point, wish: Wish) -> Bool {
   ground.may_be_near(a, b, wish.from_midstream())
 }
 
-fn waters_near(middles: Patch, lakes: [Frozen<Lake>], others: [Label], margin: Gap) -> List<Water> {
+fn waters_near(
+  middles: Rectangle,
+  lakes: [Frozen<Lake>],
+  others: [Label],
+  margin: Gap,
+) -> List<Water> {
   claim every middle: Point {
     if middles.has(middle)
         and (every other in others { are_apart(middle, other.middle) })
@@ -181,17 +186,18 @@ fn Wish.from_midstream(self) -> u16 { u16(channel_reach + @from_bank) }
 
 // Whether the ground that a label would cover, from any of these middles, is enough to rule it out.
 // With just one middle, that's the whole label.
-fn Room.bars(self, middles: Patch) -> Bool {
+fn Room.bars(self, middles: Rectangle) -> Bool {
   claim every middle: Point {
     if result and middles.has(middle) { not @allows(middle) }
   }
 
   claim every middle: Point {
-    if not result and middles == Patch.at(middle) { @allows(middle) }
+    if not result and middles == Rectangle.at(middle) { @allows(middle) }
   }
 
-  Patch { left, top, right, bottom } = middles
-  core = Patch { left: right, top: bottom, right: left, bottom: top }.grown(width / 2, height / 2)
+  Rectangle { left, top, right, bottom } = middles
+  core =
+    Rectangle { left: right, top: bottom, right: left, bottom: top }.grown(width / 2, height / 2)
   (crowd, shore) =
     (core.grown(width / 2, height / 2), core.grown(@wish.from_lakes, @wish.from_lakes))
 
@@ -201,7 +207,7 @@ fn Room.bars(self, middles: Patch) -> Bool {
 }
 
 // Halving finds even a place with no meter to spare, and passes over most ground in bulk.
-fn Room.search(self, middles: Patch, targets: [Point], best: Point?) -> Point? {
+fn Room.search(self, middles: Rectangle, targets: [Point], best: Point?) -> Point? {
   proved require middles.left <= middles.right and middles.top <= middles.bottom
   claim result == best or (result is some(middle) and middles.has(middle) and @allows(middle))
   claim if result is none {
@@ -210,7 +216,7 @@ fn Room.search(self, middles: Patch, targets: [Point], best: Point?) -> Point? {
 
   // Looking for a place that's under a twentieth nearer would take most of the time.
   if best is some(known)
-      and 9 * distance(Patch.at(known), targets) <= 10 * distance(middles, targets) {
+      and 9 * distance(Rectangle.at(known), targets) <= 10 * distance(middles, targets) {
     return best
   }
 
@@ -226,7 +232,7 @@ fn Room.search(self, middles: Patch, targets: [Point], best: Point?) -> Point? {
   here.search(far, targets, here.search(near, targets, best))
 }
 
-fn Room.part(self, middles: Patch) -> Room {
+fn Room.part(self, middles: Rectangle) -> Room {
   claim every middle: Point {
     if middles.has(middle) { result.allows(middle) == @allows(middle) }
   }
@@ -244,7 +250,7 @@ fn Room.part(self, middles: Patch) -> Room {
 
 // The square of the distance to the nearest target. Down the map counts double, since a label is
 // about twice as wide as it's high.
-pub fn distance(from: Patch, targets: [Point]) -> Int {
+pub fn distance(from: Rectangle, targets: [Point]) -> Int {
   var least = map_width * map_width + 4 * map_height * map_height
   for target in targets {
     across = max(max(from.left - target.x, target.x - from.right), 0)

@@ -4,7 +4,7 @@ import ../testing/shapes { lake_at, line_through }
 import ../testing/sight
 
 const corner = Point { x: 40_000, y: 30_000 }
-const field = Patch { left: 40_000, top: 30_000, right: 46_000, bottom: 33_000 }
+const field = Rectangle { left: 40_000, top: 30_000, right: 46_000, bottom: 33_000 }
 
 fn label_at(middle: Point) -> Label { Label { year: 1500, anchor: middle, middle } }
 
@@ -20,7 +20,7 @@ test "a gap that a label fits to the meter is found, and one that's a meter less
 
 test "a wish can ask for a gap by the bank, by a lake, or by the end of another label's leader" {
   line = line_through([(30_000, 29_000), (60_000, 29_000)])
-  column = Patch { ..field, right: 40_000 }
+  column = Rectangle { ..field, right: 40_000 }
   expect nearest(column, [corner], line, [], [])?.y == 30_200
   expect nearest(column, [corner], line, [], [], wish: Wish { from_bank: 1000 })?.y == 31_200
 
@@ -64,7 +64,8 @@ test "the search finds a place that keeps the rules, and trying places finds non
     expect suits(tried, line, lakes, others.map(label_at), wish: wish) == is_free
     if is_free {
       middle = found else panic("there's room at {tried.x}, {tried.y}")
-      expect 9 * distance(Patch.at(middle), [target]) <= 10 * distance(Patch.at(tried), [target])
+      expect 9 * distance(Rectangle.at(middle), [target])
+        <= 10 * distance(Rectangle.at(tried), [target])
     }
   }
 }

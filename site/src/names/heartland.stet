@@ -3,7 +3,7 @@ import ../geometry/banks { Bank }
 import ../geometry/point { Point, map_height, map_width }
 import ../geometry/vector { Vector }
 
-// A narrow country may slip between the places that are tried, and then they're tried closer
+// A narrow country may fall between the places that are tried, and then they're tried closer
 // together.
 const search_steps = [4000, 1000, 250]
 

@@ -70,7 +70,7 @@ fn draw_name(pen: Pen, place: Place, bank: Bank, river: [Point]) {
   pen.clip()
   water.draw_river(pen, river)
   water.clip_between_banks(pen, river)
-  write(pen, place, water.label_paper)
+  write(pen, place, water.ink_on_river)
   pen.restore()
 }
 

@@ -18,7 +18,7 @@ pub fn draw(pen: Pen, stones: Rock) {
     for column in 0..columns - 1 {
       sites = square_at(column, row)
       filled = sites.count(site => stones.has(site))
-      if filled > 0 { add_patch(body, outline, patch_in(sites, stones)) }
+      if filled > 0 { add_piece(body, outline, piece_in(sites, stones)) }
       if filled == 4 { add_crack(cracks, sites[0]) }
     }
   }
@@ -41,8 +41,8 @@ fn square_at(column: Int, row: Int) -> [Site; 4] {
   ]
 }
 
-// The part of a square that's rock, going clockwise.
-fn patch_in(sites: [Site], stones: Rock) -> List<Corner> {
+// The piece of a square that's rock, going clockwise.
+fn piece_in(sites: [Site], stones: Rock) -> List<Corner> {
   var corners = List<Corner>()
   for i, site in sites {
     next = sites[(i + 1) % sites.size]
@@ -70,7 +70,7 @@ fn stones_around(site: Site, stones: Rock) -> Int {
   rock.sites_along(middle, middle, 750).count(other => stones.has(other))
 }
 
-fn add_patch(body: Path2D, outline: Path2D, corners: [Corner]) {
+fn add_piece(body: Path2D, outline: Path2D, corners: [Corner]) {
   var previous = corners[corners.size - 1]
   body.move_to(previous.place.x, previous.place.y)
   for corner in corners {

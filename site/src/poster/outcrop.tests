@@ -1,11 +1,11 @@
 import ../geometry/point { Point, are_joined, channel_width }
 import ../river/rock { stone_radius }
 
-// A square's patch of rock depends on sixteen sites: its own corners, and the ring round them.
+// A square's piece of rock depends on sixteen sites: its own corners, and the ring round them.
 // A pattern has a bit for each of those that has a stone.
 const nearby = List.filled_by(16, i => Site { column: 9 + i % 4, row: 9 + i / 4 })
 
-// A side of a patch. A channel's middle that comes within `reach` of it puts water on its ink.
+// A side of a piece. A channel's middle that comes within `reach` of it puts water on its ink.
 data Side { from: Point, to: Point, reach: Int }
 
 fn sides_of(corners: [Corner]) -> List<Side> {
@@ -74,7 +74,7 @@ test "however the stones stand, the drawn rock and its outline stay off the draw
   var stones = Rock(), guards = Map<Side, Set<Int>>()
   for pattern in 0..(1 << nearby.size) {
     for i, site in nearby { stones.set(site, ((pattern >> i) & 1) == 1) }
-    for side in sides_of(patch_in(square_at(10, 10), stones)) {
+    for side in sides_of(piece_in(square_at(10, 10), stones)) {
       if not guards.has(side) { guards[side] = guards_of(side) }
 
       // In a few hollows no one stone keeps the water off, but a whole reach doesn't fit there.

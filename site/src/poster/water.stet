@@ -10,7 +10,10 @@ import ./ink
 import ./sheet { Pen }
 
 pub const lake_water = "#8fd0ea"
-pub const label_paper = "#f4fbfd"
+const label_paper = "#f4fbfd"
+
+// For the river's arrows, and the letters of a name that crosses it.
+pub const ink_on_river = "#f4fbfd"
 
 // The rest of the channel is its two dark banks.
 const water_width = sheet.channel_width - 2.0
@@ -55,7 +58,7 @@ fn draw_arrow(pen: Pen, stretch: [Point]) {
     pen.line_to(corner.x, corner.y)
   }
 
-  sheet.stroke(pen, label_paper, 1.2)
+  sheet.stroke(pen, ink_on_river, 1.2)
 }
 
 // Silt plugs a lake's two ends, so over its first years it draws back from its neck to a crescent.

@@ -8,7 +8,7 @@ const smoothing_passes = 12
 // Whatever is drawn this near the edge is left out, so that the line meets the edge squarely.
 const margin = 1500
 
-// A stroke that's shorter than this was probably a slip of the hand.
+// A stroke that's shorter than this probably wasn't meant as a border.
 const shortest = 6000.0
 
 // An end that doubles back by no more than this has slipped. It's 2 km, to the poster's nearest

@@ -47,7 +47,7 @@ pub fn press(event: PointerEvent) {
   // Otherwise the frame round the poster would take the drag to be a pan.
   event.stop_propagation()
 
-  // A second finger means a pinch or a slip, and not a stroke.
+  // A second finger means a pinch or a stray touch, and not a stroke.
   if @drag is not none { return abandon() }
   if event.button != 0 { return }
   @drag = Drag { pointer: event.id, places: [] }

@@ -1,4 +1,4 @@
-// Lines and patches for the other tests to use.
+// Lines, strokes and lakes for the other tests to use.
 import random
 
 import ../geometry/banks { Bank }

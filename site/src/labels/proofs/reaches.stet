@@ -1,8 +1,8 @@
-// Why trying six of a patch's points is enough to tell whether any of it is near a reach.
+// Why trying six of a rectangle's points is enough to tell whether any of it is near a reach.
 //
 // These take plain numbers, so that one lemma serves both ways round. The reach goes from (0, 0) to
 // (dx, dy), and a place on it is `part / whole` of the way along.
-part of patch
+part of rectangle
 
 spec fn is_near_reach(x: Int, y: Int, dx: Int, dy: Int, meters: Int) -> Bool {
   (along, aside, length) = (x * dx + y * dy, x * dy - y * dx, dx * dx + dy * dy)
@@ -72,21 +72,21 @@ proof fn near_place(x: Int, y: Int, dx: Int, dy: Int, meters: Int, part: Int, wh
     prove gap == whole * whole * to_end + 2 * whole * rest * (along - length) + rest * rest * length
     prove whole * rest * (along - length) >= 0 and rest * rest * length >= 0
   } else if along > 0 {
-    spec slip = whole * along - part * length
+    spec lengthwise = whole * along - part * length
 
     // The gap has one part that's square across the reach, and one that's along it.
-    prove gap * length == whole * whole * (aside * aside) + slip * slip
-    divides_out(gap, aside, slip, meters, length, whole)
+    prove gap * length == whole * whole * (aside * aside) + lengthwise * lengthwise
+    divides_out(gap, aside, lengthwise, meters, length, whole)
   }
 }
 
-proof fn divides_out(gap: Int, aside: Int, slip: Int, meters: Int, length: Int, whole: Int) {
-  require gap * length == whole * whole * (aside * aside) + slip * slip
+proof fn divides_out(gap: Int, aside: Int, lengthwise: Int, meters: Int, length: Int, whole: Int) {
+  require gap * length == whole * whole * (aside * aside) + lengthwise * lengthwise
   require gap < (meters * whole) * (meters * whole), length > 0
   claim aside * aside < meters * meters * length
 }
 
-// The reach meets the line of the patch's left or right edge, near the patch.
+// The reach meets the line of the rectangle's left or right edge, near the rectangle.
 proof fn meets_edge(
   left: Int,
   top: Int,
@@ -126,8 +126,8 @@ proof fn near_end(x: Int, y: Int, dx: Int, dy: Int, meters: Int, part: Int, whol
   shorter(2 * x, 2 * y, dx, dy, 900, 1)
 }
 
-// A place on the reach is near the patch and level with it across the map, and so is its start
-// down the map. Then it starts near the patch, or crosses the line of an edge on its way there.
+// A place on the reach is near the rectangle and level with it across the map, and so is its start
+// down the map. Then it starts near the rectangle, or crosses the line of an edge on its way there.
 proof fn from_start(
   left: Int,
   top: Int,
@@ -206,13 +206,13 @@ proof fn none_is_overlooked(
   }
 }
 
-proof fn is_in_box_round_reach(patch: Patch, a: Point, b: Point, meters: Int, gap: Gap) {
-  require patch.has_gap(gap, a, b, meters), meters >= 0
-  claim max(a.x, b.x) + meters > patch.left and min(a.x, b.x) - meters < patch.right
-  claim max(a.y, b.y) + meters > patch.top and min(a.y, b.y) - meters < patch.bottom
+proof fn is_in_box_round_reach(rectangle: Rectangle, a: Point, b: Point, meters: Int, span: Span) {
+  require rectangle.has_span(span, a, b, meters), meters >= 0
+  claim max(a.x, b.x) + meters > rectangle.left and min(a.x, b.x) - meters < rectangle.right
+  claim max(a.y, b.y) + meters > rectangle.top and min(a.y, b.y) - meters < rectangle.bottom
 
   spec (dx, dy) = (b.x - a.x, b.y - a.y)
-  spec (x, y, part, whole) = (gap.x - a.x, gap.y - a.y, gap.part, gap.whole)
+  spec (x, y, part, whole) = (span.x - a.x, span.y - a.y, span.part, span.whole)
   each_is_short(whole * x - part * dx, whole * y - part * dy, meters, whole)
   is_alongside(x, dx, meters, part, whole)
   is_alongside(y, dy, meters, part, whole)
@@ -224,21 +224,21 @@ proof fn is_alongside(x: Int, dx: Int, meters: Int, part: Int, whole: Int) {
 }
 
 // The nearest place on a reach is one of its ends, or is square across from the point.
-proof fn has_nearest_place(patch: Patch, x: Int, y: Int, a: Point, b: Point, meters: Int) {
-  require patch.left <= x <= patch.right, patch.top <= y <= patch.bottom
+proof fn has_nearest_place(rectangle: Rectangle, x: Int, y: Int, a: Point, b: Point, meters: Int) {
+  require rectangle.left <= x <= rectangle.right, rectangle.top <= y <= rectangle.bottom
   claim if is_near_reach(x - a.x, y - a.y, b.x - a.x, b.y - a.y, meters) {
-    patch.comes_within(meters, a, b)
+    rectangle.comes_within(meters, a, b)
   }
 
   spec (u, v, dx, dy) = (x - a.x, y - a.y, b.x - a.x, b.y - a.y)
   spec (along, aside, length) = (u * dx + v * dy, u * dy - v * dx, dx * dx + dy * dy)
   if is_short(u, v, meters, 1) {
-    prove patch.has_gap(Gap { x, y, part: 0, whole: 1 }, a, b, meters)
+    prove rectangle.has_span(Span { x, y, part: 0, whole: 1 }, a, b, meters)
   } else if is_short(u - dx, v - dy, meters, 1) {
-    prove patch.has_gap(Gap { x, y, part: 1, whole: 1 }, a, b, meters)
+    prove rectangle.has_span(Span { x, y, part: 1, whole: 1 }, a, b, meters)
   } else if is_near_reach(u, v, dx, dy, meters) {
     is_square_across(u, v, dx, dy, meters, along, length)
-    prove patch.has_gap(Gap { x, y, part: along, whole: length }, a, b, meters)
+    prove rectangle.has_span(Span { x, y, part: along, whole: length }, a, b, meters)
   }
 }
 
@@ -254,8 +254,8 @@ proof fn is_square_across(x: Int, y: Int, dx: Int, dy: Int, meters: Int, along: 
   prove across * across + down * down == length * (aside * aside)
 }
 
-// What `Patch.is_near` tries.
-spec fn Patch.shows_near(self, a: Point, b: Point, meters: Int) -> Bool {
+// What `Rectangle.is_near` tries.
+spec fn Rectangle.shows_near(self, a: Point, b: Point, meters: Int) -> Bool {
   spec (left, top, right, bottom) = (@left - a.x, @top - a.y, @right - a.x, @bottom - a.y)
   spec (dx, dy) = (b.x - a.x, b.y - a.y)
   is_near_reach(way_to(left, right, 0), way_to(top, bottom, 0), dx, dy, meters)
@@ -263,28 +263,29 @@ spec fn Patch.shows_near(self, a: Point, b: Point, meters: Int) -> Bool {
     or is_found(left, top, right, bottom, dx, dy, meters)
 }
 
-proof fn six_points_tell(patch: Patch, a: Point, b: Point, meters: Int) {
-  require patch.left <= patch.right, patch.top <= patch.bottom
-  claim if patch.shows_near(a, b, meters) { patch.comes_within(meters, a, b) }
-  claim if patch.is_broad()
+proof fn six_points_tell(rectangle: Rectangle, a: Point, b: Point, meters: Int) {
+  require rectangle.left <= rectangle.right, rectangle.top <= rectangle.bottom
+  claim if rectangle.shows_near(a, b, meters) { rectangle.comes_within(meters, a, b) }
+  claim if rectangle.is_broad()
       and are_joined(a, b)
       and meters >= 450
-      and patch.comes_within(meters, a, b) {
-    patch.shows_near(a, b, meters)
+      and rectangle.comes_within(meters, a, b) {
+    rectangle.shows_near(a, b, meters)
   }
 
-  spec (left, top, right, bottom) = (patch.left, patch.top, patch.right, patch.bottom)
-  has_nearest_place(patch, min(max(a.x, left), right), min(max(a.y, top), bottom), a, b, meters)
-  has_nearest_place(patch, min(max(b.x, left), right), min(max(b.y, top), bottom), a, b, meters)
-  has_nearest_place(patch, left, top, a, b, meters)
-  has_nearest_place(patch, right, top, a, b, meters)
-  has_nearest_place(patch, left, bottom, a, b, meters)
-  has_nearest_place(patch, right, bottom, a, b, meters)
-  prove every gap: Gap {
-    if patch.is_broad()
+  spec (left, top, right, bottom) =
+    (rectangle.left, rectangle.top, rectangle.right, rectangle.bottom)
+  has_nearest_place(rectangle, min(max(a.x, left), right), min(max(a.y, top), bottom), a, b, meters)
+  has_nearest_place(rectangle, min(max(b.x, left), right), min(max(b.y, top), bottom), a, b, meters)
+  has_nearest_place(rectangle, left, top, a, b, meters)
+  has_nearest_place(rectangle, right, top, a, b, meters)
+  has_nearest_place(rectangle, left, bottom, a, b, meters)
+  has_nearest_place(rectangle, right, bottom, a, b, meters)
+  prove every span: Span {
+    if rectangle.is_broad()
         and are_joined(a, b)
         and meters >= 450
-        and patch.has_gap(gap, a, b, meters) {
+        and rectangle.has_span(span, a, b, meters) {
       is_found(left - a.x, top - a.y, right - a.x, bottom - a.y, b.x - a.x, b.y - a.y, meters)
     }
   } by {
@@ -296,10 +297,10 @@ proof fn six_points_tell(patch: Patch, a: Point, b: Point, meters: Int) {
       b.x - a.x,
       b.y - a.y,
       meters,
-      gap.x - a.x,
-      gap.y - a.y,
-      gap.part,
-      gap.whole,
+      span.x - a.x,
+      span.y - a.y,
+      span.part,
+      span.whole,
     )
   }
 }

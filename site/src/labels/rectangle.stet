@@ -3,50 +3,58 @@ import ../geometry/point { Point, are_joined, channel_width, map_width }
 
 part proofs/reaches
 
-// A patch may hang over the frame. JavaScript is much quicker with numbers that have a range.
+// A rectangle may hang over the frame. JavaScript is much quicker with numbers that have a range.
 pub type Meters = Int where -map_width <= it <= 2 * map_width
 
 // Its edges are part of it. It's empty if two opposite ones have passed each other.
-pub data Patch { left: Meters, top: Meters, right: Meters, bottom: Meters }
+pub data Rectangle { left: Meters, top: Meters, right: Meters, bottom: Meters }
 
-pub fn Patch.at(point: Point) -> Patch {
-  Patch { left: point.x, top: point.y, right: point.x, bottom: point.y }
+pub fn Rectangle.at(point: Point) -> Rectangle {
+  Rectangle { left: point.x, top: point.y, right: point.x, bottom: point.y }
 }
 
-pub fn Patch.grown(self, across: Meters, down: Meters) -> Patch {
-  Patch { left: @left - across, top: @top - down, right: @right + across, bottom: @bottom + down }
-}
-
-// They're kept about twice as wide as they're high, as a label is. A single point has none.
-pub fn Patch.halves(self) -> (Patch, Patch)? {
-  (across, down) = (@right - @left, @bottom - @top)
-  if across <= 0 and down <= 0 { return none }
-  if across > 0 and across >= 2 * down {
-    (Patch { ..self, right: @left + across / 2 }, Patch { ..self, left: @left + across / 2 + 1 })
-  } else {
-    (Patch { ..self, bottom: @top + down / 2 }, Patch { ..self, top: @top + down / 2 + 1 })
+pub fn Rectangle.grown(self, across: Meters, down: Meters) -> Rectangle {
+  Rectangle {
+    left: @left - across,
+    top: @top - down,
+    right: @right + across,
+    bottom: @bottom + down,
   }
 }
 
-pub spec fn Patch.has(self, point: Point) -> Bool {
+// They're kept about twice as wide as they're high, as a label is. A single point has none.
+pub fn Rectangle.halves(self) -> (Rectangle, Rectangle)? {
+  (across, down) = (@right - @left, @bottom - @top)
+  if across <= 0 and down <= 0 { return none }
+  if across > 0 and across >= 2 * down {
+    (
+      Rectangle { ..self, right: @left + across / 2 },
+      Rectangle { ..self, left: @left + across / 2 + 1 },
+    )
+  } else {
+    (Rectangle { ..self, bottom: @top + down / 2 }, Rectangle { ..self, top: @top + down / 2 + 1 })
+  }
+}
+
+pub spec fn Rectangle.has(self, point: Point) -> Bool {
   @left <= point.x <= @right and @top <= point.y <= @bottom
 }
 
-// Whether a point is inside the patch, and not just on its edge.
-pub fn Patch.surrounds(self, point: Point) -> Bool {
+// Whether a point is inside the rectangle, and not just on its edge.
+pub fn Rectangle.surrounds(self, point: Point) -> Bool {
   @left < point.x < @right and @top < point.y < @bottom
 }
 
 // The way from the point (x, y) to the place that's `part / whole` of the way down a reach.
-spec data Gap { x: Int, y: Int, part: Int, whole: Int }
+spec data Span { x: Int, y: Int, part: Int, whole: Int }
 
-// Whether any of the patch is less than so many meters from any place on the reach from a to b.
-pub spec fn Patch.comes_within(self, meters: Int, a: Point, b: Point) -> Bool {
-  any gap: Gap { @has_gap(gap, a, b, meters) }
+// Whether any of the rectangle is less than so many meters from any place on the reach from a to b.
+pub spec fn Rectangle.comes_within(self, meters: Int, a: Point, b: Point) -> Bool {
+  any span: Span { @has_span(span, a, b, meters) }
 }
 
-spec fn Patch.has_gap(self, gap: Gap, a: Point, b: Point, meters: Int) -> Bool {
-  Gap { x, y, part, whole } = gap
+spec fn Rectangle.has_span(self, span: Span, a: Point, b: Point, meters: Int) -> Bool {
+  Span { x, y, part, whole } = span
   (@left <= x <= @right and @top <= y <= @bottom and 0 <= part <= whole and whole > 0)
     and is_short(
       whole * (x - a.x) - part * (b.x - a.x),
@@ -61,13 +69,13 @@ spec fn is_short(x: Int, y: Int, meters: Int, whole: Int) -> Bool {
   x * x + y * y < (meters * whole) * (meters * whole)
 }
 
-pub spec fn Patch.is_broad(self) -> Bool {
+pub spec fn Rectangle.is_broad(self) -> Bool {
   @right - @left >= channel_width and @bottom - @top >= channel_width
 }
 
-// A reach is too short to pass through a patch with neither of its ends near it. So it's enough to
-// try the corners, and the points that are nearest to those ends.
-pub fn Patch.is_near(self, a: Point, b: Point, meters: u16) -> Bool {
+// A reach is too short to pass through a rectangle with neither of its ends near it. So it's enough
+// to try the corners, and the points that are nearest to those ends.
+pub fn Rectangle.is_near(self, a: Point, b: Point, meters: u16) -> Bool {
   claim if result { @comes_within(meters, a, b) }
   claim if @is_broad()
       and are_joined(a, b)
@@ -87,12 +95,12 @@ pub fn Patch.is_near(self, a: Point, b: Point, meters: u16) -> Bool {
 }
 
 // This is quicker, since it only asks about the box round the line.
-pub fn Patch.may_be_near(self, a: Point, b: Point, meters: u16) -> Bool {
+pub fn Rectangle.may_be_near(self, a: Point, b: Point, meters: u16) -> Bool {
   claim if @comes_within(meters, a, b) { result } by {
-    prove every gap: Gap {
-      if @has_gap(gap, a, b, meters) { result }
+    prove every span: Span {
+      if @has_span(span, a, b, meters) { result }
     } by {
-      is_in_box_round_reach(self, a, b, meters, gap)
+      is_in_box_round_reach(self, a, b, meters, span)
     }
   }
 
