@@ -43,15 +43,3 @@ test "a lake and its label count as water, and the land inside the lake doesn't"
   expect cover_at(land, label.x + 1500, label.y - 700) == :water
   expect cover_at(land, label.x + 2000, label.y - 700) == :open
 }
-
-test "the nearest room is found, even if it's an exact fit in a corner" {
-  var land = Land(line_through(midline), :left)
-  middle = Point { x: 50_000, y: 10_000 }
-  expect land.room_for(40, 4, :open, middle) == Plot { left: 180, top: 38, right: 220, bottom: 42 }
-  land.cover(Plot { left: 0, top: 0, right: 360, bottom: 240 }, :marked)
-  land.cover(Plot { left: 360, top: 4, right: 400, bottom: 240 }, :water)
-  expect land.room_for(40, 4, :cramped, middle) == Plot { left: 360, top: 0, right: 400, bottom: 4 }
-  expect land.room_for(41, 4, :cramped, middle) is none
-    and land.room_for(40, 5, :cramped, middle) is none
-  expect land.room_for(41, 4, :marked, middle)?.left == 179
-}

@@ -1,7 +1,11 @@
 // Chooses where one name goes on one year's chart. year_by_year.stet says when it has to choose.
 import ../geometry/point { Point }
-import ./land { Cover, Land, Plot }
+import ./clearing
+import ./land { Cover, Land }
+import ./plot { Plot }
 import ./typesetting { Setting }
+
+part proofs/one_year
 
 // A setting, and how many of the land's squares it takes up.
 pub data Shape { setting: Setting, width: Int, height: Int } where width > 0 and height > 0
@@ -35,27 +39,12 @@ fn fits_on_open_land(land: Land, shapes: [Shape], near: Point) -> Bool {
       } by {
         holds_smaller(land, plot, smaller)
       }
-    } else if land.room_for(shape.width, shape.height, :brink, near) is not none {
+    } else if clearing.nearest(land, shape.width, shape.height, :brink, near) is not none {
       return true
     }
   }
 
   false
-}
-
-proof fn holds_smaller(land: Land, plot: Plot, shape: Shape) {
-  require every other: Plot {
-    not (other.has_size(shape.width, shape.height) and land.allows(other, :brink))
-  }
-
-  claim if plot.right - plot.left >= shape.width and plot.bottom - plot.top >= shape.height {
-    not land.allows(plot, :brink)
-  }
-
-  if plot.right - plot.left >= shape.width and plot.bottom - plot.top >= shape.height {
-    spec corner = Plot { ..plot, right: plot.left + shape.width, bottom: plot.top + shape.height }
-    prove not land.allows(corner, :brink)
-  }
 }
 
 // A name goes on the best ground that it fits on. It's none only if no shape fits inside the frame.
@@ -96,7 +85,7 @@ pub fn choose(land: Land, shapes: [Shape], near: Point, previous: Place?) -> Pla
     for i, shape in in_order {
       invariant not has_room(land, in_order[..i], worst)
 
-      plot = land.room_for(shape.width, shape.height, worst, near) else continue
+      plot = clearing.nearest(land, shape.width, shape.height, worst, near) else continue
       return Place { shape, plot, cover: land.worst_in(plot) }
     }
   }

@@ -10,9 +10,11 @@ import ../river/era { Year, first_year, years_a_trace }
 import ../river/river { River }
 import ../river/survey { Survey }
 import ../turn { Turn }
+import ./clearing
 import ./heartland { Heartland }
-import ./land { Cover, Land, Plot }
+import ./land { Cover, Land }
 import ./one_year { Place, Shape }
+import ./plot { Plot, square }
 import ./typesetting { smallest_size }
 
 part proofs/year_by_year
@@ -258,13 +260,13 @@ fn Country.new(treaty: River, bank: Bank, shapes: [Shape]) -> Country {
   past = Land(treaty.points, bank)
   widest = widest_share * 2.0 * heart_of(treaty.points, bank, treaty).half_width
   modest = shapes.filter(shape => {
-    F64(shape.width * land.square) <= widest or shape.setting.size == smallest_size
+    F64(shape.width * square) <= widest or shape.setting.size == smallest_size
   })
 
   // A word is broken only if the country is too small to hold it.
   whole = modest.filter(shape => not shape.setting.breaks_words)
   fits_whole = whole.any(shape => {
-    past.room_for(shape.width, shape.height, :water, treaty.source) is not none
+    clearing.nearest(past, shape.width, shape.height, :water, treaty.source) is not none
   })
 
   Country { bank, shapes: if fits_whole { whole } else { modest }, past }

@@ -6,7 +6,8 @@ import ../river/rock
 import ../river/sample
 import ../testing/maps { opening_map_in }
 import ../testing/shapes { anywhere, coiled_stroke, is_on_bank, line_through, sites_around }
-import ./land { Cover, Plot }
+import ./land { Cover }
+import ./plot { Plot }
 import ./typesetting
 
 // These stand in for a typeface, with letters that are 0.7 of the size each way.
@@ -115,7 +116,7 @@ fn has_open_room(survey: Survey, bank: Bank, shapes: [Shape]) -> Bool {
   for past in survey.past_rivers(5) { chart.add_old_channel(past.points) }
   chart.add_present(survey.river())
   shapes.any(shape => {
-    chart.room_for(shape.width, shape.height, :brink, survey.border()[0]) is not none
+    clearing.nearest(chart, shape.width, shape.height, :brink, survey.border()[0]) is not none
   })
 }
 

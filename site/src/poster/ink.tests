@@ -3,7 +3,8 @@ import test_tabs
 
 import ../geometry/banks { Bank }
 import ../geometry/vector { Vector }
-import ../names/land { Cover, Land, Plot, square }
+import ../names/land { Cover, Land }
+import ../names/plot { Plot, square }
 import ../river/rock
 import ../river/survey { Survey }
 import ../testing/maps { opening_map_in }

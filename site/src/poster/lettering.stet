@@ -5,14 +5,14 @@ import math { pi }
 import ../geometry/banks { Bank }
 import ../geometry/point { Point }
 import ../geometry/vector { Vector }
-import ../names/land
 import ../names/one_year { Place, Shape }
+import ../names/plot
 import ../names/typesetting { Setting }
 import ./ink { channel_reach }
 import ./sheet { Pen, Style }
 import ./water
 
-const square = F64(land.square) / sheet.meters_a_pixel
+const square = F64(plot.square) / sheet.meters_a_pixel
 
 // The gaps round a name and between its lines, as shares of its size.
 const border_gap = 0.18
