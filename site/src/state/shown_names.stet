@@ -74,7 +74,10 @@ pub fn places_for(version: Version) -> List<Place> {
   await take_turns(turn => {
     if version != session.version { return own.catch_up(version.survey, version.look, turn) }
     is_done = catch_up(turn)
-    own = copy @shared.get() else panic("it has just had a turn")
+
+    // The page may show another map by the next turn, so unfinished work is copied.
+    shared_work = @shared.get() else panic("it has just had a turn")
+    if is_done { own.places = shared_work.places } else { own = copy shared_work }
     is_done
   })
 
