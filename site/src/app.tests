@@ -15,6 +15,20 @@ test "the page opens on a river that's running, and Pause stops it" {
   expect year(tab) == paused_in
 }
 
+test "the README's example goes as it says" {
+  set_time_limit(120s)
+  tab = open_tab("/")
+  tab.set_frame_rate(5)
+  expect year(tab) == 1660
+  tab.click("Fast")
+  while year(tab) < 2000 { wait(1s) }
+  expect visitor.figures(tab)[..2] == ["14 lakes", "273 km² in 4 scraps"]
+  expect tab.texts(css(".stranded dt"))[0] == "Valdoria"
+  poster = visitor.saved_poster(tab)
+  expect poster.name == "meander-2000.png"
+  expect (poster.body.be32(16), poster.body.be32(20)) == (some(3240), some(2460))
+}
+
 test "each pace has its own speed" {
   set_time_limit(120s)
   tab = open_paused()
